@@ -1,0 +1,65 @@
+// Decides what a pixel is, from its scores.
+must not panic
+
+// A label's position in this table is its value in labels.tif.
+pub table Label     | title: Str            | is_hidden: Bool {
+  parchment         | "bare parchment"      | false
+  old_ink           | "old ink"             | false
+  uncertain         | "uncertain"           | false
+  hidden_by_new_ink | "hidden by later ink" | true
+  hidden_by_glare   | "hidden by glare"     | true
+}
+
+pub data Scores {
+  // How much of each ink the pixel shows: 0 for none, and 1 for as much as that ink's samples.
+  old_ink: F32,
+  new_ink: F32,
+
+  // How far the pixel is from any mixture of parchment and the two inks. Above 1, it's something
+  // else, such as a stain.
+  misfit: F32,
+}
+
+// An ink's score that's nearer to one half than this is a close call, however clean the samples.
+pub const min_margin: F32 = 0.125
+
+pub type Margin = F32 where it >= min_margin
+
+// For each ink, how far from one half its score must be for the call not to be close.
+pub data Margins { old_ink: Margin, new_ink: Margin }
+
+// The margin at which the likelier side has the given odds, if scores scatter normally about 0 and
+// 1 with this variance. The log of those odds is (score - 1/2) / variance.
+pub fn margin_for(variance: F64, odds: F64) -> Margin {
+  margin = F32(variance * odds.ln())
+  if margin > min_margin { margin } else { min_margin }
+}
+
+// Each test asks for evidence, so a score that isn't a number passes none and is uncertain.
+pub inline fn label_of(scores: Scores, is_glare: Bool, margins: Margins) -> Label {
+  spec is_covered = scores.new_ink >= 0.5 + margins.new_ink
+  spec is_readable =
+    not is_glare and scores.new_ink <= 0.5 - margins.new_ink and scores.misfit <= 1.0
+
+  claim (result == :hidden_by_glare) == is_glare
+  claim (result == :hidden_by_new_ink) == (not is_glare and is_covered)
+  claim (result == :old_ink) == (is_readable and scores.old_ink >= 0.5 + margins.old_ink)
+  claim (result == :parchment) == (is_readable and scores.old_ink <= 0.5 - margins.old_ink)
+
+  // Whatever the margins, no letter is invented, overlooked, or read through the later text.
+  claim if result == :old_ink { scores.old_ink > 0.6 and scores.new_ink < 0.4 }
+  claim if result == :parchment { scores.old_ink < 0.4 and scores.new_ink < 0.4 }
+
+  is_clear = (scores.new_ink <= 0.5 - margins.new_ink) & (scores.misfit <= 1.0)
+  if is_glare {
+    :hidden_by_glare
+  } else if scores.new_ink >= 0.5 + margins.new_ink {
+    :hidden_by_new_ink
+  } else if is_clear & (scores.old_ink >= 0.5 + margins.old_ink) {
+    :old_ink
+  } else if is_clear & (scores.old_ink <= 0.5 - margins.old_ink) {
+    :parchment
+  } else {
+    :uncertain
+  }
+}
