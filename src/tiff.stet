@@ -1,0 +1,186 @@
+// Finds and decodes the rows of an uncompressed grayscale TIFF.
+must not panic
+
+import cursor { ByteOrder }
+
+// TIFF keeps its sizes and offsets in 32 bits.
+pub const max_bytes = 0xffff_ffff
+
+pub type Length = Int where 1 <= it <= max_bytes
+
+pub data Extent { width: Length, height: Length }
+  where i128(width) * height <= max_bytes, "is too large for a TIFF"
+
+Extent is Shown {
+  fn text(self) -> Text { "{@width} x {@height}" }
+}
+
+pub table Depth  | bytes: u8 | full_scale: u16 {
+  eight          | 1         | 255
+  sixteen_little | 2         | 65_535
+  sixteen_big    | 2         | 65_535
+}
+
+pub table Problem | message: Str {
+  not_tiff        | "it isn't a TIFF file"
+  big_tiff        | "BigTIFF isn't supported"
+  truncated       | "the file is cut short"
+  damaged         | "its TIFF tags are damaged"
+  compressed      | "it's compressed; save it with no compression"
+  tiled           | "it's stored in tiles; save it in strips"
+  not_gray        | "it isn't grayscale with black as zero"
+  bad_depth       | "its pixels aren't unsigned 8-bit or 16-bit numbers"
+  turned          | "it's tagged as rotated or mirrored; save it upright"
+}
+
+table Tag           | number: u16 {
+  width             | 256
+  height            | 257
+  bits_per_sample   | 258
+  compression       | 259
+  photometric       | 262
+  strip_offsets     | 273
+  orientation       | 274
+  samples_per_pixel | 277
+  rows_per_strip    | 278
+  strip_byte_counts | 279
+  tile_width        | 322
+  sample_format     | 339
+}
+
+const short_type = 3
+const long_type = 4
+const entry_bytes = 12
+const black_is_zero = 1
+
+// Where the rows of a file's first image are.
+pub type Layout {
+  pub readonly extent: Extent,
+  pub readonly depth: Depth,
+  rows_per_strip: Length,
+  strip_offsets: List<u32>,
+} where strip_offsets.size * i128(rows_per_strip) >= extent.height
+
+pub fn Layout.row_bytes(self) -> Size { @extent.width * @depth.bytes }
+
+pub fn Layout.row_offset(self, y: Size) -> Int {
+  require y < @extent.height
+
+  Int(@strip_offsets[y / @rows_per_strip]) + y % @rows_per_strip * @extent.width * @depth.bytes
+}
+
+// Reads a layout through `read(at, size)`, which returns none if the file ends too soon.
+pub fn read_layout<E>(file_size: Size, read: fn(Int, Int) -> List<u8>? fails E) -> Layout {
+  tags = read_tags(file_size, read)
+  if tags.number(:compression, default: 1) != 1 { fail Problem.compressed }
+  if tags.values.has(:tile_width) { fail Problem.tiled }
+  if tags.number(:samples_per_pixel, default: 1) != 1 { fail Problem.not_gray }
+  if tags.number(:photometric) != black_is_zero { fail Problem.not_gray }
+  if tags.number(:sample_format, default: 1) != 1 { fail Problem.bad_depth }
+  if tags.number(:orientation, default: 1) != 1 { fail Problem.turned }
+  depth: Depth = match tags.number(:bits_per_sample, default: 1) {
+    8 => :eight
+    16 => if tags.order == :little { :sixteen_little } else { :sixteen_big }
+    else => fail Problem.bad_depth
+  }
+
+  width = Length.of(tags.number(:width)) else fail Problem.damaged
+  height = Length.of(tags.number(:height)) else fail Problem.damaged
+
+  // Strips may overlap, so without this a tiny file could ask for gigabytes of memory.
+  if i128(width) * height * depth.bytes > min(file_size, max_bytes) { fail Problem.truncated }
+
+  rows_per_strip =
+    Length.of(tags.number(:rows_per_strip, default: max_bytes)) else fail Problem.damaged
+
+  offsets = tags.values.get(:strip_offsets) else fail Problem.damaged
+  sizes = tags.values.get(:strip_byte_counts) else fail Problem.damaged
+  if offsets.size != height.ceil_div(rows_per_strip) or sizes.size != offsets.size {
+    fail Problem.damaged
+  }
+
+  for strip, offset in offsets {
+    rows = min(rows_per_strip, height - strip * rows_per_strip)
+    needed = rows * width * depth.bytes
+    if sizes[strip] < needed { fail Problem.damaged }
+    if offset + needed > file_size { fail Problem.truncated }
+  }
+
+  Layout { extent: Extent { width, height }, depth, rows_per_strip, strip_offsets: offsets }
+}
+
+// The tags of the first image that this module knows.
+type Tags { order: ByteOrder, values: Map<Tag, List<u32>> }
+
+fn Tags.number(self, tag: Tag, default: u32? = none) -> u32 {
+  values = @values.get(tag) else return default else fail Problem.damaged
+  values.first() else fail Problem.damaged
+}
+
+fn read_tags<E>(file_size: Size, read: fn(Int, Int) -> List<u8>? fails E) -> Tags {
+  header = read(0, 8) else fail Problem.not_tiff
+  order: ByteOrder = match header[..] {
+    ['I', 'I', 42, 0, ..] => :little
+    ['M', 'M', 0, 42, ..] => :big
+    ['I', 'I', 43, 0, ..] | ['M', 'M', 0, 43, ..] => fail Problem.big_tiff
+    else => fail Problem.not_tiff
+  }
+
+  directory = Int(long_at(header, 4, order))
+  count = short_at(read(directory, 2) else fail Problem.truncated, 0, order)
+  entries = read(directory + 2, Int(count) * entry_bytes) else fail Problem.truncated
+  var values = Map<Tag, List<u32>>()
+  for entry in entries.chunks(entry_bytes) {
+    number = short_at(entry, 0, order)
+    tag = Tag.all.first_where(tag => tag.number == number) else continue
+    if values.has(tag) { fail Problem.damaged }
+    values[tag] = read_values(entry, order, file_size, read)
+  }
+
+  Tags { order, values }
+}
+
+// An entry holds its values if they fit in its last four bytes, and otherwise their offset.
+fn read_values<E>(
+  entry: [u8],
+  order: ByteOrder,
+  file_size: Size,
+  read: fn(Int, Int) -> List<u8>? fails E,
+) -> List<u32> {
+  value_bytes = match short_at(entry, 2, order) {
+    tiff.short_type => 2
+    tiff.long_type => 4
+    else => fail Problem.damaged
+  }
+
+  size = Int(long_at(entry, 4, order)) * value_bytes
+  if size > file_size { fail Problem.truncated }
+  found = if size <= 4 {
+    entry.slice(8, 8 + size).map(bytes => copy bytes)
+  } else {
+    read(long_at(entry, 8, order), size)
+  }
+
+  bytes = found else fail Problem.truncated
+  bytes.chunks(value_bytes).map(value => {
+    if value_bytes == 2 { u32(short_at(value, 0, order)) } else { long_at(value, 0, order) }
+  })
+}
+
+fn short_at(bytes: [u8], at: Int, order: ByteOrder) -> u16 {
+  (if order == :little { bytes.le16(at) } else { bytes.be16(at) }) else fail Problem.truncated
+}
+
+fn long_at(bytes: [u8], at: Int, order: ByteOrder) -> u32 {
+  (if order == :little { bytes.le32(at) } else { bytes.be32(at) }) else fail Problem.truncated
+}
+
+pub simd fn decode_row(bytes: [u8], depth: Depth, edit row: [u16]) {
+  require bytes.size == row.size * depth.bytes
+
+  match depth {
+    :eight => for x in 0..row.size { row[x] = bytes[x] }
+    :sixteen_little => for x in 0..row.size { row[x] = bytes.load_le16(2 * x) }
+    :sixteen_big => for x in 0..row.size { row[x] = bytes.load_be16(2 * x) }
+  }
+}
