@@ -1,4 +1,4 @@
-// Finds and decodes the rows of an uncompressed grayscale TIFF.
+// Finds and decodes the rows of an uncompressed grayscale TIFF, and writes the headers of new ones.
 must not panic
 
 import cursor { ByteOrder }
@@ -44,6 +44,7 @@ table Tag           | number: u16 {
   samples_per_pixel | 277
   rows_per_strip    | 278
   strip_byte_counts | 279
+  color_map         | 320
   tile_width        | 322
   sample_format     | 339
 }
@@ -52,6 +53,7 @@ const short_type = 3
 const long_type = 4
 const entry_bytes = 12
 const black_is_zero = 1
+const palette_color = 3
 
 // Where the rows of a file's first image are.
 pub type Layout {
@@ -184,3 +186,65 @@ pub simd fn decode_row(bytes: [u8], depth: Depth, edit row: [u16]) {
     :sixteen_big => for x in 0..row.size { row[x] = bytes.load_be16(2 * x) }
   }
 }
+
+pub data Color { red: u8, green: u8, blue: u8 }
+pub type Palette = [Color; 256]
+
+// The start of a file whose pixels follow it, row by row, as one byte each.
+pub fn palette_header(extent: Extent, palette: Palette) -> List<u8> {
+  // The color map has all the reds, then the greens, then the blues, at 16 bits each.
+  var color_map = List<u8>()
+  color_map.put_le16s(palette, color => u16(color.red) * 257)
+  color_map.put_le16s(palette, color => u16(color.green) * 257)
+  color_map.put_le16s(palette, color => u16(color.blue) * 257)
+  header(extent, :eight, color_map)
+}
+
+// The start of a grayscale file whose pixels follow it, row by row, as little-endian u16s.
+pub fn gray_header(extent: Extent) -> List<u8> {
+  require extent.width * extent.height <= max_bytes / 2
+
+  header(extent, :sixteen_little, [])
+}
+
+// Every header leaves this much room for its directory, so the other offsets are constant.
+const directory_end = 256
+
+fn header(extent: Extent, depth: Depth, color_map: [u8]) -> List<u8> {
+  require extent.width * extent.height * depth.bytes <= max_bytes, color_map.size <= 1536
+
+  is_gray = color_map.is_empty()
+  var entries: List<Entry> = [
+    Entry { tag: :width, kind: long_type, value: u32(extent.width) },
+    Entry { tag: :height, kind: long_type, value: u32(extent.height) },
+    Entry { tag: :bits_per_sample, value: 8 * u32(depth.bytes) },
+    Entry { tag: :compression, value: 1 },
+    Entry { tag: :photometric, value: if is_gray { black_is_zero } else { palette_color } },
+    Entry { tag: :strip_offsets, kind: long_type, value: u32(directory_end + color_map.size) },
+    Entry { tag: :samples_per_pixel, value: 1 },
+    Entry { tag: :rows_per_strip, kind: long_type, value: u32(extent.height) },
+    Entry {
+      tag: :strip_byte_counts,
+      kind: long_type,
+      value: u32(extent.width * extent.height * depth.bytes),
+    },
+  ]
+
+  if not is_gray {
+    entries.push(Entry { tag: :color_map, count: 768, value: directory_end })
+  }
+
+  var bytes: List<u8> = ['I', 'I', 42, 0, 8, 0, 0, 0]
+  bytes.put_le16(u16(entries.size))
+  for entry in entries {
+    bytes.put_le16(entry.tag.number)
+    bytes.put_le16(entry.kind)
+    bytes.put_le32(entry.count)
+    bytes.put_le32(entry.value)
+  }
+
+  bytes.grow_to(directory_end, 0)  // The first four zeros say that no other image follows.
+  bytes + color_map
+}
+
+data Entry { tag: Tag, kind: u16 = short_type, count: u32 = 1, value: u32 }

@@ -111,3 +111,21 @@ test "a file that's cut anywhere is refused" {
   file = small().bytes()
   expect decode(file[..each(8..file.size)]) fails Problem.truncated
 }
+
+test "a gray image reads back as it was written" (values: [u16; 6]) {
+  var file = gray_header(Extent { width: 3, height: 2 })
+  file.put_le16s(values, value => value)
+  expect decode(file) == [copy values[..3], copy values[3..]]
+}
+
+test "a palette image has its colors, and its pixels right after the header" {
+  var palette: Palette = [Color { red: 0, green: 0, blue: 0 }; 256]
+  palette[1] = Color { red: 0xff, green: 0x80, blue: 0x01 }
+  file = palette_header(Extent { width: 3, height: 2 }, palette)
+  tags = read_tags(file.size, (at, size) => file.slice(at, at + size).map(part => copy part))
+  expect tags.values.keys().map(tag => tag.number).is_sorted()
+  expect tags.number(:photometric) == 3 and tags.number(:bits_per_sample) == 8
+  expect tags.number(:strip_offsets) == file.size and tags.number(:strip_byte_counts) == 6
+  colors = tags.values.get(:color_map) else panic("no color map")
+  expect colors.size == 768 and [colors[1], colors[257], colors[513]] == [0xffff, 0x8080, 0x0101]
+}
