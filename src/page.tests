@@ -1,0 +1,46 @@
+import system { FakeDisk }
+
+with Fs, Disk, FileInfo, FileControl = FakeDisk.new()
+
+fn photograph(width: tiff.Length, levels: [u16]) -> List<u8> {
+  var file = tiff.gray_header(Extent { width, height: levels.size / width })
+  file.put_le16s(levels, level => level)
+  file
+}
+
+fn save_two_bands() {
+  io.make_folders("page")
+  io.save("page/red.TIFF", photograph(2, [5, 6, 7, 8]))
+  io.save("page/blue.tif", photograph(2, [1, 2, 3, 4]))
+}
+
+test "reads the photographs in the order of their names, and no other file" {
+  save_two_bands()
+  io.save("page/._blue.tif", "junk")
+  io.save("page/samples.txt", "")
+  page = open("page")
+  expect page.band_names() == ["blue.tif", "red.TIFF"]
+  expect page.full_scales() == [65_535, 65_535]
+  expect page.row(1) == [[3, 4], [7, 8]]
+}
+
+test "refuses a single photograph" {
+  save_two_bands()
+  io.remove("page/blue.tif")
+  expect open("page") fails Problem.too_few_photographs(1)
+}
+
+test "refuses a photograph of another shape, or one that's damaged" {
+  save_two_bands()
+  io.save("page/green.tif", photograph(4, [1, 2, 3, 4]))
+  expect open("page") fails Problem.mismatched("green.tif", _, _)
+  io.save("page/green.tif", "junk")
+  expect open("page") fails Problem.unreadable("green.tif", :not_tiff)
+}
+
+test "notices a file that's cut short after it was opened" {
+  save_two_bands()
+  page = open("page")
+  io.open_to_write("page/blue.tif").resize(256 + 7)
+  expect page.row(1) fails Problem.unreadable("blue.tif", :truncated)
+}
