@@ -1,0 +1,17 @@
+test "solving undoes multiplying" (vectors: [[i8; 4]; 5], wanted: [i8; 4]) {
+  var matrix = zeros(4)
+  for i in 0..4 { matrix[i][i] = 1.0 }
+  for vector in vectors { add_square(edit matrix, vector.map(n => F64(n)), 0.5) }
+  x = wanted.map(n => F64(n))
+  product = matrix.map(row => math.dot(row, x))
+  factored = Cholesky.of(matrix) else panic("it's positive definite")
+  for i, found in factored.solve(product) { expect found.is_near(x[i], 1e-6) }
+
+  whitened = factored.whiten(product)
+  variance = variance_along(matrix, x)
+  expect math.dot(whitened, whitened).is_near(variance, 1e-9 * variance)
+}
+
+test "a matrix that can't be inverted has no factor" {
+  expect Cholesky.of([[1.0, 2.0], [2.0, each(4.0, 3.0, F64.nan())]]) is none
+}
