@@ -1,0 +1,186 @@
+// Estimates how unevenly a page was lit, from the page's own bare parchment.
+//
+// The page is surveyed in a grid of cells, and a smooth surface is fitted to the parchment's level
+// in each. A surface can't follow a blot or a stain, so correcting by it never turns one into
+// parchment.
+import arrays
+import math
+import ./matrix { Cholesky }
+import ./page { Row }
+import ./tiff { Extent, Length }
+
+pub const max_degree = 4
+
+// What to multiply a band's levels by, so that bare parchment is about 1 everywhere. It's a
+// polynomial in which `coefficients[i][j]` multiplies u^i v^j, where u and v are `position`s.
+pub data Gain { coefficients: [[F64; max_degree + 1]; max_degree + 1] }
+
+// Where the middle of a pixel is, from -1 at one edge of the page to 1 at the other.
+pub fn position(index: Size, length: Length) -> F64 { F64(2 * index + 1) / F64(length) - 1.0 }
+
+pub fn Gain.at(self, u: F64, v: F64) -> F64 {
+  polynomial(arrays.map(@coefficients, in_v => polynomial(in_v, v)), u)
+}
+
+pub fn polynomial(coefficients: [F64], x: F64) -> F64 {
+  var value = 0.0
+  for coefficient in reverse coefficients { value = value * x + coefficient }
+  value
+}
+
+// Returns a gain for each band. The parchment has to fill most of the middle of the photographs.
+pub fn estimate<E>(extent: Extent, read_row: fn(Size) -> Row fails E) -> List<Gain> {
+  cells = survey(extent, read_row)
+  var kept = middle_cells(cells), gains = List<Gain>()
+
+  // The fit grows outward from the middle, and takes in only the cells that agree with it. So it
+  // isn't drawn toward a backdrop, a ruler or a painted initial.
+  for (degree, reach) in rounds {
+    powers = powers_up_to(degree, extent)
+    gains = List.filled_by(cells[0].levels.size, band => fit(kept, band, powers))
+    limit = max(always_agrees, 3.0 * median(kept.map(cell => cell.error(gains))))
+    kept = cells.filter(cell => cell.ring <= reach and cell.error(gains) <= limit)
+  }
+
+  gains
+}
+
+// Each round fits a surface of this degree, and then chooses cells this far out for the next.
+const rounds = [
+  (0, 0.5),
+  (1, 0.5),
+  (2, 0.5),
+  (2, 0.6),
+  (2, 0.7),
+  (2, 0.8),
+  (2, 0.9),
+  (4, 1.0),
+  (4, 1.0),
+  (4, 1.0),
+  (4, 1.0),
+]
+
+const max_cells_per_side = 24
+const min_cell_pixels = 16
+const probes_per_cell_side = 12
+
+// Parchment varies by this much from place to place, so such a cell is never left out.
+const always_agrees = 0.05
+
+data Cell {
+  ring: F64,  // How far out the cell is, from 0 in the middle of the page to 1 at an edge.
+
+  // Where its bare parchment is, and the level of that in each band.
+  u: F64,
+  v: F64,
+  levels: List<F64>,
+}
+
+fn Cell.error(self, gains: [Gain]) -> F64 {
+  var worst = 0.0
+  for band, gain in gains {
+    worst = max(worst, (@levels[band] * gain.at(@u, @v) - 1.0).abs())
+  }
+
+  worst
+}
+
+fn cells_along(length: Length) -> Int { (length / min_cell_pixels).clamp(1, max_cells_per_side) }
+
+// The columns or rows to look at in one cell, which are evenly spread.
+fn probes(cell: Int, length: Length) -> List<Size> {
+  total = cells_along(length) * probes_per_cell_side
+  List.filled_by(probes_per_cell_side, i => {
+    Size((2 * (cell * probes_per_cell_side + i) + 1) * length / (2 * total))
+  })
+}
+
+fn survey<E>(extent: Extent, read_row: fn(Size) -> Row fails E) -> List<Cell> {
+  across = cells_along(extent.width)
+  down = cells_along(extent.height)
+  var cells = List<Cell>()
+  for j in 0..down {
+    var pixels = List.filled(across, List<Probe>())
+    for y in probes(j, extent.height) {
+      row = read_row(y)
+      for i in 0..across {
+        for x in probes(i, extent.width) { pixels[i].push(Probe.of(row, x, y, extent)) }
+      }
+    }
+
+    for i, found in take pixels {
+      cells.push(Cell.of(found, max(position(i, across).abs(), position(j, down).abs())))
+    }
+  }
+
+  cells
+}
+
+// A pixel's position, the logarithms of its levels, and their mean.
+data Probe { u: F64, v: F64, logs: List<F64>, brightness: F64 }
+
+fn Probe.of(row: Row, x: Size, y: Size, extent: Extent) -> Probe {
+  logs = row.map(levels => F64(max(levels[x], 1)).ln())  // Pure black has no logarithm.
+  brightness = math.sum(logs) / F64(logs.size)
+  Probe { u: position(x, extent.width), v: position(y, extent.height), logs, brightness }
+}
+
+// Ink darkens, so this looks at the brighter half of the pixels. It takes their color apart from
+// their brightness, since mottling sways the brightness far more than old ink does the color.
+fn Cell.of(take pixels: List<Probe>, ring: F64) -> Cell {
+  pixels.sort_by(pixel => pixel.brightness)
+  bright = pixels[pixels.size / 2..]
+  brightness = median(bright.map(pixel => pixel.brightness))
+  levels = List.filled_by(bright[0].logs.size, band => {
+    (brightness + median(bright.map(pixel => pixel.logs[band] - pixel.brightness))).exp()
+  })
+
+  u = median(bright.map(pixel => pixel.u))
+  v = median(bright.map(pixel => pixel.v))
+  Cell { ring, u, v, levels }
+}
+
+fn median(take values: List<F64>) -> F64 {
+  require values.size > 0
+
+  values.sort_by(value => value)
+  values[values.size / 2]
+}
+
+// The cells in the middle of the page that are about as bright as most there.
+fn middle_cells(cells: [Cell]) -> List<Cell> {
+  middle = cells.filter(cell => cell.ring <= 0.5)
+  usual = median(middle.map(cell => math.sum(cell.levels)))
+  middle.filter(cell => (math.sum(cell.levels) / usual - 1.0).abs() <= 0.25)
+}
+
+// The powers of u and v to fit. A small page has too few cells for the higher ones.
+fn powers_up_to(degree: Int, extent: Extent) -> List<(Int, Int)> {
+  var powers = List<(Int, Int)>()
+  for i in 0..=min(degree, (cells_along(extent.width) - 1) / 2) {
+    for j in 0..=min(degree - i, (cells_along(extent.height) - 1) / 2) { powers.push((i, j)) }
+  }
+
+  powers
+}
+
+// The gain that brings the cells' levels nearest to 1, by least squares.
+fn fit(cells: [Cell], band: Int, powers: [(Int, Int)]) -> Gain {
+  var products = matrix.zeros(powers.size), sums = List.filled(powers.size, 0.0)
+  for cell in cells {
+    terms = powers.map(((i, j)) => cell.levels[band] * cell.u.powi(i) * cell.v.powi(j))
+    matrix.add_square(edit products, terms, 1.0)
+    matrix.add_scaled(edit sums, terms, 1.0)
+  }
+
+  // A slight penalty on all but the constant keeps the surface tame where there are no cells.
+  for k in 1..powers.size { products[k][k] += 1e-6 * products[0][0] }
+
+  factored = Cholesky.of(products) else panic("the penalty makes it positive definite")
+  var gain = Gain { coefficients: [[0.0; max_degree + 1]; max_degree + 1] }
+  for k, coefficient in factored.solve(sums) {
+    gain.coefficients[powers[k].0][powers[k].1] = coefficient
+  }
+
+  gain
+}
