@@ -18,6 +18,9 @@ pub data Scores {
   // How far the pixel is from any mixture of parchment and the two inks. Above 1, it's something
   // else, such as a stain.
   misfit: F32,
+
+  // How near the pixel is to being too bright to trust. Above 1, it's glare.
+  glare: F32,
 }
 
 // An ink's score that's nearer to one half than this is a close call, however clean the samples.
@@ -35,8 +38,9 @@ pub fn margin_for(variance: F64, odds: F64) -> Margin {
   if margin > min_margin { margin } else { min_margin }
 }
 
-// Each test asks for evidence, so a score that isn't a number passes none and is uncertain.
-pub inline fn label_of(scores: Scores, is_glare: Bool, margins: Margins) -> Label {
+// Each label but `uncertain` needs evidence, which an ink's score that isn't a number never gives.
+pub inline fn label_of(scores: Scores, margins: Margins) -> Label {
+  spec is_glare = scores.glare > 1.0
   spec is_covered = scores.new_ink >= 0.5 + margins.new_ink
   spec is_readable =
     not is_glare and scores.new_ink <= 0.5 - margins.new_ink and scores.misfit <= 1.0
@@ -51,7 +55,7 @@ pub inline fn label_of(scores: Scores, is_glare: Bool, margins: Margins) -> Labe
   claim if result == :parchment { scores.old_ink < 0.4 and scores.new_ink < 0.4 }
 
   is_clear = (scores.new_ink <= 0.5 - margins.new_ink) & (scores.misfit <= 1.0)
-  if is_glare {
+  if scores.glare > 1.0 {
     :hidden_by_glare
   } else if scores.new_ink >= 0.5 + margins.new_ink {
     :hidden_by_new_ink

@@ -1,5 +1,6 @@
 fn label(old_ink: F32, new_ink: F32, misfit: F32) -> Label {
-  label_of(Scores { old_ink, new_ink, misfit }, false, Margins { old_ink: 0.25, new_ink: 0.125 })
+  scores = Scores { old_ink, new_ink, misfit, glare: 1.0 }
+  label_of(scores, Margins { old_ink: 0.25, new_ink: 0.125 })
 }
 
 test label {
@@ -24,7 +25,8 @@ test "a score that isn't a number is uncertain" {
 }
 
 test "glare hides a pixel whatever its scores" (scores: Scores, margins: Margins) {
-  expect label_of(scores, true, margins) == :hidden_by_glare
+  expect label_of(Scores { ..scores, glare: each(F32(1.01), F32.infinity()) }, margins)
+    == :hidden_by_glare
 }
 
 test "noisy samples widen the margin, and clean ones don't close it" {

@@ -28,6 +28,17 @@ pub fn polynomial(coefficients: [F64], x: F64) -> F64 {
   value
 }
 
+// How to turn one page's levels into shares of its bare parchment's, and which of them are glare.
+pub data Correction {
+  extent: Extent,
+  gains: List<Gain>,
+
+  // A pixel is glare if it reaches any band's clip level, or if in any band it's more than
+  // `glare_ratio` times as bright as bare parchment.
+  clip_levels: List<u16>,
+  glare_ratio: F64,
+} where clip_levels.size == gains.size
+
 // Returns a gain for each band. The parchment has to fill most of the middle of the photographs.
 pub fn estimate<E>(extent: Extent, read_row: fn(Size) -> Row fails E) -> List<Gain> {
   cells = survey(extent, read_row)

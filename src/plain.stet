@@ -1,0 +1,79 @@
+// Scores one pixel in the obvious way, in double precision. This defines what the scores are, and
+// the SIMD version is held to it, so the two must share no arithmetic.
+import ./labels { Label, Margins, Scores }
+import ./lighting { Correction }
+import ./page { Row }
+import ./weighting { Weighting }
+
+// A pixel's level in each band, as a share of bare parchment's, and its glare score.
+pub data Pixel { shares: List<F64>, glare: F64 }
+
+pub fn correct(correction: Correction, row: Row, x: Size, y: Size) -> Pixel {
+  u = lighting.position(x, correction.extent.width)
+  v = lighting.position(y, correction.extent.height)
+  var pixel = Pixel { shares: [], glare: 0.0 }
+  for band, gain in correction.gains {
+    share = F64(row[band][x]) * gain.at(u, v)
+    is_clipped = row[band][x] >= correction.clip_levels[band]
+    pixel.shares.push(share)
+    pixel.glare =
+      max(pixel.glare, if is_clipped { F64.infinity() } else { share / correction.glare_ratio })
+  }
+
+  pixel
+}
+
+pub fn score(weighting: Weighting, pixel: Pixel) -> Scores {
+  var squares = 0.0
+  for weights in weighting.misfits { squares += combine(weighting, weights, pixel).powi(2) }
+  Scores {
+    old_ink: F32(combine(weighting, weighting.old_ink.weights, pixel)),
+    new_ink: F32(combine(weighting, weighting.new_ink.weights, pixel)),
+    misfit: F32(squares.sqrt()),
+    glare: F32(pixel.glare),
+  }
+}
+
+fn combine(weighting: Weighting, weights: [F64], pixel: Pixel) -> F64 {
+  var sum = 0.0
+  for band, weight in weights {
+    sum += weight * (pixel.shares[band] - weighting.parchment[band])
+  }
+
+  sum
+}
+
+// How far a SIMD score may be from the plain one. For a score beyond 1 or -1, it's a share of that.
+pub const tolerance: F32 = 0.001
+
+pub fn is_near(fast: F32, plain: F32) -> Bool {
+  if plain > 1.0 {
+    return plain * (1.0 - tolerance) <= fast <= plain * (1.0 + tolerance)
+  }
+
+  if plain < -1.0 {
+    return plain * (1.0 + tolerance) <= fast <= plain * (1.0 - tolerance)
+  }
+
+  plain - tolerance <= fast <= plain + tolerance
+}
+
+// Under glare the other scores are never used, and have no bounds, so they aren't compared.
+pub fn agrees(fast: Scores, plain: Scores) -> Bool {
+  is_glare = fast.glare > 1.0 and plain.glare > 1.0
+  is_near(fast.glare, plain.glare)
+    and (is_glare
+      or (is_near(fast.old_ink, plain.old_ink)
+        and is_near(fast.new_ink, plain.new_ink)
+        and is_near(fast.misfit, plain.misfit)))
+}
+
+// The tolerance is too small to turn parchment into old ink or back, or to read through new ink.
+pub proof fn agreement_keeps_the_reading(fast: Scores, plain: Scores, margins: Margins) {
+  require agrees(fast, plain)
+
+  spec found = labels.label_of(fast, margins)
+  spec wanted = labels.label_of(plain, margins)
+  claim if found == :old_ink { wanted != :parchment and wanted != :hidden_by_new_ink }
+  claim if found == :parchment { wanted != :old_ink and wanted != :hidden_by_new_ink }
+}
