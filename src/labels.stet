@@ -48,20 +48,24 @@ pub inline fn label_of(scores: Scores, margins: Margins) -> Label {
   claim (result == :hidden_by_glare) == is_glare
   claim (result == :hidden_by_new_ink) == (not is_glare and is_covered)
   claim (result == :old_ink) == (is_readable and scores.old_ink >= 0.5 + margins.old_ink)
-  claim (result == :parchment) == (is_readable and scores.old_ink <= 0.5 - margins.old_ink)
+  claim (result == :parchment)
+    == (is_readable and -0.5 - margins.old_ink <= scores.old_ink <= 0.5 - margins.old_ink)
 
   // Whatever the margins, no letter is invented, overlooked, or read through the later text.
   claim if result == :old_ink { scores.old_ink > 0.6 and scores.new_ink < 0.4 }
   claim if result == :parchment { scores.old_ink < 0.4 and scores.new_ink < 0.4 }
 
   is_clear = (scores.new_ink <= 0.5 - margins.new_ink) & (scores.misfit <= 1.0)
+
+  // Far less than no old ink means something else, such as thin glare on top of new ink.
+  is_possible = scores.old_ink >= -0.5 - margins.old_ink
   if scores.glare > 1.0 {
     :hidden_by_glare
   } else if scores.new_ink >= 0.5 + margins.new_ink {
     :hidden_by_new_ink
   } else if is_clear & (scores.old_ink >= 0.5 + margins.old_ink) {
     :old_ink
-  } else if is_clear & (scores.old_ink <= 0.5 - margins.old_ink) {
+  } else if is_clear & is_possible & (scores.old_ink <= 0.5 - margins.old_ink) {
     :parchment
   } else {
     :uncertain

@@ -4,6 +4,8 @@ fn label(old_ink: F32, new_ink: F32, misfit: F32) -> Label {
 }
 
 test label {
+  -0.76, 0.0, 0.0 => :uncertain
+  -0.75, 0.0, 0.0 => :parchment
   0.0, 0.0, 0.0   => :parchment
   0.25, 0.0, 0.0  => :parchment
   0.26, 0.0, 0.0  => :uncertain

@@ -1,5 +1,5 @@
 // These tests run the real main on a simulated machine.
-import server/scenarios { CommandResult, read_file, read_file_bytes, run_command }
+import server/scenarios { CommandResult, read_file, read_file_bytes, run_command, write_file }
 
 fn with_tool(scene: fn()) { scenarios.run(main, autostart: false, scene) }
 
@@ -10,5 +10,67 @@ test "demo makes a page once, and never replaces it" with scenarios {
     expect read_file("page/samples.txt")?.lines().size == 1 + 3 * 60
     expect run_command("demo --out page")
       == CommandResult { exit_code: 3, stderr: "undertext: page: it already exists\n" }
+  })
+}
+
+fn with_page(scene: fn()) {
+  with_tool(() => {
+    expect run_command("demo --out page --width 100 --height 100") == CommandResult {}
+    scene()
+  })
+}
+
+// The pixels of a picture of that page.
+fn pixels(path: Str) -> List<u8> {
+  file = read_file_bytes(path) else panic("{path} is missing")
+  expect file.size == 256 + 1536 + 100 * 100
+  copy file.last_items(100 * 100)
+}
+
+test "each pixel has one label, and the hidden ones are never painted in" with scenarios {
+  with_page(() => {
+    expect run_command("enhance page --out found").exit_code == 0
+    given = pixels("found/labels.tif")
+    expect Set.of(given) == Set.of([u8(0), 1, 2, 3, 4])
+    for at, shown in pixels("found/enhanced.tif") {
+      expect (shown == 254) == (given[at] == 3) and (shown == 255) == (given[at] == 4)
+    }
+  })
+}
+
+test "a lower clip level or glare ratio hides more" with scenarios {
+  with_page(() => {
+    expect run_command("enhance page --out usual").exit_code == 0
+    expect run_command("enhance page --out more {each("--clip 44000", "--glare 1.1")}").exit_code
+      == 0
+    expect pixels("more/labels.tif").count(label => label == 4)
+      > pixels("usual/labels.tif").count(label => label == 4)
+  })
+}
+
+fn refusal(exit_code: u8, message: Str) -> CommandResult {
+  CommandResult { exit_code, stderr: "undertext: {message}\n" }
+}
+
+test "says what's wrong with its input, and writes nothing" with scenarios {
+  with_page(() => {
+    expect run_command("enhance page --out page") == refusal(3, "page: it already exists")
+    expect run_command("enhance nowhere --out found")
+      == refusal(2, "nowhere: no such file or folder")
+    expect run_command("enhance page --out found --glare 1").exit_code == 2
+
+    write_file("page/samples.txt", "parchment 0 0 101 1")
+    expect run_command("enhance page --out found")
+      == refusal(2, "page: samples.txt: line 1: the rectangle isn't inside the 100 x 100 page")
+
+    // These 16 pixels are in the middle of the glare.
+    write_file("page/samples.txt", "parchment 70 20 4 4")
+    expect run_command("enhance page --out found").stderr.contains("free of glare; there are 0")
+
+    write_file("page/530nm.tif", "II*")
+    expect run_command("enhance page --out found")
+      == refusal(2, "page: 530nm.tif: it isn't a TIFF file")
+
+    expect read_file_bytes("found/labels.tif") is none
   })
 }

@@ -1,0 +1,79 @@
+// The pictures that transcribers get. Each has one byte for a pixel, which picks from a palette.
+import arrays
+import ./labels { Label }
+import ./reading { Shade, darkest }
+import ./tiff { Color, Palette }
+
+// These colors stay distinct for readers with the common kinds of color blindness.
+const new_ink_color = Color { red: 134, green: 182, blue: 222 }
+const glare_color = Color { red: 176, green: 84, blue: 160 }
+const uncertain_color = Color { red: 240, green: 150, blue: 0 }
+
+// No measurement is ever drawn with these two entries of a palette.
+const new_ink_marker = 254
+const glare_marker = 255
+
+// Covers a hidden pixel with its marker. Every picture of the old text passes through this.
+inline fn marked(label: Label, visible: u8) -> u8 {
+  proved require visible <= darkest
+
+  claim (result == new_ink_marker) == (label == :hidden_by_new_ink)
+  claim (result == glare_marker) == (label == :hidden_by_glare)
+  claim if not label.is_hidden { result == visible }
+
+  if label == :hidden_by_new_ink {
+    new_ink_marker
+  } else if label == :hidden_by_glare {
+    glare_marker
+  } else {
+    visible
+  }
+}
+
+fn with_markers(color_of: fn(Int) -> Color) -> Palette {
+  arrays.filled_by(index => match index {
+    pictures.new_ink_marker => new_ink_color
+    pictures.glare_marker => glare_color
+    else => color_of(index)
+  })
+}
+
+fn gray(shade: Int) -> Color {
+  level = u8(255 - shade * 255 / darkest)
+  Color { red: level, green: level, blue: level }
+}
+
+pub fn enhanced_palette() -> Palette { with_markers(gray) }
+
+pub simd fn enhanced_row(labels: [Label], shades: [Shade], edit row: [u8]) {
+  require shades.size == labels.size, row.size == labels.size
+
+  // A hidden pixel shows only its marker, and any other shows its own shade.
+  claim every x in 0..row.size {
+    row[x] == match labels[x] {
+      :hidden_by_new_ink => new_ink_marker
+      :hidden_by_glare => glare_marker
+      :parchment | :old_ink | :uncertain => shades[x]
+    }
+  }
+
+  for x in 0..row.size { row[x] = marked(labels[x], shades[x]) }
+}
+
+pub fn labels_palette() -> Palette {
+  arrays.filled_by(index => match Label.all.get(index) {
+    some(:parchment) => gray(0)
+    some(:old_ink) | none => gray(darkest)
+    some(:uncertain) => uncertain_color
+    some(:hidden_by_new_ink) => new_ink_color
+    some(:hidden_by_glare) => glare_color
+  })
+}
+
+pub simd fn labels_row(labels: [Label], edit row: [u8]) {
+  require row.size == labels.size
+
+  claim every x in 0..row.size { row[x] == Int(labels[x]) }
+
+  for x in 0..row.size { row[x] = u8(Int(labels[x])) }
+}

@@ -1,0 +1,16 @@
+test "on the enhanced page, only hidden pixels have color" (shade: Shade) {
+  var row = List<u8>.filled(5, 0)
+  enhanced_row(Label.all, List.filled(5, shade), edit row)
+  palette = enhanced_palette()
+  expect row.map(index => palette[index])
+    == [gray(shade), gray(shade), gray(shade), new_ink_color, glare_color]
+  expect gray(0).red == 255 and gray(darkest).red == 0
+}
+
+test "each label has its documented value, and its own color" {
+  var row = List<u8>.filled(5, 9)
+  labels_row([:parchment, :old_ink, :uncertain, :hidden_by_new_ink, :hidden_by_glare], edit row)
+  expect row == [0, 1, 2, 3, 4]
+  expect copy labels_palette()[..5]
+    == [gray(0), gray(darkest), uncertain_color, new_ink_color, glare_color]
+}

@@ -1,0 +1,53 @@
+import io
+import system { FakeDisk }
+import unix
+import ./demo/demo
+import ./demo/scene { Scene, Truth }
+import ./labels { Label }
+
+with Fs, Disk, FileInfo, FileControl = FakeDisk.new(), Process = unix.FakeProcess.new()
+
+// The share of the pixels of some sort that got a label. The made-up page's truth says which.
+fn share(scene: Scene, found: Reading, label: Label, is_of_sort: fn(Truth) -> Bool) -> F64 {
+  var total = 0, labeled = 0
+  for at, given in found.labels {
+    if is_of_sort(scene.truth(at % scene.extent.width, at / scene.extent.width)) {
+      total += 1
+      labeled += Int(given == label)
+    }
+  }
+
+  F64(labeled) / F64(total)
+}
+
+test "the labels of a made-up page match its truth" {
+  set_time_limit(120s)
+  demo.save("page", 230, 180)
+  opened = page.open("page")
+  correction = correction_for(opened, Glare { ratio: 1.5, clip_level: none })
+  marked = samples.parse(io.read_text("page/samples.txt"), opened.extent)
+  found = read_page(opened, correction, learn(opened, correction, marked))
+  made = Scene(opened.extent)
+  expect found.labels.size == 230 * 180
+
+  expect share(made, found, :parchment, truth => truth == scene.pure(:parchment)) > 0.99
+  expect share(made, found, :old_ink, truth => truth == scene.pure(:old_ink)) > 0.99
+  expect share(made, found, :hidden_by_glare, truth => truth.glare > 0.3 + 0.2 * truth.new_ink)
+    == 1.0
+  expect share(made, found, :hidden_by_glare, truth => truth.glare == 0.0) == 0.0
+  expect share(made, found, :hidden_by_new_ink, truth => truth.new_ink > 0.9 and truth.glare == 0.0)
+    == 1.0
+  expect share(made, found, :hidden_by_new_ink, truth => truth.new_ink == 0.0) == 0.0
+
+  // Thin glare on black ink is no brighter than parchment, but it mustn't pass for parchment.
+  expect share(made, found, :parchment, truth => truth.glare > 0.3 or truth.new_ink > 0.9) == 0.0
+
+  // No letter is invented, whether from a stain, the rim of the glare or a later stroke's edge.
+  expect share(made, found, :old_ink, truth => truth.old_ink == 0.0) == 0.0
+  expect share(made, found, :uncertain, truth => truth.stain == 1.0 and truth.new_ink == 0.0) == 1.0
+
+  // The margin is about one spread here, so two thirds of half-faded ink should fall within it.
+  expect share(made, found, :uncertain, truth => {
+    truth == Truth { ..scene.pure(:old_ink), old_ink: 0.5 }
+  }).is_near(0.67, 0.07)
+}
