@@ -1,11 +1,13 @@
 import cli
 import io
 import system
+import ./areas { Tiles }
 import ./demo/demo
 import ./page
 import ./results
 import ./samples
 import ./stages { Glare }
+import ./tiff
 import ./weighting { Weighting }
 
 // Brings out the erased writing beneath a manuscript's later text.
@@ -17,6 +19,7 @@ data Enhance {
   out: cli.File,            // the folder to create
   glare: GlareRatio = 1.5,  // how many times as bright as parchment is glare
   clip: ClipLevel?,         // the level at which the camera clips, such as 4095
+  tile: tiff.Length = 32,   // the side of the squares that make up uncertain areas
 }
 
 // The SIMD scores' tolerance relies on the upper limit.
@@ -32,7 +35,7 @@ data Demo {
 Command is cli.Cli
 
 Enhance is cli.Cli {
-  out as "--out FOLDER", glare as "--glare RATIO", clip as "--clip LEVEL"
+  out as "--out FOLDER", glare as "--glare RATIO", clip as "--clip LEVEL", tile as "--tile PIXELS"
 }
 
 Demo is cli.Cli { out as "--out FOLDER" }
@@ -54,7 +57,8 @@ fn enhance(folder: cli.File, options: Enhance) {
     stages.correction_for(opened, Glare { ratio: options.glare, clip_level: options.clip })
   learned = stages.learn(opened, correction, marked)
   found = stages.read_page(opened, correction, learned)
-  results.save(options.out.path(), opened.extent, found) catch e {
+  tiles = Tiles.of(found.labels, opened.extent, options.tile)
+  results.save(options.out.path(), opened.extent, found, tiles) catch e {
     fail not_written(options.out, "{e}")
   }
 }

@@ -32,9 +32,29 @@ test "each pixel has one label, and the hidden ones are never painted in" with s
     expect run_command("enhance page --out found").exit_code == 0
     given = pixels("found/labels.tif")
     expect Set.of(given) == Set.of([u8(0), 1, 2, 3, 4])
-    for at, shown in pixels("found/enhanced.tif") {
+    for at, shown in pixels(each("found/enhanced.tif", "found/review.tif")) {
       expect (shown == 254) == (given[at] == 3) and (shown == 255) == (given[at] == 4)
     }
+  })
+}
+
+test "the faded corner and the stain are listed as uncertain, and the clear one isn't"
+    with scenarios {
+  with_page(() => {
+    expect run_command("enhance page --out found --tile 10").exit_code == 0
+    listed = read_file("found/uncertain.csv") else panic("there's no list")
+    expect listed.starts_with("x,y,width,height,uncertain_pixels,visible_pixels\n")
+    expect is_listed(listed, 15, 75) and is_listed(listed, 80, 75) and not is_listed(listed, 5, 5)
+  })
+}
+
+fn is_listed(csv: Str, x: Int, y: Int) -> Bool {
+  csv.lines()[1..].any(line => {
+    [left, top, width, height, _, _] = line.split(',').filter_map(cell => cell.to_int()) else {
+      panic("a malformed row")
+    }
+
+    left <= x < left + width and top <= y < top + height
   })
 }
 

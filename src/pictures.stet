@@ -2,11 +2,11 @@
 import arrays
 import ./labels { Label }
 import ./reading { Shade, darkest }
-import ./tiff { Color, Palette }
+import ./tiff { Color, Length, Palette }
 
 // These colors stay distinct for readers with the common kinds of color blindness.
 const new_ink_color = Color { red: 134, green: 182, blue: 222 }
-const glare_color = Color { red: 176, green: 84, blue: 160 }
+const glare_color = Color { red: 204, green: 140, blue: 180 }
 const uncertain_color = Color { red: 240, green: 150, blue: 0 }
 
 // No measurement is ever drawn with these two entries of a palette.
@@ -58,6 +58,66 @@ pub simd fn enhanced_row(labels: [Label], shades: [Shade], edit row: [u8]) {
   }
 
   for x in 0..row.size { row[x] = marked(labels[x], shades[x]) }
+}
+
+// The review page has three runs of shades in its palette: plain, in a doubtful tile, and
+// uncertain.
+const review_shades = 84
+const doubt_color = Color { red: 255, green: 240, blue: 170 }
+
+pub fn review_palette() -> Palette {
+  with_markers(index => {
+    plain = gray(index % review_shades * darkest / (review_shades - 1))
+    match index / review_shades {
+      0 => plain
+      1 => tinted(doubt_color, plain.red)
+      else => tinted(uncertain_color, plain.red / 2 + 128)  // Even the darkest stays orange.
+    }
+  })
+}
+
+fn tinted(color: Color, level: u8) -> Color {
+  [red, green, blue] =
+    arrays.map([color.red, color.green, color.blue], part => { u8(Int(part) * level / 255) })
+
+  Color { red, green, blue }
+}
+
+// `doubts` says of each `side` pixels in turn whether they're in a doubtful tile.
+pub simd fn review_row(
+  labels: [Label],
+  shades: [Shade],
+  doubts: [Bool],
+  side: Length,
+  edit row: [u8],
+) {
+  require shades.size == labels.size,
+    row.size == labels.size,
+    doubts.size == row.size.ceil_div(side)
+
+  for i, is_doubtful in doubts {
+    review_part(
+      labels.chunk_up_to(i, side),
+      shades.chunk_up_to(i, side),
+      is_doubtful,
+      edit row.chunk_up_to(i, side),
+    )
+  }
+}
+
+inline fn review_part(labels: [Label], shades: [Shade], is_doubtful: Bool, edit row: [u8]) {
+  require shades.size == labels.size, row.size == labels.size
+
+  for x in 0..row.size { row[x] = review_index(labels[x], shades[x], is_doubtful) }
+}
+
+inline fn review_index(label: Label, shade: Shade, is_doubtful: Bool) -> u8 {
+  claim (result == new_ink_marker) == (label == :hidden_by_new_ink)
+  claim (result == glare_marker) == (label == :hidden_by_glare)
+  claim (result / review_shades == 2) == (label == :uncertain)
+
+  run: u16 = if label == :uncertain { 2 } else if is_doubtful { 1 } else { 0 }
+  marked(label, u8(run * review_shades + u16(shade) * review_shades / 256))
 }
 
 pub fn labels_palette() -> Palette {

@@ -14,3 +14,12 @@ test "each label has its documented value, and its own color" {
   expect copy labels_palette()[..5]
     == [gray(0), gray(darkest), uncertain_color, new_ink_color, glare_color]
 }
+
+test "the review page tints doubtful tiles and uncertain pixels, but never a marker" {
+  var row = List<u8>.filled(9, 0)
+  review_row(Label.all + Label.all[1..], List.filled(9, 0), [false, true], 5, edit row)
+  palette = review_palette()
+  marks: List<Color> = [uncertain_color, new_ink_color, glare_color]
+  expect row.map(index => palette[index]) == [gray(0), gray(0)] + marks + [doubt_color] + marks
+  expect palette[review_index(:old_ink, darkest, false)] == gray(darkest)
+}

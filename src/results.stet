@@ -2,6 +2,7 @@
 import error
 import file_trees { TreeWriter }
 import system
+import ./areas { Tiles }
 import ./pictures
 import ./reading { Reading }
 import ./tiff { Extent, Palette }
@@ -12,7 +13,7 @@ pub fn save_folder(folder: Path, fill: fn(edit TreeWriter) fails error.Error) {
   file_trees.save_tree_with(folder, options, fill)
 }
 
-pub fn save(folder: Path, extent: Extent, found: Reading) {
+pub fn save(folder: Path, extent: Extent, found: Reading, tiles: Tiles) {
   require found.labels.size == extent.width * extent.height
 
   width = extent.width
@@ -21,9 +22,16 @@ pub fn save(folder: Path, extent: Extent, found: Reading) {
       pictures.enhanced_row(found.labels.chunk(y, width), found.shades.chunk(y, width), edit row)
     })
 
+    add_picture(edit writer, "review.tif", extent, pictures.review_palette(), (y, edit row) => {
+      (labels, shades) = (found.labels.chunk(y, width), found.shades.chunk(y, width))
+      pictures.review_row(labels, shades, tiles.doubts_along(y), tiles.side, edit row)
+    })
+
     add_picture(edit writer, "labels.tif", extent, pictures.labels_palette(), (y, edit row) => {
       pictures.labels_row(found.labels.chunk(y, width), edit row)
     })
+
+    writer.add_file("uncertain.csv", fill: add => add(areas.to_csv(tiles.areas())))
   })
 }
 

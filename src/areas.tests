@@ -1,0 +1,68 @@
+import sim
+
+table label_for(symbol: u8) -> Label {
+  '?'  => :uncertain
+  '#'  => :hidden_by_new_ink
+  '*'  => :hidden_by_glare
+  'o'  => :old_ink
+  else => :parchment
+}
+
+fn csv_rows(picture: [Str], side: Length) -> List<Text> {
+  extent = Extent { width: picture[0].size, height: picture.size }
+  tiles = Tiles.of(picture.join("").bytes.map(label_for), extent, side)
+  to_csv(tiles.areas()).lines()[1..].map(line => Text(line))
+}
+
+test "tiles that share a side are joined, and those at the edge are cut to the page" {
+  picture = [
+    "?...?..",
+    "..?....",
+    "......?",
+    "?.....#",
+    "..oo.**",
+  ]
+
+  expect csv_rows(picture, 2) == ["0,0,6,4,4,16", "6,2,1,2,1,1"]
+}
+
+test "a sprinkling of uncertain pixels raises no doubt" {
+  expect csv_rows(["?................"], 17) == []
+  expect csv_rows(["?...............#"], 17) == ["0,0,17,1,1,16"]
+  expect csv_rows(["***", "###", "###"], 3) == []
+}
+
+test "the edge of a clear stroke raises no doubt, but a faded stroke does" {
+  expect csv_rows([".?ooo?."], 7) == []
+  expect csv_rows([".?o?o.."], 7) == ["0,0,7,1,2,7"]
+}
+
+test "the areas hold every doubtful tile exactly once" (size_hint: u8) {
+  extent = Extent { width: 1 + Sim.below(14), height: 1 + Sim.below(14) }
+  side = 1 + Int(size_hint) % 5
+  given =
+    List.filled_by(extent.width * extent.height, _ => label_for(sim.one_of("?#*o.....".bytes)))
+  tiles = Tiles.of(given, extent, side)
+  found = tiles.areas()
+  var uncertain_in_doubt = 0
+  for at, label in given {
+    (x, y) = (at % extent.width, at / extent.width)
+    var uncertain = 0, sure = 0, visible = 0
+    for other, near in given {
+      if (other % extent.width / side, other / extent.width / side) == (x / side, y / side) {
+        uncertain += Int(near == :uncertain)
+        sure += Int(near == :old_ink)
+        visible += Int(near is :parchment | :old_ink | :uncertain)
+      }
+    }
+
+    is_doubtful = uncertain >= max(sure, 1) and F64(uncertain) / F64(visible) >= 0.0625
+    expect tiles.doubts_along(y)[x / side] == is_doubtful
+    if is_doubtful {
+      expect found.any(area => area.left <= x < area.right and area.top <= y < area.bottom)
+      uncertain_in_doubt += Int(label == :uncertain)
+    }
+  }
+
+  expect found.sum(area => area.counts.uncertain) == uncertain_in_doubt
+}
