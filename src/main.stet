@@ -20,6 +20,7 @@ data Enhance {
   glare: GlareRatio = 1.5,  // how many times as bright as parchment is glare
   clip: ClipLevel?,         // the level at which the camera clips, such as 4095
   tile: tiff.Length = 32,   // the side of the squares that make up uncertain areas
+  verify: Bool,             // compare every SIMD score with the plain version's
 }
 
 // The SIMD scores' tolerance relies on the upper limit.
@@ -41,6 +42,7 @@ Enhance is cli.Cli {
 Demo is cli.Cli { out as "--out FOLDER" }
 
 table Exit    | code: u8 {
+  inaccurate  | 1
   bad_input   | 2
   not_written | 3
 }
@@ -56,7 +58,8 @@ fn enhance(folder: cli.File, options: Enhance) {
   correction =
     stages.correction_for(opened, Glare { ratio: options.glare, clip_level: options.clip })
   learned = stages.learn(opened, correction, marked)
-  found = stages.read_page(opened, correction, learned)
+  checking: stages.Checking = if options.verify { :every_pixel } else { :some_pixels }
+  found = stages.read_page(opened, correction, learned, checking)
   tiles = Tiles.of(found.labels, opened.extent, options.tile)
   results.save(options.out.path(), opened.extent, found, tiles) catch e {
     fail not_written(options.out, "{e}")
@@ -74,6 +77,10 @@ fn run(command: Command) {
     :enhance(folder, options) => enhance(folder, options) catch e {
       fail match e {
         Failure(failure) => failure
+        stages.Disagreement(pixel) => Failure {
+          exit: :inaccurate,
+          message: "the SIMD scores at {pixel.x} {pixel.y} are too far from the plain version's",
+        }
         io.Error(error) => bad_input(error.unquoted())
         page.Problem(problem) => bad_input("{folder.text()}: {problem.message()}")
         samples.Problem(problem) => bad_input("{folder.text()}: samples.txt: {problem.message()}")

@@ -29,7 +29,7 @@ fn pixels(path: Str) -> List<u8> {
 
 test "each pixel has one label, and the hidden ones are never painted in" with scenarios {
   with_page(() => {
-    expect run_command("enhance page --out found").exit_code == 0
+    expect run_command("enhance page --out found --verify").exit_code == 0
     given = pixels("found/labels.tif")
     expect Set.of(given) == Set.of([u8(0), 1, 2, 3, 4])
     for at, shown in pixels(each("found/enhanced.tif", "found/review.tif")) {

@@ -38,22 +38,48 @@ pub fn learn(page: Page, correction: Correction, marked: [Sample]) -> Weighting 
 // Each core takes this many rows at a time.
 const strip_rows = 64
 
-pub fn read_page(page: Page, correction: Correction, learned: Weighting) -> Reading {
+// How many of the SIMD scores to compare with the plain version's. A prime stride tries every lane.
+pub table Checking | stride: Int {
+  every_pixel      | 1
+  some_pixels      | 1021
+}
+
+pub data Disagreement { x: Int, y: Int }
+
+pub fn read_page(
+  page: Page,
+  correction: Correction,
+  learned: Weighting,
+  checking: Checking,
+) -> Reading {
   tops = List.filled_by(page.extent.height.ceil_div(strip_rows), i => i * strip_rows)
   cores.fold(
     tops,
     :in_order,
     Reading(),
-    top => read_strip(page, correction, learned, top),
+    top => read_strip(page, correction, learned, checking, top),
     (edit whole, take strip) => whole.append(strip),
   )
 }
 
-fn read_strip(page: Page, correction: Correction, learned: Weighting, top: Size) -> Reading {
+fn read_strip(
+  page: Page,
+  correction: Correction,
+  learned: Weighting,
+  checking: Checking,
+  top: Size,
+) -> Reading {
   margins = learned.margins()
   var scorer = Scorer(correction, learned), strip = Reading()
   page.each_row(top, min(top + strip_rows, page.extent.height), (y, row) => {
     scorer.score(row, y)
+    for x in (-y * page.extent.width).floor_mod(
+      checking.stride
+    )..page.extent.width by checking.stride {
+      wanted = plain.score(learned, plain.correct(correction, row, x, y))
+      if not plain.agrees(scorer.scores.at(x), wanted) { fail Disagreement { x, y } }
+    }
+
     strip.add_row(scorer.scores, page.extent.width, margins)
   })
 

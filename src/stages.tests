@@ -26,7 +26,7 @@ test "the labels of a made-up page match its truth" {
   opened = page.open("page")
   correction = correction_for(opened, Glare { ratio: 1.5, clip_level: none })
   marked = samples.parse(io.read_text("page/samples.txt"), opened.extent)
-  found = read_page(opened, correction, learn(opened, correction, marked))
+  found = read_page(opened, correction, learn(opened, correction, marked), :every_pixel)
   made = Scene(opened.extent)
   expect found.labels.size == 230 * 180
 
@@ -50,4 +50,18 @@ test "the labels of a made-up page match its truth" {
   expect share(made, found, :uncertain, truth => {
     truth == Truth { ..scene.pure(:old_ink), old_ink: 0.5 }
   }).is_near(0.67, 0.07)
+}
+
+test "scores that single precision can't hold to the tolerance are refused" {
+  demo.save("page", 100, 100)
+  io.copy_file("page/365nm.tif", "page/420nm.tif")
+  opened = page.open("page")
+  correction = correction_for(opened, Glare { ratio: 1.5, clip_level: none })
+  marked = samples.parse(io.read_text("page/samples.txt"), opened.extent)
+  var learned = learn(opened, correction, marked)
+
+  // These cancel, since the two bands are the same, but they magnify each rounding.
+  learned.old_ink.weights[0] += 1e9
+  learned.old_ink.weights[1] -= 1e9
+  expect read_page(opened, correction, learned, each(Checking.all)) fails Disagreement { .. }
 }
