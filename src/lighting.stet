@@ -46,37 +46,40 @@ pub fn estimate<E>(extent: Extent, read_row: fn(Size) -> Row fails E) -> List<Ga
 
   // The fit grows outward from the middle, and takes in only the cells that agree with it. So it
   // isn't drawn toward a backdrop, a ruler or a painted initial.
-  for (degree, reach) in rounds {
-    powers = powers_up_to(degree, extent)
+  for round in Round.all {
+    powers = powers_for(kept.size, round.degree, extent)
     gains = List.filled_by(cells[0].levels.size, band => fit(kept, band, powers))
-    limit = max(always_agrees, 3.0 * median(kept.map(cell => cell.error(gains))))
-    kept = cells.filter(cell => cell.ring <= reach and cell.error(gains) <= limit)
+    limit = max(round.allowed_error, 3.0 * median(kept.map(cell => cell.error(gains))))
+    kept = cells.filter(cell => cell.ring <= round.reach and cell.error(gains) <= limit)
   }
 
   gains
 }
 
-// Each round fits a surface of this degree, and then chooses cells this far out for the next.
-const rounds = [
-  (0, 0.5),
-  (1, 0.5),
-  (2, 0.5),
-  (2, 0.6),
-  (2, 0.7),
-  (2, 0.8),
-  (2, 0.9),
-  (4, 1.0),
-  (4, 1.0),
-  (4, 1.0),
-  (4, 1.0),
-]
+// Each round fits a surface, and then chooses the cells for the next: those within its reach whose
+// error is allowed, or is usual. It's lenient while it grows, since a surface is only a rough guide
+// beyond the cells that it was fitted to.
+table Round | degree: Int | reach: F64 | allowed_error: F64 {
+  level     | 0           | 0.5        | 0.2
+  middle    | 2           | 0.6        | 0.2
+  inner     | 2           | 0.7        | 0.2
+  outer     | 2           | 0.8        | 0.2
+  margins   | 2           | 0.9        | 0.2
+  edges     | 2           | 1.0        | 0.2
+  corners   | 4           | 1.0        | 0.2
+  trim      | 4           | 1.0        | 0.1
+  trim_more | 4           | 1.0        | 0.05
+  settle    | 4           | 1.0        | 0.05
+  last      | 4           | 1.0        | 0.05
+}
 
 const max_cells_per_side = 24
 const min_cell_pixels = 16
 const probes_per_cell_side = 12
 
-// Parchment varies by this much from place to place, so such a cell is never left out.
-const always_agrees = 0.05
+// With fewer cells than this for each coefficient, a surface follows the mottling and swings
+// wildly.
+const cells_per_coefficient = 4
 
 data Cell {
   ring: F64,  // How far out the cell is, from 0 in the middle of the page to 1 at an edge.
@@ -165,7 +168,16 @@ fn middle_cells(cells: [Cell]) -> List<Cell> {
   middle.filter(cell => (math.sum(cell.levels) / usual - 1.0).abs() <= 0.25)
 }
 
-// The powers of u and v to fit. A small page has too few cells for the higher ones.
+// The powers of u and v to fit, up to the highest degree that there are enough cells for.
+fn powers_for(cells: Size, highest: Int, extent: Extent) -> List<(Int, Int)> {
+  for degree in reverse 1..=highest {
+    powers = powers_up_to(degree, extent)
+    if powers.size * cells_per_coefficient <= cells { return powers }
+  }
+
+  [(0, 0)]
+}
+
 fn powers_up_to(degree: Int, extent: Extent) -> List<(Int, Int)> {
   var powers = List<(Int, Int)>()
   for i in 0..=min(degree, (cells_along(extent.width) - 1) / 2) {

@@ -3,10 +3,13 @@ import io
 import system
 import ./areas { Tiles }
 import ./demo/demo
-import ./page
-import ./results
+import ./lighting { Correction }
+import ./page { Page }
+import ./reading { Reading }
+import ./results { Results }
 import ./samples
-import ./stages { Glare }
+import ./stages { Checking, Glare }
+import ./summary
 import ./tiff
 import ./weighting { Weighting }
 
@@ -17,6 +20,7 @@ type Command =
 
 data Enhance {
   out: cli.File,            // the folder to create
+  learn_from: cli.File?,    // use the samples that were marked on another page
   glare: GlareRatio = 1.5,  // how many times as bright as parchment is glare
   clip: ClipLevel?,         // the level at which the camera clips, such as 4095
   tile: tiff.Length = 32,   // the side of the squares that make up uncertain areas
@@ -36,7 +40,11 @@ data Demo {
 Command is cli.Cli
 
 Enhance is cli.Cli {
-  out as "--out FOLDER", glare as "--glare RATIO", clip as "--clip LEVEL", tile as "--tile PIXELS"
+  out as "--out FOLDER",
+  learn_from as "--learn-from PAGE",
+  glare as "--glare RATIO",
+  clip as "--clip LEVEL",
+  tile as "--tile PIXELS"
 }
 
 Demo is cli.Cli { out as "--out FOLDER" }
@@ -49,44 +57,98 @@ table Exit    | code: u8 {
 
 data Failure { exit: Exit, message: Text }
 
-fn enhance(folder: cli.File, options: Enhance) {
-  // Saving checks this too, but only after all the work.
-  if io.exists(options.out.path()) { fail not_written(options.out, "it already exists") }
+fn bad_input(folder: cli.File, reason: Str) -> Failure {
+  Failure { exit: :bad_input, message: "{folder.text()}: {reason}" }
+}
 
-  opened = page.open(folder.path())
-  marked = samples.parse(io.read_text("{folder.path()}/samples.txt"), opened.extent)
-  correction =
-    stages.correction_for(opened, Glare { ratio: options.glare, clip_level: options.clip })
-  learned = stages.learn(opened, correction, marked)
-  checking: stages.Checking = if options.verify { :every_pixel } else { :some_pixels }
-  found = stages.read_page(opened, correction, learned, checking)
-  tiles = Tiles.of(found.labels, opened.extent, options.tile)
-  results.save(options.out.path(), opened.extent, found, tiles) catch e {
-    fail not_written(options.out, "{e}")
-  }
+fn unreadable(error: io.Error) -> Failure {
+  Failure { exit: :bad_input, message: error.unquoted() }
 }
 
 fn not_written(out: cli.File, reason: Str) -> Failure {
   Failure { exit: :not_written, message: "{out.text()}: {reason}" }
 }
 
-fn bad_input(take message: Text) -> Failure { Failure { exit: :bad_input, message } }
+// A page whose lighting has been estimated, and the folder to name in messages about it.
+type Surveyed { folder: cli.File, page: Page, correction: Correction }
+
+fn survey(folder: cli.File, glare: Glare) -> Surveyed {
+  {
+    opened = page.open(folder.path())
+    correction = stages.correction_for(opened, glare)
+    Surveyed { folder, page: opened, correction }
+  } catch e {
+    fail match e {
+      io.Error(error) => unreadable(error)
+      page.Problem(problem) => bad_input(folder, problem.message())
+    }
+  }
+}
+
+fn Surveyed.learn(self) -> Weighting {
+  {
+    marked = samples.parse(io.read_text("{@folder.path()}/samples.txt"), @page.extent)
+    stages.learn(@page, @correction, marked)
+  } catch e {
+    fail match e {
+      io.Error(error) => unreadable(error)
+      page.Problem(problem) => bad_input(@folder, problem.message())
+      samples.Problem(problem) => bad_input(@folder, "samples.txt: {problem.message()}")
+      weighting.Problem(problem) => bad_input(@folder, "samples.txt: {problem.message()}")
+    }
+  }
+}
+
+fn Surveyed.read(self, learned: Weighting, checking: Checking) -> Reading {
+  stages.read_page(@page, @correction, learned, checking) catch e {
+    fail match e {
+      io.Error(error) => unreadable(error)
+      page.Problem(problem) => bad_input(@folder, problem.message())
+      stages.Disagreement(pixel) => Failure {
+        exit: :inaccurate,
+        message: "the SIMD scores at {pixel.x} {pixel.y} are too far from the plain version's",
+      }
+    }
+  }
+}
+
+// Weights belong to colors of light, and only the photographs' names say which those are.
+fn learn_elsewhere(teacher: Surveyed, band_names: [Text]) -> Weighting {
+  if teacher.page.band_names() != band_names {
+    fail bad_input(teacher.folder, "its photographs don't have the same names as the page's")
+  }
+
+  teacher.learn()
+}
+
+fn enhance(folder: cli.File, options: Enhance) {
+  // Saving checks this too, but only after all the work.
+  is_taken = io.exists(options.out.path()) catch e {
+    fail Failure { exit: :not_written, message: e.unquoted() }
+  }
+
+  if is_taken { fail not_written(options.out, "it already exists") }
+
+  glare = Glare { ratio: options.glare, clip_level: options.clip }
+  subject = survey(folder, glare)
+  (extent, band_names) = (subject.page.extent, subject.page.band_names())
+  learned = match options.learn_from {
+    some(other) => learn_elsewhere(survey(other, glare), band_names)
+    none => subject.learn()
+  }
+
+  found = subject.read(learned, if options.verify { :every_pixel } else { :some_pixels })
+  tiles = Tiles.of(found.labels, extent, options.tile)
+  doubted = tiles.areas()
+  text = summary.describe(band_names, learned, found.labels, doubted.size)
+  finished = Results { extent, found, tiles, areas: doubted, summary: text }
+  results.save(options.out.path(), finished) catch e { fail not_written(options.out, "{e}") }
+  Stdout.write(finished.summary)
+}
 
 fn run(command: Command) {
   match command {
-    :enhance(folder, options) => enhance(folder, options) catch e {
-      fail match e {
-        Failure(failure) => failure
-        stages.Disagreement(pixel) => Failure {
-          exit: :inaccurate,
-          message: "the SIMD scores at {pixel.x} {pixel.y} are too far from the plain version's",
-        }
-        io.Error(error) => bad_input(error.unquoted())
-        page.Problem(problem) => bad_input("{folder.text()}: {problem.message()}")
-        samples.Problem(problem) => bad_input("{folder.text()}: samples.txt: {problem.message()}")
-        weighting.Problem(problem) => bad_input("{folder.text()}: samples.txt: {problem.message()}")
-      }
-    }
+    :enhance(folder, options) => enhance(folder, options)
     :demo(options) => demo.save(options.out.path(), options.width, options.height) catch e {
       fail not_written(options.out, "{e}")
     }

@@ -58,6 +58,14 @@ fn is_listed(csv: Str, x: Int, y: Int) -> Bool {
   })
 }
 
+test "prints the summary that it saves" with scenarios {
+  with_page(() => {
+    printed = run_command("enhance page --out found").stdout
+    expect read_file("found/summary.txt") == printed
+    expect printed.contains(" 365nm.tif\n") and printed.contains("%  hidden by glare\n")
+  })
+}
+
 test "a lower clip level or glare ratio hides more" with scenarios {
   with_page(() => {
     expect run_command("enhance page --out usual").exit_code == 0
@@ -92,5 +100,24 @@ test "says what's wrong with its input, and writes nothing" with scenarios {
       == refusal(2, "page: 530nm.tif: it isn't a TIFF file")
 
     expect read_file_bytes("found/labels.tif") is none
+  })
+}
+
+test "one page's samples serve for another under the same lights" with scenarios {
+  with_page(() => {
+    expect run_command("enhance page --out own").exit_code == 0
+    expect run_command("demo --out other --width 150 --height 120").exit_code == 0
+    write_file("page/samples.txt", "no longer read")
+    expect run_command("enhance page --out found --learn-from other").exit_code == 0
+    own = pixels("own/labels.tif")
+    for at, label in pixels("found/labels.tif") {
+      expect label == own[at] or label == 2 or own[at] == 2
+    }
+
+    expect pixels("found/labels.tif").count(label => label == 2) < 1500
+
+    write_file("other/extra.tif", read_file_bytes("other/365nm.tif") else panic("it was made"))
+    expect run_command("enhance page --out again --learn-from other")
+      == refusal(2, "other: its photographs don't have the same names as the page's")
   })
 }

@@ -2,7 +2,7 @@
 import error
 import file_trees { TreeWriter }
 import system
-import ./areas { Tiles }
+import ./areas { Area, Tiles }
 import ./pictures
 import ./reading { Reading }
 import ./tiff { Extent, Palette }
@@ -13,9 +13,11 @@ pub fn save_folder(folder: Path, fill: fn(edit TreeWriter) fails error.Error) {
   file_trees.save_tree_with(folder, options, fill)
 }
 
-pub fn save(folder: Path, extent: Extent, found: Reading, tiles: Tiles) {
-  require found.labels.size == extent.width * extent.height
+pub data Results { extent: Extent, found: Reading, tiles: Tiles, areas: List<Area>, summary: Text }
+  where found.labels.size == extent.width * extent.height
 
+pub fn save(folder: Path, results: Results) {
+  Results { extent, found, tiles, .. } = results
   width = extent.width
   save_folder(folder, (edit writer) => {
     add_picture(edit writer, "enhanced.tif", extent, pictures.enhanced_palette(), (y, edit row) => {
@@ -31,7 +33,8 @@ pub fn save(folder: Path, extent: Extent, found: Reading, tiles: Tiles) {
       pictures.labels_row(found.labels.chunk(y, width), edit row)
     })
 
-    writer.add_file("uncertain.csv", fill: add => add(areas.to_csv(tiles.areas())))
+    writer.add_file("uncertain.csv", fill: add => add(areas.to_csv(results.areas)))
+    writer.add_file("summary.txt", fill: add => add(results.summary))
   })
 }
 

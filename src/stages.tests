@@ -65,3 +65,21 @@ test "scores that single precision can't hold to the tolerance are refused" {
   learned.old_ink.weights[1] -= 1e9
   expect read_page(opened, correction, learned, each(Checking.all)) fails Disagreement { .. }
 }
+
+// The camera's noise allows a spread of about 0.13, and badly estimated lighting adds to it.
+fn old_ink_spread(width: demo.Side, height: demo.Side) -> F64 {
+  demo.save("page", width, height)
+  opened = page.open("page")
+  correction = correction_for(opened, Glare { ratio: 1.5, clip_level: none })
+  marked = samples.parse(io.read_text("page/samples.txt"), opened.extent)
+  learn(opened, correction, marked).old_ink.spread
+}
+
+test "the lighting's fit doesn't run wild on a page with few cells" {
+  expect old_ink_spread(150, 120) < 0.17
+}
+
+test "the lighting is corrected on a page of any shape" (wider: u8, taller: u8) {
+  set_time_limit(120s)
+  expect old_ink_spread(100 + Int(wider) / 2, 100 + Int(taller) / 2) < 0.17
+}

@@ -1,0 +1,25 @@
+test "lists the weights, the labels and the areas" {
+  learned = Weighting {
+    parchment: [1.0, 1.0],
+    old_ink: Ink { weights: [-12.5, 3.0], spread: 0.2 },
+    new_ink: Ink { weights: [0.25, -1.5], spread: 0.04 },
+    misfits: [],
+  }
+
+  given = List.filled(1995, Label.parchment) + Label.all
+  expect describe(["uv.tif", "red.tif"], learned, given, 1) == """
+      old ink   new ink  weight of
+       -12.50      0.25  uv.tif
+         3.00     -1.50  red.tif
+         5.00     25.00  separation from parchment, in standard deviations
+
+          1,996   99.8%  bare parchment
+              1    0.1%  old ink
+              1    0.1%  uncertain
+              1    0.1%  hidden by later ink
+              1    0.1%  hidden by glare
+
+    1 uncertain area
+
+    """
+}
