@@ -1,5 +1,8 @@
 // These tests run the real main on a simulated machine.
-import server/scenarios { CommandResult, read_file, read_file_bytes, run_command, write_file }
+import server/scenarios {
+  CommandResult, check_all_or_nothing, check_concurrent, read_file, read_file_bytes, run_command,
+  write_file,
+}
 
 fn with_tool(scene: fn()) { scenarios.run(main, autostart: false, scene) }
 
@@ -119,5 +122,39 @@ test "one page's samples serve for another under the same lights" with scenarios
     write_file("other/extra.tif", read_file_bytes("other/365nm.tif") else panic("it was made"))
     expect run_command("enhance page --out again --learn-from other")
       == refusal(2, "other: its photographs don't have the same names as the page's")
+  })
+}
+
+// A page of two photographs and one row, so that it's quick to run many times.
+fn with_tiny_page(scene: fn()) {
+  with_tool(() => {
+    write_file("page/uv.tif", photograph([900, 900, 900, 900, 900, 700, 700, 700, 100, 100, 100]))
+    write_file("page/red.tif", photograph([900, 900, 900, 900, 900, 900, 900, 900, 100, 100, 100]))
+    write_file("page/samples.txt", "parchment 0 0 4 1\nold_ink 5 0 3 1\nnew_ink 8 0 3 1\n")
+    scene()
+  })
+}
+
+fn photograph(levels: [u16]) -> List<u8> {
+  var file = tiff.gray_header(tiff.Extent { width: levels.size, height: 1 })
+  file.put_le16s(levels, level => level)
+  file
+}
+
+test "two photographs of one row are enough" with scenarios {
+  with_tiny_page(() => {
+    expect run_command("enhance page --out found --verify").exit_code == 0
+    saved = read_file_bytes("found/labels.tif") else panic("there are no labels")
+    expect saved.last_items(11) == [0, 0, 0, 0, 0, 1, 1, 1, 3, 3, 3]
+  })
+}
+
+test "whatever fails, the results appear whole or not at all" with scenarios {
+  with_tiny_page(() => check_all_or_nothing("enhance page --out found"))
+}
+
+test "two runs that name the same folder don't mix their results" with scenarios {
+  with_tiny_page(() => {
+    check_concurrent("enhance page --out found", "enhance page --out found --tile 2", busy: [])
   })
 }
