@@ -18,8 +18,25 @@ expect_text() {
   grep -qF -- "$2" "$1" || { echo "expected '$2' in $1, but got: $(cat "$1")"; exit 1; }
 }
 
+# The example in README.md.
 expect_exit 0 "$PROGRAM" demo --out page
-test -f page/940nm.tif
+cksum page/* > before
+expect_exit 0 "$PROGRAM" enhance page --out found
+expect_text out 'hidden by glare'
+cmp out found/summary.txt
+
+# The lab's files are untouched, even when they're named as the place to write.
+expect_exit 3 "$PROGRAM" enhance page --out page
+expect_exit 3 "$PROGRAM" enhance page --out page/365nm.tif
+cksum page/* | cmp - before
+
+# The results don't depend on the number of cores.
+expect_exit 0 env STET_CORES=1 "$PROGRAM" enhance page --out alone
+diff -r found alone
+
+expect_exit 2 "$PROGRAM" enhance missing --out nothing
+expect_text err 'no such file or folder'
+test ! -e nothing
 
 expect_exit 0 "$PROGRAM" --help
 expect_text out usage

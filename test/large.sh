@@ -1,0 +1,18 @@
+#!/bin/sh
+# Holds the processor's real vector instructions to the plain version, at every pixel of a large
+# page. Pass a width and a height to try another size. It takes 27 bytes of disk for each pixel.
+set -eu
+
+width=${1:-3001}
+height=${2:-2003}
+"$PROGRAM" demo --out page --width "$width" --height "$height"
+"$PROGRAM" enhance page --out found --verify > summary
+
+# The counts of the five labels add up to the page, and most of it could be read.
+tr -d , < summary | awk -v pixels="$((width * height))" '
+  /%/ { total += $1 }
+  /%  uncertain/ { uncertain = $1 }
+  END { exit !(total == pixels && uncertain > 0 && uncertain < pixels / 10) }
+' || { cat summary; exit 1; }
+
+rm -r page found
