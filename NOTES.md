@@ -17,3 +17,18 @@
 5. The SIMD scores agree with the plain version's, within the tolerance that README.md states.
 6. The lab's files are never changed, and results appear whole or not at all.
 7. A damaged or mismatched input is refused with its reason. It never gives a crash or a wrong page.
+
+## Other rules that a user would notice
+- An ink's score is a close call within 0.125 of one half. Noisy samples widen that, until the
+  likelier side has 95% odds.
+- A score for old ink that's far below 0 is uncertain, and not parchment.
+- Glare outranks later ink, and both outrank uncertain. So a black backdrop or a hole usually counts
+  as hidden by later ink, and a white one as glare.
+- A square is doubtful if at least a sixteenth of its visible pixels are uncertain, and those are no
+  fewer than its sure old ink. Doubtful squares that share a side are one area.
+- Marked pixels under glare are left out. A pixel that's marked twice counts once, and one that's
+  marked as two kinds is an error.
+- Samples are refused if old ink's separation is under 0.5 standard deviations, or new ink's under 2.5.
+- Only a TIFF's first image is read. Names that begin with a dot are skipped, and a link that leads
+  out of the page's folder is refused.
+- The folder that holds `--out` has to exist.
