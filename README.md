@@ -58,8 +58,8 @@ score beyond 1 or -1. Under glare, only the glare score is compared.
 **Proved**
 - A row's pixels each get one label, from their own scores. Glare is always labeled hidden, and so is
   later ink that scores beyond a close call.
-- A pixel is labeled old ink only if that score is above 0.6, parchment only if it's below 0.4, and
-  neither unless its score for later ink is below 0.4.
+- A pixel is labeled old ink only if its score for old ink is above 0.6, and parchment only if
+  that's below 0.4. It's neither unless its score for later ink is below 0.4.
 - In a row of the enhanced page, a hidden pixel gets only its marker, and any other its own shade.
   A pixel of the review page gets a marker exactly when it's hidden.
 - Scores within the tolerance can't swap parchment with old ink, or either with later ink.

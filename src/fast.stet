@@ -2,7 +2,6 @@
 //
 // A row is scored in blocks of `lanes` pixels. A block's corrected levels stay in the nearest cache
 // while each set of weights is applied to them.
-import arrays
 import ./labels { Scores }
 import ./lighting { Correction, Gain }
 import ./page { Row }
@@ -67,7 +66,9 @@ pub simd fn Scorer.score(edit self, row: Row, y: Size) {
   v = F64(2 * y + 1 - @correction.extent.height) / F64(@correction.extent.height)
   for i, edit band in @bands { band.gain = gain_along_row(@correction.gains[i], v) }
 
-  steps: Block = arrays.filled_by(k => F32(F64(2 * k) / F64(width)))
+  var steps: Block = [0.0; lanes]
+  for k in 0..lanes { steps[k] = F32(F64(2 * k) / F64(width)) }
+
   per_glare_ratio = F32(1.0 / @correction.glare_ratio)
   for at in 0..width by lanes {
     first_u = F32(F64(2 * at + 1 - width) / F64(width))
@@ -87,7 +88,12 @@ pub simd fn Scorer.score(edit self, row: Row, y: Size) {
 }
 
 fn gain_along_row(gain: Gain, v: F64) -> [F32; lighting.max_degree + 1] {
-  arrays.map(gain.coefficients, c => F32((((c[4] * v + c[3]) * v + c[2]) * v + c[1]) * v + c[0]))
+  var in_u = [F32(0); lighting.max_degree + 1]
+  for i, c in gain.coefficients {
+    in_u[i] = F32((((c[4] * v + c[3]) * v + c[2]) * v + c[1]) * v + c[0])
+  }
+
+  in_u
 }
 
 // Lanes beyond the end of the row are black.

@@ -3,7 +3,6 @@
 // The page is surveyed in a grid of cells, and a smooth surface is fitted to the parchment's level
 // in each. A surface can't follow a blot or a stain, so correcting by it never turns one into
 // parchment.
-import arrays
 import math
 import ./matrix { Cholesky }
 import ./page { Row }
@@ -19,10 +18,12 @@ pub data Gain { coefficients: [[F64; max_degree + 1]; max_degree + 1] }
 pub fn position(index: Size, length: Length) -> F64 { F64(2 * index + 1) / F64(length) - 1.0 }
 
 pub fn Gain.at(self, u: F64, v: F64) -> F64 {
-  polynomial(arrays.map(@coefficients, in_v => polynomial(in_v, v)), u)
+  var value = 0.0
+  for in_v in reverse @coefficients { value = value * u + polynomial(in_v, v) }
+  value
 }
 
-pub fn polynomial(coefficients: [F64], x: F64) -> F64 {
+fn polynomial(coefficients: [F64], x: F64) -> F64 {
   var value = 0.0
   for coefficient in reverse coefficients { value = value * x + coefficient }
   value

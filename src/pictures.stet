@@ -1,5 +1,4 @@
 // The pictures that transcribers get. Each has one byte for a pixel, which picks from a palette.
-import arrays
 import ./labels { Label }
 import ./reading { Shade, darkest }
 import ./tiff { Color, Length, Palette }
@@ -30,8 +29,14 @@ inline fn marked(label: Label, visible: u8) -> u8 {
   }
 }
 
+fn palette_of(color_of: fn(Int) -> Color) -> Palette {
+  var palette = [gray(0); 256]
+  for index, edit color in palette { color = color_of(index) }
+  palette
+}
+
 fn with_markers(color_of: fn(Int) -> Color) -> Palette {
-  arrays.filled_by(index => match index {
+  palette_of(index => match index {
     pictures.new_ink_marker => new_ink_color
     pictures.glare_marker => glare_color
     else => color_of(index)
@@ -77,11 +82,10 @@ pub fn review_palette() -> Palette {
 }
 
 fn tinted(color: Color, level: u8) -> Color {
-  [red, green, blue] =
-    arrays.map([color.red, color.green, color.blue], part => { u8(Int(part) * level / 255) })
-
-  Color { red, green, blue }
+  Color { red: dim(color.red, level), green: dim(color.green, level), blue: dim(color.blue, level) }
 }
+
+fn dim(part: u8, level: u8) -> u8 { u8(Int(part) * level / 255) }
 
 // `doubts` says of each `side` pixels in turn whether they're in a doubtful tile.
 pub simd fn review_row(
@@ -121,7 +125,7 @@ inline fn review_index(label: Label, shade: Shade, is_doubtful: Bool) -> u8 {
 }
 
 pub fn labels_palette() -> Palette {
-  arrays.filled_by(index => match Label.all.get(index) {
+  palette_of(index => match Label.all.get(index) {
     some(:parchment) => gray(0)
     some(:old_ink) | none => gray(darkest)
     some(:uncertain) => uncertain_color

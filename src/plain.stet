@@ -76,4 +76,5 @@ pub proof fn agreement_keeps_the_reading(fast: Scores, plain: Scores, margins: M
   spec wanted = labels.label_of(plain, margins)
   claim if found == :old_ink { wanted != :parchment and wanted != :hidden_by_new_ink }
   claim if found == :parchment { wanted != :old_ink and wanted != :hidden_by_new_ink }
+  claim if found == :hidden_by_new_ink { wanted != :old_ink and wanted != :parchment }
 }

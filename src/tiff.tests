@@ -129,3 +129,25 @@ test "a palette image has its colors, and its pixels right after the header" {
   colors = tags.values.get(:color_map) else panic("no color map")
   expect colors.size == 768 and [colors[1], colors[257], colors[513]] == [0xffff, 0x8080, 0x0101]
 }
+
+test "refuses a file that lacks a tag it needs" {
+  var lacking = small()
+  _ = lacking.tags.swap_remove(each(u16(256), 257, 262, 273, 279))
+  expect decode(lacking.bytes()) fails Problem.damaged
+}
+
+test "refuses an entry that's repeated, isn't of whole numbers, or has more than the file does" {
+  file = small().bytes()
+  last = file.size - entry_bytes
+  var changed = copy file
+  changed.store_be16(last, 256)
+  expect decode(changed) fails Problem.damaged
+
+  changed.store_be16(last, 274)
+  changed.store_be16(last + 2, 5)
+  expect decode(changed) fails Problem.damaged
+
+  changed.store_be16(last + 2, 3)
+  changed.store_be32(each(last + 4, last + 8), 0xffff_ffff)
+  expect decode(changed) fails Problem.truncated
+}

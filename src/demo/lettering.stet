@@ -13,7 +13,6 @@ table strokes(letter: u8) -> Str {
   'G'  => "41301001051636454323"
   'H'  => "0006 4046 0343"
   'I'  => "2026 1030 1636"
-  'K'  => "0006 400346"
   'L'  => "000646"
   'M'  => "0600234046"
   'N'  => "06004640"
@@ -22,7 +21,6 @@ table strokes(letter: u8) -> Str {
   'R'  => "06003041423303 2346"
   'S'  => "413010010213334445361605"
   'T'  => "0040 2026"
-  'U'  => "000516364540"
   'V'  => "002640"
   'W'  => "0016233640"
   'Y'  => "002340 2326"
