@@ -15,4 +15,10 @@ tr -d , < summary | awk -v pixels="$((width * height))" '
   END { exit !(total == pixels && uncertain > 0 && uncertain < pixels / 10) }
 ' || { cat summary; exit 1; }
 
+# At the usual size, the results are byte for byte those that the untuned program wrote.
+if [ $# = 0 ]; then
+  sum=$(cat found/* | cksum)
+  [ "$sum" = '4003793149 18040971' ] || { echo "the results' checksum is now $sum"; exit 1; }
+fi
+
 rm -r page found

@@ -18,12 +18,32 @@ expect_text() {
   grep -qF -- "$2" "$1" || { echo "expected '$2' in $1, but got: $(cat "$1")"; exit 1; }
 }
 
+# These checksums are of what the untuned program wrote. A faster one has to write the same bytes.
+expect_results() {
+  sum=$(cat "$1"/* | cksum)
+  [ "$sum" = "$2" ] || { echo "expected the checksum $2 for $1, but got $sum"; exit 1; }
+}
+
 # The example in README.md.
 expect_exit 0 "$PROGRAM" demo --out page
 cksum page/* > before
 expect_exit 0 "$PROGRAM" enhance page --out found
 expect_text out 'hidden by glare'
 cmp out found/summary.txt
+expect_results found '2139218635 1907240'
+
+# Every option, on a page of an awkward size, with squares from one pixel to more than the page.
+expect_exit 0 "$PROGRAM" demo --out other --width 333 --height 517
+expect_tiled() {
+  expect_exit 0 "$PROGRAM" enhance other --out "tiled$1" --tile "$1" \
+    --learn-from page --glare 1.2 --clip 50000
+  expect_results "tiled$1" "$2"
+}
+
+expect_tiled 1 '2202170400 590165'
+expect_tiled 7 '2824193904 525569'
+expect_tiled 100 '3338865569 522628'
+expect_tiled 5000 '651384312 522576'
 
 # The lab's files are untouched, even when they're named as the place to write.
 expect_exit 3 "$PROGRAM" enhance page --out page
