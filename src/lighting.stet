@@ -3,9 +3,11 @@
 // The page is surveyed in a grid of cells, and a smooth surface is fitted to the parchment's level
 // in each. A surface can't follow a blot or a stain, so correcting by it never turns one into
 // parchment.
+import cores
 import math
+import sorted
 import ./matrix { Cholesky }
-import ./page { Row }
+import ./page { Point }
 import ./tiff { Extent, Length }
 
 pub const max_degree = 4
@@ -41,8 +43,11 @@ pub data Correction {
 } where clip_levels.size == gains.size
 
 // Returns a gain for each band. The parchment has to fill most of the middle of the photographs.
-pub fn estimate<E>(extent: Extent, read_row: fn(Size) -> Row fails E) -> List<Gain> {
-  cells = survey(extent, read_row)
+pub fn estimate<E: Copy>(
+  extent: Extent,
+  levels_at: concurrent fn([Point]) -> List<u16> fails E,
+) -> List<Gain> {
+  cells = survey(extent, levels_at)
   var kept = middle_cells(cells), gains = List<Gain>()
 
   // The fit grows outward from the middle, and takes in only the cells that agree with it. So it
@@ -110,55 +115,69 @@ fn probes(cell: Int, length: Length) -> List<Size> {
   })
 }
 
-fn survey<E>(extent: Extent, read_row: fn(Size) -> Row fails E) -> List<Cell> {
+const probes_per_cell = probes_per_cell_side * probes_per_cell_side
+
+// Each core takes a row of cells at a time.
+fn survey<E: Copy>(
+  extent: Extent,
+  levels_at: concurrent fn([Point]) -> List<u16> fails E,
+) -> List<Cell> {
   across = cells_along(extent.width)
   down = cells_along(extent.height)
-  var cells = List<Cell>()
-  for j in 0..down {
-    var pixels = List.filled(across, List<Probe>())
-    for y in probes(j, extent.height) {
-      row = read_row(y)
+  cores
+    .map(List.filled_by(down, j => j), j => {
+      var points = List<Point>()
       for i in 0..across {
-        for x in probes(i, extent.width) { pixels[i].push(Probe.of(row, x, y, extent)) }
+        columns = probes(i, extent.width)
+        for y in probes(j, extent.height) {
+          for x in columns { points.push(Point { x, y }) }
+        }
       }
-    }
 
-    for i, found in take pixels {
-      cells.push(Cell.of(found, max(position(i, across).abs(), position(j, down).abs())))
-    }
-  }
-
-  cells
+      levels = levels_at(points)
+      List.filled_by(across, i => {
+        ring = max(position(i, across).abs(), position(j, down).abs())
+        Cell.of(
+          points.chunk(i, probes_per_cell),
+          levels.chunk(i, levels.size / across),
+          extent,
+          ring,
+        )
+      })
+    })
+    .flatten()
 }
 
-// A pixel's position, the logarithms of its levels, and their mean.
-data Probe { u: F64, v: F64, logs: List<F64>, brightness: F64 }
-
-fn Probe.of(row: Row, x: Size, y: Size, extent: Extent) -> Probe {
-  logs = row.map(levels => F64(max(levels[x], 1)).ln())  // Pure black has no logarithm.
-  brightness = math.sum(logs) / F64(logs.size)
-  Probe { u: position(x, extent.width), v: position(y, extent.height), logs, brightness }
-}
+// A pixel's place among its cell's, and the mean of the logarithms of its levels.
+data Probe { at: Size, brightness: F64 }
 
 // Ink darkens, so this looks at the brighter half of the pixels. It takes their color apart from
 // their brightness, since mottling sways the brightness far more than old ink does the color.
-fn Cell.of(take pixels: List<Probe>, ring: F64) -> Cell {
-  pixels.sort_by(pixel => pixel.brightness)
-  bright = pixels[pixels.size / 2..]
-  brightness = median(bright.map(pixel => pixel.brightness))
-  levels = List.filled_by(bright[0].logs.size, band => {
-    (brightness + median(bright.map(pixel => pixel.logs[band] - pixel.brightness))).exp()
+fn Cell.of(points: [Point], found: [u16], extent: Extent, ring: F64) -> Cell {
+  bands = found.size / points.size
+  logs = found.map(level => F64(max(level, 1)).ln())  // Pure black has no logarithm.
+  var pixels = List.filled_by(points.size, at => Probe {
+    at,
+    brightness: math.sum(logs.chunk(at, bands)) / F64(bands),
   })
 
-  u = median(bright.map(pixel => pixel.u))
-  v = median(bright.map(pixel => pixel.v))
+  pixels.sort_by(pixel => pixel.brightness)
+  bright = pixels[pixels.size / 2..]
+  brightness = bright[bright.size / 2].brightness
+  levels = List.filled_by(bands, band => {
+    color = median(bright.map(pixel => logs[pixel.at * bands + band] - pixel.brightness))
+    (brightness + color).exp()
+  })
+
+  u = median(bright.map(pixel => position(points[pixel.at].x, extent.width)))
+  v = median(bright.map(pixel => position(points[pixel.at].y, extent.height)))
   Cell { ring, u, v, levels }
 }
 
 fn median(take values: List<F64>) -> F64 {
   require values.size > 0
 
-  values.sort_by(value => value)
+  sorted.select_nth(edit values, values.size / 2, (a, b) => a < b)
   values[values.size / 2]
 }
 

@@ -1,3 +1,4 @@
+import random
 import sim
 
 fn test_extent() -> Extent { Extent { width: 200, height: 160 } }
@@ -10,14 +11,12 @@ fn lamp(band: Int, u: F64, v: F64) -> F64 {
 
 // Photographs a page that reflects this share of the light, and returns the worst error of the
 // estimate anywhere within `reach` of the middle.
-fn worst_error(reach: F64, reflectance: fn(Int, F64, F64) -> F64) -> F64 {
+fn worst_error(reach: F64, reflectance: concurrent fn(Int, F64, F64) -> F64) -> F64 {
   extent = test_extent()
-  gains = estimate(extent, y => List.filled_by(2, band => {
-    List.filled_by(extent.width, x => {
-      (u, v) = (position(x, extent.width), position(y, extent.height))
-      u16((lamp(band, u, v) * reflectance(band, u, v)).to_int_clamped(0, 65_535))
-    })
-  }))
+  gains = estimate(extent, points => points.flat_map(point => List.filled_by(2, band => {
+    (u, v) = (position(point.x, extent.width), position(point.y, extent.height))
+    u16((lamp(band, u, v) * reflectance(band, u, v)).to_int_clamped(0, 65_535))
+  })))
 
   var worst = 0.0
   for band, gain in gains {
@@ -52,10 +51,55 @@ test "isn't misled by a backdrop that fills half the frame" {
 
 test "any page has finite gains" (width: u8, height: u8, levels: [u16; 4]) {
   extent = Extent { width: 1 + Int(width), height: 1 + Int(height) / 4 }
-  gains = estimate(extent, _ => List.filled_by(2, _ => {
-    level = sim.one_of(levels)
-    List.filled_by(extent.width, x => if x < 40 { level } else { levels[x / 20 % 4] })
-  }))
+  margins = List.filled_by(extent.height, _ => [sim.one_of(levels), sim.one_of(levels)])
+  gains = estimate(extent, points => points.flat_map(point => List.filled_by(2, band => {
+    if point.x < 40 { margins[point.y][band] } else { levels[point.x / 20 % 4] }
+  })))
 
   expect gains.size == 2 and gains.all(gain => gain.at(1.0, -1.0).is_finite())
+}
+
+// The untuned survey of one cell, which looks up each level by itself and sorts for each median.
+fn plain_cell(i: Int, j: Int, extent: Extent, levels_of: fn(Int, Int) -> List<u16>) -> Cell {
+  var pixels = List<PlainProbe>()
+  for y in probes(j, extent.height) {
+    for x in probes(i, extent.width) {
+      logs = levels_of(x, y).map(level => F64(max(level, 1)).ln())
+      (u, v) = (position(x, extent.width), position(y, extent.height))
+      pixels.push(PlainProbe { u, v, logs, brightness: math.sum(logs) / F64(logs.size) })
+    }
+  }
+
+  pixels.sort_by(pixel => pixel.brightness)
+  bright = pixels[pixels.size / 2..]
+  brightness = plain_median(bright.map(pixel => pixel.brightness))
+  (across, down) = (cells_along(extent.width), cells_along(extent.height))
+  Cell {
+    ring: max(position(i, across).abs(), position(j, down).abs()),
+    u: plain_median(bright.map(pixel => pixel.u)),
+    v: plain_median(bright.map(pixel => pixel.v)),
+    levels: List.filled_by(bright[0].logs.size, band => {
+      (brightness + plain_median(bright.map(pixel => pixel.logs[band] - pixel.brightness))).exp()
+    }),
+  }
+}
+
+data PlainProbe { u: F64, v: F64, logs: List<F64>, brightness: F64 }
+
+fn plain_median(values: [F64]) -> F64 { values.sorted_by(value => value)[values.size / 2] }
+
+// Noise with this many different levels. With few of them, many pixels tie.
+fn noise(seed: u32, choices: Int, bands: Int, x: Int, y: Int) -> List<u16> {
+  var rng = random.new(Int(seed) + 1000 * x + y)
+  List.filled_by(bands, _ => u16(rng.below(choices)))
+}
+
+test "the survey finds exactly the plain version's cells" (seed: u32, width: u8, height: u8) {
+  extent = Extent { width: 1 + Int(width) / 4, height: 1 + Int(height) / 4 }
+  (choices, bands) = (sim.one_of([1, 3, 65_536]), sim.one_of([2, 5, 12]))
+  cells = survey(extent, points => points.flat_map(at => noise(seed, choices, bands, at.x, at.y)))
+  across = cells_along(extent.width)
+  expect cells == List.filled_by(across * cells_along(extent.height), at => {
+    plain_cell(at % across, at / across, extent, (x, y) => noise(seed, choices, bands, x, y))
+  })
 }

@@ -59,6 +59,59 @@ pub fn Page.band_names(self) -> List<Text> { @bands.map(band => band.name) }
 // The highest level that each band's file can hold.
 pub fn Page.full_scales(self) -> List<u16> { @bands.map(band => band.layout.depth.full_scale) }
 
+pub data Point { x: Size, y: Size }
+
+// The levels of the first point in each band, then those of the second, and so on.
+pub fn Page.levels_at(self, points: [Point]) -> List<u16> {
+  var order = List.filled_by(points.size, i => i)
+  order.sort_by_int(i => points[i].y * @extent.width + points[i].x)
+  spans = spans_of(points, order)
+  var levels = List<u16>.filled(points.size * @bands.size, 0)
+  var buffer = List<u8>.filled(2 * (spans.map(span => span.width).max() else 0), 0)
+
+  // One band at a time, since cores slow each other down when they keep changing files.
+  for number, band in @bands {
+    depth = band.layout.depth
+    for span in spans {
+      edit bytes = buffer[..span.width * depth.bytes]
+      band.read(span.start, edit bytes)
+      for i in order[span.first..span.end] {
+        levels[i * @bands.size + number] = tiff.level_at(bytes, depth, points[i].x - span.start.x)
+      }
+    }
+  }
+
+  levels
+}
+
+// A part of a row that's read at once, for the points that are `first..end` in reading order.
+data Span { start: Point, width: Size, first: Size, end: Size }
+
+// Reading this many pixels that aren't needed costs about as much as another call to the system.
+const max_gap = 1024
+
+fn spans_of(points: [Point], order: [Int]) -> List<Span> {
+  var spans = List<Span>()
+  for at, i in order {
+    point = points[i]
+    if edit spans.last() is some(span)
+        and point.y == span.start.y
+        and point.x <= span.start.x + span.width + max_gap {
+      span.width = point.x + 1 - span.start.x
+      span.end = at + 1
+    } else {
+      spans.push(Span { start: point, width: 1, first: at, end: at + 1 })
+    }
+  }
+
+  spans
+}
+
+fn Band.read(self, start: Point, edit bytes: [u8]) {
+  at = @layout.row_offset(start.y) + start.x * @layout.depth.bytes
+  if @file.read_at(at, edit bytes) < bytes.size { fail Problem.unreadable(@name, :truncated) }
+}
+
 pub fn Page.row(self, y: Size) -> Row {
   var found = Row()
   @each_row(y, y + 1, (_, row) => { found = row })
@@ -74,10 +127,7 @@ pub fn Page.each_row<E>(self, top: Size, bottom: Size, visit: fn(Size, Row) fail
   for y in top..bottom {
     for i, band in @bands {
       edit bytes = buffer[..band.layout.row_bytes()]
-      if band.file.read_at(band.layout.row_offset(y), edit bytes) < bytes.size {
-        fail Problem.unreadable(band.name, :truncated)
-      }
-
+      band.read(Point { x: 0, y }, edit bytes)
       tiff.decode_row(bytes, band.layout.depth, edit row[i])
     }
 

@@ -1,3 +1,4 @@
+import sim
 import system { FakeDisk }
 
 with Fs, Disk, FileInfo, FileControl = FakeDisk.new()
@@ -42,5 +43,22 @@ test "notices a file that's cut short after it was opened" {
   save_two_bands()
   page = open("page")
   io.open_to_write("page/blue.tif").resize(256 + 7)
+  expect page.levels_at([Point { x: 1, y: 1 }]) fails Problem.unreadable("blue.tif", :truncated)
   expect page.row(1) fails Problem.unreadable("blue.tif", :truncated)
+}
+
+test "finds the levels at any points, however far apart" (count: u8) {
+  width = 3 * max_gap
+  io.make_folders("page")
+  io.save("page/a.tif", photograph(width, List.filled_by(2 * width, at => u16(at))))
+  io.save("page/b.tif", photograph(width, List.filled_by(2 * width, at => u16(60_000 - at))))
+  points = List.filled_by(count % 9, _ => Point {
+    x: sim.one_of([0, 1, width - 1, Sim.below(width)]),
+    y: Sim.below(2),
+  })
+
+  expect open("page").levels_at(points) == points.flat_map(point => {
+    at = point.y * width + point.x
+    [u16(at), u16(60_000 - at)]
+  })
 }

@@ -14,7 +14,7 @@ pub data Glare { ratio: F64, clip_level: u16? }
 pub fn correction_for(page: Page, glare: Glare) -> Correction {
   Correction {
     extent: page.extent,
-    gains: lighting.estimate(page.extent, y => page.row(y)),
+    gains: lighting.estimate(page.extent, points => page.levels_at(points)),
     clip_levels: page.full_scales().map(scale => min(scale, glare.clip_level else scale)),
     glare_ratio: glare.ratio,
   }

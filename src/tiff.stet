@@ -177,6 +177,16 @@ fn long_at(bytes: [u8], at: Int, order: ByteOrder) -> u32 {
   (if order == :little { bytes.le32(at) } else { bytes.be32(at) }) else fail Problem.truncated
 }
 
+pub inline fn level_at(bytes: [u8], depth: Depth, x: Size) -> u16 {
+  require (x + 1) * depth.bytes <= bytes.size
+
+  match depth {
+    :eight => bytes[x]
+    :sixteen_little => bytes.load_le16(2 * x)
+    :sixteen_big => bytes.load_be16(2 * x)
+  }
+}
+
 pub simd fn decode_row(bytes: [u8], depth: Depth, edit row: [u16]) {
   require bytes.size == row.size * depth.bytes
 

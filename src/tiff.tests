@@ -64,6 +64,7 @@ fn decode(file: [u8]) -> List<List<u16>> {
     var row = List<u16>.filled(layout.extent.width, 0)
     at = layout.row_offset(y)
     decode_row(file[at..at + layout.row_bytes()], layout.depth, edit row)
+    for x, level in row { expect level_at(file[at..], layout.depth, x) == level }
     row
   })
 }
