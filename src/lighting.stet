@@ -6,7 +6,7 @@
 import cores
 import math
 import sorted
-import ./matrix { Cholesky }
+import ./matrix { Cholesky, Moments, Vectors }
 import ./page { Point }
 import ./tiff { Extent, Length }
 
@@ -47,19 +47,27 @@ pub fn estimate<E: Copy>(
   extent: Extent,
   levels_at: concurrent fn([Point]) -> List<u16> fails E,
 ) -> List<Gain> {
-  cells = survey(extent, levels_at)
+  gains_for(survey(extent, levels_at), extent)
+}
+
+fn gains_for(cells: [Cell], extent: Extent) -> List<Gain> {
   var kept = middle_cells(cells), gains = List<Gain>()
 
   // The fit grows outward from the middle, and takes in only the cells that agree with it. So it
   // isn't drawn toward a backdrop, a ruler or a painted initial.
   for round in Round.all {
     powers = powers_for(kept.size, round.degree, extent)
-    gains = List.filled_by(cells[0].levels.size, band => fit(kept, band, powers))
-    limit = max(round.allowed_error, 3.0 * median(kept.map(cell => cell.error(gains))))
-    kept = cells.filter(cell => cell.ring <= round.reach and cell.error(gains) <= limit)
+    gains = List.filled_by(cells[0].levels.size, band => fit(cells, kept, band, powers))
+    errors = errors_of(cells, gains)
+    limit = max(round.allowed_error, 3.0 * median(kept.map(at => errors[at])))
+    kept = places_where(cells, at => cells[at].ring <= round.reach and errors[at] <= limit)
   }
 
   gains
+}
+
+fn places_where(cells: [Cell], is_wanted: fn(Int) -> Bool) -> List<Int> {
+  List.filled_by(cells.size, at => at).filter(is_wanted)
 }
 
 // Each round fits a surface, and then chooses the cells for the next: those within its reach whose
@@ -96,13 +104,18 @@ data Cell {
   levels: List<F64>,
 }
 
-fn Cell.error(self, gains: [Gain]) -> F64 {
-  var worst = 0.0
+// How far each cell is from bare parchment, in its worst band.
+simd fn errors_of(cells: [Cell], gains: [Gain]) -> List<F64> {
+  (us, vs) = (cells.map(cell => cell.u), cells.map(cell => cell.v))
+  var errors = List.filled(cells.size, 0.0)
   for band, gain in gains {
-    worst = max(worst, (@levels[band] * gain.at(@u, @v) - 1.0).abs())
+    levels = cells.map(cell => cell.levels[band])
+    for at in 0..cells.size {
+      errors[at] = max(errors[at], (levels[at] * gain.at(us[at], vs[at]) - 1.0).abs())
+    }
   }
 
-  worst
+  errors
 }
 
 fn cells_along(length: Length) -> Int { (length / min_cell_pixels).clamp(1, max_cells_per_side) }
@@ -181,11 +194,11 @@ fn median(take values: List<F64>) -> F64 {
   values[values.size / 2]
 }
 
-// The cells in the middle of the page that are about as bright as most there.
-fn middle_cells(cells: [Cell]) -> List<Cell> {
-  middle = cells.filter(cell => cell.ring <= 0.5)
-  usual = median(middle.map(cell => math.sum(cell.levels)))
-  middle.filter(cell => (math.sum(cell.levels) / usual - 1.0).abs() <= 0.25)
+// The places of the cells in the middle of the page that are about as bright as most there.
+fn middle_cells(cells: [Cell]) -> List<Int> {
+  middle = places_where(cells, at => cells[at].ring <= 0.5)
+  usual = median(middle.map(at => math.sum(cells[at].levels)))
+  middle.filter(at => (math.sum(cells[at].levels) / usual - 1.0).abs() <= 0.25)
 }
 
 // The powers of u and v to fit, up to the highest degree that there are enough cells for.
@@ -207,23 +220,30 @@ fn powers_up_to(degree: Int, extent: Extent) -> List<(Int, Int)> {
   powers
 }
 
-// The gain that brings the cells' levels nearest to 1, by least squares.
-fn fit(cells: [Cell], band: Int, powers: [(Int, Int)]) -> Gain {
-  var products = matrix.zeros(powers.size), sums = List.filled(powers.size, 0.0)
-  for cell in cells {
-    terms = powers.map(((i, j)) => cell.levels[band] * cell.u.powi(i) * cell.v.powi(j))
-    matrix.add_square(edit products, terms, 1.0)
-    matrix.add_scaled(edit sums, terms, 1.0)
+// The gain that brings the kept cells' levels nearest to 1, by least squares.
+fn fit(cells: [Cell], kept: [Int], band: Int, powers: [(Int, Int)]) -> Gain {
+  var terms = Vectors(powers.size), moments = Moments(powers.size)
+  for at in kept {
+    cell = cells[at]
+    (of_u, of_v) = (powers_of(cell.u), powers_of(cell.v))
+    terms.push(k => cell.levels[band] * of_u[powers[k].0] * of_v[powers[k].1])
   }
+
+  moments.add(terms)
+  var products = take moments.products
 
   // A slight penalty on all but the constant keeps the surface tame where there are no cells.
   for k in 1..powers.size { products[k][k] += 1e-6 * products[0][0] }
 
   factored = Cholesky.of(products) else panic("the penalty makes it positive definite")
   var gain = Gain { coefficients: [[0.0; max_degree + 1]; max_degree + 1] }
-  for k, coefficient in factored.solve(sums) {
+  for k, coefficient in factored.solve(moments.sums) {
     gain.coefficients[powers[k].0][powers[k].1] = coefficient
   }
 
   gain
+}
+
+inline fn powers_of(x: F64) -> [F64; max_degree + 1] {
+  [x.powi(0), x.powi(1), x.powi(2), x.powi(3), x.powi(4)]
 }

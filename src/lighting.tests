@@ -103,3 +103,61 @@ test "the survey finds exactly the plain version's cells" (seed: u32, width: u8,
     plain_cell(at % across, at / across, extent, (x, y) => noise(seed, choices, bands, x, y))
   })
 }
+
+// The untuned fit, which adds up one cell at a time.
+fn plain_fit(cells: [Cell], band: Int, powers: [(Int, Int)]) -> Gain {
+  var products = matrix.zeros(powers.size), sums = List.filled(powers.size, 0.0)
+  for cell in cells {
+    terms = powers.map(((i, j)) => cell.levels[band] * cell.u.powi(i) * cell.v.powi(j))
+    matrix.add_square(edit products, terms, 1.0)
+    matrix.add_scaled(edit sums, terms, 1.0)
+  }
+
+  for k in 1..powers.size { products[k][k] += 1e-6 * products[0][0] }
+
+  factored = Cholesky.of(products) else panic("the penalty makes it positive definite")
+  var gain = Gain { coefficients: [[0.0; max_degree + 1]; max_degree + 1] }
+  for k, coefficient in factored.solve(sums) {
+    gain.coefficients[powers[k].0][powers[k].1] = coefficient
+  }
+
+  gain
+}
+
+fn plain_error(cell: Cell, gains: [Gain]) -> F64 {
+  var worst = 0.0
+  for band, gain in gains {
+    worst = max(worst, (cell.levels[band] * gain.at(cell.u, cell.v) - 1.0).abs())
+  }
+
+  worst
+}
+
+fn plain_gains(cells: [Cell], extent: Extent) -> List<Gain> {
+  middle = cells.filter(cell => cell.ring <= 0.5)
+  usual = plain_median(middle.map(cell => math.sum(cell.levels)))
+  var kept = middle.filter(cell => (math.sum(cell.levels) / usual - 1.0).abs() <= 0.25)
+  var gains = List<Gain>()
+  for round in Round.all {
+    powers = powers_for(kept.size, round.degree, extent)
+    gains = List.filled_by(cells[0].levels.size, band => plain_fit(kept, band, powers))
+    limit = max(round.allowed_error, 3.0 * plain_median(kept.map(cell => plain_error(cell, gains))))
+    kept = cells.filter(cell => cell.ring <= round.reach and plain_error(cell, gains) <= limit)
+  }
+
+  gains
+}
+
+test "the gains are exactly the plain version's" (seed: u32, narrower: u8, shorter: u8) {
+  extent = Extent { width: 200 - Int(narrower) % 200, height: 160 - Int(shorter) % 160 }
+  var rng = random.new(seed)
+  cells = List.filled_by(cells_along(extent.width) * cells_along(extent.height), at => {
+    u = position(at % cells_along(extent.width), cells_along(extent.width))
+    v = position(at / cells_along(extent.width), cells_along(extent.height))
+    blot = if rng.below(8) == 0 { 0.5 + rng.float() } else { 1.0 }
+    levels = List.filled_by(3, band => lamp(band, u, v) * blot * (1.0 + 0.02 * rng.normal()))
+    Cell { ring: max(u.abs(), v.abs()), u, v, levels }
+  })
+
+  expect gains_for(cells, extent) == plain_gains(cells, extent)
+}

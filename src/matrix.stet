@@ -17,6 +17,83 @@ pub fn add_scaled(edit sum: [F64], vector: [F64], scale: F64) {
   for i, edit item in sum { item += scale * vector[i] }
 }
 
+// Vectors of one size. Each is padded with zeros to a whole number of `lanes`.
+pub type Vectors { size: Size, items: List<F64> }
+
+const lanes = 8
+
+pub fn Vectors.new(size: Size) -> Vectors { Vectors { size, items: [] } }
+
+fn Vectors.pitch(self) -> Size { max(@size, 1).round_up(lanes) }
+
+pub fn Vectors.count(self) -> Size { @items.size / @pitch() }
+
+pub inline fn Vectors.push(edit self, item_at: fn(Size) -> F64) {
+  start = @items.size
+  @items.grow_by(@pitch(), 0.0)
+  for i, edit item in @items[start..start + @size] { item = item_at(i) }
+}
+
+// The sum of some vectors, and the sum of their squares as `add_square` makes them.
+pub data Moments { count: Size, sums: List<F64>, products: Matrix }
+
+pub fn Moments.new(size: Size) -> Moments {
+  Moments { count: 0, sums: List.filled(size, 0.0), products: zeros(size) }
+}
+
+// Each sum takes the vectors in order, so it doesn't matter how they're divided among calls.
+pub simd fn Moments.add(edit self, vectors: Vectors) {
+  require vectors.size == @sums.size
+
+  @count += vectors.count()
+  for left in 0..vectors.size by lanes {
+    var sums = load(@sums, left)
+    for vector in vectors.items.chunks(vectors.pitch()) {
+      part = vector[left..left + lanes]
+      for k in 0..lanes { sums[k] += part[k] }
+    }
+
+    store(sums, edit @sums, left)
+    for top in left..vectors.size by tile_rows { add_tile(edit @products, vectors, top, left) }
+  }
+
+  // The products are symmetric, so the tiles above the diagonal were skipped.
+  for i in 0..vectors.size {
+    for j in 0..i { @products[j][i] = @products[i][j] }
+  }
+}
+
+// A tile of the products stays in registers while all the vectors are added to it.
+const tile_rows = 4
+
+inline fn add_tile(edit products: Matrix, vectors: Vectors, top: Size, left: Size) {
+  var tile = [[0.0; lanes]; tile_rows]
+  for i in 0..tile_rows {
+    if top + i < products.size { tile[i] = load(products[top + i], left) }
+  }
+
+  for vector in vectors.items.chunks(vectors.pitch()) {
+    (down, across) = (vector[top..top + tile_rows], vector[left..left + lanes])
+    for i in 0..tile_rows {
+      for k in 0..lanes { tile[i][k] += down[i] * across[k] }
+    }
+  }
+
+  for i in 0..tile_rows {
+    if top + i < products.size { store(tile[i], edit products[top + i], left) }
+  }
+}
+
+inline fn load(row: [F64], left: Size) -> [F64; lanes] {
+  var part = [0.0; lanes]
+  for k, item in row[left..].first_items(lanes) { part[k] = item }
+  part
+}
+
+inline fn store(part: [F64; lanes], edit row: [F64], left: Size) {
+  for k in 0..min(lanes, row.size - left) { row[left + k] = part[k] }
+}
+
 // The variance of a weighted sum of values that have this covariance.
 pub fn variance_along(covariance: Matrix, weights: [F64]) -> F64 {
   math.dot(weights, covariance.map(row => math.dot(row, weights)))

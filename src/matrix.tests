@@ -1,3 +1,5 @@
+import random
+
 test "solving undoes multiplying" (vectors: [[i8; 4]; 5], wanted: [i8; 4]) {
   var matrix = zeros(4)
   for i in 0..4 { matrix[i][i] = 1.0 }
@@ -14,4 +16,23 @@ test "solving undoes multiplying" (vectors: [[i8; 4]; 5], wanted: [i8; 4]) {
 
 test "a matrix that can't be inverted has no factor" {
   expect Cholesky.of([[1.0, 2.0], [2.0, each(4.0, 3.0, F64.nan())]]) is none
+}
+
+test "moments are exactly those of adding one vector at a time" (seed: u32, size_hint: u8) {
+  var rng = random.new(seed)
+  size = 1 + Int(size_hint) % 20
+  var found = Moments(size), wanted = Moments(size)
+  for _ in 0..2 {
+    var batch = Vectors(size)
+    for _ in 0..rng.below(5) {
+      vector = List.filled_by(size, _ => rng.normal())
+      batch.push(i => vector[i])
+      wanted.count += 1
+      add_scaled(edit wanted.sums, vector, 1.0)
+      add_square(edit wanted.products, vector, 1.0)
+    }
+
+    found.add(batch)
+    expect found == wanted
+  }
 }
