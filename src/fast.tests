@@ -58,7 +58,10 @@ test "agrees with the plain version, at any width and number of bands" (
     for x in 0..extent.width {
       expect plain.agrees(
         scorer.scores.at(x),
-        plain.score(learned, plain.correct(correction, row, x, y)),
+        plain.score(
+          learned,
+          plain.RowCorrection(correction, y).correct(row.map(band => band[x]), x),
+        ),
       )
     }
   }

@@ -19,13 +19,20 @@ pub data Gain { coefficients: [[F64; max_degree + 1]; max_degree + 1] }
 // Where the middle of a pixel is, from -1 at one edge of the page to 1 at the other.
 pub fn position(index: Size, length: Length) -> F64 { F64(2 * index + 1) / F64(length) - 1.0 }
 
-pub fn Gain.at(self, u: F64, v: F64) -> F64 {
-  var value = 0.0
-  for in_v in reverse @coefficients { value = value * u + polynomial(in_v, v) }
-  value
+pub inline fn Gain.at(self, u: F64, v: F64) -> F64 { @along(v).at(u) }
+
+// A gain along one row, as a polynomial in u.
+pub data RowGain { coefficients: [F64; max_degree + 1] }
+
+pub inline fn Gain.along(self, v: F64) -> RowGain {
+  var in_u = [0.0; max_degree + 1]
+  for i, in_v in @coefficients { in_u[i] = polynomial(in_v, v) }
+  RowGain { coefficients: in_u }
 }
 
-fn polynomial(coefficients: [F64], x: F64) -> F64 {
+pub inline fn RowGain.at(self, u: F64) -> F64 { polynomial(@coefficients, u) }
+
+inline fn polynomial(coefficients: [F64], x: F64) -> F64 {
   var value = 0.0
   for coefficient in reverse coefficients { value = value * x + coefficient }
   value

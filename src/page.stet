@@ -112,12 +112,6 @@ fn Band.read(self, start: Point, edit bytes: [u8]) {
   if @file.read_at(at, edit bytes) < bytes.size { fail Problem.unreadable(@name, :truncated) }
 }
 
-pub fn Page.row(self, y: Size) -> Row {
-  var found = Row()
-  @each_row(y, y + 1, (_, row) => { found = row })
-  found
-}
-
 // Visits the rows from `top` up to `bottom`, with only one of them in memory.
 pub fn Page.each_row<E>(self, top: Size, bottom: Size, visit: fn(Size, Row) fails E) {
   require bottom <= @extent.height

@@ -9,6 +9,12 @@ fn photograph(width: tiff.Length, levels: [u16]) -> List<u8> {
   file
 }
 
+fn Page.row(self, y: Size) -> Row {
+  var found = Row()
+  @each_row(y, y + 1, (_, row) => { found = row })
+  found
+}
+
 fn save_two_bands() {
   io.make_folders("page")
   io.save("page/red.TIFF", photograph(2, [5, 6, 7, 8]))

@@ -1,23 +1,30 @@
 // Scores one pixel in the obvious way, in double precision. This defines what the scores are, and
 // the SIMD version is held to it, so the two must share no arithmetic.
 import ./labels { Label, Margins, Scores }
-import ./lighting { Correction }
-import ./page { Row }
+import ./lighting { Correction, RowGain }
 import ./weighting { Weighting }
 
 // A pixel's level in each band, as a share of bare parchment's, and its glare score.
 pub data Pixel { shares: List<F64>, glare: F64 }
 
-pub fn correct(correction: Correction, row: Row, x: Size, y: Size) -> Pixel {
-  u = lighting.position(x, correction.extent.width)
-  v = lighting.position(y, correction.extent.height)
-  var pixel = Pixel { shares: [], glare: 0.0 }
-  for band, gain in correction.gains {
-    share = F64(row[band][x]) * gain.at(u, v)
-    is_clipped = row[band][x] >= correction.clip_levels[band]
-    pixel.shares.push(share)
+// The correction of one row.
+pub type RowCorrection { page: read Correction, gains: List<RowGain> }
+
+pub fn RowCorrection.new(page: Correction, y: Size) -> RowCorrection {
+  v = lighting.position(y, page.extent.height)
+  RowCorrection { page, gains: page.gains.map(gain => gain.along(v)) }
+}
+
+// `levels` has the pixel's level in each band.
+pub fn RowCorrection.correct(self, levels: [u16], x: Size) -> Pixel {
+  u = lighting.position(x, @page.extent.width)
+  var pixel = Pixel { shares: List.filled(@gains.size, 0.0), glare: 0.0 }
+  for band, gain in @gains {
+    share = F64(levels[band]) * gain.at(u)
+    is_clipped = levels[band] >= @page.clip_levels[band]
+    pixel.shares[band] = share
     pixel.glare =
-      max(pixel.glare, if is_clipped { F64.infinity() } else { share / correction.glare_ratio })
+      max(pixel.glare, if is_clipped { F64.infinity() } else { share / @page.glare_ratio })
   }
 
   pixel

@@ -10,7 +10,7 @@ fn top_right(first: u16, second: u16) -> Pixel {
   gain.coefficients[0][1] = 0.002
   extent = Extent { width: 2, height: 2 }
   correction = Correction { extent, gains: [gain, gain], clip_levels: [255, 120], glare_ratio: 2.0 }
-  correct(correction, [[0, first], [0, second]], 1, 0)
+  RowCorrection(correction, 0).correct([first, second], 1)
 }
 
 test "scores a pixel as worked out by hand" {

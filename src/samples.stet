@@ -65,16 +65,3 @@ fn rectangle(kind: Kind, x: Str, y: Str, width: Str, height: Str) -> Sample? {
     height: try Length.of(try height.to_int()),
   }
 }
-
-// The marked pixels of one row, by column. A pixel that's in several rectangles appears once.
-pub fn marks_in_row(samples: [Sample], y: Int) -> Map<Int, Kind> {
-  var marks = Map<Int, Kind>()
-  for sample in samples {
-    if not (sample.y <= y < sample.y + sample.height) { continue }
-    for x in sample.x..sample.x + sample.width {
-      if marks.get_or_insert(x, sample.kind) != sample.kind { fail Problem.two_kinds(x, y) }
-    }
-  }
-
-  marks
-}

@@ -18,10 +18,3 @@ test "names the line that's wrong" {
   expect read("parchment 1 0 10 8") fails Problem.off_page(1, _)
   expect read("parchment 0 1 10 8") fails Problem.off_page(1, _)
 }
-
-test "a pixel counts once, and can't be of two kinds" {
-  marked = read("old_ink 1 1 2 2\nold_ink 2 1 2 1\nparchment 2 2 1 1")
-  expect marks_in_row(marked, each(0, 3)).is_empty()
-  expect marks_in_row(marked, 1) == Map.of_pairs([(1, Kind.old_ink), (2, :old_ink), (3, :old_ink)])
-  expect marks_in_row(marked, 2) fails Problem.two_kinds(2, 2)
-}

@@ -2,10 +2,12 @@
 import cores
 import ./fast { Scorer }
 import ./lighting { Correction }
+import ./marks { Marker, Marks }
+import ./matrix { Vectors }
 import ./page { Page }
-import ./plain
+import ./plain { RowCorrection }
 import ./reading { Reading }
-import ./samples { Sample }
+import ./samples { Kind, Sample }
 import ./weighting { Tally, Weighting }
 
 // What counts as glare. With no `clip_level`, each band's is the most that its file can hold.
@@ -20,19 +22,42 @@ pub fn correction_for(page: Page, glare: Glare) -> Correction {
   }
 }
 
+// Each core takes about this many marked pixels at a time.
+const batch_pixels = 1024
+
+// The pixels are added up in order, so the weighting doesn't depend on the number of cores.
 pub fn learn(page: Page, correction: Correction, marked: [Sample]) -> Weighting {
-  var tally = Tally(correction.gains.size)
-  for y in 0..page.extent.height {
-    marks = samples.marks_in_row(marked, y)
-    if marks.is_empty() { continue }
-    row = page.row(y)
-    for x, kind in marks {
-      pixel = plain.correct(correction, row, x, y)
-      if pixel.glare <= 1.0 { tally.add(kind, pixel.shares) }
+  (total, _) = cores.fold_stream(
+    Marker(copy marked, page.extent),
+    (edit marker) => marker.next(batch_pixels),
+    :in_order,
+    Tally(correction.gains.size),
+    batch => correct_marks(correction, batch, page.levels_at(batch.points)),
+    (edit tally, take pixels) => {
+      for kind in Kind.all { tally.add(kind, pixels[Int(kind)]) }
+    },
+  )
+
+  total.learn()
+}
+
+// Returns the corrected pixels of each kind, less those under glare.
+fn correct_marks(correction: Correction, batch: Marks, levels: [u16]) -> List<Vectors> {
+  bands = correction.gains.size
+  var pixels = Kind.all.map(_ => Vectors(bands)), at = 0
+  for points in batch.points.chunks_by(point => point.y) {
+    row = RowCorrection(correction, points[0].y)
+    for point in points {
+      pixel = row.correct(levels.chunk(at, bands), point.x)
+      if pixel.glare <= 1.0 {
+        pixels[Int(batch.kinds[at])].push(band => pixel.shares[band])
+      }
+
+      at += 1
     }
   }
 
-  tally.learn()
+  pixels
 }
 
 // Each core takes this many rows at a time.
@@ -73,10 +98,11 @@ fn read_strip(
   var scorer = Scorer(correction, learned), strip = Reading()
   page.each_row(top, min(top + strip_rows, page.extent.height), (y, row) => {
     scorer.score(row, y)
+    plain_row = RowCorrection(correction, y)
     for x in (-y * page.extent.width).floor_mod(
       checking.stride
     )..page.extent.width by checking.stride {
-      wanted = plain.score(learned, plain.correct(correction, row, x, y))
+      wanted = plain.score(learned, plain_row.correct(row.map(levels => levels[x]), x))
       if not plain.agrees(scorer.scores.at(x), wanted) { fail Disagreement { x, y } }
     }
 

@@ -83,3 +83,25 @@ test "the lighting is corrected on a page of any shape" (wider: u8, taller: u8) 
   set_time_limit(120s)
   expect old_ink_spread(100 + Int(wider) / 2, 100 + Int(taller) / 2) < 0.17
 }
+
+test "learning in batches gives exactly the weighting of one pixel at a time" {
+  demo.save("page", 100, 100)
+  opened = page.open("page")
+  correction = correction_for(opened, Glare { ratio: 1.5, clip_level: none })
+  made = Scene(opened.extent)
+  var marked = List<Sample>(), tally = Tally(correction.gains.size)
+  for at in 0..100 * 100 {
+    (x, y) = (at % 100, at / 100)
+    truth = Truth { ..made.truth(x, y), glare: 0.0 }
+    kind = Kind.all.first_where(kind => truth == scene.pure(kind)) else continue
+    if kind == :parchment and at % 3 != 0 { continue }
+    marked.push(Sample { kind, x, y, width: 1, height: 1 })
+    pixel = RowCorrection(correction, y).correct(opened.levels_at([page.Point { x, y }]), x)
+    var alone = Vectors(pixel.shares.size)
+    alone.push(band => pixel.shares[band])
+    if pixel.glare <= 1.0 { tally.add(kind, alone) }
+  }
+
+  expect marked.size > 2 * batch_pixels
+  expect learn(opened, correction, marked) == tally.learn()
+}

@@ -6,7 +6,7 @@
 // but on these axes the soft edge of a later stroke doesn't pass for old ink.
 import math
 import ./labels { Margins }
-import ./matrix { Cholesky, Matrix }
+import ./matrix { Cholesky, Matrix, Moments, Vectors }
 import ./samples { Kind }
 
 // Each list has an item for each band. Weights apply to a corrected pixel less `parchment`.
@@ -45,19 +45,9 @@ pub fn Problem.message(self) -> Text {
 // Running totals of the marked pixels of each kind.
 pub type Tally { bands: Size, kinds: List<Moments> }
 
-pub fn Tally.new(bands: Size) -> Tally {
-  empty = Moments { count: 0, sums: List.filled(bands, 0.0), products: matrix.zeros(bands) }
-  Tally { bands, kinds: Kind.all.map(_ => empty) }
-}
+pub fn Tally.new(bands: Size) -> Tally { Tally { bands, kinds: Kind.all.map(_ => Moments(bands)) } }
 
-pub fn Tally.add(edit self, kind: Kind, pixel: [F64]) {
-  edit moments = @kinds[Int(kind)]
-  moments.count += 1
-  matrix.add_scaled(edit moments.sums, pixel, 1.0)
-  matrix.add_square(edit moments.products, pixel, 1.0)
-}
-
-data Moments { count: Size, sums: List<F64>, products: Matrix }
+pub fn Tally.add(edit self, kind: Kind, pixels: Vectors) { @kinds[Int(kind)].add(pixels) }
 
 // No camera is cleaner than this share of the parchment's level. Assuming so keeps the weights
 // modest when two photographs are the same, or one is blank.

@@ -12,9 +12,16 @@ fn pixel(edit rng: Rng, old_ink: F64, new_ink: F64) -> List<F64> {
 }
 
 fn tally_of(count: Int, make: fn(Kind) -> List<F64>) -> Tally {
-  var tally = Tally(make(:parchment).size)
+  bands = make(:parchment).size
+  var tally = Tally(bands)
   for kind in Kind.all {
-    for _ in 0..count { tally.add(kind, make(kind)) }
+    var pixels = Vectors(bands)
+    for _ in 0..count {
+      shares = make(kind)
+      pixels.push(band => shares[band])
+    }
+
+    tally.add(kind, pixels)
   }
 
   tally

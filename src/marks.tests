@@ -1,0 +1,56 @@
+import sim
+
+fn test_page() -> Extent { Extent { width: 10, height: 8 } }
+
+fn all_marks(marked: [Sample], enough: Size) -> List<(Int, Int, Kind)> {
+  var marker = Marker(copy marked, test_page()), found = List<(Int, Int, Kind)>()
+  while marker.next(enough) is some(marks) {
+    for i, point in marks.points { found.push((point.x, point.y, marks.kinds[i])) }
+  }
+
+  found
+}
+
+test "a pixel counts once, and can't be of two kinds" {
+  marked = samples.parse("old_ink 1 1 2 2\nold_ink 2 1 2 1\nparchment 2 2 1 1", test_page())
+  expect all_marks(marked[..2], each(1, 99))
+    == [(1, 1, :old_ink), (2, 1, :old_ink), (3, 1, :old_ink), (1, 2, :old_ink), (2, 2, :old_ink)]
+  expect all_marks(marked, 99) fails Problem.two_kinds(2, 2)
+}
+
+// The untuned version, which has a Map for each row.
+fn plain_marks(marked: [Sample]) -> List<(Int, Int, Kind)> {
+  var found = List<(Int, Int, Kind)>()
+  for y in 0..test_page().height {
+    var marks = Map<Int, Kind>()
+    for sample in marked {
+      if not (sample.y <= y < sample.y + sample.height) { continue }
+      for x in sample.x..sample.x + sample.width {
+        if marks.get_or_insert(x, sample.kind) != sample.kind { fail Problem.two_kinds(x, y) }
+      }
+    }
+
+    for x, kind in marks { found.push((x, y, kind)) }
+  }
+
+  found
+}
+
+test "finds the plain version's pixels in its order, or its clash" (kinds: [Kind; 4]) {
+  marked = kinds.map(kind => {
+    (x, y) = (Sim.below(10), Sim.below(8))
+    Sample { kind, x, y, width: 1 + Sim.below(10 - x), height: 1 + Sim.below(8 - y) }
+  })
+
+  enough = sim.one_of([1, 7, 99])
+  wanted = plain_marks(marked) catch clash {
+    _ = all_marks(marked, enough) catch found {
+      expect found == clash
+      return
+    }
+
+    panic("the clash was missed")
+  }
+
+  expect all_marks(marked, enough) == wanted
+}
