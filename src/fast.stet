@@ -60,8 +60,6 @@ fn narrow(weights: [F64]) -> List<F32> { weights.map(weight => F32(weight)) }
 
 // Leaves the row's scores in `scores`.
 pub simd fn Scorer.score(edit self, row: Row, y: Size) {
-  require row.size == @bands.size
-
   width = @correction.extent.width
   v = F64(2 * y + 1 - @correction.extent.height) / F64(@correction.extent.height)
   for i, edit band in @bands { band.gain = gain_along_row(@correction.gains[i], v) }
@@ -75,7 +73,7 @@ pub simd fn Scorer.score(edit self, row: Row, y: Size) {
     var u: Block = [0.0; lanes], brightest: Block = [0.0; lanes]
     for k in 0..lanes { u[k] = first_u + steps[k] }
     for i, band in @bands {
-      correct(load(row[i], at), band, u, edit @centered[i], edit brightest)
+      correct(load(row, i, at), band, u, edit @centered[i], edit brightest)
     }
 
     for k in 0..lanes { brightest[k] *= per_glare_ratio }
@@ -96,15 +94,12 @@ fn gain_along_row(gain: Gain, v: F64) -> [F32; lighting.max_degree + 1] {
   in_u
 }
 
-// Lanes beyond the end of the row are black.
-inline fn load(levels: [u16], at: Size) -> [u16; lanes] {
+// Lanes beyond the end of the row hold whatever follows it.
+inline fn load(row: Row, band: Size, at: Size) -> [u16; lanes] {
+  start = band * row.pitch + 2 * at
+  bytes = row.bytes[start..start + 2 * lanes]
   var block = [u16(0); lanes]
-  if at + lanes <= levels.size {
-    for k in 0..lanes { block[k] = levels[at + k] }
-  } else {
-    block[..levels.size - at].copy_from(levels[at..])
-  }
-
+  for k in 0..lanes { block[k] = bytes.load_le16(2 * k) }
   block
 }
 

@@ -54,7 +54,10 @@ test "agrees with the plain version, at any width and number of bands" (
       u16((level * between(edit rng, -0.1, 1.3)).to_int_clamped(0, 65_535))
     }))
 
-    scorer.score(row, y)
+    var bytes = List<u8>()
+    for band in row { bytes.put_le16s(band, level => level) }
+    bytes.grow_by(2 * page.overrun, u8.wrap(seed))
+    scorer.score(Row { bytes, pitch: 2 * extent.width }, y)
     for x in 0..extent.width {
       expect plain.agrees(
         scorer.scores.at(x),

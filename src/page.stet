@@ -2,8 +2,13 @@
 import io
 import ./tiff { Extent, Layout }
 
-// One row of pixels: a list of levels for each band.
-pub type Row = List<List<u16>>
+// One row of pixels, as little-endian u16s. Each band's begin `pitch` bytes after the last one's.
+pub data Row { bytes: [u8], pitch: Size }
+
+// A row's bytes go on for this many pixels past its end, so that vectors can run over it.
+pub const overrun = 64
+
+pub fn Row.level(self, band: Size, x: Size) -> u16 { @bytes.load_le16(band * @pitch + 2 * x) }
 
 pub type Problem =
   | too_few_photographs(found: Int)
@@ -112,19 +117,50 @@ fn Band.read(self, start: Point, edit bytes: [u8]) {
   if @file.read_at(at, edit bytes) < bytes.size { fail Problem.unreadable(@name, :truncated) }
 }
 
-// Visits the rows from `top` up to `bottom`, with only one of them in memory.
-pub fn Page.each_row<E>(self, top: Size, bottom: Size, visit: fn(Size, Row) fails E) {
-  require bottom <= @extent.height
+// How much of a band to read at once. A dozen of these have to fit in a core's own cache.
+const read_bytes = 32 * 1024
 
-  var row = @bands.map(_ => List<u16>.filled(@extent.width, 0))
-  var buffer = List<u8>.filled(2 * @extent.width, 0)
-  for y in top..bottom {
-    for i, band in @bands {
-      edit bytes = buffer[..band.layout.row_bytes()]
-      band.read(Point { x: 0, y }, edit bytes)
-      tiff.decode_row(bytes, band.layout.depth, edit row[i])
+// Visits the rows from `top` up to `bottom`, with only a few of them in memory.
+pub fn Page.each_row<E>(self, top: Size, bottom: Size, visit: fn(Size, Row) fails E) {
+  require top < bottom <= @extent.height
+
+  row_bytes = 2 * @extent.width
+  rows_at_once = (read_bytes / row_bytes).clamp(1, bottom - top)
+  pitch = rows_at_once * row_bytes
+  var buffer = List<u8>.filled(@bands.size * pitch + 2 * overrun, 0)
+  for first in top..bottom by rows_at_once {
+    end = min(first + rows_at_once, bottom)
+    for number, band in @bands {
+      band.read_rows(first, end, edit buffer.chunk(number, pitch)[..(end - first) * row_bytes])
     }
 
-    visit(y, row)
+    for y in first..end {
+      visit(y, Row { bytes: buffer[(y - first) * row_bytes..], pitch })
+    }
+  }
+}
+
+// Fills `levels` with little-endian u16s. If the file holds those, they need no second copy.
+fn Band.read_rows(self, top: Size, bottom: Size, edit levels: [u8]) {
+  if @layout.depth == :sixteen_little {
+    @read_stored_rows(top, bottom, edit levels)
+  } else {
+    var stored = List<u8>.filled((bottom - top) * @layout.row_bytes(), 0)
+    @read_stored_rows(top, bottom, edit stored)
+    tiff.decode_levels(stored, @layout.depth, edit levels)
+  }
+}
+
+fn Band.read_stored_rows(self, top: Size, bottom: Size, edit bytes: [u8]) {
+  row_bytes = @layout.row_bytes()
+  var first = top
+  for end in top + 1..=bottom {
+    if end < bottom and @layout.row_offset(end) == @layout.row_offset(end - 1) + row_bytes {
+      continue
+    }
+
+    edit together = bytes[(first - top) * row_bytes..(end - top) * row_bytes]
+    @read(Point { x: 0, y: first }, edit together)
+    first = end
   }
 }

@@ -1,5 +1,7 @@
+import random
 import sim
 import system { FakeDisk }
+import ./drafts
 
 with Fs, Disk, FileInfo, FileControl = FakeDisk.new()
 
@@ -9,11 +11,18 @@ fn photograph(width: tiff.Length, levels: [u16]) -> List<u8> {
   file
 }
 
-fn Page.row(self, y: Size) -> Row {
-  var found = Row()
-  @each_row(y, y + 1, (_, row) => { found = row })
+fn Page.rows(self, top: Size, bottom: Size) -> List<List<List<u16>>> {
+  var found = List<List<List<u16>>>()
+  @each_row(top, bottom, (_, row) => {
+    found.push(List.filled_by(@bands.size, band => {
+      List.filled_by(@extent.width, x => row.level(band, x))
+    }))
+  })
+
   found
 }
+
+fn Page.row(self, y: Size) -> List<List<u16>> { @rows(y, y + 1)[0] }
 
 fn save_two_bands() {
   io.make_folders("page")
@@ -67,4 +76,25 @@ test "finds the levels at any points, however far apart" (count: u8) {
     at = point.y * width + point.x
     [u16(at), u16(60_000 - at)]
   })
+}
+
+test "reads bands of either depth and byte order, in any strips" (is_wide: Bool, seed: u32) {
+  var rng = random.new(seed)
+
+  // Two wide rows are read at once, and all of the narrow ones.
+  (width, height) = (if is_wide { read_bytes / 5 } else { 1 + rng.below(40) }, 1 + rng.below(5))
+  io.make_folders("page")
+  bands = List.filled_by(2, band => {
+    bits: u32 = sim.one_of([8, 16])
+    rows = List.filled_by(height, _ => List.filled_by(width, _ => u16(rng.below(1 << bits))))
+    file = drafts.draft(rows, bits, sim.one_of([:little, :big]), sim.one_of([1, 2, 3, 99]))
+    io.save("page/{band}.tif", file.bytes())
+    rows
+  })
+
+  page = open("page")
+  (x, top) = (rng.below(width), rng.below(height))
+  expect page.rows(top, height)
+    == List.filled_by(height - top, i => bands.map(rows => rows[top + i]))
+  expect page.levels_at([Point { x, y: top }]) == bands.map(rows => rows[top][x])
 }

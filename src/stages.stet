@@ -102,7 +102,10 @@ fn read_strip(
     for x in (-y * page.extent.width).floor_mod(
       checking.stride
     )..page.extent.width by checking.stride {
-      wanted = plain.score(learned, plain_row.correct(row.map(levels => levels[x]), x))
+      wanted = plain.score(
+        learned,
+        plain_row.correct(List.filled_by(correction.gains.size, band => row.level(band, x)), x),
+      )
       if not plain.agrees(scorer.scores.at(x), wanted) { fail Disagreement { x, y } }
     }
 

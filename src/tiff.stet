@@ -187,13 +187,15 @@ pub inline fn level_at(bytes: [u8], depth: Depth, x: Size) -> u16 {
   }
 }
 
-pub simd fn decode_row(bytes: [u8], depth: Depth, edit row: [u16]) {
-  require bytes.size == row.size * depth.bytes
+// Turns stored pixels into little-endian u16s.
+pub simd fn decode_levels(bytes: [u8], depth: Depth, edit levels: [u8]) {
+  require bytes.size == levels.size / 2 * depth.bytes
 
+  count = levels.size / 2
   match depth {
-    :eight => for x in 0..row.size { row[x] = bytes[x] }
-    :sixteen_little => for x in 0..row.size { row[x] = bytes.load_le16(2 * x) }
-    :sixteen_big => for x in 0..row.size { row[x] = bytes.load_be16(2 * x) }
+    :eight => for x in 0..count { levels.store_le16(2 * x, bytes[x]) }
+    :sixteen_little => for x in 0..count { levels.store_le16(2 * x, bytes.load_le16(2 * x)) }
+    :sixteen_big => for x in 0..count { levels.store_le16(2 * x, bytes.load_be16(2 * x)) }
   }
 }
 
