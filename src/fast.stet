@@ -1,18 +1,26 @@
 // Corrects the lighting and combines the bands with SIMD, in single precision.
 //
-// A row is scored in blocks of `lanes` pixels. A block's corrected levels stay in the nearest cache
-// while each set of weights is applied to them.
+// A row is scored in blocks of pixels. A block's sums stay in registers, and its corrected levels
+// in the nearest cache while the misfit's weights are applied to them.
+import masks
 import ./labels { Scores }
 import ./lighting { Correction, Gain }
+import ./matrix { Matrix }
 import ./page { Row }
+import ./plain
 import ./weighting { Weighting }
 
-// Eight AVX2 vectors, which is enough separate sums to hide the latency of a multiply-add.
-const lanes = 64
+// A block is four AVX-512 vectors, which is enough separate sums to hide a multiply-add's latency.
+const lanes = 16
+const vectors = 4
+const block_pixels = vectors * lanes
 
-type Block = [F32; lanes]
+type Block = [[F32; lanes]; vectors]
 
-// The scores of one row. Each list is padded to a whole number of blocks.
+// The most pixels to score at once. Their scores fit in the nearest cache.
+pub const part_pixels = 16 * block_pixels
+
+// The scores of part of a row. Each list is padded to a whole number of blocks.
 pub data RowScores { old_ink: List<F32>, new_ink: List<F32>, misfit: List<F32>, glare: List<F32> }
 
 pub inline fn RowScores.at(self, x: Size) -> Scores {
@@ -22,17 +30,22 @@ pub inline fn RowScores.at(self, x: Size) -> Scores {
 data Band {
   gain: [F32; lighting.max_degree + 1],  // A polynomial in u, for the current row.
   parchment: F32,
-  clip_level: F32,
+  old_ink_weight: F32,
+  new_ink_weight: F32,
+  clip_level: u16,
 }
 
-data Weights { old_ink: List<F32>, new_ink: List<F32>, misfits: List<List<F32>> }
+// Two rows of the misfit's weights, from the first band at which either isn't zero.
+type RowPair = List<(F32, F32)>
 
 // Scores the rows of one page. It keeps its buffers from row to row, so each core needs its own.
 pub type Scorer {
-  correction: Correction,
+  correction: read Correction,
   bands: List<Band>,
-  weights: Weights,
-  centered: List<Block>,  // For each band, the current block's shares less the parchment's.
+  misfits: List<RowPair>,
+  triangular_misfits: List<RowPair>,  // These give the same misfit with half the work.
+  steps: Block,                       // How far along u each pixel is from the block's first.
+  centered: List<Block>,              // For each band, the block's shares less the parchment's.
   pub readonly scores: RowScores,
 }
 
@@ -42,47 +55,43 @@ pub fn Scorer.new(correction: Correction, weighting: Weighting) -> Scorer {
   bands = List.filled_by(correction.gains.size, band => Band {
     gain: [0.0; lighting.max_degree + 1],
     parchment: F32(weighting.parchment[band]),
-    clip_level: F32(correction.clip_levels[band]),
+    old_ink_weight: F32(weighting.old_ink.weights[band]),
+    new_ink_weight: F32(weighting.new_ink.weights[band]),
+    clip_level: correction.clip_levels[band],
   })
 
-  weights = Weights {
-    old_ink: narrow(weighting.old_ink.weights),
-    new_ink: narrow(weighting.new_ink.weights),
-    misfits: weighting.misfits.map(row => narrow(row)),
+  width = correction.extent.width
+  var steps = zeros()
+  for x in 0..block_pixels { steps[x / lanes][x % lanes] = F32(F64(2 * x) / F64(width)) }
+  blank = List<F32>.filled(min(width.round_up(block_pixels), part_pixels), 0.0)
+  Scorer {
+    correction,
+    bands,
+    misfits: in_pairs(weighting.misfits),
+    triangular_misfits: in_pairs(matrix.triangular(weighting.misfits, negligible_weight)),
+    steps,
+    centered: bands.map(_ => zeros()),
+    scores: RowScores { old_ink: blank, new_ink: blank, misfit: blank, glare: blank },
   }
-
-  blank = List<F32>.filled(correction.extent.width.round_up(lanes), 0.0)
-  scores = RowScores { old_ink: blank, new_ink: blank, misfit: blank, glare: blank }
-  Scorer { correction, bands, weights, centered: bands.map(_ => [0.0; lanes]), scores }
 }
 
-fn narrow(weights: [F64]) -> List<F32> { weights.map(weight => F32(weight)) }
+// The two inks explain two directions, so two rows of the triangle hold nothing but rounding.
+const negligible_weight = 1e-9
 
-// Leaves the row's scores in `scores`.
-pub simd fn Scorer.score(edit self, row: Row, y: Size) {
-  width = @correction.extent.width
+fn in_pairs(rows: Matrix) -> List<RowPair> {
+  rows.chunks(2).map(pair => {
+    both = List.filled_by(pair[0].size, band => {
+      (F32(pair[0][band]), if pair.size == 2 { F32(pair[1][band]) } else { F32(0) })
+    })
+
+    first = both.find_where(((a, b)) => a != 0.0 or b != 0.0) else both.size
+    copy both[first..]
+  })
+}
+
+pub fn Scorer.move_to_row(edit self, y: Size) {
   v = F64(2 * y + 1 - @correction.extent.height) / F64(@correction.extent.height)
   for i, edit band in @bands { band.gain = gain_along_row(@correction.gains[i], v) }
-
-  var steps: Block = [0.0; lanes]
-  for k in 0..lanes { steps[k] = F32(F64(2 * k) / F64(width)) }
-
-  per_glare_ratio = F32(1.0 / @correction.glare_ratio)
-  for at in 0..width by lanes {
-    first_u = F32(F64(2 * at + 1 - width) / F64(width))
-    var u: Block = [0.0; lanes], brightest: Block = [0.0; lanes]
-    for k in 0..lanes { u[k] = first_u + steps[k] }
-    for i, band in @bands {
-      correct(load(row, i, at), band, u, edit @centered[i], edit brightest)
-    }
-
-    for k in 0..lanes { brightest[k] *= per_glare_ratio }
-
-    store(brightest, edit @scores.glare, at)
-    store(combine(@weights.old_ink, @centered), edit @scores.old_ink, at)
-    store(combine(@weights.new_ink, @centered), edit @scores.new_ink, at)
-    store(misfit(@weights.misfits, @centered), edit @scores.misfit, at)
-  }
 }
 
 fn gain_along_row(gain: Gain, v: F64) -> [F32; lighting.max_degree + 1] {
@@ -94,56 +103,140 @@ fn gain_along_row(gain: Gain, v: F64) -> [F32; lighting.max_degree + 1] {
   in_u
 }
 
-// Lanes beyond the end of the row hold whatever follows it.
-inline fn load(row: Row, band: Size, at: Size) -> [u16; lanes] {
-  start = band * row.pitch + 2 * at
-  bytes = row.bytes[start..start + 2 * lanes]
-  var block = [u16(0); lanes]
-  for k in 0..lanes { block[k] = bytes.load_le16(2 * k) }
-  block
+// Leaves in `scores` those of `count` pixels of the current row, from the column `left` on.
+pub simd fn Scorer.score(edit self, row: Row, left: Size, count: Size) {
+  require count <= part_pixels, @centered.size == @bands.size
+
+  width = @correction.extent.width
+  per_glare_ratio = F32(1.0 / @correction.glare_ratio)
+  for at in 0..count by block_pixels {
+    first_u = F32(F64(2 * (left + at) + 1 - width) / F64(width))
+    var u = zeros(), old_ink = zeros(), new_ink = zeros(), brightest = zeros()
+    for j in 0..vectors {
+      for k in 0..lanes { u[j][k] = first_u + @steps[j][k] }
+    }
+
+    var headroom: Headroom = [[u16(65_535); 2 * lanes]; vectors / 2]
+    for i, band in @bands {
+      start = i * row.pitch + 2 * (left + at)
+      levels = row.bytes[start..start + 2 * block_pixels]
+      lower_headroom(edit headroom, levels, band.clip_level)
+      for j in 0..vectors {
+        shares = correct(levels.chunk(j, 2 * lanes), band.gain, u[j])
+        var centered = [F32(0); lanes]
+        for k in 0..lanes {
+          centered[k] = shares[k] - band.parchment
+          old_ink[j][k] = band.old_ink_weight.mul_add(centered[k], old_ink[j][k])
+          new_ink[j][k] = band.new_ink_weight.mul_add(centered[k], new_ink[j][k])
+          brightest[j][k] = if shares[k] > brightest[j][k] { shares[k] } else { brightest[j][k] }
+        }
+
+        @centered[i][j] = centered
+      }
+    }
+
+    store(glare(brightest, headroom, per_glare_ratio), edit @scores.glare, at)
+    store(old_ink, edit @scores.old_ink, at)
+    store(new_ink, edit @scores.new_ink, at)
+
+    // The triangle rounds differently, which mustn't decide a label.
+    quick = misfit(@triangular_misfits, @centered)
+    store(quick, edit @scores.misfit, at)
+    if is_any_near_one(quick) { store(misfit(@misfits, @centered), edit @scores.misfit, at) }
+  }
 }
 
-inline fn store(block: Block, edit scores: [F32], at: Size) {
-  require at + lanes <= scores.size
+inline fn zeros() -> Block { [[0.0; lanes]; vectors] }
 
-  for k in 0..lanes { scores[at + k] = block[k] }
+inline fn store(block: Block, edit scores: [F32], at: Size) {
+  edit part = scores[at..at + block_pixels]
+  for j in 0..vectors {
+    for k in 0..lanes { part[j * lanes + k] = block[j][k] }
+  }
 }
 
 inline fn correct(
-  levels: [u16; lanes],
-  band: Band,
-  u: Block,
-  edit centered: Block,
-  edit brightest: Block,
-) {
-  [c0, c1, c2, c3, c4] = band.gain
+  bytes: [u8],
+  gain: [F32; lighting.max_degree + 1],
+  u: [F32; lanes],
+) -> [F32; lanes] {
+  require bytes.size == 2 * lanes
+
+  [c0, c1, c2, c3, c4] = gain
+  var levels = [u16(0); lanes], shares = [F32(0); lanes]
+  for k in 0..lanes { levels[k] = bytes.load_le16(2 * k) }
   for k in 0..lanes {
-    level = F32(levels[k])
-    share = level * c4.mul_add(u[k], c3).mul_add(u[k], c2).mul_add(u[k], c1).mul_add(u[k], c0)
-    centered[k] = share - band.parchment
-    brightness = if level >= band.clip_level { F32.infinity() } else { share }
-    brightest[k] = if brightness > brightest[k] { brightness } else { brightest[k] }
+    factor = c4.mul_add(u[k], c3).mul_add(u[k], c2).mul_add(u[k], c1).mul_add(u[k], c0)
+    shares[k] = F32(levels[k]) * factor
+  }
+
+  shares
+}
+
+// For each pixel of a block, the least that any band is below its clip level. Zero means clipped.
+type Headroom = [[u16; 2 * lanes]; vectors / 2]
+
+inline fn lower_headroom(edit headroom: Headroom, levels: [u8], clip_level: u16) {
+  require levels.size == 2 * block_pixels
+
+  for j in 0..vectors / 2 {
+    for k in 0..2 * lanes {
+      level = levels.load_le16(2 * (j * 2 * lanes + k))
+      headroom[j][k] = min(headroom[j][k], clip_level.saturating_sub(level))
+    }
   }
 }
 
-inline fn combine(weights: [F32], centered: [Block]) -> Block {
-  require weights.size == centered.size
-
-  var sums: Block = [0.0; lanes]
-  for band, weight in weights {
-    for k in 0..lanes { sums[k] = weight.mul_add(centered[band][k], sums[k]) }
+inline fn glare(brightest: Block, headroom: Headroom, per_glare_ratio: F32) -> Block {
+  var scores = zeros()
+  for j in 0..vectors {
+    for k in 0..lanes {
+      is_clipped = headroom[j / 2][j % 2 * lanes + k] == 0
+      scores[j][k] = if is_clipped { F32.infinity() } else { brightest[j][k] * per_glare_ratio }
+    }
   }
 
-  sums
+  scores
 }
 
-inline fn misfit(misfits: [List<F32>], centered: [Block]) -> Block {
-  var squares: Block = [0.0; lanes]
-  for weights in misfits {
-    sums = combine(weights, centered)
-    for k in 0..lanes { squares[k] = sums[k].mul_add(sums[k], squares[k]) }
+inline fn misfit(pairs: [RowPair], centered: [Block]) -> Block {
+  var squares = zeros()
+  for pair in pairs {
+    var upper = zeros(), lower = zeros()
+    used = centered[centered.size - pair.size..]
+    for i, (upper_weight, lower_weight) in pair {
+      for j in 0..vectors {
+        for k in 0..lanes {
+          upper[j][k] = upper_weight.mul_add(used[i][j][k], upper[j][k])
+          lower[j][k] = lower_weight.mul_add(used[i][j][k], lower[j][k])
+        }
+      }
+    }
+
+    for j in 0..vectors {
+      for k in 0..lanes {
+        squares[j][k] = upper[j][k].mul_add(upper[j][k], squares[j][k])
+        squares[j][k] = lower[j][k].mul_add(lower[j][k], squares[j][k])
+      }
+    }
   }
 
-  for k in 0..lanes { squares[k] = squares[k].sqrt() }
+  for j in 0..vectors {
+    for k in 0..lanes { squares[j][k] = squares[j][k].sqrt() }
+  }
+
   squares
+}
+
+// Two misfits that are within the tolerance of the plain one can be on either side of 1 only here.
+inline fn is_any_near_one(misfits: Block) -> Bool {
+  var gaps = [F32(1); lanes]
+  for j in 0..vectors {
+    for k in 0..lanes {
+      gap = (misfits[j][k] - 1.0).abs()
+      gaps[k] = if gap < gaps[k] { gap } else { gaps[k] }
+    }
+  }
+
+  masks.bitmask_x16(k => gaps[k] <= 2.5 * plain.tolerance) != 0
 }

@@ -99,6 +99,33 @@ pub fn variance_along(covariance: Matrix, weights: [F64]) -> F64 {
   math.dot(weights, covariance.map(row => math.dot(row, weights)))
 }
 
+// Rotates the rows until each has zeros before its own place, which changes the length of no
+// product with a vector. It leaves out those that then have no item larger than `negligible`.
+pub fn triangular(rows: Matrix, negligible: F64) -> Matrix {
+  var matrix = copy rows
+  for j in 0..matrix.size {
+    for i in j + 1..matrix.size {
+      if j < matrix[i].size and matrix[i][j] != 0.0 {
+        matrix.edit_two(j, i, (upper, lower) => rotate(edit upper[j..], edit lower[j..]))
+      }
+    }
+  }
+
+  matrix.filter(row => not row.all(item => item.abs() <= negligible))
+}
+
+// Turns the pair so that `lower` begins with a zero.
+fn rotate(edit upper: [F64], edit lower: [F64]) {
+  length = upper[0].hypot(lower[0])
+  (cosine, sine) = (upper[0] / length, lower[0] / length)
+  for k in 1..upper.size {
+    (upper[k], lower[k]) =
+      (cosine * upper[k] + sine * lower[k], cosine * lower[k] - sine * upper[k])
+  }
+
+  (upper[0], lower[0]) = (length, 0.0)
+}
+
 // A symmetric matrix, kept as a lower triangle L that gives it when multiplied by its transpose.
 pub type Cholesky { lower: Matrix }
 

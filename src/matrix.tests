@@ -36,3 +36,14 @@ test "moments are exactly those of adding one vector at a time" (seed: u32, size
     expect found == wanted
   }
 }
+
+test "a triangle gives the same lengths, with fewer rows" (rows: [[i8; 4]; 3], vector: [i8; 4]) {
+  var matrix = rows.map(row => row.map(n => F64(n)))
+  matrix.extend([copy matrix[0], copy matrix[2]])
+  triangle = triangular(matrix, 1e-9)
+  expect triangle.size <= 4
+  for i, row in triangle { expect row[..i].all(item => item == 0.0) }
+  x = vector.map(n => F64(n))
+  wanted = math.sum_of(matrix, row => math.dot(row, x).powi(2)).sqrt()
+  expect math.sum_of(triangle, row => math.dot(row, x).powi(2)).sqrt().is_near(wanted, 1e-6)
+}

@@ -10,7 +10,13 @@ pub type Shade = u8 where it <= darkest
 pub type Reading { pub readonly labels: List<Label>, pub readonly shades: List<Shade> }
   claim @shades.size == @labels.size
 
-pub fn Reading.new() -> Reading { Reading { labels: [], shades: [] } }
+// An empty one, with room for this many pixels.
+pub fn Reading.new(room: Size = 0) -> Reading {
+  var empty = Reading { labels: [], shades: [] }
+  empty.labels.reserve(room)
+  empty.shades.reserve(room)
+  empty
+}
 
 // Adds the first `width` of a row's pixels.
 pub simd fn Reading.add_row(edit self, scores: RowScores, width: Size, margins: Margins) {

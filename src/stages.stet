@@ -94,22 +94,24 @@ fn read_strip(
   checking: Checking,
   top: Size,
 ) -> Reading {
+  (width, bottom) = (page.extent.width, min(top + strip_rows, page.extent.height))
   margins = learned.margins()
-  var scorer = Scorer(correction, learned), strip = Reading()
-  page.each_row(top, min(top + strip_rows, page.extent.height), (y, row) => {
-    scorer.score(row, y)
+  var scorer = Scorer(correction, learned), strip = Reading((bottom - top) * width)
+  page.each_row(top, bottom, (y, row) => {
+    scorer.move_to_row(y)
     plain_row = RowCorrection(correction, y)
-    for x in (-y * page.extent.width).floor_mod(
-      checking.stride
-    )..page.extent.width by checking.stride {
-      wanted = plain.score(
-        learned,
-        plain_row.correct(List.filled_by(correction.gains.size, band => row.level(band, x)), x),
-      )
-      if not plain.agrees(scorer.scores.at(x), wanted) { fail Disagreement { x, y } }
-    }
+    for left in 0..width by fast.part_pixels {
+      count = min(fast.part_pixels, width - left)
+      scorer.score(row, left, count)
+      for at in (-(y * width + left)).floor_mod(checking.stride)..count by checking.stride {
+        x = left + at
+        levels = List.filled_by(correction.gains.size, band => row.level(band, x))
+        wanted = plain.score(learned, plain_row.correct(levels, x))
+        if not plain.agrees(scorer.scores.at(at), wanted) { fail Disagreement { x, y } }
+      }
 
-    strip.add_row(scorer.scores, page.extent.width, margins)
+      strip.add_row(scorer.scores, count, margins)
+    }
   })
 
   strip
