@@ -2,7 +2,6 @@
 //
 // The page is cut into square tiles. A tile is doubtful if enough of what can be seen in it is
 // uncertain, and doubtful tiles that share a side make up one area.
-import parallel
 import ./labels { Label }
 import ./tiff { Extent, Length }
 
@@ -21,35 +20,113 @@ pub fn Counts.is_doubtful(self) -> Bool {
   @uncertain > 0 and @uncertain >= @old_ink and 16 * @uncertain >= @visible()
 }
 
-pub type Tiles { extent: Extent, pub readonly side: Length, rows: List<List<Counts>> }
+// How many pixels have each label, by the label's position.
+pub type Totals = [Size; label_count]
+
+const label_count = 5
+
+// The tiles of a page, or of some of its rows.
+pub type Tiles {
+  width: Length,
+  height: Size,
+  pub readonly side: Length,
+  rows: List<List<Counts>>,
+  pub readonly totals: Totals,
+}
+
+pub fn Tiles.new(width: Length, side: Length) -> Tiles {
+  Tiles { width, height: 0, side, rows: [], totals: [0; label_count] }
+}
 
 pub fn Tiles.of(labels: [Label], extent: Extent, side: Length) -> Tiles {
   require labels.size == extent.width * extent.height
 
-  rows = parallel.filled_by(extent.height.ceil_div(side), j => {
-    var tiles = List.filled(extent.width.ceil_div(side), Counts {})
-    for y in j * side..min((j + 1) * side, extent.height) {
-      count_row(labels.chunk(y, extent.width), side, edit tiles)
+  var tiles = Tiles(extent.width, side)
+  for top in 0..extent.height by side {
+    bottom = min(top + side, extent.height)
+    var row = List.filled(extent.width.ceil_div(side), Counts {})
+    for rows in labels[top * extent.width..bottom * extent.width].chunks(max_rows * extent.width) {
+      tiles.count(rows, edit row)
     }
 
-    tiles
-  })
+    tiles.rows.push(row)
+  }
 
-  Tiles { extent, side, rows }
+  tiles.height = extent.height
+  tiles
 }
 
-simd fn count_row(labels: [Label], side: Length, edit tiles: [Counts]) {
-  for i, edit tile in tiles {
-    part = labels.chunk_up_to(i, side)
-    tile.parchment += part.count(label => label == :parchment)
-    tile.old_ink += part.count(label => label == :old_ink)
-    tile.uncertain += part.count(label => label == :uncertain)
+pub fn Tiles.append(edit self, take below: Tiles) {
+  require below.width == @width, below.side == @side, @height % @side == 0
+
+  @height += below.height
+  for i, total in below.totals { @totals[i] += total }
+  @rows.append(take below.rows)
+}
+
+// Labels are counted down each column, in a byte.
+const max_rows = 255
+
+fn Tiles.count(edit self, labels: [Label], edit row: [Counts]) {
+  columns = count_columns(labels, @width)
+  for label in Label.all { @totals[Int(label)] += total_of(columns[Int(label)]) }
+  for i, edit tile in row {
+    tile.parchment += total_of(columns[Int(Label.parchment)].chunk_up_to(i, @side))
+    tile.old_ink += total_of(columns[Int(Label.old_ink)].chunk_up_to(i, @side))
+    tile.uncertain += total_of(columns[Int(Label.uncertain)].chunk_up_to(i, @side))
   }
 }
 
-// For each tile along a row of pixels, whether it's doubtful.
+const lanes = 64
+
+// For each label, how many of it each column has.
+simd fn count_columns(labels: [Label], width: Length) -> List<List<u8>> {
+  rows = labels.size / width
+  var columns = List.filled(label_count, List<u8>.filled(width, 0))
+  for left in 0..width - lanes + 1 by lanes {
+    counts = count_block(labels[left..], width, rows)
+    for i in 0..label_count { columns[i][left..left + lanes].copy_from(counts[i]) }
+  }
+
+  for row in labels.chunks(width) {
+    for x in width - width % lanes..width { columns[Int(row[x])][x] += 1 }
+  }
+
+  columns
+}
+
+inline fn count_block(labels: [Label], width: Length, rows: Size) -> [[u8; lanes]; label_count] {
+  require rows <= max_rows
+
+  var counts = [[u8(0); lanes]; label_count]
+  for y in 0..rows {
+    part = labels[y * width..y * width + lanes]
+    var codes = [u8(0); lanes]
+    for k in 0..lanes { codes[k] = u8(Int(part[k])) }
+    for i in 0..label_count {
+      for k in 0..lanes {
+        counts[i][k] += if codes[k] == u8(i) { 1 } else { 0 }
+      }
+    }
+  }
+
+  counts
+}
+
+simd fn total_of(counts: [u8]) -> Size {
+  var total = 0
+  for count in counts { total += count }
+  total
+}
+
+// For each pixel along a row, whether its tile is doubtful.
 pub fn Tiles.doubts_along(self, y: Size) -> List<Bool> {
-  @rows[y / @side].map(tile => tile.is_doubtful())
+  var doubts = List.filled(@width, false)
+  for i, tile in @rows[y / @side] {
+    if tile.is_doubtful() { doubts.chunk_up_to(i, @side).fill(true) }
+  }
+
+  doubts
 }
 
 // The rectangle around an area, which stops before `right` and `bottom`, and its tiles' counts.
@@ -93,8 +170,8 @@ fn Tiles.area_of(self, i: Int, j: Int) -> Area {
   Area {
     left: i * @side,
     top: j * @side,
-    right: min((i + 1) * @side, @extent.width),
-    bottom: min((j + 1) * @side, @extent.height),
+    right: min((i + 1) * @side, @width),
+    bottom: min((j + 1) * @side, @height),
     counts: @rows[j][i],
   }
 }

@@ -57,7 +57,7 @@ test "the areas hold every doubtful tile exactly once" (size_hint: u8) {
     }
 
     is_doubtful = uncertain >= max(sure, 1) and F64(uncertain) / F64(visible) >= 0.0625
-    expect tiles.doubts_along(y)[x / side] == is_doubtful
+    expect tiles.doubts_along(y)[x] == is_doubtful
     if is_doubtful {
       expect found.any(area => area.left <= x < area.right and area.top <= y < area.bottom)
       uncertain_in_doubt += Int(label == :uncertain)
@@ -65,4 +65,20 @@ test "the areas hold every doubtful tile exactly once" (size_hint: u8) {
   }
 
   expect found.sum(area => area.counts.uncertain) == uncertain_in_doubt
+}
+
+test "strips add up to the page's tiles and totals, however tall" (side_hint: u16) {
+  extent = Extent { width: 1 + Sim.below(70), height: 1 + Sim.below(sim.one_of([9, 600])) }
+  side = 1 + Int(side_hint) % sim.one_of([5, 600])
+  symbols = sim.one_of(["?#*o.....", "?"])
+  given = List.filled_by(extent.width * extent.height, _ => label_for(sim.one_of(symbols.bytes)))
+  var tiles = Tiles(extent.width, side)
+  for strip in given.chunks(2 * side * extent.width) {
+    tiles.append(Tiles.of(strip, Extent { ..extent, height: strip.size / extent.width }, side))
+  }
+
+  expect tiles == Tiles.of(given, extent, side)
+  expect copy tiles.totals[..] == Label.all.map(wanted => given.count(label => label == wanted))
+  expect tiles.rows.sum(row => row.sum(tile => tile.visible()))
+    == given.count(label => not label.is_hidden)
 }

@@ -140,7 +140,7 @@ fn enhance(folder: cli.File, options: Enhance) {
   found = subject.read(learned, if options.verify { :every_pixel } else { :some_pixels })
   tiles = Tiles.of(found.labels, extent, options.tile)
   doubted = tiles.areas()
-  text = summary.describe(band_names, learned, found.labels, doubted.size)
+  text = summary.describe(band_names, learned, tiles.totals, doubted.size)
   finished = Results { extent, found, tiles, areas: doubted, summary: text }
   results.save(options.out.path(), finished) catch e { fail not_written(options.out, "{e}") }
   Stdout.write(finished.summary)

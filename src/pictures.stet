@@ -1,7 +1,7 @@
 // The pictures that transcribers get. Each has one byte for a pixel, which picks from a palette.
 import ./labels { Label }
 import ./reading { Shade, darkest }
-import ./tiff { Color, Length, Palette }
+import ./tiff { Color, Palette }
 
 // These colors stay distinct for readers with the common kinds of color blindness.
 const new_ink_color = Color { red: 134, green: 182, blue: 222 }
@@ -87,32 +87,11 @@ fn tinted(color: Color, level: u8) -> Color {
 
 fn dim(part: u8, level: u8) -> u8 { u8(Int(part) * level / 255) }
 
-// `doubts` says of each `side` pixels in turn whether they're in a doubtful tile.
-pub simd fn review_row(
-  labels: [Label],
-  shades: [Shade],
-  doubts: [Bool],
-  side: Length,
-  edit row: [u8],
-) {
-  require shades.size == labels.size,
-    row.size == labels.size,
-    doubts.size == row.size.ceil_div(side)
+// `doubts` says of each pixel whether it's in a doubtful tile.
+pub simd fn review_row(labels: [Label], shades: [Shade], doubts: [Bool], edit row: [u8]) {
+  require shades.size == labels.size, doubts.size == labels.size, row.size == labels.size
 
-  for i, is_doubtful in doubts {
-    review_part(
-      labels.chunk_up_to(i, side),
-      shades.chunk_up_to(i, side),
-      is_doubtful,
-      edit row.chunk_up_to(i, side),
-    )
-  }
-}
-
-inline fn review_part(labels: [Label], shades: [Shade], is_doubtful: Bool, edit row: [u8]) {
-  require shades.size == labels.size, row.size == labels.size
-
-  for x in 0..row.size { row[x] = review_index(labels[x], shades[x], is_doubtful) }
+  for x in 0..row.size { row[x] = review_index(labels[x], shades[x], doubts[x]) }
 }
 
 inline fn review_index(label: Label, shade: Shade, is_doubtful: Bool) -> u8 {
@@ -120,8 +99,15 @@ inline fn review_index(label: Label, shade: Shade, is_doubtful: Bool) -> u8 {
   claim (result == glare_marker) == (label == :hidden_by_glare)
   claim (result / review_shades == 2) == (label == :uncertain)
 
-  run: u16 = if label == :uncertain { 2 } else if is_doubtful { 1 } else { 0 }
-  marked(label, u8(run * review_shades + u16(shade) * review_shades / 256))
+  start: u8 = if label == :uncertain {
+    2 * review_shades
+  } else if is_doubtful {
+    review_shades
+  } else {
+    0
+  }
+
+  marked(label, start + u8(u16(shade) * review_shades / 256))
 }
 
 pub fn labels_palette() -> Palette {

@@ -17,7 +17,12 @@ test "each label has its documented value, and its own color" {
 
 test "the review page tints doubtful tiles and uncertain pixels, but never a marker" {
   var row = List<u8>.filled(9, 0)
-  review_row(Label.all + Label.all[1..], List.filled(9, 0), [false, true], 5, edit row)
+  review_row(
+    Label.all + Label.all[1..],
+    List.filled(9, 0),
+    List.filled_by(9, x => x >= 5),
+    edit row,
+  )
   palette = review_palette()
   marks: List<Color> = [uncertain_color, new_ink_color, glare_color]
   expect row.map(index => palette[index]) == [gray(0), gray(0)] + marks + [doubt_color] + marks

@@ -34,11 +34,6 @@ pub simd fn Reading.add_row(edit self, scores: RowScores, width: Size, margins: 
   for x in 0..width { @shades.push(shade_of(scores.old_ink[x])) }
 }
 
-// Scores from -0.25 to 1.25 fill the range, so that the parchment's grain isn't cut off.
-inline fn shade_of(old_ink: F32) -> Shade {
-  u8(((old_ink + 0.25) * (F32(darkest) / 1.5) + 0.5).to_int_clamped(0, darkest))
-}
-
 pub fn Reading.append(edit self, below: Reading) {
   claim @labels == old @labels + below.labels
 
@@ -46,4 +41,7 @@ pub fn Reading.append(edit self, below: Reading) {
   @shades.extend(below.shades)
 }
 
-pub simd fn count(labels: [Label], wanted: Label) -> Size { labels.count(label => label == wanted) }
+// Scores from -0.25 to 1.25 fill the range, so that the parchment's grain isn't cut off.
+inline fn shade_of(old_ink: F32) -> Shade {
+  u8(((old_ink + 0.25) * (F32(darkest) / 1.5) + 0.5).to_int_clamped(0, darkest))
+}

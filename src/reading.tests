@@ -11,5 +11,4 @@ test "labels and shades each pixel of a row, and none of its padding" {
   expect found.labels
     == [:parchment, :parchment, :uncertain, :old_ink, :hidden_by_new_ink, :hidden_by_glare]
   expect found.shades == [0, 42, 127, 211, 253, 42]
-  expect count(found.labels, :parchment) == 2
 }

@@ -26,7 +26,7 @@ pub fn save(folder: Path, results: Results) {
 
     add_picture(edit writer, "review.tif", extent, pictures.review_palette(), (y, edit row) => {
       (labels, shades) = (found.labels.chunk(y, width), found.shades.chunk(y, width))
-      pictures.review_row(labels, shades, tiles.doubts_along(y), tiles.side, edit row)
+      pictures.review_row(labels, shades, tiles.doubts_along(y), edit row)
     })
 
     add_picture(edit writer, "labels.tif", extent, pictures.labels_palette(), (y, edit row) => {

@@ -1,14 +1,14 @@
 // The account of a run that's printed, and saved beside its pictures.
 import printf
+import ./areas { Totals }
 import ./labels { Label }
-import ./reading
 import ./weighting { Ink, Weighting }
 
-pub fn describe(band_names: [Text], learned: Weighting, given: [Label], areas: Int) -> Text {
+pub fn describe(band_names: [Text], learned: Weighting, totals: Totals, doubted: Int) -> Text {
   weights(band_names, learned)
     + "\n"
-    + shares(given)
-    + "\n{areas.with_noun("uncertain area", "uncertain areas")}\n"
+    + shares(totals)
+    + "\n{doubted.with_noun("uncertain area", "uncertain areas")}\n"
 }
 
 fn weights(band_names: [Text], learned: Weighting) -> Text {
@@ -26,11 +26,11 @@ fn separation(ink: Ink) -> F64 { 1.0 / ink.spread }
 
 fn column(number: F64) -> Text { number.to_fixed(2).pad_start(9) }
 
-fn shares(given: [Label]) -> Text {
+fn shares(totals: Totals) -> Text {
   var text = ""
   for label in Label.all {
-    count = reading.count(given, label)
-    percent = 100.0 * F64(count) / F64(given.size)
+    count = totals[Int(label)]
+    percent = 100.0 * F64(count) / F64(totals.sum(total => Int(total)))
     text.add(
       "{count.with_commas().pad_start(11)} {percent.to_fixed(1).pad_start(6)}%  {label.title}\n"
     )

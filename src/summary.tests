@@ -6,8 +6,7 @@ test "lists the weights, the labels and the areas" {
     misfits: [],
   }
 
-  given = List.filled(1995, Label.parchment) + Label.all
-  expect describe(["uv.tif", "red.tif"], learned, given, 1) == """
+  expect describe(["uv.tif", "red.tif"], learned, [1996, 1, 1, 1, 1], 1) == """
       old ink   new ink  weight of
        -12.50      0.25  uv.tif
          3.00     -1.50  red.tif
