@@ -1,14 +1,15 @@
 import cli
+import error
 import io
 import system
-import ./areas { Tiles }
 import ./demo/demo
 import ./lighting { Correction }
 import ./page { Page }
 import ./reading { Reading }
-import ./results { Results }
+import ./results
 import ./samples
 import ./stages { Checking, Glare }
+import ./strips { Rows, Strip }
 import ./summary
 import ./tiff
 import ./weighting { Weighting }
@@ -99,8 +100,8 @@ fn Surveyed.learn(self) -> Weighting {
   }
 }
 
-fn Surveyed.read(self, learned: Weighting, checking: Checking) -> Reading {
-  stages.read_page(@page, @correction, learned, checking) catch e {
+fn Surveyed.read(self, learned: Weighting, checking: Checking, rows: Rows) -> Reading {
+  stages.read_rows(@page, @correction, learned, checking, rows) catch e {
     fail match e {
       io.Error(error) => unreadable(error)
       page.Problem(problem) => bad_input(@folder, problem.message())
@@ -137,13 +138,23 @@ fn enhance(folder: cli.File, options: Enhance) {
     none => subject.learn()
   }
 
-  found = subject.read(learned, if options.verify { :every_pixel } else { :some_pixels })
-  tiles = Tiles.of(found.labels, extent, options.tile)
-  doubted = tiles.areas()
-  text = summary.describe(band_names, learned, tiles.totals, doubted.size)
-  finished = Results { extent, found, tiles, areas: doubted, summary: text }
-  results.save(options.out.path(), finished) catch e { fail not_written(options.out, "{e}") }
-  Stdout.write(finished.summary)
+  checking: Checking = if options.verify { :every_pixel } else { :some_pixels }
+  text = results.save(
+    options.out.path(),
+    extent,
+    options.tile,
+    strips.divide(extent, options.tile),
+    rows => Strip(subject.read(learned, checking, rows), extent.width, options.tile),
+    (tiles, doubted) => summary.describe(band_names, learned, tiles.totals, doubted),
+  ) catch e {
+    fail match e {
+      Failure(failure) => failure
+      error.Error(reason) => not_written(options.out, "{reason}")
+      io.Error(reason) => not_written(options.out, "{reason.reason}")
+    }
+  }
+
+  Stdout.write(text)
 }
 
 fn run(command: Command) {

@@ -3,6 +3,20 @@ import ./labels { Label }
 import ./reading { Shade, darkest }
 import ./tiff { Color, Palette }
 
+pub table Picture | file_name: Str {
+  enhanced        | "enhanced.tif"
+  review          | "review.tif"
+  labels          | "labels.tif"
+}
+
+pub fn Picture.palette(self) -> Palette {
+  match self {
+    :enhanced => enhanced_palette()
+    :review => review_palette()
+    :labels => labels_palette()
+  }
+}
+
 // These colors stay distinct for readers with the common kinds of color blindness.
 const new_ink_color = Color { red: 134, green: 182, blue: 222 }
 const glare_color = Color { red: 204, green: 140, blue: 180 }
@@ -48,7 +62,7 @@ fn gray(shade: Int) -> Color {
   Color { red: level, green: level, blue: level }
 }
 
-pub fn enhanced_palette() -> Palette { with_markers(gray) }
+fn enhanced_palette() -> Palette { with_markers(gray) }
 
 pub simd fn enhanced_row(labels: [Label], shades: [Shade], edit row: [u8]) {
   require shades.size == labels.size, row.size == labels.size
@@ -70,7 +84,7 @@ pub simd fn enhanced_row(labels: [Label], shades: [Shade], edit row: [u8]) {
 const review_shades = 84
 const doubt_color = Color { red: 255, green: 240, blue: 170 }
 
-pub fn review_palette() -> Palette {
+fn review_palette() -> Palette {
   with_markers(index => {
     plain = gray(index % review_shades * darkest / (review_shades - 1))
     match index / review_shades {
@@ -110,7 +124,7 @@ inline fn review_index(label: Label, shade: Shade, is_doubtful: Bool) -> u8 {
   marked(label, start + u8(u16(shade) * review_shades / 256))
 }
 
-pub fn labels_palette() -> Palette {
+fn labels_palette() -> Palette {
   palette_of(index => match Label.all.get(index) {
     some(:parchment) => gray(0)
     some(:old_ink) | none => gray(darkest)

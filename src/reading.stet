@@ -1,4 +1,4 @@
-// What was found on a page: a label and a shade for each pixel, row by row.
+// What was found in a strip of a page: a label and a shade for each pixel, row by row.
 import ./fast { RowScores }
 import ./labels { Label, Margins, label_of }
 
@@ -11,7 +11,7 @@ pub type Reading { pub readonly labels: List<Label>, pub readonly shades: List<S
   claim @shades.size == @labels.size
 
 // An empty one, with room for this many pixels.
-pub fn Reading.new(room: Size = 0) -> Reading {
+pub fn Reading.new(room: Size) -> Reading {
   var empty = Reading { labels: [], shades: [] }
   empty.labels.reserve(room)
   empty.shades.reserve(room)
@@ -32,13 +32,6 @@ pub simd fn Reading.add_row(edit self, scores: RowScores, width: Size, margins: 
 
   for x in 0..width { @labels.push(label_of(scores.at(x), margins)) }
   for x in 0..width { @shades.push(shade_of(scores.old_ink[x])) }
-}
-
-pub fn Reading.append(edit self, below: Reading) {
-  claim @labels == old @labels + below.labels
-
-  @labels.extend(below.labels)
-  @shades.extend(below.shades)
 }
 
 // Scores from -0.25 to 1.25 fill the range, so that the parchment's grain isn't cut off.

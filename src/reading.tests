@@ -6,7 +6,7 @@ test "labels and shades each pixel of a row, and none of its padding" {
     glare: [0.0, 0.0, 0.0, 0.0, 0.0, 2.0, 0.0],
   }
 
-  var found = Reading()
+  var found = Reading(6)
   found.add_row(scores, 6, Margins { old_ink: 0.2, new_ink: 0.2 })
   expect found.labels
     == [:parchment, :parchment, :uncertain, :old_ink, :hidden_by_new_ink, :hidden_by_glare]

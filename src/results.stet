@@ -1,56 +1,113 @@
 // Everything that the command writes goes through here.
+import cores
 import error
+import file_details
 import file_trees { TreeWriter }
+import io
 import system
-import ./areas { Area, Tiles }
-import ./pictures
-import ./reading { Reading }
-import ./tiff { Extent, Palette }
+import unix { FileInfo }
+import ./areas { Tiles }
+import ./pictures { Picture }
+import ./strips { Rows, Strip }
+import ./tiff { Extent, Length }
 
 // Makes a new folder, which appears whole or not at all. It never replaces anything.
-pub fn save_folder(folder: Path, fill: fn(edit TreeWriter) fails error.Error) {
+pub fn save_folder<E>(folder: Path, fill: fn(edit TreeWriter) fails E | error.Error) {
   options = system.TreeOptions { max_total_bytes: Size.largest(), mode: 0o666 }
   file_trees.save_tree_with(folder, options, fill)
 }
 
-pub data Results { extent: Extent, found: Reading, tiles: Tiles, areas: List<Area>, summary: Text }
-  where found.labels.size == extent.width * extent.height
-
-pub fn save(folder: Path, results: Results) {
-  Results { extent, found, tiles, .. } = results
-  width = extent.width
+// Saves the results of a page, whose strips `read` is asked for on all cores. Returns the summary,
+// which `describe` makes from the tiles and the number of uncertain areas.
+pub fn save<E: Copy>(
+  folder: Path,
+  extent: Extent,
+  side: Length,
+  all_rows: [Rows],
+  read: concurrent fn(Rows) -> Strip fails E,
+  describe: fn(Tiles, Size) -> Text,
+) -> Text {
+  var summary = ""
   save_folder(folder, (edit writer) => {
-    add_picture(edit writer, "enhanced.tif", extent, pictures.enhanced_palette(), (y, edit row) => {
-      pictures.enhanced_row(found.labels.chunk(y, width), found.shades.chunk(y, width), edit row)
-    })
+    parts = match unfinished_tree(folder) {
+      some(tree) => add_pictures_in_place(edit writer, tree, extent, all_rows, read)
+      none => add_pictures_from_memory(edit writer, extent, cores.map(all_rows, read))
+    }
 
-    add_picture(edit writer, "review.tif", extent, pictures.review_palette(), (y, edit row) => {
-      (labels, shades) = (found.labels.chunk(y, width), found.shades.chunk(y, width))
-      pictures.review_row(labels, shades, tiles.doubts_along(y), edit row)
-    })
+    var tiles = Tiles(extent.width, side)
+    for part in take parts { tiles.append(part) }
+    doubted = tiles.areas()
+    summary = describe(tiles, doubted.size)
+    writer.add_file("uncertain.csv", fill: add => add(areas.to_csv(doubted)))
+    writer.add_file("summary.txt", fill: add => add(summary))
+  })
 
-    add_picture(edit writer, "labels.tif", extent, pictures.labels_palette(), (y, edit row) => {
-      pictures.labels_row(found.labels.chunk(y, width), edit row)
-    })
+  summary
+}
 
-    writer.add_file("uncertain.csv", fill: add => add(areas.to_csv(results.areas)))
-    writer.add_file("summary.txt", fill: add => add(results.summary))
+// Opens the folder that `save_folder` has begun, while that's still empty.
+//
+// A TreeWriter fills one file at a time, but the three pictures are drawn side by side. file_trees
+// says that it builds NAME somewhere in .partial-tree-of-NAME, so if that holds only one folder,
+// which is empty, that's the one. It's elsewhere if NAME is very long, or after some leftovers.
+fn unfinished_tree(folder: Path) -> io.Folder? {
+  name = try folder.name()
+  :ok(handle) = FileInfo.open_parent(folder, :manage) else return none
+  {
+    parent = file_details.folder_of(io.File.of(handle, ""))
+    stage = parent.subfolder(".partial-tree-of-{system.decode_file_name(name.bytes)}")
+    [only] = stage.list().filter(entry => entry.stat.kind == :folder) else return none
+    tree = stage.subfolder(only.name)
+    if tree.list_names().is_empty() { tree } else { none }
+  } catch _ {
+    none  // The other way to save needs none of this, and reports whatever is really wrong.
+  }
+}
+
+// A picture's file, and where its pixels begin.
+type Sheet { picture: Picture, file: io.File, start: Size }
+
+// Each core writes a strip as soon as it has read it, and keeps only its tiles.
+fn add_pictures_in_place<E: Copy>(
+  edit writer: TreeWriter,
+  tree: io.Folder,
+  extent: Extent,
+  all_rows: [Rows],
+  read: concurrent fn(Rows) -> Strip fails E,
+) -> List<Tiles> {
+  var sheets = List<Sheet>()
+  for picture in Picture.all {
+    header = tiff.palette_header(extent, picture.palette())
+    writer.add_file(picture.file_name, fill: add => add(header))
+    file = tree.open_to_write(picture.file_name, create: false, durable: false)
+    sheets.push(Sheet { picture, file, start: header.size })
+  }
+
+  cores.map(all_rows, rows => {
+    strip = read(rows)
+    for sheet in sheets {
+      var at = sheet.start + rows.top * extent.width
+      strip.draw(sheet.picture, piece => {
+        sheet.file.write_at(at, piece)
+        at += piece.size
+      })
+    }
+
+    strip.tiles
   })
 }
 
-fn add_picture(
+fn add_pictures_from_memory(
   edit writer: TreeWriter,
-  name: Str,
   extent: Extent,
-  palette: Palette,
-  draw_row: fn(Size, edit [u8]),
-) {
-  var row = List<u8>.filled(extent.width, 0)
-  writer.add_file(name, fill: add => {
-    add(tiff.palette_header(extent, palette))
-    for y in 0..extent.height {
-      draw_row(y, edit row)
-      add(row)
-    }
-  })
+  all_strips: [Strip],
+) -> List<Tiles> {
+  for picture in Picture.all {
+    writer.add_file(picture.file_name, fill: add => {
+      add(tiff.palette_header(extent, picture.palette()))
+      for strip in all_strips { strip.draw(picture, add) }
+    })
+  }
+
+  all_strips.map(strip => strip.tiles)
 }

@@ -8,6 +8,7 @@ import ./page { Page }
 import ./plain { RowCorrection }
 import ./reading { Reading }
 import ./samples { Kind, Sample }
+import ./strips { Rows }
 import ./weighting { Tally, Weighting }
 
 // What counts as glare. With no `clip_level`, each band's is the most that its file can hold.
@@ -60,9 +61,6 @@ fn correct_marks(correction: Correction, batch: Marks, levels: [u16]) -> List<Ve
   pixels
 }
 
-// Each core takes this many rows at a time.
-const strip_rows = 64
-
 // How many of the SIMD scores to compare with the plain version's. A prime stride tries every lane.
 pub table Checking | stride: Int {
   every_pixel      | 1
@@ -71,33 +69,17 @@ pub table Checking | stride: Int {
 
 pub data Disagreement { x: Int, y: Int }
 
-pub fn read_page(
+pub fn read_rows(
   page: Page,
   correction: Correction,
   learned: Weighting,
   checking: Checking,
+  rows: Rows,
 ) -> Reading {
-  tops = List.filled_by(page.extent.height.ceil_div(strip_rows), i => i * strip_rows)
-  cores.fold(
-    tops,
-    :in_order,
-    Reading(),
-    top => read_strip(page, correction, learned, checking, top),
-    (edit whole, take strip) => whole.append(strip),
-  )
-}
-
-fn read_strip(
-  page: Page,
-  correction: Correction,
-  learned: Weighting,
-  checking: Checking,
-  top: Size,
-) -> Reading {
-  (width, bottom) = (page.extent.width, min(top + strip_rows, page.extent.height))
+  width = page.extent.width
   margins = learned.margins()
-  var scorer = Scorer(correction, learned), strip = Reading((bottom - top) * width)
-  page.each_row(top, bottom, (y, row) => {
+  var scorer = Scorer(correction, learned), strip = Reading(rows.count * width)
+  page.each_row(rows.top, rows.top + rows.count, (y, row) => {
     scorer.move_to_row(y)
     plain_row = RowCorrection(correction, y)
     for left in 0..width by fast.part_pixels {

@@ -7,6 +7,15 @@ import ./labels { Label }
 
 with Fs, Disk, FileInfo, FileControl = FakeDisk.new(), Process = unix.FakeProcess.new()
 
+fn read_page(
+  whole: Page,
+  correction: Correction,
+  learned: Weighting,
+  checking: Checking,
+) -> Reading {
+  read_rows(whole, correction, learned, checking, Rows { top: 0, count: whole.extent.height })
+}
+
 // The share of the pixels of some sort that got a label. The made-up page's truth says which.
 fn share(scene: Scene, found: Reading, label: Label, is_of_sort: fn(Truth) -> Bool) -> F64 {
   var total = 0, labeled = 0

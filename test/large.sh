@@ -19,6 +19,12 @@ tr -d , < summary | awk -v pixels="$((width * height))" '
 if [ $# = 0 ]; then
   sum=$(cat found/* | cksum)
   [ "$sum" = '4003793149 18040971' ] || { echo "the results' checksum is now $sum"; exit 1; }
+
+  # Tall squares make strips that are drawn in many pieces.
+  "$PROGRAM" enhance page --out tall --tile 700 > summary
+  sum=$(cat tall/* | cksum)
+  [ "$sum" = '36067977 18039162' ] || { echo "with tall squares it's now $sum"; exit 1; }
+  rm -r tall
 fi
 
 rm -r page found

@@ -1,0 +1,95 @@
+import random
+import sim
+import system { FakeDisk }
+import unix
+import ./fast { RowScores }
+import ./labels { Margins }
+import ./reading { Reading }
+
+with Fs, Disk, FileInfo, FileControl = FakeDisk.new(), Process = unix.FakeProcess.new()
+
+const width = 7
+const height = 11
+const side = 2
+
+fn test_extent() -> Extent { Extent { width, height } }
+
+// Some rows of a page that has every label.
+fn reading_of(rows: Rows) -> Reading {
+  var found = Reading(0)
+  for y in rows.top..rows.top + rows.count {
+    var rng = random.new(y)
+    scores = RowScores {
+      old_ink: List.filled_by(width, _ => F32(rng.float())),
+      new_ink: List.filled_by(width, _ => F32(rng.float().powi(3))),
+      misfit: List.filled(width, 0.0),
+      glare: List.filled_by(width, _ => F32(1.1 * rng.float())),
+    }
+
+    found.add_row(scores, width, Margins { old_ink: 0.125, new_ink: 0.125 })
+  }
+
+  found
+}
+
+fn save_page(folder: Path) -> Text {
+  all_rows = [Rows { top: 0, count: 4 }, Rows { top: 4, count: 4 }, Rows { top: 8, count: 3 }]
+  save(
+    folder,
+    test_extent(),
+    side,
+    all_rows,
+    rows => Strip(reading_of(rows), width, side),
+    (tiles, doubted) => "{tiles.totals} {doubted}",
+  )
+}
+
+// The untuned way, which draws each picture from the whole page's labels.
+fn plain_files() -> List<(Text, List<u8>)> {
+  found = reading_of(Rows { top: 0, count: height })
+  tiles = Tiles.of(found.labels, test_extent(), side)
+  doubts = List.filled_by(height, y => tiles.doubts_along(y)).flatten()
+  var files = Picture.all.map(picture => {
+    var pixels = List<u8>.filled(width * height, 0)
+    match picture {
+      :enhanced => pictures.enhanced_row(found.labels, found.shades, edit pixels)
+      :review => pictures.review_row(found.labels, found.shades, doubts, edit pixels)
+      :labels => pictures.labels_row(found.labels, edit pixels)
+    }
+
+    (Text(picture.file_name), tiff.palette_header(test_extent(), picture.palette()) + pixels)
+  })
+
+  files.push(("uncertain.csv", areas.to_csv(tiles.areas()).into_bytes()))
+  files.push(("summary.txt", copy "{tiles.totals} {tiles.areas().size}".bytes))
+  files.sorted()
+}
+
+fn files_in(folder: Path) -> List<(Text, List<u8>)> {
+  io.list_names(folder).map(name => (name, io.read("{folder}/{name}")))
+}
+
+test "the unfinished folder is found, so strips needn't be kept in memory" {
+  folder: Path = if each(false, true) { "found" } else { "found/" }
+  save_folder(folder, (edit _) => { expect unfinished_tree(folder) is not none })
+}
+
+test "strips that are saved by several cores at once make up the whole page" {
+  summary = simulate(() => some(save_page("found")) catch _ { none })
+  expect summary is not none or Sim.has_faults()
+  if io.exists("found") { expect files_in("found") == plain_files() }
+  if summary is some(text) { expect io.read_text("found/summary.txt") == text }
+}
+
+test "the results are the same if the folder's name is too long to be found" {
+  folder: Path = "./{"n".repeat(250)}"
+  _ = save_page(folder)
+  expect files_in(folder) == plain_files()
+}
+
+test "a folder that was left where the unfinished one goes is never mistaken for it" {
+  io.make_folders(".partial-tree-of-found/left")
+  if each(false, true) { io.save(".partial-tree-of-found/left/labels.tif", "old") }
+  _ = save_page("found")
+  expect files_in("found") == plain_files()
+}
