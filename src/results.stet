@@ -5,6 +5,7 @@ import file_details
 import file_trees { TreeWriter }
 import io
 import system
+import tasks
 import unix { FileInfo }
 import ./areas { Tiles }
 import ./pictures { Picture }
@@ -83,18 +84,33 @@ fn add_pictures_in_place<E: Copy>(
     sheets.push(Sheet { picture, file, start: header.size })
   }
 
-  cores.map(all_rows, rows => {
-    strip = read(rows)
-    for sheet in sheets {
-      var at = sheet.start + rows.top * extent.width
-      strip.draw(sheet.picture, piece => {
-        sheet.file.write_at(at, piece)
-        at += piece.size
-      })
-    }
+  parts = tasks.cancel_when(
+    () => cores.map(all_rows, rows => write_strip(read(rows), rows.top * extent.width, sheets)),
+    () => tasks.each_index(sheets.size, i => keep_syncing(sheets[i].file)),
+  )
 
-    strip.tiles
-  })
+  // A sync that failed meanwhile is reported only through the same handle.
+  tasks.each_index(sheets.size, i => sheets[i].file.sync())
+  parts
+}
+
+fn write_strip(strip: Strip, first_pixel: Size, sheets: [Sheet]) -> Tiles {
+  for sheet in sheets {
+    var at = sheet.start + first_pixel
+    strip.draw(sheet.picture, piece => {
+      sheet.file.write_at(at, piece)
+      at += piece.size
+    })
+  }
+
+  strip.tiles
+}
+
+// The disk takes about as long as the cores do, so it has to work at the same time.
+fn keep_syncing(file: io.File) {
+  while tasks.sleep(2ms) == :woke {
+    file.sync() catch _ {}  // The next write or sync fails too.
+  }
 }
 
 fn add_pictures_from_memory(

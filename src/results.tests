@@ -39,7 +39,10 @@ fn save_page(folder: Path) -> Text {
     test_extent(),
     side,
     all_rows,
-    rows => Strip(reading_of(rows), width, side),
+    rows => {
+      _ = tasks.sleep(1ms * rows.top)  // The files are synced between strips.
+      Strip(reading_of(rows), width, side)
+    },
     (tiles, doubted) => "{tiles.totals} {doubted}",
   )
 }
@@ -76,6 +79,7 @@ test "the unfinished folder is found, so strips needn't be kept in memory" {
 
 test "strips that are saved by several cores at once make up the whole page" {
   summary = simulate(() => some(save_page("found")) catch _ { none })
+  Disk.restart(Sim.below(9))  // The power fails, and what wasn't synced may be lost.
   expect summary is not none or Sim.has_faults()
   if io.exists("found") { expect files_in("found") == plain_files() }
   if summary is some(text) { expect io.read_text("found/summary.txt") == text }
