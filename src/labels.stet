@@ -55,19 +55,35 @@ pub inline fn label_of(scores: Scores, margins: Margins) -> Label {
   claim if result == :old_ink { scores.old_ink > 0.6 and scores.new_ink < 0.4 }
   claim if result == :parchment { scores.old_ink < 0.4 and scores.new_ink < 0.4 }
 
-  is_clear = (scores.new_ink <= 0.5 - margins.new_ink) & (scores.misfit <= 1.0)
+  label_at(position_of(scores, margins))
+}
+
+// Returns the label's position in the table. It chooses among numbers as wide as the scores, which
+// takes far fewer vector instructions than choosing among labels.
+pub inline fn position_of(scores: Scores, margins: Margins) -> u8 {
+  var position = wide(:uncertain)
+  if scores.old_ink <= 0.5 - margins.old_ink { position = wide(:parchment) }
 
   // Far less than no old ink means something else, such as thin glare on top of new ink.
-  is_possible = scores.old_ink >= -0.5 - margins.old_ink
-  if scores.glare > 1.0 {
+  if scores.old_ink < -0.5 - margins.old_ink { position = wide(:uncertain) }
+  if scores.old_ink >= 0.5 + margins.old_ink { position = wide(:old_ink) }
+  position = if scores.new_ink <= 0.5 - margins.new_ink { position } else { wide(:uncertain) }
+  position = if scores.misfit <= 1.0 { position } else { wide(:uncertain) }
+  if scores.new_ink >= 0.5 + margins.new_ink { position = wide(:hidden_by_new_ink) }
+  if scores.glare > 1.0 { position = wide(:hidden_by_glare) }
+  u8(position)
+}
+
+inline fn wide(label: Label) -> u32 { u32(Int(label)) }
+
+// This tests bits, since the compiler makes comparisons into a table that it reads byte by byte.
+pub inline fn label_at(position: u8) -> Label {
+  is_odd = position & 1 != 0
+  if position & 4 != 0 {
     :hidden_by_glare
-  } else if scores.new_ink >= 0.5 + margins.new_ink {
-    :hidden_by_new_ink
-  } else if is_clear & (scores.old_ink >= 0.5 + margins.old_ink) {
-    :old_ink
-  } else if is_clear & is_possible & (scores.old_ink <= 0.5 - margins.old_ink) {
-    :parchment
+  } else if position & 2 != 0 {
+    if is_odd { :hidden_by_new_ink } else { :uncertain }
   } else {
-    :uncertain
+    if is_odd { :old_ink } else { :parchment }
   }
 }

@@ -35,3 +35,35 @@ test "noisy samples widen the margin, and clean ones don't close it" {
   expect margin_for(0.09, 19.0).is_near(0.265, 0.001)
   expect margin_for(0.0001, 19.0) == 0.125
 }
+
+// The untuned version, which chooses among the labels themselves.
+fn plain_label(scores: Scores, margins: Margins) -> Label {
+  is_clear = scores.new_ink <= 0.5 - margins.new_ink and scores.misfit <= 1.0
+  is_possible = scores.old_ink >= -0.5 - margins.old_ink
+  if scores.glare > 1.0 {
+    :hidden_by_glare
+  } else if scores.new_ink >= 0.5 + margins.new_ink {
+    :hidden_by_new_ink
+  } else if is_clear and scores.old_ink >= 0.5 + margins.old_ink {
+    :old_ink
+  } else if is_clear and is_possible and scores.old_ink <= 0.5 - margins.old_ink {
+    :parchment
+  } else {
+    :uncertain
+  }
+}
+
+test "gives the plain version's label on each side of every threshold" {
+  edges: List<F32> = [-0.8, -0.75, 0.25, 0.5, 0.75, 1.0, 1.1, F32.infinity(), F32.nan()]
+  margins = Margins { old_ink: 0.25, new_ink: 0.25 }
+  for at in 0..9 * 9 * 9 * 9 {
+    scores = Scores {
+      old_ink: edges[at % 9],
+      new_ink: edges[at / 9 % 9],
+      misfit: edges[at / 81 % 9],
+      glare: edges[at / 729],
+    }
+
+    expect label_of(scores, margins) == plain_label(scores, margins)
+  }
+}

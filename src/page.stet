@@ -1,5 +1,6 @@
 // A page is a folder of aligned photographs, one for each color of light. Each is called a band.
 import io
+import system { Disk }
 import ./tiff { Extent, Layout }
 
 // One row of pixels, as little-endian u16s. Each band's begin `pitch` bytes after the last one's.
@@ -112,9 +113,13 @@ fn spans_of(points: [Point], order: [Int]) -> List<Span> {
   spans
 }
 
+// Unlike `io.File.read_at`, this lets no other task run, which makes a short read much cheaper.
 fn Band.read(self, start: Point, edit bytes: [u8]) {
   at = @layout.row_offset(start.y) + start.x * @layout.depth.bytes
-  if @file.read_at(at, edit bytes) < bytes.size { fail Problem.unreadable(@name, :truncated) }
+  match Disk.read_at(@file.handle, at, edit bytes) {
+    :ok(count) => if count < bytes.size { fail Problem.unreadable(@name, :truncated) }
+    :failed(reason) => fail @file.error(reason)
+  }
 }
 
 // How much of a band to read at once. A dozen of these have to fit in a core's own cache.

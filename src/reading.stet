@@ -1,6 +1,6 @@
 // What was found in a strip of a page: a label and a shade for each pixel, row by row.
 import ./fast { RowScores }
-import ./labels { Label, Margins, label_of }
+import ./labels { Label, Margins, label_at, label_of, position_of }
 
 // A shade runs from 0 for clean parchment to `darkest` for strong old ink.
 pub const darkest = 253
@@ -30,8 +30,31 @@ pub simd fn Reading.add_row(edit self, scores: RowScores, width: Size, margins: 
     @labels[(old @labels).size + x] == label_of(scores.at(x), margins)
   }
 
-  for x in 0..width { @labels.push(label_of(scores.at(x), margins)) }
+  positions = positions_of(scores, width, margins)
+  for x in 0..width { @labels.push(label_at(positions[x])) }
   for x in 0..width { @shades.push(shade_of(scores.old_ink[x])) }
+}
+
+// A block of this many bytes is an AVX-512 vector.
+const lanes = 64
+
+inline fn positions_of(scores: RowScores, width: Size, margins: Margins) -> List<u8> {
+  require width <= scores.old_ink.size, width <= scores.new_ink.size
+  require width <= scores.misfit.size, width <= scores.glare.size
+
+  claim result.size == width
+  claim every x in 0..width { result[x] == position_of(scores.at(x), margins) }
+
+  var positions = List<u8>.filled(width, 0), at = 0
+  while at + lanes <= width {
+    var block = [u8(0); lanes]
+    for k in 0..lanes { block[k] = position_of(scores.at(at + k), margins) }
+    for k in 0..lanes { positions[at + k] = block[k] }
+    at += lanes
+  }
+
+  for x in at..width { positions[x] = position_of(scores.at(x), margins) }
+  positions
 }
 
 // Scores from -0.25 to 1.25 fill the range, so that the parchment's grain isn't cut off.
