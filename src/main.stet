@@ -70,26 +70,36 @@ fn not_written(out: cli.File, reason: Str) -> Failure {
   Failure { exit: :not_written, message: "{out.text()}: {reason}" }
 }
 
-// A page whose lighting has been estimated, and the folder to name in messages about it.
-type Surveyed { folder: cli.File, page: Page, correction: Correction }
+// A page's photographs, and the folder to name in messages about it.
+type Opened { folder: cli.File, page: Page }
 
-fn survey(folder: cli.File, glare: Glare) -> Surveyed {
-  {
-    opened = page.open(folder.path())
-    correction = stages.correction_for(opened, glare)
-    Surveyed { folder, page: opened, correction }
-  } catch e {
+fn open(folder: cli.File) -> Opened {
+  opened = page.open(folder.path()) catch e {
     fail match e {
       io.Error(error) => unreadable(error)
       page.Problem(problem) => bad_input(folder, problem.message())
     }
   }
+
+  Opened { folder, page: opened }
 }
 
-fn Surveyed.learn(self) -> Weighting {
+fn Opened.survey(self, glare: Glare) -> Correction {
+  stages.correction_for(@page, glare) catch e {
+    fail match e {
+      io.Error(error) => unreadable(error)
+      page.Problem(problem) => bad_input(@folder, problem.message())
+    }
+  }
+}
+
+// Estimates the page's lighting, and learns from its samples.
+fn Opened.learn(self, glare: Glare) -> (Correction, Weighting) {
   {
     marked = samples.parse(io.read_text("{@folder.path()}/samples.txt"), @page.extent)
-    stages.learn(@page, @correction, marked)
+    @page.prepare_for(marked.sum(sample => Int(sample.height)))
+    correction = stages.correction_for(@page, glare)
+    (correction, stages.learn(@page, correction, marked))
   } catch e {
     fail match e {
       io.Error(error) => unreadable(error)
@@ -100,8 +110,14 @@ fn Surveyed.learn(self) -> Weighting {
   }
 }
 
-fn Surveyed.read(self, learned: Weighting, checking: Checking, rows: Rows) -> Reading {
-  stages.read_rows(@page, @correction, learned, checking, rows) catch e {
+fn Opened.read(
+  self,
+  correction: Correction,
+  learned: Weighting,
+  checking: Checking,
+  rows: Rows,
+) -> Reading {
+  stages.read_rows(@page, correction, learned, checking, rows) catch e {
     fail match e {
       io.Error(error) => unreadable(error)
       page.Problem(problem) => bad_input(@folder, problem.message())
@@ -114,12 +130,13 @@ fn Surveyed.read(self, learned: Weighting, checking: Checking, rows: Rows) -> Re
 }
 
 // Weights belong to colors of light, and only the photographs' names say which those are.
-fn learn_elsewhere(teacher: Surveyed, band_names: [Text]) -> Weighting {
+fn learn_elsewhere(teacher: Opened, band_names: [Text], glare: Glare) -> Weighting {
   if teacher.page.band_names() != band_names {
     fail bad_input(teacher.folder, "its photographs don't have the same names as the page's")
   }
 
-  teacher.learn()
+  (_, learned) = teacher.learn(glare)
+  learned
 }
 
 fn enhance(folder: cli.File, options: Enhance) {
@@ -131,11 +148,14 @@ fn enhance(folder: cli.File, options: Enhance) {
   if is_taken { fail not_written(options.out, "it already exists") }
 
   glare = Glare { ratio: options.glare, clip_level: options.clip }
-  subject = survey(folder, glare)
+  subject = open(folder)
   (extent, band_names) = (subject.page.extent, subject.page.band_names())
-  learned = match options.learn_from {
-    some(other) => learn_elsewhere(survey(other, glare), band_names)
-    none => subject.learn()
+  (correction, learned) = match options.learn_from {
+    some(other) => {
+      taught = learn_elsewhere(open(other), band_names, glare)
+      (subject.survey(glare), taught)
+    }
+    none => subject.learn(glare)
   }
 
   checking: Checking = if options.verify { :every_pixel } else { :some_pixels }
@@ -144,7 +164,7 @@ fn enhance(folder: cli.File, options: Enhance) {
     extent,
     options.tile,
     strips.divide(extent, options.tile),
-    rows => Strip(subject.read(learned, checking, rows), extent.width, options.tile),
+    rows => Strip(subject.read(correction, learned, checking, rows), extent.width, options.tile),
     (tiles, doubted) => summary.describe(band_names, learned, tiles.totals, doubted),
   ) catch e {
     fail match e {

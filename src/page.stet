@@ -1,4 +1,5 @@
 // A page is a folder of aligned photographs, one for each color of light. Each is called a band.
+import cores
 import io
 import system { Disk }
 import ./tiff { Extent, Layout }
@@ -167,5 +168,51 @@ fn Band.read_stored_rows(self, top: Size, bottom: Size, edit bytes: [u8]) {
     edit together = bytes[(first - top) * row_bytes..(end - top) * row_bytes]
     @read(Point { x: 0, y: first }, edit together)
     first = end
+  }
+}
+
+// A disk reads about this much in order in the time that it takes to fetch one scattered piece.
+const seek_bytes = 64 * 1024
+
+// Gets ready for this many scattered reads from each band. If they'd be slower than reading it all,
+// this reads through each photograph that the system doesn't already have in its cache.
+pub fn Page.prepare_for(self, reads: Int) {
+  pixels = @extent.width * @extent.height
+  if pixels < min_prepared_pixels or reads < 2 * pixels / seek_bytes { return }
+  _ = cores.map(@bands, band => {
+    // This only saves time. A later read that needs these bytes reports what's wrong with them.
+    {
+      if not band.is_cached() { band.read_through() }
+    } catch _ {}
+  })
+}
+
+// A smaller photograph comes from the disk in a few reads anyway.
+const min_prepared_pixels = 256 * 1024
+
+// A read from the cache takes a microsecond or two, and one from a disk takes far more than this.
+const slow_read = 20us
+
+// The system can't be asked, so this times a few reads. Any one of them may be held up by chance.
+fn Band.is_cached(self) -> Bool {
+  Extent { width, height } = @layout.extent
+  var slow = 0, byte = [u8(0); 1]
+  for i in 0..8 {
+    start = Clock.monotonic()
+    @read(Point { x: width / 2, y: (2 * i + 1) * height / 16 }, edit byte)
+    if Clock.monotonic() - start > slow_read { slow += 1 }
+    if slow == 2 { return false }
+  }
+
+  true
+}
+
+fn Band.read_through(self) {
+  (row_bytes, height) = (@layout.row_bytes(), @layout.extent.height)
+  rows_at_once = max(read_bytes / row_bytes, 1)
+  var buffer = List<u8>.filled(rows_at_once * row_bytes, 0)
+  for top in 0..height by rows_at_once {
+    bottom = min(top + rows_at_once, height)
+    @read_stored_rows(top, bottom, edit buffer[..(bottom - top) * row_bytes])
   }
 }

@@ -98,3 +98,24 @@ test "reads bands of either depth and byte order, in any strips" (is_wide: Bool,
     == List.filled_by(height - top, i => bands.map(rows => rows[top + i]))
   expect page.levels_at([Point { x, y: top }]) == bands.map(rows => rows[top][x])
 }
+
+test "reads a large page through only if it's slow to read, and much of it is wanted" {
+  io.make_folders("page")
+  for name in ["a", "b"] {
+    io.save("page/{name}.tif", photograph(512, List.filled(512 * 512, 7)))
+  }
+
+  page = open("page")
+  before = Disk.read_at.calls.size
+  page.prepare_for(1)
+  expect Disk.read_at.calls.size == before
+
+  // The simulated disk takes no time, so it passes for the cache.
+  page.prepare_for(1000)
+  expect Disk.read_at.calls[before..].all(call => call.result == :ok(1))
+
+  probed = Disk.read_at.calls.size
+  page.bands[0].read_through()
+  expect Disk.read_at.calls[probed..].all(call => call.result == :ok(read_bytes))
+  expect (Disk.read_at.calls.size - probed) * read_bytes == 2 * 512 * 512
+}
