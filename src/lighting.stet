@@ -175,7 +175,7 @@ data Probe { at: Size, brightness: F64 }
 // their brightness, since mottling sways the brightness far more than old ink does the color.
 fn Cell.of(points: [Point], found: [u16], extent: Extent, ring: F64) -> Cell {
   bands = found.size / points.size
-  logs = found.map(level => F64(max(level, 1)).ln())  // Pure black has no logarithm.
+  logs = found.map(level => logarithms[level])
   var pixels = List.filled_by(points.size, at => Probe {
     at,
     brightness: math.sum(logs.chunk(at, bands)) / F64(bands),
@@ -193,6 +193,9 @@ fn Cell.of(points: [Point], found: [u16], extent: Extent, ring: F64) -> Cell {
   v = median(bright.map(pixel => position(points[pixel.at].y, extent.height)))
   Cell { ring, u, v, levels }
 }
+
+// The logarithm of each level. Pure black has none, so it counts as 1.
+const logarithms: List<F64> = List.filled_by(65_536, level => F64(max(level, 1)).ln())
 
 fn median(take values: List<F64>) -> F64 {
   require values.size > 0

@@ -1,10 +1,41 @@
-// Turns the lab's rectangles into pixels, a batch at a time.
+// Turns the lab's rectangles into corrected pixels, a batch at a time.
+import ./lighting { Correction }
+import ./matrix { Vectors }
 import ./page { Point }
 import ./samples { Kind, Problem, Sample }
 import ./tiff { Extent }
 
 // Some marked pixels, and the kind of each.
 pub data Marks { points: List<Point>, kinds: List<Kind> } where kinds.size == points.size
+
+// Returns the shares of each kind's pixels, less those under glare. They're the plain version's to
+// the bit, with the bands side by side in vectors.
+pub simd fn Marks.correct(self, correction: Correction, levels: [u16]) -> List<Vectors> {
+  bands = correction.gains.size
+  var found = Kind.all.map(_ => Vectors(bands)), shares = List.filled(bands, 0.0)
+  var by_power = List.filled(lighting.max_degree + 1, shares)
+  for at, point in @points {
+    if at == 0 or point.y != @points[at - 1].y {
+      v = lighting.position(point.y, correction.extent.height)
+      for band, gain in correction.gains {
+        for power, coefficient in gain.along(v).coefficients { by_power[power][band] = coefficient }
+      }
+    }
+
+    u = lighting.position(point.x, correction.extent.width)
+    (pixel, clip_levels) = (levels.chunk(at, bands), correction.clip_levels)
+    (c0, c1, c2, c3, c4) = (by_power[0], by_power[1], by_power[2], by_power[3], by_power[4])
+    var glaring = 0
+    for i in 0..bands {
+      shares[i] = F64(pixel[i]) * ((((c4[i] * u + c3[i]) * u + c2[i]) * u + c1[i]) * u + c0[i])
+      glaring += Int((pixel[i] >= clip_levels[i]) | (shares[i] > correction.glare_ratio))
+    }
+
+    if glaring == 0 { found[Int(@kinds[at])].push(band => shares[band]) }
+  }
+
+  found
+}
 
 // Goes down the page, through the marked pixels. One that's in several rectangles appears once.
 pub type Marker {

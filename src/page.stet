@@ -2,7 +2,7 @@
 import cores
 import io
 import system { Disk }
-import ./tiff { Extent, Layout }
+import ./tiff { Depth, Extent, Layout }
 
 // One row of pixels, as little-endian u16s. Each band's begin `pitch` bytes after the last one's.
 pub data Row { bytes: [u8], pitch: Size }
@@ -73,22 +73,49 @@ pub fn Page.levels_at(self, points: [Point]) -> List<u16> {
   var order = List.filled_by(points.size, i => i)
   order.sort_by_int(i => points[i].y * @extent.width + points[i].x)
   spans = spans_of(points, order)
+
+  // The spans are read into a buffer one after another, so a point has one place for every band.
+  var places = List<Size>.filled(points.size, 0), pixels: Size = 0
+  for span in spans {
+    for i in order[span.first..span.end] { places[i] = pixels + points[i].x - span.start.x }
+    pixels += span.width
+  }
+
   var levels = List<u16>.filled(points.size * @bands.size, 0)
-  var buffer = List<u8>.filled(2 * (spans.map(span => span.width).max() else 0), 0)
+  var buffer = List<u8>.filled(2 * pixels, 0)
 
   // One band at a time, since cores slow each other down when they keep changing files.
   for number, band in @bands {
     depth = band.layout.depth
+    var at: Size = 0
     for span in spans {
-      edit bytes = buffer[..span.width * depth.bytes]
-      band.read(span.start, edit bytes)
-      for i in order[span.first..span.end] {
-        levels[i * @bands.size + number] = tiff.level_at(bytes, depth, points[i].x - span.start.x)
-      }
+      band.read(span.start, edit buffer[at..at + span.width * depth.bytes])
+      at += span.width * depth.bytes
+    }
+
+    match depth {
+      :sixteen_little => pick(buffer, :sixteen_little, places, edit levels, number, @bands.size)
+      :sixteen_big | :eight => pick(buffer, depth, places, edit levels, number, @bands.size)
     }
   }
 
   levels
+}
+
+// It's inlined, so that the usual depth has a loop of its own.
+inline fn pick(
+  bytes: [u8],
+  depth: Depth,
+  places: [Size],
+  edit levels: [u16],
+  band: Size,
+  bands: Size,
+) {
+  var at = band
+  for place in places {
+    levels[at] = tiff.level_at(bytes, depth, place)
+    at += bands
+  }
 }
 
 // A part of a row that's read at once, for the points that are `first..end` in reading order.

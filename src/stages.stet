@@ -2,8 +2,7 @@
 import cores
 import ./fast { Scorer }
 import ./lighting { Correction }
-import ./marks { Marker, Marks }
-import ./matrix { Vectors }
+import ./marks { Marker }
 import ./page { Page }
 import ./plain { RowCorrection }
 import ./reading { Reading }
@@ -33,32 +32,13 @@ pub fn learn(page: Page, correction: Correction, marked: [Sample]) -> Weighting 
     (edit marker) => marker.next(batch_pixels),
     :in_order,
     Tally(correction.gains.size),
-    batch => correct_marks(correction, batch, page.levels_at(batch.points)),
+    batch => batch.correct(correction, page.levels_at(batch.points)),
     (edit tally, take pixels) => {
       for kind in Kind.all { tally.add(kind, pixels[Int(kind)]) }
     },
   )
 
   total.learn()
-}
-
-// Returns the corrected pixels of each kind, less those under glare.
-fn correct_marks(correction: Correction, batch: Marks, levels: [u16]) -> List<Vectors> {
-  bands = correction.gains.size
-  var pixels = Kind.all.map(_ => Vectors(bands)), at = 0
-  for points in batch.points.chunks_by(point => point.y) {
-    row = RowCorrection(correction, points[0].y)
-    for point in points {
-      pixel = row.correct(levels.chunk(at, bands), point.x)
-      if pixel.glare <= 1.0 {
-        pixels[Int(batch.kinds[at])].push(band => pixel.shares[band])
-      }
-
-      at += 1
-    }
-  }
-
-  pixels
 }
 
 // How many of the SIMD scores to compare with the plain version's. A prime stride tries every lane.

@@ -4,6 +4,7 @@ import unix
 import ./demo/demo
 import ./demo/scene { Scene, Truth }
 import ./labels { Label }
+import ./matrix { Vectors }
 
 with Fs, Disk, FileInfo, FileControl = FakeDisk.new(), Process = unix.FakeProcess.new()
 
@@ -96,7 +97,8 @@ test "the lighting is corrected on a page of any shape" (wider: u8, taller: u8) 
 test "learning in batches gives exactly the weighting of one pixel at a time" {
   demo.save("page", 100, 100)
   opened = page.open("page")
-  correction = correction_for(opened, Glare { ratio: 1.5, clip_level: none })
+  glare = each(Glare { ratio: 1.1, clip_level: none }, Glare { ratio: 4.0, clip_level: 40_000 })
+  correction = correction_for(opened, glare)
   made = Scene(opened.extent)
   var marked = List<Sample>(), tally = Tally(correction.gains.size)
   for at in 0..100 * 100 {
