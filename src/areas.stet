@@ -25,12 +25,14 @@ pub type Totals = [Size; label_count]
 
 const label_count = 5
 
+data Doubtful { column: Size, counts: Counts }
+
 // The tiles of a page, or of some of its rows.
 pub type Tiles {
   width: Length,
   height: Size,
   pub readonly side: Length,
-  rows: List<List<Counts>>,
+  rows: List<List<Doubtful>>,  // Each row's doubtful tiles, from left to right.
   pub readonly totals: Totals,
 }
 
@@ -49,7 +51,12 @@ pub fn Tiles.of(labels: [Label], extent: Extent, side: Length) -> Tiles {
       tiles.count(rows, edit row)
     }
 
-    tiles.rows.push(row)
+    var doubtful = List<Doubtful>()
+    for column, counts in row {
+      if counts.is_doubtful() { doubtful.push(Doubtful { column, counts }) }
+    }
+
+    tiles.rows.push(doubtful)
   }
 
   tiles.height = extent.height
@@ -122,10 +129,7 @@ simd fn total_of(counts: [u8]) -> Size {
 // For each pixel along a row, whether its tile is doubtful.
 pub fn Tiles.doubts_along(self, y: Size) -> List<Bool> {
   var doubts = List.filled(@width, false)
-  for i, tile in @rows[y / @side] {
-    if tile.is_doubtful() { doubts.chunk_up_to(i, @side).fill(true) }
-  }
-
+  for tile in @rows[y / @side] { doubts.chunk_up_to(tile.column, @side).fill(true) }
   doubts
 }
 
@@ -134,10 +138,10 @@ pub data Area { left: Int, top: Int, right: Int, bottom: Int, counts: Counts }
 
 // The areas in reading order, by their first tiles.
 pub fn Tiles.areas(self) -> List<Area> {
-  var is_waiting = @rows.map(tiles => tiles.map(tile => tile.is_doubtful())), found = List<Area>()
+  var is_waiting = @rows.map(tiles => List.filled(tiles.size, true)), found = List<Area>()
   for j, tiles in @rows {
-    for i in 0..tiles.size {
-      if is_waiting[j][i] { found.push(@gather(i, j, edit is_waiting)) }
+    for at in 0..tiles.size {
+      if is_waiting[j][at] { found.push(@gather(at, j, edit is_waiting)) }
     }
   }
 
@@ -145,9 +149,10 @@ pub fn Tiles.areas(self) -> List<Area> {
 }
 
 // Takes a waiting tile, and every other that's joined to it.
-fn Tiles.gather(self, first_i: Int, first_j: Int, edit is_waiting: [List<Bool>]) -> Area {
-  var area = @area_of(first_i, first_j), pending: List<(Int, Int)> = [(first_i, first_j)]
-  is_waiting[first_j][first_i] = false
+fn Tiles.gather(self, first_at: Int, first_j: Int, edit is_waiting: [List<Bool>]) -> Area {
+  first = @rows[first_j][first_at]
+  var area = @area_of(first, first_j), pending: List<(Int, Int)> = [(first.column, first_j)]
+  is_waiting[first_j][first_at] = false
   while pending.pop() is some((from_i, from_j)) {
     for (i, j) in [
       (from_i - 1, from_j),
@@ -155,10 +160,10 @@ fn Tiles.gather(self, first_i: Int, first_j: Int, edit is_waiting: [List<Bool>])
       (from_i, from_j - 1),
       (from_i, from_j + 1),
     ] {
-      if 0 <= j < is_waiting.size and 0 <= i < is_waiting[j].size and is_waiting[j][i] {
-        is_waiting[j][i] = false
+      if @find(i, j) is some(at) and is_waiting[j][at] {
+        is_waiting[j][at] = false
         pending.push((i, j))
-        area.join(@area_of(i, j))
+        area.join(@area_of(@rows[j][at], j))
       }
     }
   }
@@ -166,13 +171,20 @@ fn Tiles.gather(self, first_i: Int, first_j: Int, edit is_waiting: [List<Bool>])
   area
 }
 
-fn Tiles.area_of(self, i: Int, j: Int) -> Area {
+// Where the tile in column `i` is among the doubtful ones of row `j`.
+fn Tiles.find(self, i: Int, j: Int) -> Int? {
+  tiles = try @rows.get(j)
+  at = tiles.partition_point(tile => tile.column < i)
+  if tiles.get(at)?.column == i { at } else { none }
+}
+
+fn Tiles.area_of(self, tile: Doubtful, j: Int) -> Area {
   Area {
-    left: i * @side,
+    left: tile.column * @side,
     top: j * @side,
-    right: min((i + 1) * @side, @width),
+    right: min((tile.column + 1) * @side, @width),
     bottom: min((j + 1) * @side, @height),
-    counts: @rows[j][i],
+    counts: tile.counts,
   }
 }
 

@@ -79,6 +79,14 @@ test "strips add up to the page's tiles and totals, however tall" (side_hint: u1
 
   expect tiles == Tiles.of(given, extent, side)
   expect copy tiles.totals[..] == Label.all.map(wanted => given.count(label => label == wanted))
-  expect tiles.rows.sum(row => row.sum(tile => tile.visible()))
-    == given.count(label => not label.is_hidden)
+  var wanted = List.filled(tiles.rows.size, List.filled(extent.width.ceil_div(side), Counts {}))
+  for at, label in given {
+    edit counts = wanted[at / extent.width / side][at % extent.width / side]
+    counts.parchment += Int(label == :parchment)
+    counts.old_ink += Int(label == :old_ink)
+    counts.uncertain += Int(label == :uncertain)
+  }
+
+  expect tiles.rows.map(row => row.map(tile => tile.counts))
+    == wanted.map(row => row.filter(counts => counts.is_doubtful()))
 }

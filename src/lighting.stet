@@ -137,17 +137,21 @@ fn probes(cell: Int, length: Length) -> List<Size> {
 
 const probes_per_cell = probes_per_cell_side * probes_per_cell_side
 
-// Each core takes a row of cells at a time.
+// Each core takes this many of a row's cells at a time.
+const batch_cells = 8
+
 fn survey<E: Copy>(
   extent: Extent,
   levels_at: concurrent fn([Point]) -> List<u16> fails E,
 ) -> List<Cell> {
   across = cells_along(extent.width)
   down = cells_along(extent.height)
+  places = List.filled_by(across * down, at => (at % across, at / across))
   cores
-    .map(List.filled_by(down, j => j), j => {
+    .map(places.chunks(batch_cells).list(), batch => {
       var points = List<Point>()
-      for i in 0..across {
+      points.reserve(batch.size * probes_per_cell)
+      for (i, j) in batch {
         columns = probes(i, extent.width)
         for y in probes(j, extent.height) {
           for x in columns { points.push(Point { x, y }) }
@@ -155,14 +159,11 @@ fn survey<E: Copy>(
       }
 
       levels = levels_at(points)
-      List.filled_by(across, i => {
+      List.filled_by(batch.size, at => {
+        (i, j) = batch[at]
         ring = max(position(i, across).abs(), position(j, down).abs())
-        Cell.of(
-          points.chunk(i, probes_per_cell),
-          levels.chunk(i, levels.size / across),
-          extent,
-          ring,
-        )
+        found = levels.chunk(at, levels.size / batch.size)
+        Cell.of(points.chunk(at, probes_per_cell), found, extent, ring)
       })
     })
     .flatten()
@@ -232,7 +233,7 @@ fn powers_up_to(degree: Int, extent: Extent) -> List<(Int, Int)> {
 
 // The gain that brings the kept cells' levels nearest to 1, by least squares.
 fn fit(cells: [Cell], kept: [Int], band: Int, powers: [(Int, Int)]) -> Gain {
-  var terms = Vectors(powers.size), moments = Moments(powers.size)
+  var terms = Vectors(powers.size, kept.size), moments = Moments(powers.size)
   for at in kept {
     cell = cells[at]
     (of_u, of_v) = (powers_of(cell.u), powers_of(cell.v))

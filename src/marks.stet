@@ -12,7 +12,10 @@ pub data Marks { points: List<Point>, kinds: List<Kind> } where kinds.size == po
 // the bit, with the bands side by side in vectors.
 pub simd fn Marks.correct(self, correction: Correction, levels: [u16]) -> List<Vectors> {
   bands = correction.gains.size
-  var found = Kind.all.map(_ => Vectors(bands)), shares = List.filled(bands, 0.0)
+
+  // Lists of one size reuse each other's memory.
+  var found = Kind.all.map(_ => Vectors(bands, @points.size.round_up(512)))
+  var shares = List.filled(bands, 0.0)
   var by_power = List.filled(lighting.max_degree + 1, shares)
   for at, point in @points {
     if at == 0 or point.y != @points[at - 1].y {

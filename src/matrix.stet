@@ -22,7 +22,12 @@ pub type Vectors { size: Size, items: List<F64> }
 
 const lanes = 8
 
-pub fn Vectors.new(size: Size) -> Vectors { Vectors { size, items: [] } }
+// An empty list, with room for this many vectors.
+pub fn Vectors.new(size: Size, room: Size = 0) -> Vectors {
+  var empty = Vectors { size, items: [] }
+  empty.items.reserve(room * empty.pitch())
+  empty
+}
 
 fn Vectors.pitch(self) -> Size { max(@size, 1).round_up(lanes) }
 

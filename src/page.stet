@@ -150,7 +150,7 @@ fn Band.read(self, start: Point, edit bytes: [u8]) {
   }
 }
 
-// How much of a band to read at once. A dozen of these have to fit in a core's own cache.
+// How much of a band to read at once. A dozen of these should stay in a core's own cache.
 const read_bytes = 32 * 1024
 
 // Visits the rows from `top` up to `bottom`, with only a few of them in memory.

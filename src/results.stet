@@ -66,7 +66,7 @@ fn unfinished_tree(folder: Path) -> io.Folder? {
 }
 
 // A picture's file, and where its pixels begin.
-type Sheet { picture: Picture, file: io.File, start: Size }
+type Sheet { file: io.File, start: Size }
 
 // Each core writes a strip as soon as it has read it, and keeps only its tiles.
 fn add_pictures_in_place<E: Copy>(
@@ -81,7 +81,7 @@ fn add_pictures_in_place<E: Copy>(
     header = tiff.palette_header(extent, picture.palette())
     writer.add_file(picture.file_name, fill: add => add(header))
     file = tree.open_to_write(picture.file_name, create: false, durable: false)
-    sheets.push(Sheet { picture, file, start: header.size })
+    sheets.push(Sheet { file, start: header.size })
   }
 
   parts = tasks.cancel_when(
@@ -95,13 +95,10 @@ fn add_pictures_in_place<E: Copy>(
 }
 
 fn write_strip(strip: Strip, first_pixel: Size, sheets: [Sheet]) -> Tiles {
-  for sheet in sheets {
-    var at = sheet.start + first_pixel
-    strip.draw(sheet.picture, piece => {
-      sheet.file.write_at(at, piece)
-      at += piece.size
-    })
-  }
+  strip.draw(Picture.all, (picture, at, piece) => {
+    sheet = sheets[Int(picture)]
+    sheet.file.write_at(sheet.start + first_pixel + at, piece)
+  })
 
   strip.tiles
 }
@@ -121,7 +118,7 @@ fn add_pictures_from_memory(
   for picture in Picture.all {
     writer.add_file(picture.file_name, fill: add => {
       add(tiff.palette_header(extent, picture.palette()))
-      for strip in all_strips { strip.draw(picture, add) }
+      for strip in all_strips { strip.draw([picture], (_, _, piece) => add(piece)) }
     })
   }
 

@@ -23,7 +23,7 @@ pub fn correction_for(page: Page, glare: Glare) -> Correction {
 }
 
 // Each core takes about this many marked pixels at a time.
-const batch_pixels = 1024
+const batch_pixels = 256
 
 // The pixels are added up in order, so the weighting doesn't depend on the number of cores.
 pub fn learn(page: Page, correction: Correction, marked: [Sample]) -> Weighting {
