@@ -35,6 +35,13 @@ pub simd fn Reading.add_row(edit self, scores: RowScores, width: Size, margins: 
   for x in 0..width { @shades.push(shade_of(scores.old_ink[x])) }
 }
 
+pub fn Reading.append(edit self, below: Reading) {
+  claim @labels == old @labels + below.labels
+
+  @labels.extend(below.labels)
+  @shades.extend(below.shades)
+}
+
 // A block of this many bytes is an AVX-512 vector.
 const lanes = 64
 

@@ -32,7 +32,7 @@ pub fn save<E: Copy>(
   save_folder(folder, (edit writer) => {
     parts = match unfinished_tree(folder) {
       some(tree) => add_pictures_in_place(edit writer, tree, extent, all_rows, read)
-      none => add_pictures_from_memory(edit writer, extent, cores.map(all_rows, read))
+      none => add_pictures_from_memory(edit writer, extent, map_strips(all_rows, read))
     }
 
     var tiles = Tiles(extent.width, side)
@@ -44,6 +44,14 @@ pub fn save<E: Copy>(
   })
 
   summary
+}
+
+// If there are too few strips to go around, this leaves the cores free to share each one.
+fn map_strips<R: Copy + Owned, E: Copy>(
+  all_rows: [Rows],
+  f: concurrent fn(Rows) -> R fails E,
+) -> List<R> {
+  if 2 * all_rows.size <= cores.count() { all_rows.map(f) } else { cores.map(all_rows, f) }
 }
 
 // Opens the folder that `save_folder` has begun, while that's still empty.
@@ -85,7 +93,7 @@ fn add_pictures_in_place<E: Copy>(
   }
 
   parts = tasks.cancel_when(
-    () => cores.map(all_rows, rows => write_strip(read(rows), rows.top * extent.width, sheets)),
+    () => map_strips(all_rows, rows => write_strip(read(rows), rows.top * extent.width, sheets)),
     () => tasks.each_index(sheets.size, i => keep_syncing(sheets[i].file)),
   )
 

@@ -49,7 +49,30 @@ pub table Checking | stride: Int {
 
 pub data Disagreement { x: Int, y: Int }
 
+// A strip of more pixels than this, as very large tiles make, is read in parts. Those are shared
+// among the cores, unless the cores already have a strip each.
+const max_part_pixels = 512 * 1024
+
 pub fn read_rows(
+  page: Page,
+  correction: Correction,
+  learned: Weighting,
+  checking: Checking,
+  rows: Rows,
+  max_pixels: Size = max_part_pixels,
+) -> Reading {
+  parts = rows.divide(max(max_pixels / page.extent.width, 1))
+  if parts.size == 1 { return read_part(page, correction, learned, checking, rows) }
+  cores.fold(
+    parts,
+    :in_order,
+    Reading(rows.count * page.extent.width),
+    part => read_part(page, correction, learned, checking, part),
+    (edit whole, take part) => whole.append(part),
+  )
+}
+
+fn read_part(
   page: Page,
   correction: Correction,
   learned: Weighting,

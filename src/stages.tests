@@ -62,6 +62,17 @@ test "the labels of a made-up page match its truth" {
   }).is_near(0.67, 0.07)
 }
 
+test "a tall strip that's read in parts is the same as one that's read whole" {
+  demo.save("page", 100, 100)
+  opened = page.open("page")
+  correction = correction_for(opened, Glare { ratio: 1.5, clip_level: none })
+  marked = samples.parse(io.read_text("page/samples.txt"), opened.extent)
+  learned = learn(opened, correction, marked)
+  rows = Rows { top: 10, count: 25 }
+  expect read_rows(opened, correction, learned, :some_pixels, rows, max_pixels: 700)
+    == read_rows(opened, correction, learned, :some_pixels, rows)
+}
+
 test "scores that single precision can't hold to the tolerance are refused" {
   demo.save("page", 100, 100)
   io.copy_file("page/365nm.tif", "page/420nm.tif")

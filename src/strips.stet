@@ -6,16 +6,21 @@ import ./tiff { Extent, Length }
 
 pub data Rows { top: Size, count: Length }
 
+pub fn Rows.divide(self, height: Size) -> List<Rows> {
+  require height > 0
+
+  List.filled_by(@count.ceil_div(height), i => Rows {
+    top: @top + i * height,
+    count: min(height, @count - i * height),
+  })
+}
+
 // About how many pixels make a strip, or one write to a file. Smaller writes are slower.
 const piece_pixels = 256 * 1024
 
 // The review page depends on which tiles are doubtful, so no tile is divided between strips.
 pub fn divide(extent: Extent, side: Length) -> List<Rows> {
-  height = side * max(piece_pixels / side / extent.width, 1)
-  List.filled_by(extent.height.ceil_div(height), i => Rows {
-    top: i * height,
-    count: min(height, extent.height - i * height),
-  })
+  Rows { top: 0, count: extent.height }.divide(side * max(piece_pixels / side / extent.width, 1))
 }
 
 pub type Strip { extent: Extent, found: Reading, pub readonly tiles: Tiles }
