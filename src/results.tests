@@ -33,7 +33,7 @@ fn reading_of(rows: Rows) -> Reading {
 }
 
 fn save_page(folder: Path) -> Text {
-  all_rows = [Rows { top: 0, count: 4 }, Rows { top: 4, count: 4 }, Rows { top: 8, count: 3 }]
+  all_rows = Rows { top: 0, count: height }.divide(4)
   save(
     folder,
     test_extent(),
@@ -96,4 +96,21 @@ test "a folder that was left where the unfinished one goes is never mistaken for
   if each(false, true) { io.save(".partial-tree-of-found/left/labels.tif", "old") }
   _ = save_page("found")
   expect files_in("found") == plain_files()
+}
+
+data Unreadable {}
+
+test "a strip that can't be read leaves nothing behind, though others were written" {
+  io.make_folders("day")
+  all_rows = Rows { top: 0, count: height }.divide(4)
+  expect save(
+    "day/found",
+    test_extent(),
+    side,
+    all_rows,
+    rows => if rows.top == 8 { fail Unreadable {} } else { Strip(reading_of(rows), width, side) },
+    (_, _) => "",
+  ) fails Unreadable {}
+
+  expect io.list_names("day").is_empty()
 }
