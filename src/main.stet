@@ -153,6 +153,7 @@ fn enhance(folder: cli.File, options: Enhance) {
   (correction, learned) = match options.learn_from {
     some(other) => {
       taught = learn_elsewhere(open(other), band_names, glare)
+      subject.page.preload()
       (subject.survey(glare), taught)
     }
     none => subject.learn(glare)

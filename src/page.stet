@@ -201,11 +201,15 @@ fn Band.read_stored_rows(self, top: Size, bottom: Size, edit bytes: [u8]) {
 // A disk reads about this much in order in the time that it takes to fetch one scattered piece.
 const seek_bytes = 64 * 1024
 
-// Gets ready for this many scattered reads from each band. If they'd be slower than reading it all,
-// this reads through each photograph that the system doesn't already have in its cache.
+// Gets ready for this many scattered reads from each band, if preloading is quicker than they are.
 pub fn Page.prepare_for(self, reads: Int) {
-  pixels = @extent.width * @extent.height
-  if pixels < min_prepared_pixels or reads < 2 * pixels / seek_bytes { return }
+  if reads >= 2 * @extent.width * @extent.height / seek_bytes { @preload() }
+}
+
+// Reads through each photograph that the system doesn't have in its cache. Scattered reads from a
+// disk are slow, and what they leave in the cache breaks up the system's reading ahead.
+pub fn Page.preload(self) {
+  if @extent.width * @extent.height < min_preloaded_pixels { return }
   _ = cores.map(@bands, band => {
     // This only saves time. A later read that needs these bytes reports what's wrong with them.
     {
@@ -215,7 +219,7 @@ pub fn Page.prepare_for(self, reads: Int) {
 }
 
 // A smaller photograph comes from the disk in a few reads anyway.
-const min_prepared_pixels = 256 * 1024
+const min_preloaded_pixels = 256 * 1024
 
 // A read from the cache takes a microsecond or two, and one from a disk takes far more than this.
 const slow_read = 20us
