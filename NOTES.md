@@ -32,3 +32,7 @@
 - Only a TIFF's first image is read. Names that begin with a dot are skipped, and a link that leads
   out of the page's folder is refused.
 - The folder that holds `--out` has to exist.
+- While a page is being labeled, its results are in `.partial-tree-of-NAME`, beside `--out`. A run
+  that's killed leaves that behind, and the next run with the same `--out` removes it.
+- If that folder can't be used, as when NAME is over 238 bytes long, the results are the same, but
+  the page is held in memory, at two bytes a pixel.

@@ -9,8 +9,9 @@ Build it with `stet build -o tmp/undertext`, and try it on a made-up page:
     tmp/undertext demo --out tmp/page
     tmp/undertext enhance tmp/page --out tmp/found
 
-Twelve 16-bit photographs of 8176 x 6132 pixels take about 0.7 s and 120 MB on four cores, once the
-system has them in its cache.
+Twelve 16-bit photographs of 8176 x 6132 pixels take 0.2 to 0.4 s and 12 MB on four cores, once the
+system has them in its cache. Otherwise add the time that the disk takes to read their 1.2 GB. Each
+core keeps a row of squares in memory, so a `--tile` in the thousands takes about 110 MB.
 
 ## What goes in
 A page is a folder with two or more photographs of the same size, named `*.tif` or `*.tiff`. Each is
@@ -70,6 +71,7 @@ score beyond 1 or -1. Under glare, only the glare score is compared.
 If it's missed, nothing is written.
 
 **Only tested:** the lighting, the learning and the scores themselves; putting the rows together into
-files, and their colors; counting the squares and joining them into areas; and that results appear
+files, and their colors; counting the labels and the squares, and joining squares into areas; that
+the tuned code gives exactly the results of the plain code that it replaced; and that results appear
 whole or not at all through crashes. The test pages are made up, and no real manuscript has been
 tried. Glare that's too faint to stand out from the parchment can't always be detected.

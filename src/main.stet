@@ -140,7 +140,7 @@ fn learn_elsewhere(teacher: Opened, band_names: [Text], glare: Glare) -> Weighti
 }
 
 fn enhance(folder: cli.File, options: Enhance) {
-  // Saving checks this too, but only after all the work.
+  // Saving checks this too, but only after the learning.
   is_taken = io.exists(options.out.path()) catch e {
     fail Failure { exit: :not_written, message: e.unquoted() }
   }
