@@ -34,6 +34,9 @@ pub fn Sample.is_inside(self, page: Extent) -> Bool {
 }
 
 pub fn parse(text: Str, page: Extent) -> List<Sample> {
+  // Only a release proves `must not panic`, but `stet prove` proves this.
+  claim never panics
+
   claim if succeeds {
     every sample in result { sample.is_inside(page) }
   }

@@ -73,6 +73,14 @@ pub fn Layout.row_offset(self, y: Size) -> Int {
 
 // Reads a layout through `read(at, size)`, which returns none if the file ends too soon.
 pub fn read_layout<E>(file_size: Size, read: fn(Int, Int) -> List<u8>? fails E) -> Layout {
+  // Only a release proves `must not panic`, but `stet prove` proves this.
+  claim never panics
+
+  // A file that's too short for any of its rows is refused.
+  claim if succeeds {
+    every y in 0..result.extent.height { result.row_offset(y) + result.row_bytes() <= file_size }
+  }
+
   tags = read_tags(file_size, read)
   if tags.number(:compression, default: 1) != 1 { fail Problem.compressed }
   if tags.values.has(:tile_width) { fail Problem.tiled }
@@ -102,10 +110,17 @@ pub fn read_layout<E>(file_size: Size, read: fn(Int, Int) -> List<u8>? fails E) 
   }
 
   for strip, offset in offsets {
+    invariant every y in 0..min(strip * rows_per_strip, height) {
+      offsets[y / rows_per_strip] + (y % rows_per_strip + 1) * width * depth.bytes <= file_size
+    }
+
     rows = min(rows_per_strip, height - strip * rows_per_strip)
     needed = rows * width * depth.bytes
     if sizes[strip] < needed { fail Problem.damaged }
     if offset + needed > file_size { fail Problem.truncated }
+    prove every y in strip * rows_per_strip..strip * rows_per_strip + rows {
+      y / rows_per_strip == strip and (y % rows_per_strip + 1) * width * depth.bytes <= needed
+    }
   }
 
   Layout { extent: Extent { width, height }, depth, rows_per_strip, strip_offsets: offsets }
