@@ -101,9 +101,22 @@ fn tinted(color: Color, level: u8) -> Color {
 
 fn dim(part: u8, level: u8) -> u8 { u8(Int(part) * level / 255) }
 
+// A hidden pixel shows only its marker. Any other shows its own shade, in the run that suits it.
+spec fn on_review_page(label: Label, shade: Shade, is_doubtful: Bool) -> Int {
+  coarse = Int(shade) * review_shades / 256
+  match label {
+    :hidden_by_new_ink => new_ink_marker
+    :hidden_by_glare => glare_marker
+    :uncertain => 2 * review_shades + coarse
+    :parchment | :old_ink => if is_doubtful { review_shades + coarse } else { coarse }
+  }
+}
+
 // `doubts` says of each pixel whether it's in a doubtful tile.
 pub simd fn review_row(labels: [Label], shades: [Shade], doubts: [Bool], edit row: [u8]) {
   require shades.size == labels.size, doubts.size == labels.size, row.size == labels.size
+
+  claim every x in 0..row.size { row[x] == on_review_page(labels[x], shades[x], doubts[x]) }
 
   for x in 0..row.size { row[x] = review_index(labels[x], shades[x], doubts[x]) }
 }

@@ -28,3 +28,9 @@ test "the review page tints doubtful tiles and uncertain pixels, but never a mar
   expect row.map(index => palette[index]) == [gray(0), gray(0)] + marks + [doubt_color] + marks
   expect palette[review_index(:old_ink, darkest, false)] == gray(darkest)
 }
+
+test "a marker's color is never used for a pixel that can be seen" {
+  palette = each(Picture.enhanced, :review).palette()
+  expect palette[new_ink_marker] == new_ink_color and palette[glare_marker] == glare_color
+  expect not palette[..=darkest].any(color => color == new_ink_color or color == glare_color)
+}

@@ -12,6 +12,8 @@ pub type Reading { pub readonly labels: List<Label>, pub readonly shades: List<S
 
 // An empty one, with room for this many pixels.
 pub fn Reading.new(room: Size) -> Reading {
+  claim result.labels.is_empty()
+
   var empty = Reading { labels: [], shades: [] }
   empty.labels.reserve(room)
   empty.shades.reserve(room)
@@ -30,6 +32,12 @@ pub simd fn Reading.add_row(edit self, scores: RowScores, width: Size, margins: 
     @labels[(old @labels).size + x] == label_of(scores.at(x), margins)
   }
 
+  // The same goes for its shade, so nothing of a hidden neighbor can show in it.
+  claim @shades[..(old @shades).size] == old @shades
+  claim every x in 0..width {
+    @shades[(old @shades).size + x] == shade_of(scores.old_ink[x])
+  }
+
   positions = positions_of(scores, width, margins)
   for x in 0..width { @labels.push(label_at(positions[x])) }
   for x in 0..width { @shades.push(shade_of(scores.old_ink[x])) }
@@ -37,6 +45,7 @@ pub simd fn Reading.add_row(edit self, scores: RowScores, width: Size, margins: 
 
 pub fn Reading.append(edit self, below: Reading) {
   claim @labels == old @labels + below.labels
+  claim @shades == old @shades + below.shades
 
   @labels.extend(below.labels)
   @shades.extend(below.shades)
@@ -66,5 +75,9 @@ inline fn positions_of(scores: RowScores, width: Size, margins: Margins) -> List
 
 // Scores from -0.25 to 1.25 fill the range, so that the parchment's grain isn't cut off.
 inline fn shade_of(old_ink: F32) -> Shade {
+  // What's surely parchment is drawn lighter than anything that's surely old ink.
+  claim if old_ink <= 0.4 { result <= 110 }
+  claim if old_ink >= 0.6 { result >= 143 }
+
   u8(((old_ink + 0.25) * (F32(darkest) / 1.5) + 0.5).to_int_clamped(0, darkest))
 }
