@@ -9,7 +9,7 @@ import ./reading { Reading }
 import ./results
 import ./samples
 import ./stages { Checking, Glare }
-import ./strips { Rows, Strip }
+import ./strips { Rows }
 import ./summary
 import ./tiff
 import ./weighting { Weighting }
@@ -117,6 +117,8 @@ fn Opened.read(
   checking: Checking,
   rows: Rows,
 ) -> Reading {
+  claim if succeeds { result.labels.size == rows.count * @page.extent.width }
+
   stages.read_rows(@page, correction, learned, checking, rows) catch e {
     fail match e {
       io.Error(error) => unreadable(error)
@@ -165,7 +167,7 @@ fn enhance(folder: cli.File, options: Enhance) {
     extent,
     options.tile,
     strips.divide(extent, options.tile),
-    rows => Strip(subject.read(correction, learned, checking, rows), extent.width, options.tile),
+    rows => subject.read(correction, learned, checking, rows),
     (tiles, doubted) => summary.describe(band_names, learned, tiles.totals, doubted),
   ) catch e {
     fail match e {

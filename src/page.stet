@@ -154,7 +154,7 @@ fn Band.read(self, start: Point, edit bytes: [u8]) {
 const read_bytes = 32 * 1024
 
 // Visits the rows from `top` up to `bottom`, with only a few of them in memory.
-pub fn Page.each_row<E>(self, top: Size, bottom: Size, visit: fn(Size, Row) fails E) {
+pub fn Page.each_row<E>(self, top: Size, bottom: Size, visit: fn(Int, Row) fails E) {
   require top < bottom <= @extent.height
 
   row_bytes = 2 * @extent.width

@@ -9,6 +9,7 @@ import tasks
 import unix { FileInfo }
 import ./areas { Tiles }
 import ./pictures { Picture }
+import ./reading { Reading }
 import ./strips { Rows, Strip }
 import ./tiff { Extent, Length }
 
@@ -25,14 +26,16 @@ pub fn save<E: Copy>(
   extent: Extent,
   side: Length,
   all_rows: [Rows],
-  read: concurrent fn(Rows) -> Strip fails E,
+  read: concurrent fn(Rows) -> Reading fails E,
   describe: fn(Tiles, Size) -> Text,
 ) -> Text {
+  proved require strips.is_division(all_rows, extent, side)
+
   var summary = ""
   save_folder(folder, (edit writer) => {
     parts = match unfinished_tree(folder) {
-      some(tree) => add_pictures_in_place(edit writer, tree, extent, all_rows, read)
-      none => add_pictures_from_memory(edit writer, extent, map_strips(all_rows, read))
+      some(tree) => add_pictures_in_place(edit writer, tree, extent, side, all_rows, read)
+      none => add_pictures_from_memory(edit writer, extent, side, all_rows, read)
     }
 
     var tiles = Tiles(extent.width, side)
@@ -81,8 +84,9 @@ fn add_pictures_in_place<E: Copy>(
   edit writer: TreeWriter,
   tree: io.Folder,
   extent: Extent,
+  side: Length,
   all_rows: [Rows],
-  read: concurrent fn(Rows) -> Strip fails E,
+  read: concurrent fn(Rows) -> Reading fails E,
 ) -> List<Tiles> {
   var sheets = List<Sheet>()
   for picture in Picture.all {
@@ -93,7 +97,10 @@ fn add_pictures_in_place<E: Copy>(
   }
 
   parts = tasks.cancel_when(
-    () => map_strips(all_rows, rows => write_strip(read(rows), rows.top * extent.width, sheets)),
+    () => map_strips(
+      all_rows,
+      rows => write_strip(Strip(rows, read(rows), extent.width, side), sheets),
+    ),
     () => tasks.each_index(sheets.size, i => keep_syncing(sheets[i].file)),
   )
 
@@ -102,10 +109,10 @@ fn add_pictures_in_place<E: Copy>(
   parts
 }
 
-fn write_strip(strip: Strip, first_pixel: Size, sheets: [Sheet]) -> Tiles {
+fn write_strip(strip: Strip, sheets: [Sheet]) -> Tiles {
   strip.draw(Picture.all, (picture, at, piece) => {
     sheet = sheets[Int(picture)]
-    sheet.file.write_at(sheet.start + first_pixel + at, piece)
+    sheet.file.write_at(sheet.start + strip.rows.top * strip.width + at, piece)
   })
 
   strip.tiles
@@ -118,11 +125,14 @@ fn keep_syncing(file: io.File) {
   }
 }
 
-fn add_pictures_from_memory(
+fn add_pictures_from_memory<E: Copy>(
   edit writer: TreeWriter,
   extent: Extent,
-  all_strips: [Strip],
+  side: Length,
+  all_rows: [Rows],
+  read: concurrent fn(Rows) -> Reading fails E,
 ) -> List<Tiles> {
+  all_strips = map_strips(all_rows, rows => Strip(rows, read(rows), extent.width, side))
   for picture in Picture.all {
     writer.add_file(picture.file_name, fill: add => {
       add(tiff.palette_header(extent, picture.palette()))

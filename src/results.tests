@@ -4,7 +4,6 @@ import system { FakeDisk }
 import unix
 import ./fast { RowScores }
 import ./labels { Margins }
-import ./reading { Reading }
 
 with Fs, Disk, FileInfo, FileControl = FakeDisk.new(), Process = unix.FakeProcess.new()
 
@@ -41,7 +40,7 @@ fn save_page(folder: Path) -> Text {
     all_rows,
     rows => {
       _ = tasks.sleep(1ms * rows.top)  // The files are synced between strips.
-      Strip(reading_of(rows), width, side)
+      reading_of(rows)
     },
     (tiles, doubted) => "{tiles.totals} {doubted}",
   )
@@ -108,9 +107,26 @@ test "a strip that can't be read leaves nothing behind, though others were writt
     test_extent(),
     side,
     all_rows,
-    rows => if rows.top == 8 { fail Unreadable {} } else { Strip(reading_of(rows), width, side) },
+    rows => if rows.top == 8 { fail Unreadable {} } else { reading_of(rows) },
     (_, _) => "",
   ) fails Unreadable {}
 
   expect io.list_names("day").is_empty()
+}
+
+test "a strip that lacks a row is never saved, since that row would read as bare parchment" {
+  sim.allow_panics(1)
+  all_rows = Rows { top: 0, count: height }.divide(4)
+  expect tasks.isolated(
+    () => save(
+      "found",
+      test_extent(),
+      side,
+      all_rows,
+      rows => reading_of(Rows { ..rows, count: min(rows.count, height - 1 - rows.top) }),
+      (_, _) => "",
+    )
+  ) fails tasks.StopReport { .. }
+
+  expect not io.exists("found")
 }

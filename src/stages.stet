@@ -61,15 +61,22 @@ pub fn read_rows(
   rows: Rows,
   max_pixels: Size = max_part_pixels,
 ) -> Reading {
+  // There's one label for each pixel of the rows that were asked for.
+  claim if succeeds { result.labels.size == rows.count * page.extent.width }
+
   parts = rows.divide(max(max_pixels / page.extent.width, 1))
   if parts.size == 1 { return read_part(page, correction, learned, checking, rows) }
-  cores.fold(
+  proof strips.counts_add_up(rows, parts)
+  joined = cores.fold(
     parts,
     :in_order,
     Reading(rows.count * page.extent.width),
     part => read_part(page, correction, learned, checking, part),
     (edit whole, take part) => whole.append(part),
   )
+
+  prove joined.labels.size == parts.sum(part => part.count) * page.extent.width
+  joined
 }
 
 fn read_part(
@@ -79,13 +86,19 @@ fn read_part(
   checking: Checking,
   rows: Rows,
 ) -> Reading {
+  claim if succeeds { result.labels.size == rows.count * page.extent.width }
+
   width = page.extent.width
   margins = learned.margins()
   var scorer = Scorer(correction, learned), strip = Reading(rows.count * width)
   page.each_row(rows.top, rows.top + rows.count, (y, row) => {
+    invariant strip.labels.size == (y - rows.top) * width
+
     scorer.move_to_row(y)
     plain_row = RowCorrection(correction, y)
     for left in 0..width by fast.part_pixels {
+      invariant strip.labels.size == (y - rows.top) * width + min(left, width)
+
       count = min(fast.part_pixels, width - left)
       scorer.score(row, left, count)
       for at in (-(y * width + left)).floor_mod(checking.stride)..count by checking.stride {
