@@ -2,7 +2,8 @@
 //
 // The page is cut into square tiles. A tile is doubtful if enough of what can be seen in it is
 // uncertain, and doubtful tiles that share a side make up one area.
-import ./labels { Label }
+import ./columns { max_rows, total_of }
+import ./labels { Label, label_count }
 import ./tiff { Extent, Length }
 
 // The pixels that aren't hidden.
@@ -22,8 +23,6 @@ pub fn Counts.is_doubtful(self) -> Bool {
 
 // How many pixels have each label, by the label's position.
 pub type Totals = [Size; label_count]
-
-const label_count = 5
 
 data Doubtful { column: Size, counts: Counts }
 
@@ -47,8 +46,11 @@ pub fn Tiles.of(labels: [Label], extent: Extent, side: Length) -> Tiles {
   for top in 0..extent.height by side {
     bottom = min(top + side, extent.height)
     var row = List.filled(extent.width.ceil_div(side), Counts {})
-    for rows in labels[top * extent.width..bottom * extent.width].chunks(max_rows * extent.width) {
-      tiles.count(rows, edit row)
+    for first in top..bottom by max_rows {
+      tiles.count(
+        columns.count(labels, extent.width, first, min(first + max_rows, bottom)),
+        edit row,
+      )
     }
 
     var doubtful = List<Doubtful>()
@@ -71,59 +73,13 @@ pub fn Tiles.append(edit self, take below: Tiles) {
   @rows.append(take below.rows)
 }
 
-// Labels are counted down each column, in a byte.
-const max_rows = 255
-
-fn Tiles.count(edit self, labels: [Label], edit row: [Counts]) {
-  columns = count_columns(labels, @width)
-  for label in Label.all { @totals[Int(label)] += total_of(columns[Int(label)]) }
+fn Tiles.count(edit self, counted: [List<u8>], edit row: [Counts]) {
+  for label in Label.all { @totals[Int(label)] += total_of(counted[Int(label)]) }
   for i, edit tile in row {
-    tile.parchment += total_of(columns[Int(Label.parchment)].chunk_up_to(i, @side))
-    tile.old_ink += total_of(columns[Int(Label.old_ink)].chunk_up_to(i, @side))
-    tile.uncertain += total_of(columns[Int(Label.uncertain)].chunk_up_to(i, @side))
+    tile.parchment += total_of(counted[Int(Label.parchment)].chunk_up_to(i, @side))
+    tile.old_ink += total_of(counted[Int(Label.old_ink)].chunk_up_to(i, @side))
+    tile.uncertain += total_of(counted[Int(Label.uncertain)].chunk_up_to(i, @side))
   }
-}
-
-const lanes = 64
-
-// For each label, how many of it each column has.
-simd fn count_columns(labels: [Label], width: Length) -> List<List<u8>> {
-  rows = labels.size / width
-  var columns = List.filled(label_count, List<u8>.filled(width, 0))
-  for left in 0..width - lanes + 1 by lanes {
-    counts = count_block(labels[left..], width, rows)
-    for i in 0..label_count { columns[i][left..left + lanes].copy_from(counts[i]) }
-  }
-
-  for row in labels.chunks(width) {
-    for x in width - width % lanes..width { columns[Int(row[x])][x] += 1 }
-  }
-
-  columns
-}
-
-inline fn count_block(labels: [Label], width: Length, rows: Size) -> [[u8; lanes]; label_count] {
-  require rows <= max_rows
-
-  var counts = [[u8(0); lanes]; label_count]
-  for y in 0..rows {
-    part = labels[y * width..y * width + lanes]
-    var codes = [u8(0); lanes]
-    for k in 0..lanes { codes[k] = u8(Int(part[k])) }
-    for i in 0..label_count {
-      for k in 0..lanes {
-        counts[i][k] += if codes[k] == u8(i) { 1 } else { 0 }
-      }
-    }
-  }
-
-  counts
-}
-
-simd fn total_of(counts: [u8]) -> Size {
-  var total = 0
-  for count in counts { total += count }
-  total
 }
 
 // For each pixel along a row, whether its tile is doubtful.

@@ -10,6 +10,8 @@ pub table Label     | title: Str            | is_hidden: Bool {
   hidden_by_glare   | "hidden by glare"     | true
 }
 
+pub const label_count = 5
+
 pub data Scores {
   // How much of each ink the pixel shows: 0 for none, and 1 for as much as that ink's samples.
   old_ink: F32,
