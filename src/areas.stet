@@ -2,7 +2,7 @@
 //
 // The page is cut into square tiles. A tile is doubtful if enough of what can be seen in it is
 // uncertain, and doubtful tiles that share a side make up one area.
-import ./columns { max_rows, total_of }
+import ./columns { in_rectangle, max_rows, total_of }
 import ./labels { Label, label_count }
 import ./tiff { Extent, Length }
 
@@ -13,12 +13,37 @@ pub fn Counts.visible(self) -> Int { @parchment + @old_ink + @uncertain }
 
 // Noise leaves a few uncertain pixels anywhere, and even a clear stroke has some along its edge.
 // So there must be more than a sprinkling, and at least as many as there are of sure old ink.
+spec fn raises_doubt(parchment: Int, old_ink: Int, uncertain: Int) -> Bool {
+  uncertain >= max(old_ink, 1) and 15 * uncertain >= parchment + old_ink
+}
+
 pub fn Counts.is_doubtful(self) -> Bool {
+  claim result == raises_doubt(@parchment, @old_ink, @uncertain)
+
   // An area that's half uncertain is never missed, and one that's wholly sure is never marked.
   claim if @uncertain > 0 and @uncertain >= @parchment + @old_ink { result }
   claim if @uncertain == 0 { not result }
 
   @uncertain > 0 and @uncertain >= @old_ink and 16 * @uncertain >= @visible()
+}
+
+// Labels, row by row, that are cut into tiles. Those at the right and the bottom may be smaller.
+pub spec data Grid { labels: List<Label>, width: Int, height: Int, side: Int }
+
+// How many pixels have this label, in the tile in column `i` of row `j`.
+pub spec fn Grid.count(self, label: Label, i: Int, j: Int) -> Int {
+  (right, bottom) = (min((i + 1) * @side, @width), min((j + 1) * @side, @height))
+  in_rectangle(@labels, @width, label, i * @side, right, j * @side, bottom)
+}
+
+spec fn Grid.has_counts(self, counts: Counts, i: Int, j: Int) -> Bool {
+  counts.parchment == @count(:parchment, i, j)
+    and counts.old_ink == @count(:old_ink, i, j)
+    and counts.uncertain == @count(:uncertain, i, j)
+}
+
+pub spec fn Grid.is_doubtful(self, i: Int, j: Int) -> Bool {
+  raises_doubt(@count(:parchment, i, j), @count(:old_ink, i, j), @count(:uncertain, i, j))
 }
 
 // How many pixels have each label, by the label's position.
@@ -28,11 +53,40 @@ data Doubtful { column: Size, counts: Counts }
 
 // The tiles of a page, or of some of its rows.
 pub type Tiles {
-  width: Length,
-  height: Size,
+  pub readonly width: Length,
+  pub readonly height: Size,
   pub readonly side: Length,
   rows: List<List<Doubtful>>,  // Each row's doubtful tiles, from left to right.
   pub readonly totals: Totals,
+}
+  claim @rows.size == @height.ceil_div(@side)
+
+// Whether the tile in column `i` of row `j` was kept as a doubtful one.
+pub spec fn Tiles.doubts(self, i: Int, j: Int) -> Bool {
+  0 <= j < @rows.size and has_column(@rows[j], i)
+}
+
+spec fn has_column(row: [Doubtful], i: Int) -> Bool {
+  any tile in row { tile.column == i }
+}
+
+// The row has each of the grid's doubtful tiles once, with its counts, and no other tile.
+spec fn Grid.has_row(self, row: [Doubtful], j: Int) -> Bool {
+  require @side > 0
+
+  (every i in 0..@width.ceil_div(@side) { has_column(row, i) == @is_doubtful(i, j) })
+    and (every tile in row {
+      tile.column < @width.ceil_div(@side) and @has_counts(tile.counts, tile.column, j)
+    })
+    and every at in 1..row.size { row[at - 1].column < row[at].column }
+}
+
+pub spec fn Tiles.grid(self, labels: [Label]) -> Grid {
+  Grid { labels, width: @width, height: @height, side: @side }
+}
+
+pub spec fn Tiles.are_of(self, labels: [Label]) -> Bool {
+  every j, row in @rows { @grid(labels).has_row(row, j) }
 }
 
 pub fn Tiles.new(width: Length, side: Length) -> Tiles {
@@ -42,27 +96,131 @@ pub fn Tiles.new(width: Length, side: Length) -> Tiles {
 pub fn Tiles.of(labels: [Label], extent: Extent, side: Length) -> Tiles {
   require labels.size == extent.width * extent.height
 
-  var tiles = Tiles(extent.width, side)
-  for top in 0..extent.height by side {
-    bottom = min(top + side, extent.height)
-    var row = List.filled(extent.width.ceil_div(side), Counts {})
-    for first in top..bottom by max_rows {
-      tiles.count(
-        columns.count(labels, extent.width, first, min(first + max_rows, bottom)),
-        edit row,
-      )
+  claim result.width == extent.width and result.height == extent.height and result.side == side
+  claim result.are_of(labels)
+  claim every n in 0..label_count { result.totals[n] == labels.count_of(Label.all[n]) }
+
+  Extent { width, height } = extent
+  spec grid = Grid { labels, width, height, side }
+  var rows = List<List<Doubtful>>(), totals: Totals = [0; label_count]
+  for j in 0..height.ceil_div(side) {
+    invariant rows.size == j
+    invariant every above, row in rows { grid.has_row(row, above) }
+    invariant every n in 0..label_count {
+      totals[n] == in_rectangle(labels, width, Label.all[n], 0, width, 0, min(j * side, height))
     }
 
-    var doubtful = List<Doubtful>()
-    for column, counts in row {
-      if counts.is_doubtful() { doubtful.push(Doubtful { column, counts }) }
-    }
-
-    tiles.rows.push(doubtful)
+    (top, bottom) = (j * side, min((j + 1) * side, height))
+    counted = count_row(labels, width, side, top, bottom, edit totals)
+    prove every i, counts in counted { grid.has_counts(counts, i, j) }
+    rows.push(doubtful_among(counted))
+    prove grid.has_row(rows[j], j)
   }
 
-  tiles.height = extent.height
-  tiles
+  prove every n in 0..label_count { totals[n] == labels.count_of(Label.all[n]) } by {
+    columns.rows_are_counted(labels, width, Label.all[n], height)
+  }
+
+  Tiles { width, height, side, rows, totals }
+}
+
+fn doubtful_among(row: [Counts]) -> List<Doubtful> {
+  claim every i, counts in row { has_column(result, i) == counts.is_doubtful() }
+  claim every tile in result { row.get(tile.column) == tile.counts }
+  claim every at in 1..result.size { result[at - 1].column < result[at].column }
+
+  var doubtful = List<Doubtful>()
+  for column, counts in row {
+    invariant every i in 0..column { has_column(doubtful, i) == row[i].is_doubtful() }
+    invariant every tile in doubtful { tile.column < column and row[tile.column] == tile.counts }
+    invariant every at in 1..doubtful.size { doubtful[at - 1].column < doubtful[at].column }
+
+    if counts.is_doubtful() { doubtful.push(Doubtful { column, counts }) }
+  }
+
+  doubtful
+}
+
+// These are the counts of the tile in column `i`, from row `top` up to `bottom`.
+spec fn Counts.are_of(
+  self,
+  labels: [Label],
+  width: Int,
+  side: Int,
+  i: Int,
+  top: Int,
+  bottom: Int,
+) -> Bool {
+  (left, right) = (i * side, min((i + 1) * side, width))
+  @parchment == in_rectangle(labels, width, :parchment, left, right, top, bottom)
+    and @old_ink == in_rectangle(labels, width, :old_ink, left, right, top, bottom)
+    and @uncertain == in_rectangle(labels, width, :uncertain, left, right, top, bottom)
+}
+
+// Counts a row of tiles, and adds it to the totals of the rows above.
+fn count_row(
+  labels: [Label],
+  width: Length,
+  side: Length,
+  top: Size,
+  bottom: Size,
+  edit totals: Totals,
+) -> List<Counts> {
+  require top < bottom
+  proved require every n in 0..label_count {
+    totals[n] == in_rectangle(labels, width, Label.all[n], 0, width, 0, top)
+  }
+
+  claim result.size == width.ceil_div(side)
+  claim every i, counts in result { counts.are_of(labels, width, side, i, top, bottom) }
+  claim every n in 0..label_count {
+    totals[n] == in_rectangle(labels, width, Label.all[n], 0, width, 0, bottom)
+  }
+
+  var row = List.filled(width.ceil_div(side), Counts {}), first = top
+  while first < bottom {
+    invariant top <= first <= bottom and row.size == width.ceil_div(side)
+    invariant every i, counts in row { counts.are_of(labels, width, side, i, top, first) }
+    invariant every n in 0..label_count {
+      totals[n] == in_rectangle(labels, width, Label.all[n], 0, width, 0, first)
+    }
+
+    end = min(first + max_rows, bottom)
+    counted = columns.count(labels, width, first, end)
+    for n in 0..label_count {
+      invariant every m in 0..label_count {
+        totals[m]
+          == in_rectangle(labels, width, Label.all[m], 0, width, 0, if m < n { end } else { first })
+      }
+
+      proof columns.sum_extends(labels, width, Label.all[n], counted[n], 0, width, 0, first, end)
+      totals[n] += total_of(counted[n])
+    }
+
+    for i, edit tile in row {
+      invariant row.size == width.ceil_div(side)
+      invariant every other, counts in row {
+        counts.are_of(labels, width, side, other, top, if other < i { end } else { first })
+      }
+
+      (left, right) = (i * side, min((i + 1) * side, width))
+      prove every n in 0..label_count {
+        in_rectangle(labels, width, Label.all[n], left, right, top, end)
+          == in_rectangle(labels, width, Label.all[n], left, right, top, first)
+            + counted[n][left..right].sum()
+      } by {
+        columns.sum_extends(labels, width, Label.all[n], counted[n], left, right, top, first, end)
+      }
+
+      tile.parchment += total_of(counted[Int(Label.parchment)][left..right])
+      tile.old_ink += total_of(counted[Int(Label.old_ink)][left..right])
+      tile.uncertain += total_of(counted[Int(Label.uncertain)][left..right])
+    }
+
+    first = end
+  }
+
+  row
 }
 
 pub fn Tiles.append(edit self, take below: Tiles) {
@@ -71,15 +229,6 @@ pub fn Tiles.append(edit self, take below: Tiles) {
   @height += below.height
   for i, total in below.totals { @totals[i] += total }
   @rows.append(take below.rows)
-}
-
-fn Tiles.count(edit self, counted: [List<u8>], edit row: [Counts]) {
-  for label in Label.all { @totals[Int(label)] += total_of(counted[Int(label)]) }
-  for i, edit tile in row {
-    tile.parchment += total_of(counted[Int(Label.parchment)].chunk_up_to(i, @side))
-    tile.old_ink += total_of(counted[Int(Label.old_ink)].chunk_up_to(i, @side))
-    tile.uncertain += total_of(counted[Int(Label.uncertain)].chunk_up_to(i, @side))
-  }
 }
 
 // For each pixel along a row, whether its tile is doubtful.

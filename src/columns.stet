@@ -1,4 +1,6 @@
 // Counts labels with SIMD, down each column of pixels.
+part proofs/columns
+
 import ./labels { Label, label_count }
 import ./tiff { Length }
 
@@ -17,6 +19,25 @@ pub spec fn in_column(
   if bottom <= top { return 0 }
   y = bottom - 1
   in_column(labels, width, label, x, top, y) + Int(labels.get(y * width + x) == label)
+}
+
+// The same for all the columns from `left` up to `right`.
+pub spec fn in_rectangle(
+  labels: [Label],
+  width: Int,
+  label: Label,
+  left: Int,
+  right: Int,
+  top: Int,
+  bottom: Int,
+) -> Int {
+  decreases right - left
+  claim result >= 0
+  claim if bottom <= top { result == 0 }
+
+  if right <= left { return 0 }
+  in_rectangle(labels, width, label, left, right - 1, top, bottom)
+    + in_column(labels, width, label, right - 1, top, bottom)
 }
 
 // A column's count has to fit in a byte.
