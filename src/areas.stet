@@ -2,6 +2,8 @@
 //
 // The page is cut into square tiles. A tile is doubtful if enough of what can be seen in it is
 // uncertain, and doubtful tiles that share a side make up one area.
+part proofs/areas
+
 import ./columns { in_rectangle, max_rows, total_of }
 import ./labels { Label, label_count }
 import ./tiff { Extent, Length }
@@ -226,6 +228,10 @@ fn count_row(
 pub fn Tiles.append(edit self, take below: Tiles) {
   require below.width == @width, below.side == @side, @height % @side == 0
 
+  claim @width == old @width and @side == old @side and @height == old @height + below.height
+  claim @rows == old @rows + below.rows
+  claim every n in 0..label_count { @totals[n] == (old @totals)[n] + below.totals[n] }
+
   @height += below.height
   for i, total in below.totals { @totals[i] += total }
   @rows.append(take below.rows)
@@ -233,21 +239,86 @@ pub fn Tiles.append(edit self, take below: Tiles) {
 
 // For each pixel along a row, whether its tile is doubtful.
 pub fn Tiles.doubts_along(self, y: Size) -> List<Bool> {
+  claim result.size == @width
+  claim every x in 0..@width { result[x] == @doubts(x / @side, y / @side) }
+
   var doubts = List.filled(@width, false)
-  for tile in @rows[y / @side] { doubts.chunk_up_to(tile.column, @side).fill(true) }
+  row = @rows[y / @side]
+  for at, tile in row {
+    invariant doubts.size == @width
+    invariant every x in 0..@width { doubts[x] == has_column(row[..at], x / @side) }
+
+    doubts.chunk_up_to(tile.column, @side).fill(true)
+    prove every x in 0..@width {
+      (x / @side == tile.column) == (tile.column * @side <= x < (tile.column + 1) * @side)
+    }
+  }
+
   doubts
 }
 
 // The rectangle around an area, which stops before `right` and `bottom`, and its tiles' counts.
 pub data Area { left: Int, top: Int, right: Int, bottom: Int, counts: Counts }
 
+pub spec fn Area.has(self, x: Int, y: Int) -> Bool { @left <= x < @right and @top <= y < @bottom }
+
+// Whether all of the tile in column `i` of row `j` is inside the area's rectangle.
+spec fn Tiles.is_inside(self, i: Int, j: Int, area: Area) -> Bool {
+  area.left <= i * @side
+    and area.top <= j * @side
+    and min((i + 1) * @side, @width) <= area.right
+    and min((j + 1) * @side, @height) <= area.bottom
+}
+
 // The areas in reading order, by their first tiles.
 pub fn Tiles.areas(self) -> List<Area> {
+  // Every pixel of a doubtful tile is in a listed area.
+  claim every y in 0..@height {
+    every x in 0..@width {
+      if @doubts(x / @side, y / @side) {
+        any area in result { area.has(x, y) }
+      }
+    }
+  }
+
+  // No tile is counted in two areas, or in none.
+  claim result.sum(area => area.counts.uncertain)
+    == @rows.sum(row => row.sum(tile => tile.counts.uncertain))
+
   var is_waiting = @rows.map(tiles => List.filled(tiles.size, true)), found = List<Area>()
+  proof all_are_waiting(@rows, is_waiting)
   for j, tiles in @rows {
+    invariant @is_listed_or_waiting(found, is_waiting)
+    invariant every above in 0..j {
+      every flag in is_waiting[above] { not flag }
+    }
+
+    invariant found.sum(area => area.counts.uncertain) + waiting_pixels(@rows, is_waiting)
+      == @rows.sum(row => row.sum(tile => tile.counts.uncertain))
+
     for at in 0..tiles.size {
+      invariant @is_listed_or_waiting(found, is_waiting)
+      invariant every above in 0..j {
+        every flag in is_waiting[above] { not flag }
+      }
+
+      invariant every before in 0..at { not is_waiting[j][before] }
+      invariant found.sum(area => area.counts.uncertain) + waiting_pixels(@rows, is_waiting)
+        == @rows.sum(row => row.sum(tile => tile.counts.uncertain))
+
       if is_waiting[j][at] { found.push(@gather(at, j, edit is_waiting)) }
     }
+  }
+
+  proof none_is_waiting(@rows, is_waiting)
+  prove every y in 0..@height {
+    every x in 0..@width {
+      if @doubts(x / @side, y / @side) {
+        any area in found { area.has(x, y) }
+      }
+    }
+  } by {
+    pixel_is_listed(self, found, is_waiting, x, y)
   }
 
   found
@@ -255,18 +326,38 @@ pub fn Tiles.areas(self) -> List<Area> {
 
 // Takes a waiting tile, and every other that's joined to it.
 fn Tiles.gather(self, first_at: Int, first_j: Int, edit is_waiting: [List<Bool>]) -> Area {
+  proved require has_same_shape(@rows, is_waiting)
+  proved require is_waiting.get(first_j)?.get(first_at) == true
+
+  claim @has_gathered(result, old is_waiting, is_waiting) and not is_waiting[first_j][first_at]
+  claim result.counts.uncertain
+    == waiting_pixels(@rows, old is_waiting) - waiting_pixels(@rows, is_waiting)
+
+  spec at_first = is_waiting
   first = @rows[first_j][first_at]
   var area = @area_of(first, first_j), pending: List<(Int, Int)> = [(first.column, first_j)]
+  spec before_first_at = is_waiting
   is_waiting[first_j][first_at] = false
+  proof one_stops_waiting(@rows, before_first_at, is_waiting, first_at, first_j)
   while pending.pop() is some((from_i, from_j)) {
+    invariant @has_gathered(area, at_first, is_waiting) and not is_waiting[first_j][first_at]
+    invariant area.counts.uncertain
+      == waiting_pixels(@rows, at_first) - waiting_pixels(@rows, is_waiting)
+
     for (i, j) in [
       (from_i - 1, from_j),
       (from_i + 1, from_j),
       (from_i, from_j - 1),
       (from_i, from_j + 1),
     ] {
+      invariant @has_gathered(area, at_first, is_waiting) and not is_waiting[first_j][first_at]
+      invariant area.counts.uncertain
+        == waiting_pixels(@rows, at_first) - waiting_pixels(@rows, is_waiting)
+
       if @find(i, j) is some(at) and is_waiting[j][at] {
+        spec before_at = is_waiting
         is_waiting[j][at] = false
+        proof one_stops_waiting(@rows, before_at, is_waiting, at, j)
         pending.push((i, j))
         area.join(@area_of(@rows[j][at], j))
       }

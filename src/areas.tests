@@ -90,3 +90,44 @@ test "strips add up to the page's tiles and totals, however tall" (side_hint: u1
   expect tiles.rows.map(row => row.map(tile => tile.counts))
     == wanted.map(row => row.filter(counts => counts.is_doubtful()))
 }
+
+// Numbers each tile by the first one that it's joined to, by spreading the lowest number.
+fn plain_groups(is_doubtful: [Bool], across: Int) -> List<Int> {
+  var groups = List.filled_by(is_doubtful.size, at => at)
+  loop {
+    var next = copy groups
+    for a in 0..groups.size {
+      for b in 0..groups.size {
+        distance = (a % across - b % across).abs() + (a / across - b / across).abs()
+        if distance == 1 and is_doubtful[a] and is_doubtful[b] { next[a] = min(next[a], next[b]) }
+      }
+    }
+
+    if next == groups { return groups }
+    groups = next
+  }
+}
+
+test "an area is the least rectangle around tiles that are joined by their sides" (hint: u8) {
+  (across, down, side) = (1 + Sim.below(7), 1 + Sim.below(7), 1 + Int(hint) % 3)
+  is_doubtful = List.filled_by(across * down, _ => Sim.below(5) < 3)
+  extent = Extent { width: across * side - Sim.below(side), height: down * side - Sim.below(side) }
+  pixels = List.filled_by(extent.width * extent.height, at => {
+    (x, y) = (at % extent.width, at / extent.width)
+    (x, y, y / side * across + x / side)
+  })
+
+  groups = plain_groups(is_doubtful, across)
+  var wanted = List<Text>()
+  for first, group in groups {
+    if group != first or not is_doubtful[first] { continue }
+    inside = pixels.filter(((_, _, tile)) => groups[tile] == group)
+    (xs, ys) = (inside.map(pixel => pixel.0).sorted(), inside.map(pixel => pixel.1))
+    (width, height) = (xs[xs.size - 1] + 1 - xs[0], ys[ys.size - 1] + 1 - ys[0])
+    wanted.push("{xs[0]},{ys[0]},{width},{height},{inside.size},{inside.size}")
+  }
+
+  given = pixels.map(((_, _, tile)) => label_for(if is_doubtful[tile] { '?' } else { '.' }))
+  expect to_csv(Tiles.of(given, extent, side).areas()).lines()[1..].map(line => Text(line))
+    == wanted
+}
