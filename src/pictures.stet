@@ -9,6 +9,31 @@ pub table Picture | file_name: Str {
   labels          | "labels.tif"
 }
 
+// The palette's entry for a pixel. `is_doubtful` says whether it's in a doubtful tile.
+pub spec fn Picture.pixel(self, label: Label, shade: Shade, is_doubtful: Bool) -> Int {
+  match self {
+    :enhanced => on_enhanced_page(label, shade)
+    :review => on_review_page(label, shade, is_doubtful)
+    :labels => Int(label)
+  }
+}
+
+// No picture shows anything that was measured at a hidden pixel, or draws one like a visible pixel.
+pub proof fn hidden_stays_hidden(picture: Picture, label: Label, shade: Shade, is_doubtful: Bool) {
+  require label.is_hidden
+
+  spec drawn = picture.pixel(label, shade, is_doubtful)
+  claim drawn == picture.pixel(label, 0, false)
+  claim every other: Label {
+    every other_shade: Shade {
+      if other != label {
+        drawn != picture.pixel(other, other_shade, false)
+          and drawn != picture.pixel(other, other_shade, true)
+      }
+    }
+  }
+}
+
 pub fn Picture.palette(self) -> Palette {
   match self {
     :enhanced => enhanced_palette()
@@ -64,17 +89,19 @@ fn gray(shade: Int) -> Color {
 
 fn enhanced_palette() -> Palette { with_markers(gray) }
 
+// A hidden pixel shows only its marker, and any other shows its own shade.
+spec fn on_enhanced_page(label: Label, shade: Shade) -> Int {
+  match label {
+    :hidden_by_new_ink => new_ink_marker
+    :hidden_by_glare => glare_marker
+    :parchment | :old_ink | :uncertain => shade
+  }
+}
+
 pub simd fn enhanced_row(labels: [Label], shades: [Shade], edit row: [u8]) {
   require shades.size == labels.size, row.size == labels.size
 
-  // A hidden pixel shows only its marker, and any other shows its own shade.
-  claim every x in 0..row.size {
-    row[x] == match labels[x] {
-      :hidden_by_new_ink => new_ink_marker
-      :hidden_by_glare => glare_marker
-      :parchment | :old_ink | :uncertain => shades[x]
-    }
-  }
+  claim every x in 0..row.size { row[x] == on_enhanced_page(labels[x], shades[x]) }
 
   for x in 0..row.size { row[x] = marked(labels[x], shades[x]) }
 }

@@ -110,10 +110,14 @@ fn add_pictures_in_place<E: Copy>(
 }
 
 fn write_strip(strip: Strip, sheets: [Sheet]) -> Tiles {
-  strip.draw(Picture.all, (picture, at, piece) => {
-    sheet = sheets[Int(picture)]
-    sheet.file.write_at(sheet.start + strip.rows.top * strip.width + at, piece)
-  })
+  var pixels = List<u8>()
+  for rows in strip.pieces() {
+    for picture in Picture.all {
+      strip.draw(picture, rows, edit pixels)
+      sheet = sheets[Int(picture)]
+      sheet.file.write_at(sheet.start + rows.top * strip.width, pixels)
+    }
+  }
 
   strip.tiles
 }
@@ -136,7 +140,13 @@ fn add_pictures_from_memory<E: Copy>(
   for picture in Picture.all {
     writer.add_file(picture.file_name, fill: add => {
       add(tiff.palette_header(extent, picture.palette()))
-      for strip in all_strips { strip.draw([picture], (_, _, piece) => add(piece)) }
+      var pixels = List<u8>()
+      for strip in all_strips {
+        for rows in strip.pieces() {
+          strip.draw(picture, rows, edit pixels)
+          add(pixels)
+        }
+      }
     })
   }
 

@@ -75,39 +75,93 @@ pub type Strip {
   pub readonly tiles: Tiles,
 }
   claim @found.labels.size == @rows.count * @width
+  claim @tiles.width == @width and @tiles.height == @rows.count and @tiles.are_of(@found.labels)
 
 pub fn Strip.new(rows: Rows, take found: Reading, width: Length, side: Length) -> Strip {
   require found.labels.size == rows.count * width
 
   claim result.rows == rows and result.width == width and result.found == found
+  claim result.tiles.side == side
 
   tiles = Tiles.of(found.labels, Extent { width, height: rows.count }, side)
   Strip { rows, width, found, tiles }
 }
 
-// Passes `add` the strip's part of each wanted picture, a piece at a time, with the number of the
-// strip's pixels that come before the piece.
-pub fn Strip.draw<E>(self, wanted: [Picture], add: fn(Picture, Size, [u8]) fails E) {
-  (width, height) = (@width, @rows.count)
-  piece_rows = (piece_pixels / width).clamp(1, height)
-  var piece = List<u8>.filled(piece_rows * width, 0), doubts = List<Bool>()
-  for top in 0..height by piece_rows {
-    count = min(piece_rows, height - top)
-    for picture in wanted {
-      for y in top..top + count {
-        (labels, shades) = (@found.labels.chunk(y, width), @found.shades.chunk(y, width))
-        edit row = piece.chunk(y - top, width)
-        match picture {
-          :enhanced => pictures.enhanced_row(labels, shades, edit row)
-          :labels => pictures.labels_row(labels, edit row)
-          :review => {
-            if y % @tiles.side == 0 { doubts = @tiles.doubts_along(y) }
-            pictures.review_row(labels, shades, doubts, edit row)
-          }
-        }
-      }
+// The rows of the page to draw and write at once.
+pub fn Strip.pieces(self) -> List<Rows> {
+  claim @rows.is_made_of(result)
 
-      add(picture, top * width, piece[..count * width])
+  @rows.divide(max(piece_pixels / @width, 1))
+}
+
+// The row of pixels is the picture's row `y` of the strip. Each pixel is drawn from its own label
+// and shade, and from whether its own tile is doubtful.
+spec fn Strip.shows(self, picture: Picture, y: Int, row: [u8]) -> Bool {
+  require 0 <= y < @rows.count
+
+  row.size == @width and every x in 0..@width {
+    (label, shade) = (@found.labels[y * @width + x], @found.shades[y * @width + x])
+    row[x] == picture.pixel(label, shade, @tiles.doubts(x / @tiles.side, y / @tiles.side))
+  }
+}
+
+// The pixels are all that the picture has in these rows of the page.
+pub spec fn Strip.is_drawn(self, picture: Picture, rows: Rows, pixels: [u8]) -> Bool {
+  @rows.top <= rows.top
+    and rows.bottom() <= @rows.bottom()
+    and pixels.size == rows.count * @width
+    and every i in 0..rows.count {
+      @shows(picture, rows.top - @rows.top + i, pixels[i * @width..(i + 1) * @width])
     }
+}
+
+// Replaces `pixels` with the picture's, in some rows of the page that are in this strip.
+pub fn Strip.draw(self, picture: Picture, rows: Rows, edit pixels: List<u8>) {
+  require @rows.top <= rows.top, rows.top + rows.count <= @rows.top + @rows.count
+
+  claim @is_drawn(picture, rows, pixels)
+
+  pixels.grow_to(rows.count * @width, 0)
+  pixels.truncate(rows.count * @width)
+  first = rows.top - @rows.top
+  var doubts = List<Bool>()
+  for i in 0..rows.count {
+    invariant pixels.size == rows.count * @width
+    invariant every done in 0..i {
+      @shows(picture, first + done, pixels[done * @width..(done + 1) * @width])
+    }
+
+    invariant if picture == :review and i > 0 {
+      doubts.size == @width and every x in 0..@width {
+        doubts[x] == @tiles.doubts(x / @tiles.side, (first + i - 1) / @tiles.side)
+      }
+    }
+
+    y = first + i
+    if picture == :review and (i == 0 or y % @tiles.side == 0) { doubts = @tiles.doubts_along(y) }
+    prove if y > 0 and y % @tiles.side != 0 { (y - 1) / @tiles.side == y / @tiles.side }
+    spec before = pixels
+    @draw_row(picture, y, doubts, edit pixels.chunk(i, @width))
+    prove every done in 0..i {
+      (done + 1) * @width <= i * @width
+        and pixels[done * @width..(done + 1) * @width] == before[done * @width..(done + 1) * @width]
+    }
+  }
+}
+
+fn Strip.draw_row(self, picture: Picture, y: Size, doubts: [Bool], edit row: [u8]) {
+  require y < @rows.count
+  proved require if picture == :review {
+    doubts.size == @width
+      and every x in 0..@width { doubts[x] == @tiles.doubts(x / @tiles.side, y / @tiles.side) }
+  }
+
+  claim @shows(picture, y, row)
+
+  (labels, shades) = (@found.labels.chunk(y, @width), @found.shades.chunk(y, @width))
+  match picture {
+    :enhanced => pictures.enhanced_row(labels, shades, edit row)
+    :review => pictures.review_row(labels, shades, doubts, edit row)
+    :labels => pictures.labels_row(labels, edit row)
   }
 }
