@@ -77,7 +77,14 @@ fn unfinished_tree(folder: Path) -> io.Folder? {
 }
 
 // A picture's file, and where its pixels begin.
-type Sheet { file: io.File, start: Size }
+type Sheet { picture: Picture, file: io.File, start: Size, width: Length }
+
+fn Sheet.write(self, rows: Rows, pixels: [u8]) {
+  claim before io.File.write_at(_, at, data) { at == @start + rows.top * @width and data == pixels }
+  claim if succeeds { io.File.write_at returned _ }
+
+  @file.write_at(@start + rows.top * @width, pixels)
+}
 
 // Each core writes a strip as soon as it has read it, and keeps only its tiles.
 fn add_pictures_in_place<E: Copy>(
@@ -93,7 +100,7 @@ fn add_pictures_in_place<E: Copy>(
     header = tiff.palette_header(extent, picture.palette())
     writer.add_file(picture.file_name, fill: add => add(header))
     file = tree.open_to_write(picture.file_name, create: false, durable: false)
-    sheets.push(Sheet { file, start: header.size })
+    sheets.push(Sheet { picture, file, start: header.size, width: extent.width })
   }
 
   parts = tasks.cancel_when(
@@ -110,16 +117,48 @@ fn add_pictures_in_place<E: Copy>(
 }
 
 fn write_strip(strip: Strip, sheets: [Sheet]) -> Tiles {
+  require sheets.size == Picture.all.size
+  require every n, sheet in sheets {
+    sheet.picture == Picture.all[n] and sheet.width == strip.width
+  }
+
+  // A sheet only gets its own picture's pixels, for the rows where they're written.
+  claim before Sheet.write(sheet, rows, pixels) { strip.is_drawn(sheet.picture, rows, pixels) }
+  claim never uses files except [Sheet.write]
+
+  // No piece is left out, since it would read as bare parchment.
+  claim if succeeds {
+    every rows in strip.pieces() {
+      every picture in Picture.all { is_written(picture, rows) }
+    }
+  }
+
+  claim if succeeds { result == strip.tiles }
+
   var pixels = List<u8>()
-  for rows in strip.pieces() {
-    for picture in Picture.all {
-      strip.draw(picture, rows, edit pixels)
-      sheet = sheets[Int(picture)]
-      sheet.file.write_at(sheet.start + rows.top * strip.width, pixels)
+  pieces = strip.pieces()
+  for at, rows in pieces {
+    invariant every done in pieces[..at] {
+      every picture in Picture.all { is_written(picture, done) }
+    }
+
+    for n, sheet in sheets {
+      invariant every done in pieces[..at] {
+        every picture in Picture.all { is_written(picture, done) }
+      }
+
+      invariant every picture in Picture.all[..n] { is_written(picture, rows) }
+
+      strip.draw(sheet.picture, rows, edit pixels)
+      sheet.write(rows, pixels)
     }
   }
 
   strip.tiles
+}
+
+spec fn is_written(picture: Picture, rows: Rows) -> Bool {
+  any Sheet.write(sheet, written, _) returned _ { sheet.picture == picture and written == rows }
 }
 
 // The disk takes about as long as the cores do, so it has to work at the same time.
