@@ -225,11 +225,22 @@ fn count_row(
   row
 }
 
+// These tiles have all of the part's, from the row of pixels `top` down.
+pub spec fn Tiles.includes(self, part: Tiles, top: Size) -> Bool {
+  first = top / @side
+  part.width == @width
+    and part.side == @side
+    and top % @side == 0
+    and top + part.height <= @height
+    and every j, row in part.rows { @rows.get(first + j) == row }
+}
+
 pub fn Tiles.append(edit self, take below: Tiles) {
   require below.width == @width, below.side == @side, @height % @side == 0
 
   claim @width == old @width and @side == old @side and @height == old @height + below.height
   claim @rows == old @rows + below.rows
+  claim @includes(below, old @height)
   claim every n in 0..label_count { @totals[n] == (old @totals)[n] + below.totals[n] }
 
   @height += below.height
@@ -322,6 +333,31 @@ pub fn Tiles.areas(self) -> List<Area> {
   }
 
   found
+}
+
+// A square of a strip that's at least half uncertain, hidden pixels aside, is in the page's list.
+// `x` and `y` are any of its pixels, and the strip begins at the page's row `top`.
+pub proof fn thick_doubt_is_listed(
+  page: Tiles,
+  strip: Tiles,
+  labels: [Label],
+  top: Size,
+  x: Size,
+  y: Size,
+) {
+  require strip.are_of(labels), page.includes(strip, top), x < strip.width, y < strip.height
+
+  spec grid = strip.grid(labels)
+  spec i = x / strip.side
+  spec j = y / strip.side
+  spec sure = grid.count(:parchment, i, j) + grid.count(:old_ink, i, j)
+  claim if page.areas() returns listed and grid.count(:uncertain, i, j) >= max(sure, 1) {
+    any area in listed { area.has(x, top + y) }
+  }
+
+  prove (top + y) / page.side == top / page.side + j
+  prove j < strip.rows.size and i < strip.width.ceil_div(strip.side)
+  prove page.doubts(i, (top + y) / page.side) == grid.is_doubtful(i, j)
 }
 
 // Takes a waiting tile, and every other that's joined to it.

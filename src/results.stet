@@ -33,13 +33,11 @@ pub fn save<E: Copy>(
 
   var summary = ""
   save_folder(folder, (edit writer) => {
-    parts = match unfinished_tree(folder) {
+    tiles = match unfinished_tree(folder) {
       some(tree) => add_pictures_in_place(edit writer, tree, extent, side, all_rows, read)
       none => add_pictures_from_memory(edit writer, extent, side, all_rows, read)
     }
 
-    var tiles = Tiles(extent.width, side)
-    for part in take parts { tiles.append(part) }
     doubted = tiles.areas()
     summary = describe(tiles, doubted.size)
     writer.add_file("uncertain.csv", fill: add => add(areas.to_csv(doubted)))
@@ -50,7 +48,7 @@ pub fn save<E: Copy>(
 }
 
 // If there are too few strips to go around, this leaves the cores free to share each one.
-fn map_strips<R: Copy + Owned, E: Copy>(
+inline fn map_strips<R: Copy + Owned, E: Copy>(
   all_rows: [Rows],
   f: concurrent fn(Rows) -> R fails E,
 ) -> List<R> {
@@ -94,7 +92,9 @@ fn add_pictures_in_place<E: Copy>(
   side: Length,
   all_rows: [Rows],
   read: concurrent fn(Rows) -> Reading fails E,
-) -> List<Tiles> {
+) -> Tiles {
+  proved require strips.is_division(all_rows, extent, side)
+
   var sheets = List<Sheet>()
   for picture in Picture.all {
     header = tiff.palette_header(extent, picture.palette())
@@ -103,17 +103,32 @@ fn add_pictures_in_place<E: Copy>(
     sheets.push(Sheet { picture, file, start: header.size, width: extent.width })
   }
 
-  parts = tasks.cancel_when(
-    () => map_strips(
-      all_rows,
-      rows => write_strip(Strip(rows, read(rows), extent.width, side), sheets),
-    ),
+  tiles = tasks.cancel_when(
+    () => write_strips(sheets, extent, side, all_rows, read),
     () => tasks.each_index(sheets.size, i => keep_syncing(sheets[i].file)),
   )
 
   // A sync that failed meanwhile is reported only through the same handle.
   tasks.each_index(sheets.size, i => sheets[i].file.sync())
-  parts
+  tiles
+}
+
+fn write_strips<E: Copy>(
+  sheets: [Sheet],
+  extent: Extent,
+  side: Length,
+  all_rows: [Rows],
+  read: concurrent fn(Rows) -> Reading fails E,
+) -> Tiles {
+  proved require strips.is_division(all_rows, extent, side)
+
+  claim if succeeds { result.height == extent.height }
+
+  parts =
+    map_strips(all_rows, rows => write_strip(Strip(rows, read(rows), extent.width, side), sheets))
+  prove parts.size == all_rows.size
+  prove every k, rows in all_rows { parts[k].height == rows.count }
+  strips.join(parts, all_rows, extent, side)
 }
 
 fn write_strip(strip: Strip, sheets: [Sheet]) -> Tiles {
@@ -133,7 +148,7 @@ fn write_strip(strip: Strip, sheets: [Sheet]) -> Tiles {
     }
   }
 
-  claim if succeeds { result == strip.tiles }
+  claim if succeeds { result == strip.tiles and result.height == strip.rows.count }
 
   var pixels = List<u8>()
   pieces = strip.pieces()
@@ -174,8 +189,18 @@ fn add_pictures_from_memory<E: Copy>(
   side: Length,
   all_rows: [Rows],
   read: concurrent fn(Rows) -> Reading fails E,
-) -> List<Tiles> {
+) -> Tiles {
+  proved require strips.is_division(all_rows, extent, side)
+
+  claim if succeeds { result.height == extent.height }
+
   all_strips = map_strips(all_rows, rows => Strip(rows, read(rows), extent.width, side))
+  prove all_strips.size == all_rows.size
+  prove every k, rows in all_rows {
+    all_strips[k].rows == rows and all_strips[k].tiles.height == rows.count
+  }
+
+  tiles = strips.join(all_strips.map(strip => strip.tiles), all_rows, extent, side)
   for picture in Picture.all {
     writer.add_file(picture.file_name, fill: add => {
       add(tiff.palette_header(extent, picture.palette()))
@@ -189,5 +214,5 @@ fn add_pictures_from_memory<E: Copy>(
     })
   }
 
-  all_strips.map(strip => strip.tiles)
+  tiles
 }

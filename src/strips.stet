@@ -1,5 +1,6 @@
 // A page is labeled and drawn in strips, so that only a few are in memory at once.
 import ./areas { Tiles }
+import ./labels { label_count }
 import ./pictures { Picture }
 import ./reading { Reading }
 import ./tiff { Extent, Length }
@@ -65,6 +66,33 @@ pub fn divide(extent: Extent, side: Length) -> List<Rows> {
   claim is_division(result, extent, side)
 
   Rows { top: 0, count: extent.height }.divide(side * max(piece_pixels / side / extent.width, 1))
+}
+
+// There's a part for each of these strips, which has its size.
+pub spec fn are_tiles_for(parts: [Tiles], all_rows: [Rows]) -> Bool {
+  parts.size == all_rows.size and every k, rows in all_rows { parts[k].height == rows.count }
+}
+
+// Puts the strips' tiles together as the page's.
+pub fn join(take parts: List<Tiles>, all_rows: [Rows], extent: Extent, side: Length) -> Tiles {
+  proved require is_division(all_rows, extent, side), are_tiles_for(parts, all_rows)
+
+  claim result.height == extent.height
+  claim every k, rows in all_rows { result.includes(parts[k], rows.top) }
+  claim every n in 0..label_count { result.totals[n] == parts.sum(part => part.totals[n]) }
+
+  var tiles = Tiles(extent.width, side)
+  for at, part in take parts {
+    invariant tiles.height == if at == 0 { 0 } else { all_rows[at - 1].bottom() }
+    invariant every k in 0..at { tiles.includes((old parts)[k], all_rows[k].top) }
+    invariant every n in 0..label_count {
+      tiles.totals[n] == (old parts)[..at].sum(done => done.totals[n])
+    }
+
+    tiles.append(part)
+  }
+
+  tiles
 }
 
 // Some whole rows of a page, with one label for each of their pixels.
