@@ -130,3 +130,69 @@ test "a strip that lacks a row is never saved, since that row would read as bare
 
   expect not io.exists("found")
 }
+
+// A sync that starts beside the writes is still running after the last of them. As on a real disk,
+// canceling the wait for it doesn't stop it, so it can fail with nobody waiting for the answer.
+type SlowSyncs {}
+
+SlowSyncs is Disk {
+  fn sync_yielding(self, f: system.OpenFile, whole: Bool) -> Disk.sync_yielding {
+    _ = tasks.sleep(1s)
+    match Disk.sync(f, whole) {
+      :done => :done
+      :failed(reason) => :failed(reason)
+    }
+  }
+
+  forward open,
+    open_like,
+    open_to_change,
+    open_above,
+    save_target,
+    draft,
+    draft_in_turn,
+    draft_like,
+    create_to_replace,
+    publish,
+    copy_range,
+    read_at,
+    read_at_yielding,
+    write_at,
+    sync,
+    resize,
+    reserve,
+    truncate_and_reopen,
+    size,
+    stat_file,
+    lock,
+    is_locked,
+    sync_parent,
+    unlink,
+    keep_open,
+    free_space,
+    close,
+    real_path
+}
+
+test "a sync that fails after a picture's last write isn't overlooked" {
+  // This tries each change that a save makes, and then none.
+  changes = 40
+  passing = each(0..=changes)
+  Fs.failing_changes = [passing]
+  with Disk = SlowSyncs {} {
+    is_saved = {
+      _ = save_page("found")
+      true
+    } catch _ {
+      false
+    }
+
+    expect is_saved or passing < changes
+    expect io.exists("found") or not is_saved
+  }
+
+  if passing == changes { expect Fs.changes_tried <= changes }
+  Fs.failing_changes = []
+  Disk.drop_cache()
+  if io.exists("found") { expect files_in("found") == plain_files() }
+}
