@@ -1,5 +1,6 @@
 import cli
 import error
+import file_trees { TreeWriter }
 import io
 import system
 import ./demo/demo
@@ -13,6 +14,9 @@ import ./strips { Rows }
 import ./summary
 import ./tiff
 import ./weighting { Weighting }
+
+// The lab's files are only read. Whatever is written goes into a new folder, through `results`.
+claim never uses files except [files.read, results.save, results.save_folder, TreeWriter.add_file]
 
 // Brings out the erased writing beneath a manuscript's later text.
 type Command =

@@ -31,6 +31,17 @@ pub fn save<E: Copy>(
 ) -> Text {
   proved require strips.is_division(all_rows, extent, side)
 
+  // Apart from adding files to the new folder, it only fills in the pictures that it has added.
+  claim never uses files except [
+    files.read,
+    save_folder,
+    TreeWriter.add_file,
+    unfinished_tree,
+    io.Folder.open_to_write,
+    Sheet.write,
+    io.File.sync,
+  ]
+
   var summary = ""
   save_folder(folder, (edit writer) => {
     tiles = match unfinished_tree(folder) {

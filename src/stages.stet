@@ -88,6 +88,9 @@ fn read_part(
 ) -> Reading {
   claim if succeeds { result.labels.size == rows.count * page.extent.width }
 
+  // No labels come from scores that were found to miss the tolerance.
+  claim if succeeds { plain.agrees never returned false }
+
   width = page.extent.width
   margins = learned.margins()
   var scorer = Scorer(correction, learned), strip = Reading(rows.count * width)

@@ -5,6 +5,7 @@ import ./demo/demo
 import ./demo/scene { Scene, Truth }
 import ./labels { Label }
 import ./matrix { Vectors }
+import ./tiff
 
 with Fs, Disk, FileInfo, FileControl = FakeDisk.new(), Process = unix.FakeProcess.new()
 
@@ -85,6 +86,40 @@ test "scores that single precision can't hold to the tolerance are refused" {
   learned.old_ink.weights[0] += 1e9
   learned.old_ink.weights[1] -= 1e9
   expect read_page(opened, correction, learned, each(Checking.all)) fails Disagreement { .. }
+}
+
+// Reads a blank page, on which only the pixel at this place misses the tolerance.
+fn read_with_one_miss(at: Int, checking: Checking) -> Reading {
+  extent = tiff.Extent { width: 1100, height: 3 }
+  var file = tiff.gray_header(extent)
+  file.put_le16s(List.filled_by(1100 * 3, i => u16(if i == at { 512 } else { 1024 })), n => n)
+  io.make_folders("page")
+  for name in ["a", "b"] { io.save("page/{name}.tif", file) }
+
+  var gain = lighting.Gain { coefficients: [[0.0; 5]; 5] }
+  gain.coefficients[0][0] = 1.0 / 1024.0
+  correction = Correction {
+    extent,
+    gains: [gain, gain],
+    clip_levels: [65_535, 65_535],
+    glare_ratio: 1.5,
+  }
+
+  // Single precision loses the 1, which matters only where the level isn't the parchment's.
+  ink = weighting.Ink { weights: [1e9 + 1.0, -1e9], spread: 0.1 }
+  learned = Weighting { parchment: [1.0, 1.0], old_ink: ink, new_ink: ink, misfits: [] }
+  read_page(page.open("page"), correction, learned, checking)
+}
+
+test "--verify finds a miss at any one pixel, and a usual run at every 1,021st" {
+  at = each(0, 1, 1020, 1021, 1023, 1024, 1099, 1100, 2042, 2199, 3063, 3299)
+  (x, y) = (at % 1100, at / 1100)
+  expect read_with_one_miss(at, :every_pixel) fails Disagreement { x, y }
+  if at % 1021 == 0 {
+    expect read_with_one_miss(at, :some_pixels) fails Disagreement { .. }
+  } else {
+    expect read_with_one_miss(at, :some_pixels) succeeds
+  }
 }
 
 // The camera's noise allows a spread of about 0.13, and badly estimated lighting adds to it.
