@@ -24,7 +24,12 @@ if [ $# = 0 ]; then
   "$PROGRAM" enhance page --out tall --tile 700 > summary
   sum=$(cat tall/* | cksum)
   [ "$sum" = '36067977 18039162' ] || { echo "with tall squares it's now $sum"; exit 1; }
-  rm -r tall
+
+  # With a name this long, the pictures are drawn from memory.
+  long=$(printf '%0250d' 0)
+  "$PROGRAM" enhance page --out "$long" --tile 700 > summary
+  diff -r tall "$long"
+  rm -r tall "$long"
 fi
 
 rm -r page found
