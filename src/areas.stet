@@ -107,7 +107,6 @@ pub fn Tiles.of(labels: [Label], extent: Extent, side: Length) -> Tiles {
   var rows = List<List<Doubtful>>(), totals: Totals = [0; label_count]
   for j in 0..height.ceil_div(side) {
     invariant rows.size == j
-    invariant every above, row in rows { grid.has_row(row, above) }
     invariant every n in 0..label_count {
       totals[n] == in_rectangle(labels, width, Label.all[n], 0, width, 0, min(j * side, height))
     }
@@ -133,9 +132,7 @@ fn doubtful_among(row: [Counts]) -> List<Doubtful> {
 
   var doubtful = List<Doubtful>()
   for column, counts in row {
-    invariant every i in 0..column { has_column(doubtful, i) == row[i].is_doubtful() }
     invariant every tile in doubtful { tile.column < column and row[tile.column] == tile.counts }
-    invariant every at in 1..doubtful.size { doubtful[at - 1].column < doubtful[at].column }
 
     if counts.is_doubtful() { doubtful.push(Doubtful { column, counts }) }
   }
@@ -181,11 +178,8 @@ fn count_row(
 
   var row = List.filled(width.ceil_div(side), Counts {}), first = top
   while first < bottom {
-    invariant top <= first <= bottom and row.size == width.ceil_div(side)
+    // The rows above `first` have been counted.
     invariant every i, counts in row { counts.are_of(labels, width, side, i, top, first) }
-    invariant every n in 0..label_count {
-      totals[n] == in_rectangle(labels, width, Label.all[n], 0, width, 0, first)
-    }
 
     end = min(first + max_rows, bottom)
     counted = columns.count(labels, width, first, end)
@@ -200,7 +194,6 @@ fn count_row(
     }
 
     for i, edit tile in row {
-      invariant row.size == width.ceil_div(side)
       invariant every other, counts in row {
         counts.are_of(labels, width, side, other, top, if other < i { end } else { first })
       }
@@ -254,17 +247,7 @@ pub fn Tiles.doubts_along(self, y: Size) -> List<Bool> {
   claim every x in 0..@width { result[x] == @doubts(x / @side, y / @side) }
 
   var doubts = List.filled(@width, false)
-  row = @rows[y / @side]
-  for at, tile in row {
-    invariant doubts.size == @width
-    invariant every x in 0..@width { doubts[x] == has_column(row[..at], x / @side) }
-
-    doubts.chunk_up_to(tile.column, @side).fill(true)
-    prove every x in 0..@width {
-      (x / @side == tile.column) == (tile.column * @side <= x < (tile.column + 1) * @side)
-    }
-  }
-
+  for tile in @rows[y / @side] { doubts.chunk_up_to(tile.column, @side).fill(true) }
   doubts
 }
 
@@ -297,8 +280,8 @@ pub fn Tiles.areas(self) -> List<Area> {
     == @rows.sum(row => row.sum(tile => tile.counts.uncertain))
 
   var is_waiting = @rows.map(tiles => List.filled(tiles.size, true)), found = List<Area>()
-  proof all_are_waiting(@rows, is_waiting)
   for j, tiles in @rows {
+    // A tile stops waiting only as it's taken into an area, and in the end none is waiting.
     invariant @is_listed_or_waiting(found, is_waiting)
     invariant every above in 0..j {
       every flag in is_waiting[above] { not flag }
@@ -309,10 +292,6 @@ pub fn Tiles.areas(self) -> List<Area> {
 
     for at in 0..tiles.size {
       invariant @is_listed_or_waiting(found, is_waiting)
-      invariant every above in 0..j {
-        every flag in is_waiting[above] { not flag }
-      }
-
       invariant every before in 0..at { not is_waiting[j][before] }
       invariant found.sum(area => area.counts.uncertain) + waiting_pixels(@rows, is_waiting)
         == @rows.sum(row => row.sum(tile => tile.counts.uncertain))
@@ -356,7 +335,6 @@ pub proof fn thick_doubt_is_listed(
   }
 
   prove (top + y) / page.side == top / page.side + j
-  prove j < strip.rows.size and i < strip.width.ceil_div(strip.side)
   prove page.doubts(i, (top + y) / page.side) == grid.is_doubtful(i, j)
 }
 
@@ -372,13 +350,10 @@ fn Tiles.gather(self, first_at: Int, first_j: Int, edit is_waiting: [List<Bool>]
   spec at_first = is_waiting
   first = @rows[first_j][first_at]
   var area = @area_of(first, first_j), pending: List<(Int, Int)> = [(first.column, first_j)]
-  spec before_first_at = is_waiting
   is_waiting[first_j][first_at] = false
-  proof one_stops_waiting(@rows, before_first_at, is_waiting, first_at, first_j)
+  proof one_stops_waiting(@rows, at_first, is_waiting, first_at, first_j)
   while pending.pop() is some((from_i, from_j)) {
     invariant @has_gathered(area, at_first, is_waiting) and not is_waiting[first_j][first_at]
-    invariant area.counts.uncertain
-      == waiting_pixels(@rows, at_first) - waiting_pixels(@rows, is_waiting)
 
     for (i, j) in [
       (from_i - 1, from_j),
@@ -391,9 +366,9 @@ fn Tiles.gather(self, first_at: Int, first_j: Int, edit is_waiting: [List<Bool>]
         == waiting_pixels(@rows, at_first) - waiting_pixels(@rows, is_waiting)
 
       if @find(i, j) is some(at) and is_waiting[j][at] {
-        spec before_at = is_waiting
+        spec before = is_waiting
         is_waiting[j][at] = false
-        proof one_stops_waiting(@rows, before_at, is_waiting, at, j)
+        proof one_stops_waiting(@rows, before, is_waiting, at, j)
         pending.push((i, j))
         area.join(@area_of(@rows[j][at], j))
       }

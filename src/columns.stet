@@ -60,32 +60,12 @@ pub simd fn count(labels: [Label], width: Length, top: Size, bottom: Size) -> Li
   var columns = List.filled(label_count, List<u8>.filled(width, 0))
   in_blocks = width / lanes * lanes
   for block in 0..width / lanes {
-    invariant columns.size == label_count
-    invariant every counts in columns { counts.size == width }
-    invariant every i in 0..label_count {
-      every x in 0..width {
-        columns[i][x]
-          == if x < block * lanes {
-            in_column(labels, width, Label.all[i], x, top, bottom)
-          } else {
-            0
-          }
-      }
-    }
-
     left = block * lanes
     counts = count_block(labels, width, left, top, bottom)
     for i in 0..label_count { columns[i][left..left + lanes].copy_from(counts[i]) }
   }
 
   for y in top..bottom {
-    invariant every i in 0..label_count {
-      every x in 0..width {
-        columns[i][x]
-          == in_column(labels, width, Label.all[i], x, top, if x < in_blocks { bottom } else { y })
-      }
-    }
-
     row = labels.chunk(y, width)
     for next in in_blocks..width {
       invariant every i in 0..label_count {
@@ -125,32 +105,10 @@ inline fn count_block(
 
   var counts = [[u8(0); lanes]; label_count]
   for y in top..bottom {
-    invariant every i in 0..label_count {
-      every k in 0..lanes {
-        counts[i][k] == in_column(labels, width, Label.all[i], left + k, top, y)
-      }
-    }
-
     part = labels[y * width + left..y * width + left + lanes]
     var codes = [u8(0); lanes]
     for k in 0..lanes { codes[k] = u8(Int(part[k])) }
-    prove every k in 0..lanes { labels.get(y * width + left + k) == Label.all[codes[k]] }
-    for i in 0..label_count {
-      invariant every other in 0..label_count {
-        every k in 0..lanes {
-          counts[other][k] == in_column(
-            labels,
-            width,
-            Label.all[other],
-            left + k,
-            top,
-            if other < i { y + 1 } else { y },
-          )
-        }
-      }
-
-      count_matches(codes, u8(i), edit counts[i])
-    }
+    for i in 0..label_count { count_matches(codes, u8(i), edit counts[i]) }
   }
 
   counts

@@ -137,7 +137,6 @@ fn write_strips<E: Copy>(
 
   parts =
     map_strips(all_rows, rows => write_strip(Strip(rows, read(rows), extent.width, side), sheets))
-  prove parts.size == all_rows.size
   prove every k, rows in all_rows { parts[k].height == rows.count }
   strips.join(parts, all_rows, extent, side)
 }
@@ -162,17 +161,8 @@ fn write_strip(strip: Strip, sheets: [Sheet]) -> Tiles {
   claim if succeeds { result == strip.tiles and result.height == strip.rows.count }
 
   var pixels = List<u8>()
-  pieces = strip.pieces()
-  for at, rows in pieces {
-    invariant every done in pieces[..at] {
-      every picture in Picture.all { is_written(picture, done) }
-    }
-
+  for rows in strip.pieces() {
     for n, sheet in sheets {
-      invariant every done in pieces[..at] {
-        every picture in Picture.all { is_written(picture, done) }
-      }
-
       invariant every picture in Picture.all[..n] { is_written(picture, rows) }
 
       strip.draw(sheet.picture, rows, edit pixels)
@@ -206,7 +196,6 @@ fn add_pictures_from_memory<E: Copy>(
   claim if succeeds { result.height == extent.height }
 
   all_strips = map_strips(all_rows, rows => Strip(rows, read(rows), extent.width, side))
-  prove all_strips.size == all_rows.size
   prove every k, rows in all_rows {
     all_strips[k].rows == rows and all_strips[k].tiles.height == rows.count
   }

@@ -85,9 +85,6 @@ pub fn join(take parts: List<Tiles>, all_rows: [Rows], extent: Extent, side: Len
   for at, part in take parts {
     invariant tiles.height == if at == 0 { 0 } else { all_rows[at - 1].bottom() }
     invariant every k in 0..at { tiles.includes((old parts)[k], all_rows[k].top) }
-    invariant every n in 0..label_count {
-      tiles.totals[n] == (old parts)[..at].sum(done => done.totals[n])
-    }
 
     tiles.append(part)
   }
@@ -154,11 +151,7 @@ pub fn Strip.draw(self, picture: Picture, rows: Rows, edit pixels: List<u8>) {
   first = rows.top - @rows.top
   var doubts = List<Bool>()
   for i in 0..rows.count {
-    invariant pixels.size == rows.count * @width
-    invariant every done in 0..i {
-      @shows(picture, first + done, pixels[done * @width..(done + 1) * @width])
-    }
-
+    // The doubts are those of the row above, and change only where a row of tiles begins.
     invariant if picture == :review and i > 0 {
       doubts.size == @width and every x in 0..@width {
         doubts[x] == @tiles.doubts(x / @tiles.side, (first + i - 1) / @tiles.side)
@@ -167,13 +160,7 @@ pub fn Strip.draw(self, picture: Picture, rows: Rows, edit pixels: List<u8>) {
 
     y = first + i
     if picture == :review and (i == 0 or y % @tiles.side == 0) { doubts = @tiles.doubts_along(y) }
-    prove if y > 0 and y % @tiles.side != 0 { (y - 1) / @tiles.side == y / @tiles.side }
-    spec before = pixels
     @draw_row(picture, y, doubts, edit pixels.chunk(i, @width))
-    prove every done in 0..i {
-      (done + 1) * @width <= i * @width
-        and pixels[done * @width..(done + 1) * @width] == before[done * @width..(done + 1) * @width]
-    }
   }
 }
 

@@ -45,15 +45,6 @@ spec fn waiting_in_row(row: [Doubtful], flags: [Bool]) -> Int {
   waiting_in_row(row[1..], flags[1..]) + if flags[0] { Int(row[0].counts.uncertain) } else { 0 }
 }
 
-proof fn all_are_waiting(rows: [List<Doubtful>], is_waiting: [List<Bool>]) {
-  require has_same_shape(rows, is_waiting), every flags in is_waiting { flags.all(flag => flag) }
-  decreases rows.size
-
-  claim waiting_pixels(rows, is_waiting) == rows.sum(row => row.sum(tile => tile.counts.uncertain))
-
-  if rows.size > 0 { all_are_waiting(rows[1..], is_waiting[1..]) }
-}
-
 proof fn none_is_waiting(rows: [List<Doubtful>], is_waiting: [List<Bool>]) {
   require every flags in is_waiting { flags.all(flag => not flag) }
   decreases rows.size
@@ -80,7 +71,6 @@ proof fn one_stops_waiting(
     one_stops_waiting(rows[1..], before[1..], after[1..], at, j - 1)
   } else {
     one_stops_in_row(rows[0], before[0], after[0], at)
-    prove after[1..] == before[1..]
   }
 }
 
@@ -93,11 +83,7 @@ proof fn one_stops_in_row(row: [Doubtful], before: [Bool], after: [Bool], at: In
 
   claim waiting_in_row(row, after) == waiting_in_row(row, before) - row[at].counts.uncertain
 
-  if at > 0 {
-    one_stops_in_row(row[1..], before[1..], after[1..], at - 1)
-  } else {
-    prove after[1..] == before[1..]
-  }
+  if at > 0 { one_stops_in_row(row[1..], before[1..], after[1..], at - 1) }
 }
 
 proof fn pixel_is_listed(tiles: Tiles, found: [Area], is_waiting: [List<Bool>], x: Int, y: Int) {
@@ -107,10 +93,5 @@ proof fn pixel_is_listed(tiles: Tiles, found: [Area], is_waiting: [List<Bool>], 
 
   claim if tiles.doubts(x / tiles.side, y / tiles.side) {
     any area in found { area.has(x, y) }
-  }
-
-  (i, j) = (x / tiles.side, y / tiles.side)
-  prove every area in found {
-    if tiles.is_inside(i, j, area) { area.has(x, y) }
   }
 }

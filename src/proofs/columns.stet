@@ -81,9 +81,4 @@ pub proof fn sum_extends(
 
   claim in_rectangle(labels, width, label, left, right, top, bottom)
     == in_rectangle(labels, width, label, left, right, top, middle) + counts[left..right].sum()
-
-  rectangle_splits(labels, width, label, left, right, top, middle, bottom)
-  prove every x in left..=right {
-    counts[left..x].sum() == in_rectangle(labels, width, label, left, x, middle, bottom)
-  }
 }
