@@ -7,6 +7,9 @@
   a text file of rectangles for the samples.
 - **Is the shade of an uncertain pixel "painting in"?** It's taken not to be, since it's that pixel's
   own measurement. Only hidden pixels lose their shade.
+- **How large is an "area" that's thick with uncertain pixels?** It's taken to be a square of the
+  `--tile` grid. A smaller patch, or one that's split among squares, may make none of them doubtful.
+  Its pixels are still orange on the review page, but it isn't listed.
 
 ## Rules that must always hold
 1. A pixel under later ink or glare is marked as hidden, on every page that's written. It's never

@@ -56,22 +56,47 @@ kinds, such as a stain. Two more scores measure that and glare.
 score beyond 1 or -1. Under glare, only the glare score is compared.
 
 ## How sure it is
-**Proved**
-- A row's pixels each get one label, from their own scores. Glare is always labeled hidden, and so is
-  later ink that scores beyond a close call.
+A page is labeled and drawn in strips of rows. `stet prove --list-claims` has the exact claims.
+
+**Proved about labels.** These proofs start from a row's scores.
+- A row's pixels each get one label and one shade, from their own scores. A pixel that scores as
+  glare is always labeled hidden, and so is later ink that scores beyond a close call.
 - A pixel is labeled old ink only if its score for old ink is above 0.6, and parchment only if
   that's below 0.4. It's neither unless its score for later ink is below 0.4.
-- In a row of the enhanced page, a hidden pixel gets only its marker, and any other its own shade.
-  A pixel of the review page gets a marker exactly when it's hidden.
 - Scores within the tolerance can't swap parchment with old ink, or either with later ink.
-- A square whose counts say that it's at least half uncertain, hidden pixels aside, is doubtful.
-- No file can crash the code that parses TIFF tags and samples.
+- The strips cover each row of the page once, and reading one gives as many labels as it has pixels.
 
-**Checked on every run:** the tolerance, on one pixel in 1,021, or on all of them with `--verify`.
-If it's missed, nothing is written.
+**Proved about pictures.** These stop at the bytes that are written for a strip.
+- In all three pictures, a pixel is drawn from its own label and shade, and from whether its own
+  square is doubtful. A hidden pixel gets only its marker, which no other pixel gets.
+- Writing a strip to the files writes all of its rows to each picture, at their own offsets, or else
+  fails. That isn't proved of a page that's held in memory, as when `--out` has a very long name.
 
-**Only tested:** the lighting, the learning and the scores themselves; putting the rows together into
-files, and their colors; counting the labels and the squares, and joining squares into areas; that
-the tuned code gives exactly the results of the plain code that it replaced; and that results appear
-whole or not at all through crashes. The test pages are made up, and no real manuscript has been
-tried. Glare that's too faint to stand out from the parchment can't always be detected.
+**Proved about uncertain areas.** These stop at the list of areas, before it's written as text.
+- A square's counts are those of its labels, and so are the totals of each label. Exactly the
+  squares whose counts make them doubtful are kept, each in its place on the page.
+- Every pixel of a doubtful square is inside a listed area, and the areas' counts of uncertain pixels
+  add up to those squares'. So a square that's at least half uncertain, hidden pixels aside, is listed.
+
+**Proved about files**
+- No file can crash the code that parses TIFF tags and samples, short of running out of memory. A
+  TIFF that's accepted is long enough for all of its rows, and a sample is inside the page.
+- Only the code that saves a new folder can change a file.
+
+**Checked on every run**
+- The tolerance, on one pixel in 1,021, or on all of them with `--verify`. If it's missed, nothing is
+  written. It's proved that a miss that's found fails its strip, and tested which pixels are compared.
+- That a strip has as many labels as pixels, once more before it's drawn.
+- That nothing but `--out` and its unfinished copy is changed, by the limits in package.stet.
+
+**Only tested**
+- Decoding the photographs, the lighting, the learning and the scores themselves, and that a pixel's
+  scores come from its own place in the photographs.
+- That every strip is passed on to be written, and the pictures' file names, headers and colors.
+- That an area is no more than the rectangle around squares that share sides, and the text of
+  `uncertain.csv` and `summary.txt`.
+- That the tuned code gives exactly the results of the plain code that it replaced.
+- That results appear whole or not at all, through crashes and failed writes and syncs.
+
+The test pages are made up, and no real manuscript has been tried. Glare that's too faint to stand
+out from the parchment can't always be detected.

@@ -275,7 +275,7 @@ pub fn Tiles.areas(self) -> List<Area> {
     }
   }
 
-  // No tile is counted in two areas, or in none.
+  // The areas' counts of uncertain pixels add up to the doubtful tiles'.
   claim result.sum(area => area.counts.uncertain)
     == @rows.sum(row => row.sum(tile => tile.counts.uncertain))
 
