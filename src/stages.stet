@@ -3,7 +3,7 @@ import cores
 import ./fast { Scorer }
 import ./lighting { Correction }
 import ./marks { Marker }
-import ./page { Page }
+import ./page { Page, Row }
 import ./plain { RowCorrection }
 import ./reading { Reading }
 import ./samples { Kind, Sample }
@@ -87,33 +87,49 @@ fn read_part(
   rows: Rows,
 ) -> Reading {
   claim if succeeds { result.labels.size == rows.count * page.extent.width }
-
-  // No labels come from scores that were found to miss the tolerance.
-  claim if succeeds { plain.agrees never returned false }
+  claim if succeeds { read_row never failed }
 
   width = page.extent.width
-  margins = learned.margins()
   var scorer = Scorer(correction, learned), strip = Reading(rows.count * width)
   page.each_row(rows.top, rows.top + rows.count, (y, row) => {
     invariant strip.labels.size == (y - rows.top) * width
 
-    scorer.move_to_row(y)
-    plain_row = RowCorrection(correction, y)
-    for left in 0..width by fast.part_pixels {
-      invariant strip.labels.size == (y - rows.top) * width + min(left, width)
-
-      count = min(fast.part_pixels, width - left)
-      scorer.score(row, left, count)
-      for at in (-(y * width + left)).floor_mod(checking.stride)..count by checking.stride {
-        x = left + at
-        levels = List.filled_by(correction.gains.size, band => row.level(band, x))
-        wanted = plain.score(learned, plain_row.correct(levels, x))
-        if not plain.agrees(scorer.scores.at(at), wanted) { fail Disagreement { x, y } }
-      }
-
-      strip.add_row(scorer.scores, count, margins)
-    }
+    read_row(row, y, width, correction, learned, checking, edit scorer, edit strip)
   })
 
   strip
+}
+
+fn read_row(
+  row: Row,
+  y: Size,
+  width: Size,
+  correction: Correction,
+  learned: Weighting,
+  checking: Checking,
+  edit scorer: Scorer,
+  edit strip: Reading,
+) {
+  claim if succeeds { strip.labels.size == (old strip.labels).size + width }
+
+  // No labels come from scores that were found to miss the tolerance.
+  claim if succeeds { plain.agrees never returned false }
+
+  margins = learned.margins()
+  scorer.move_to_row(y)
+  plain_row = RowCorrection(correction, y)
+  for left in 0..width by fast.part_pixels {
+    invariant strip.labels.size == (old strip.labels).size + min(left, width)
+
+    count = min(fast.part_pixels, width - left)
+    scorer.score(row, left, count)
+    for at in (-(y * width + left)).floor_mod(checking.stride)..count by checking.stride {
+      x = left + at
+      levels = List.filled_by(correction.gains.size, band => row.level(band, x))
+      wanted = plain.score(learned, plain_row.correct(levels, x))
+      if not plain.agrees(scorer.scores.at(at), wanted) { fail Disagreement { x, y } }
+    }
+
+    strip.add_row(scorer.scores, count, margins)
+  }
 }
