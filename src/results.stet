@@ -160,8 +160,8 @@ fn write_strip(strip: Strip, sheets: [Sheet]) -> Tiles {
 
   claim if succeeds { result == strip.tiles and result.height == strip.rows.count }
 
-  var pixels = List<u8>()
   for rows in strip.pieces() {
+    var pixels = List<u8>.filled(rows.count * strip.width, 0)
     for n, sheet in sheets {
       invariant every picture in Picture.all[..n] { is_written(picture, rows) }
 
@@ -204,9 +204,9 @@ fn add_pictures_from_memory<E: Copy>(
   for picture in Picture.all {
     writer.add_file(picture.file_name, fill: add => {
       add(tiff.palette_header(extent, picture.palette()))
-      var pixels = List<u8>()
       for strip in all_strips {
         for rows in strip.pieces() {
+          var pixels = List<u8>.filled(rows.count * strip.width, 0)
           strip.draw(picture, rows, edit pixels)
           add(pixels)
         }

@@ -140,14 +140,13 @@ pub spec fn Strip.is_drawn(self, picture: Picture, rows: Rows, pixels: [u8]) -> 
     }
 }
 
-// Replaces `pixels` with the picture's, in some rows of the page that are in this strip.
-pub fn Strip.draw(self, picture: Picture, rows: Rows, edit pixels: List<u8>) {
+// Fills `pixels` with the picture's, in some rows of the page that are in this strip.
+pub fn Strip.draw(self, picture: Picture, rows: Rows, edit pixels: [u8]) {
   require @rows.top <= rows.top, rows.top + rows.count <= @rows.top + @rows.count
+  require pixels.size == rows.count * @width
 
   claim @is_drawn(picture, rows, pixels)
 
-  pixels.grow_to(rows.count * @width, 0)
-  pixels.truncate(rows.count * @width)
   first = rows.top - @rows.top
   var doubts = List<Bool>()
   for i in 0..rows.count {
