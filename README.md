@@ -75,8 +75,9 @@ A page is labeled and drawn in strips of rows. `stet prove --list-claims` has th
 **Proved about uncertain areas.** These stop at the list of areas, before it's written as text.
 - A square's counts are those of its labels, and so are the totals of each label. Exactly the
   squares whose counts make them doubtful are kept, each in its place on the page.
-- Every pixel of a doubtful square is inside a listed area, and the areas' counts of uncertain pixels
-  add up to those squares'. So a square that's at least half uncertain, hidden pixels aside, is listed.
+- Every pixel of a doubtful square is inside a listed area, and the areas' counts of uncertain
+  pixels add up to those squares'. So a square that's at least half uncertain, hidden pixels aside,
+  is listed.
 
 **Proved about files**
 - No file can crash the code that parses TIFF tags and samples, short of running out of memory. A
@@ -84,8 +85,9 @@ A page is labeled and drawn in strips of rows. `stet prove --list-claims` has th
 - Only the code that saves a new folder can change a file.
 
 **Checked on every run**
-- The tolerance, on one pixel in 1,021, or on all of them with `--verify`. If it's missed, nothing is
-  written. It's proved that a miss that's found fails its strip, and tested which pixels are compared.
+- The tolerance, on one pixel in 1,021, or on all of them with `--verify`. If it's missed, nothing
+  is written. It's proved that a miss that's found fails its strip. Which pixels are compared is
+  only tested.
 - That a strip has as many labels as pixels, once more before it's drawn.
 - That nothing but `--out` and its unfinished copy is changed, by the limits in package.stet.
 
