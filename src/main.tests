@@ -158,3 +158,19 @@ test "two runs that name the same folder don't mix their results" with scenarios
     check_concurrent("enhance page --out found", "enhance page --out found --tile 2", busy: [])
   })
 }
+
+// Sets one of that page's photographs to pure black, from a row down.
+fn black_out(path: Str, top: Size) {
+  var file = read_file_bytes(path) else panic("{path} is missing")
+  file[256 + 2 * 100 * top..].fill(0)
+  write_file(path, file)
+}
+
+test "a photograph whose lamp failed, or whose copy stopped partway, is refused" with scenarios {
+  with_page(() => {
+    expect run_command("demo --out other --width 100 --height 100").exit_code == 0
+    black_out("page/530nm.tif", each(0, 75))
+    expect run_command("enhance page --out found --learn-from other")
+      == refusal(2, "page: 530nm.tif: it's black where there should be bare parchment")
+  })
+}
