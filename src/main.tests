@@ -1,4 +1,5 @@
 // These tests run the real main on a simulated machine.
+import random
 import server/scenarios {
   CommandResult, check_all_or_nothing, check_concurrent, read_file, read_file_bytes, run_command,
   write_file,
@@ -173,4 +174,111 @@ test "a photograph whose lamp failed, or whose copy stopped partway, is refused"
     expect run_command("enhance page --out found --learn-from other")
       == refusal(2, "page: 530nm.tif: it's black where there should be bare parchment")
   })
+}
+
+// Pages of a few photographs, with upright strokes of each ink, that are quick to make.
+type Side = Int where 48 <= it <= 130
+type BandCount = Int where 2 <= it <= 5
+
+data Ruled { width: Side, height: Side, bands: BandCount }
+
+fn Ruled.level(self, band: Int, x: Int, y: Int) -> Int {
+  lamp = 30_000 + 2000 * band - 30 * x - 20 * y
+  match x % 8 {
+    0 => lamp / 5
+    1 => if band == 0 { lamp * 4 / 5 } else { lamp }
+    else => lamp
+  }
+}
+
+fn Ruled.save(self, folder: Str, level: fn(Int, Int, Int) -> Int) {
+  write_file("{folder}/samples.txt", "new_ink 24 20 1 8\nold_ink 25 20 1 8\nparchment 26 20 1 8\n")
+  for band in 0..@bands {
+    var file = tiff.gray_header(tiff.Extent { width: @width, height: @height })
+    for y in 0..@height {
+      for x in 0..@width { file.put_le16(u16(level(band, x, y))) }
+    }
+
+    write_file("{folder}/{band}.tif", file)
+  }
+}
+
+// A camera that gets no light records noise about zero, and can't record the half that's below.
+type Damage = unlit(noise: u8) | all_unlit(noise: u8) | zeros_to_end(u8) | zeros_between(u8, u8)
+
+fn expect_refused_for(made: Ruled, damage: Damage, seed: u32) {
+  var rng = random.new(seed)
+  damaged = if damage is :all_unlit(_) { 0 } else { rng.below(made.bands) }
+
+  // Zeros are looked for in whole rows of the survey's cells, which are at most this tall.
+  cell = made.height.ceil_div(made.height / 16)
+  (top, bottom) = match damage {
+    :unlit(_) | :all_unlit(_) => (0, made.height)
+    :zeros_to_end(at) => (Int(at) % (made.height - cell), made.height)
+    :zeros_between(at, more) => {
+      first = Int(at) % (made.height - 2 * cell)
+      (first, first + 2 * cell + more)
+    }
+  }
+
+  with_tool(() => {
+    made.save("sound", (band, x, y) => made.level(band, x, y))
+    made.save("page", (band, x, y) => match damage {
+      :unlit(noise) if band == damaged => max(rng.below(2 * Int(noise) + 1) - noise, 0)
+      :all_unlit(noise) => max(rng.below(2 * Int(noise) + 1) - noise, 0)
+      else => if band == damaged and top <= y < bottom { 0 } else { made.level(band, x, y) }
+    })
+
+    wanted = refusal(2, "page: {damaged}.tif: it's black where there should be bare parchment")
+    expect run_command("enhance page --out found --learn-from sound") == wanted
+    expect run_command("enhance page --out found") == wanted
+    expect run_command("enhance sound --out found --learn-from page") == wanted
+  })
+}
+
+test "a page that lacks a photograph's view of its parchment is never read" (
+  made: Ruled,
+  damage: Damage,
+  seed: u32,
+) with scenarios {
+  expect_refused_for(made, damage, seed)
+}
+
+test "nor is one whose zeros begin anywhere in a cell" with scenarios {
+  expect_refused_for(Ruled { width: 48, height: 78, bands: 2 }, :zeros_to_end(u8(each(19..39))), 0)
+}
+
+// Aligning the photographs leaves a border in some, and black cloth is often bright in infrared.
+type Black = border | backdrop | bright_backdrop | gap_between_leaves | blot | later_ink
+
+fn expect_read_despite(made: Ruled, black: Black) {
+  with_tool(() => {
+    made.save("page", (band, x, y) => {
+      level = made.level(band, x, y)
+      match black {
+        :border if band == 0 and (x < 6 or y < 6) => 0
+        :backdrop if y < 16 => 0
+        :bright_backdrop if y < 16 => if band == 0 { 0 } else { level / 2 }
+        :gap_between_leaves if 32 <= y < 48 and made.height >= 96 => 0
+        :blot if band == 0 and x < 22 => 0
+        :later_ink if x % 8 == 0 => 0
+        else => level
+      }
+    })
+
+    expect run_command("enhance page --out found").exit_code == 0
+    given = read_file_bytes("found/labels.tif") else panic("there are no labels")
+    expect given.last_items(made.width * made.height)[24 * made.width + 24..][..4] == [3, 1, 0, 0]
+  })
+}
+
+test "a page is read though its photographs have black that belongs there" (
+  made: Ruled,
+  black: Black,
+) with scenarios {
+  expect_read_despite(made, black)
+}
+
+test "a page is read though that black reaches its only middle cell" with scenarios {
+  expect_read_despite(Ruled { width: 48, height: 48, bands: 2 }, each(Black.all))
 }
