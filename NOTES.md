@@ -32,6 +32,9 @@
 - Marked pixels under glare are left out. A pixel that's marked twice counts once, and one that's
   marked as two kinds is an error.
 - Samples are refused if old ink's separation is under 0.5 standard deviations, or new ink's under 2.5.
+- A photograph is refused if a quarter of every part of it is pure black, as when its lamp failed.
+  So is one that's pure black right across the page where the others show parchment, as when its
+  copy stopped partway. That may be missed in less than a twelfth of the page's height.
 - Only a TIFF's first image is read. Names that begin with a dot are skipped, and a link that leads
   out of the page's folder is refused.
 - The folder that holds `--out` has to exist.

@@ -49,12 +49,35 @@ pub data Correction {
   glare_ratio: F64,
 } where clip_levels.size == gains.size
 
+// This band is black where there should be bare parchment, so nothing can be read from it there.
+pub data Unlit { band: Int }
+
 // Returns a gain for each band. The parchment has to fill most of the middle of the photographs.
 pub fn estimate<E: Copy>(
   extent: Extent,
   levels_at: concurrent fn([Point]) -> List<u16> fails E,
 ) -> List<Gain> {
-  gains_for(survey(extent, levels_at), extent)
+  cells = survey(extent, levels_at)
+  gains = gains_for(cells, extent)
+  rows = cells.chunks(cells_along(extent.width)).list()
+  for band in 0..gains.size {
+    if got_no_light(cells, band) or rows.any(row => is_blacked_out(row, band, gains)) {
+      fail Unlit { band }
+    }
+  }
+
+  gains
+}
+
+// With no light, a camera records noise about zero, so half of the levels are 0. Ink, a hole or a
+// backdrop may be black too, but not all over the page.
+fn got_no_light(cells: [Cell], band: Int) -> Bool { cells.all(cell => cell.is_partly_black(band)) }
+
+// A copy that stopped partway leaves zeros right across the page. A backdrop can too, but then the
+// other bands don't show parchment there. The border that aligning leaves is thinner than a cell.
+fn is_blacked_out(row: [Cell], band: Int, gains: [Gain]) -> Bool {
+  row.all(cell => cell.black_probes[band] == probes_per_cell)
+    and row.any(cell => cell.is_parchment_where_lit(gains))
 }
 
 fn gains_for(cells: [Cell], extent: Extent) -> List<Gain> {
@@ -109,6 +132,17 @@ data Cell {
   u: F64,
   v: F64,
   levels: List<F64>,
+
+  black_probes: List<Int>,  // For each band, how many of the pixels that were looked at are 0.
+}
+
+fn Cell.is_partly_black(self, band: Int) -> Bool { 4 * @black_probes[band] >= probes_per_cell }
+
+fn Cell.is_parchment_where_lit(self, gains: [Gain]) -> Bool {
+  lit = List.filled_by(gains.size, band => band).filter(band => not @is_partly_black(band))
+  not lit.is_empty() and lit.all(band => {
+    (@levels[band] * gains[band].at(@u, @v) - 1.0).abs() <= Round.edges.allowed_error
+  })
 }
 
 // How far each cell is from bare parchment, in its worst band.
@@ -187,12 +221,20 @@ fn Cell.of(points: [Point], found: [u16], extent: Extent, ring: F64) -> Cell {
   brightness = bright[bright.size / 2].brightness
   levels = List.filled_by(bands, band => {
     color = median(bright.map(pixel => logs[pixel.at * bands + band] - pixel.brightness))
-    (brightness + color).exp()
+
+    // At the edge of a black patch the two medians can come from different sides, and add up to far
+    // more than any pixel has.
+    var highest: u16 = 1
+    for pixel in bright { highest = max(highest, found[pixel.at * bands + band]) }
+    min((brightness + color).exp(), F64(highest))
   })
 
   u = median(bright.map(pixel => position(points[pixel.at].x, extent.width)))
   v = median(bright.map(pixel => position(points[pixel.at].y, extent.height)))
-  Cell { ring, u, v, levels }
+  black_probes =
+    List.filled_by(bands, band => pixels.count(pixel => found[pixel.at * bands + band] == 0))
+
+  Cell { ring, u, v, levels, black_probes }
 }
 
 // The logarithm of each level. Pure black has none, so it counts as 1.

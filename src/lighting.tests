@@ -52,21 +52,24 @@ test "isn't misled by a backdrop that fills half the frame" {
 test "any page has finite gains" (width: u8, height: u8, levels: [u16; 4]) {
   extent = Extent { width: 1 + Int(width), height: 1 + Int(height) / 4 }
   margins = List.filled_by(extent.height, _ => [sim.one_of(levels), sim.one_of(levels)])
-  gains = estimate(extent, points => points.flat_map(point => List.filled_by(2, band => {
+  cells = survey(extent, points => points.flat_map(point => List.filled_by(2, band => {
     if point.x < 40 { margins[point.y][band] } else { levels[point.x / 20 % 4] }
   })))
 
+  gains = gains_for(cells, extent)
   expect gains.size == 2 and gains.all(gain => gain.at(1.0, -1.0).is_finite())
 }
 
 // The untuned survey of one cell, which looks up each level by itself and sorts for each median.
 fn plain_cell(i: Int, j: Int, extent: Extent, levels_of: fn(Int, Int) -> List<u16>) -> Cell {
-  var pixels = List<PlainProbe>()
+  var pixels = List<PlainProbe>(), black_probes = levels_of(0, 0).map(_ => 0)
   for y in probes(j, extent.height) {
     for x in probes(i, extent.width) {
-      logs = levels_of(x, y).map(level => F64(max(level, 1)).ln())
+      levels = levels_of(x, y)
+      for band, level in levels { black_probes[band] += Int(level == 0) }
+      logs = levels.map(level => F64(max(level, 1)).ln())
       (u, v) = (position(x, extent.width), position(y, extent.height))
-      pixels.push(PlainProbe { u, v, logs, brightness: math.sum(logs) / F64(logs.size) })
+      pixels.push(PlainProbe { u, v, levels, logs, brightness: math.sum(logs) / F64(logs.size) })
     }
   }
 
@@ -79,12 +82,15 @@ fn plain_cell(i: Int, j: Int, extent: Extent, levels_of: fn(Int, Int) -> List<u1
     u: plain_median(bright.map(pixel => pixel.u)),
     v: plain_median(bright.map(pixel => pixel.v)),
     levels: List.filled_by(bright[0].logs.size, band => {
-      (brightness + plain_median(bright.map(pixel => pixel.logs[band] - pixel.brightness))).exp()
+      color = plain_median(bright.map(pixel => pixel.logs[band] - pixel.brightness))
+      highest = bright.map(pixel => pixel.levels[band]).max() else panic("it has pixels")
+      min((brightness + color).exp(), F64(max(highest, 1)))
     }),
+    black_probes,
   }
 }
 
-data PlainProbe { u: F64, v: F64, logs: List<F64>, brightness: F64 }
+data PlainProbe { u: F64, v: F64, levels: List<u16>, logs: List<F64>, brightness: F64 }
 
 fn plain_median(values: [F64]) -> F64 { values.sorted_by(value => value)[values.size / 2] }
 
@@ -156,7 +162,7 @@ test "the gains are exactly the plain version's" (seed: u32, narrower: u8, short
     v = position(at / cells_along(extent.width), cells_along(extent.height))
     blot = if rng.below(8) == 0 { 0.5 + rng.float() } else { 1.0 }
     levels = List.filled_by(3, band => lamp(band, u, v) * blot * (1.0 + 0.02 * rng.normal()))
-    Cell { ring: max(u.abs(), v.abs()), u, v, levels }
+    Cell { ring: max(u.abs(), v.abs()), u, v, levels, black_probes: [0, 0, 0] }
   })
 
   expect gains_for(cells, extent) == plain_gains(cells, extent)

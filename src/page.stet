@@ -16,6 +16,7 @@ pub type Problem =
   | too_few_photographs(found: Int)
   | unreadable(name: Text, tiff.Problem)
   | mismatched(name: Text, Extent, others: Extent)
+  | unlit(name: Text)
 
 pub fn Problem.message(self) -> Text {
   match self {
@@ -23,6 +24,7 @@ pub fn Problem.message(self) -> Text {
       "telling two inks apart takes at least 2 photographs named *.tif, and it has {found}"
     :unreadable(name, problem) => "{name}: {problem.message}"
     :mismatched(name, extent, others) => "{name} is {extent}, but the first photograph is {others}"
+    :unlit(name) => "{name}: it's black where there should be bare parchment"
   }
 }
 

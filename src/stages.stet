@@ -1,9 +1,9 @@
 // Takes a page through each stage: its lighting, the weighting, and then every pixel.
 import cores
 import ./fast { Scorer }
-import ./lighting { Correction }
+import ./lighting { Correction, Unlit }
 import ./marks { Marker }
-import ./page { Page, Row }
+import ./page { Page, Problem, Row }
 import ./plain { RowCorrection }
 import ./reading { Reading }
 import ./samples { Kind, Sample }
@@ -14,9 +14,13 @@ import ./weighting { Tally, Weighting }
 pub data Glare { ratio: F64, clip_level: u16? }
 
 pub fn correction_for(page: Page, glare: Glare) -> Correction {
+  gains = lighting.estimate(page.extent, points => page.levels_at(points)) catch Unlit(unlit) {
+    fail Problem.unlit(page.band_names()[unlit.band])
+  }
+
   Correction {
     extent: page.extent,
-    gains: lighting.estimate(page.extent, points => page.levels_at(points)),
+    gains,
     clip_levels: page.full_scales().map(scale => min(scale, glare.clip_level else scale)),
     glare_ratio: glare.ratio,
   }
