@@ -96,3 +96,5 @@ test "refuses an entry that's repeated, isn't of whole numbers, or has more than
   changed.store_be32(each(last + 4, last + 8), 0xffff_ffff)
   expect decode(changed) fails Problem.truncated
 }
+
+test "refuses a file whose bits are stored in reverse" { expect decode_with(266, [2]) fails _ }
