@@ -98,3 +98,23 @@ test "refuses an entry that's repeated, isn't of whole numbers, or has more than
 }
 
 test "refuses a file whose bits are stored in reverse" { expect decode_with(266, [2]) fails _ }
+
+// The tags of TIFF 6.0 that change what an uncompressed image's bytes mean. For each, 1 means
+// plain levels. These are taken from the standard, and not from the reader's table.
+table Meaning       | number: u16 {
+  compression       | 259
+  photometric       | 262
+  fill_order        | 266
+  orientation       | 274
+  samples_per_pixel | 277
+  sample_format     | 339
+}
+
+test "a file is read only if each tag says that its bytes are plain levels" (other: u16) {
+  (meaning, value) = (each(Meaning.all), each(u32(1), 2, u32(other)))
+  if value == 1 {
+    expect decode_with(meaning.number, [value]) == decode(small().bytes())
+  } else {
+    expect decode_with(meaning.number, [value]) fails _
+  }
+}
