@@ -30,6 +30,7 @@ pub table Problem | message: Str {
   tiled           | "it's stored in tiles; save it in strips"
   not_gray        | "it isn't grayscale with black as zero"
   bad_depth       | "its pixels aren't unsigned 8-bit or 16-bit numbers"
+  reversed_bits   | "its bits are stored in reverse; save it with the usual fill order"
   turned          | "it's tagged as rotated or mirrored; save it upright"
 }
 
@@ -39,6 +40,7 @@ table Tag           | number: u16 {
   bits_per_sample   | 258
   compression       | 259
   photometric       | 262
+  fill_order        | 266
   strip_offsets     | 273
   orientation       | 274
   samples_per_pixel | 277
@@ -87,6 +89,7 @@ pub fn read_layout<E>(file_size: Size, read: fn(Int, Int) -> List<u8>? fails E) 
   if tags.number(:samples_per_pixel, default: 1) != 1 { fail Problem.not_gray }
   if tags.number(:photometric) != black_is_zero { fail Problem.not_gray }
   if tags.number(:sample_format, default: 1) != 1 { fail Problem.bad_depth }
+  if tags.number(:fill_order, default: 1) != 1 { fail Problem.reversed_bits }
   if tags.number(:orientation, default: 1) != 1 { fail Problem.turned }
   depth: Depth = match tags.number(:bits_per_sample, default: 1) {
     8 => :eight

@@ -40,6 +40,7 @@ test "says what it doesn't support" {
   expect decode_with(262, [0]) fails Problem.not_gray
   expect decode_with(258, [12]) fails Problem.bad_depth
   expect decode_with(339, [3]) fails Problem.bad_depth
+  expect decode_with(266, [2]) fails Problem.reversed_bits
   expect decode_with(274, [3]) fails Problem.turned
 }
 
@@ -96,8 +97,6 @@ test "refuses an entry that's repeated, isn't of whole numbers, or has more than
   changed.store_be32(each(last + 4, last + 8), 0xffff_ffff)
   expect decode(changed) fails Problem.truncated
 }
-
-test "refuses a file whose bits are stored in reverse" { expect decode_with(266, [2]) fails _ }
 
 // The tags of TIFF 6.0 that change what an uncompressed image's bytes mean. For each, 1 means
 // plain levels. These are taken from the standard, and not from the reader's table.
