@@ -1,3 +1,4 @@
+import random
 import sim
 
 fn test_page() -> Extent { Extent { width: 10, height: 8 } }
@@ -53,4 +54,23 @@ test "finds the plain version's pixels in its order, or its clash" (kinds: [Kind
   }
 
   expect all_marks(marked, enough) == wanted
+}
+
+// Work for each pair of rectangles, or for each rectangle and each row or column, runs out of time.
+test "many rectangles are quick on a page of any shape, in any order" {
+  (width, height) = each((400_000, 1), (1000, 400), (1, 400_000))
+  side = each(1, 2)
+  (across, down) = (min(side, width), min(side, height))
+  var marked = List<Sample>()
+  for y in 0..height by down {
+    for x in 0..width by across {
+      marked.push(Sample { kind: :parchment, x, y, width: across, height: down })
+    }
+  }
+
+  var rng = random.new(1)
+  if each(false, true) { rng.shuffle(edit marked) }
+  var marker = Marker(marked, Extent { width, height }), found = 0
+  while marker.next(256) is some(marks) { found += marks.points.size }
+  expect found == width * height
 }
