@@ -45,11 +45,27 @@ pub type Marker {
   samples: List<Sample>,
   y: Size,
   bottom: Size,
-  row: List<Kind?>,  // The marks that the current row has so far, by column.
+  waiting: List<Int>,   // The places of the samples that begin further down, the next one last.
+  crossing: List<Int>,  // The places of those that the current row crosses, in the lab's order.
+  row: List<Kind?>,     // The marks that the current row has so far, by column.
 }
 
 pub fn Marker.new(take samples: List<Sample>, page: Extent) -> Marker {
-  Marker { samples, y: 0, bottom: page.height, row: List.filled(page.width, none) }
+  var waiting = List.filled_by(samples.size, at => at)
+  waiting.sort_by_int(at => -samples[at].y)
+  row = List<Kind?>.filled(page.width, none)
+  Marker { samples, y: 0, bottom: page.height, waiting, crossing: [], row }
+}
+
+// A mask may have become a million rectangles, so a row looks only at those that it crosses.
+fn Marker.find_crossing(edit self) {
+  @crossing.retain(at => @y < @samples[at].y + @samples[at].height)
+  while @waiting.last() is some(at) and @samples[at].y == @y {
+    @crossing.push(at)
+    _ = @waiting.pop()
+  }
+
+  @crossing.sort()
 }
 
 // Returns the marks of whole rows, and stops once it has `enough`.
@@ -57,8 +73,9 @@ pub fn Marker.next(edit self, enough: Size) -> Marks? {
   var points = List<Point>(), kinds = List<Kind>()
   while @y < @bottom and points.size < enough {
     first = points.size
-    for sample in @samples {
-      if not (sample.y <= @y < sample.y + sample.height) { continue }
+    @find_crossing()
+    for at in @crossing {
+      sample = @samples[at]
       for x in sample.x..sample.x + sample.width {
         match @row[x] {
           some(kind) => if kind != sample.kind { fail Problem.two_kinds(x, @y) }
