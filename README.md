@@ -86,8 +86,8 @@ A page is labeled and drawn in strips of rows. `stet prove --list-claims` has th
 
 **Checked on every run**
 - The tolerance, on one pixel in 1,021, or on all of them with `--verify`. If it's missed, nothing
-  is written. It's proved that a miss that's found fails its strip. Which pixels are compared is
-  only tested.
+  is written. It's proved that `--verify` asks for all of them, and that a miss that's found fails
+  its strip. Which pixels are then compared is only tested.
 - That a strip has as many labels as pixels, once more before it's drawn.
 - That nothing but `--out` and its unfinished copy is changed, by the limits in package.stet.
 

@@ -122,6 +122,7 @@ fn Opened.read(
   rows: Rows,
 ) -> Reading {
   claim if succeeds { result.labels.size == rows.count * @page.extent.width }
+  claim if succeeds { stages.read_rows never failed }
 
   stages.read_rows(@page, correction, learned, checking, rows) catch e {
     fail match e {
@@ -146,6 +147,9 @@ fn learn_elsewhere(teacher: Opened, band_names: [Text], glare: Glare) -> Weighti
 }
 
 fn enhance(folder: cli.File, options: Enhance) {
+  // No test would notice if --verify were ignored, since the results are the same.
+  claim before stages.read_rows(_, _, _, used, _, _) { (used == :every_pixel) == options.verify }
+
   // Saving checks this too, but only after the learning.
   is_taken = io.exists(options.out.path()) catch e {
     fail Failure { exit: :not_written, message: e.unquoted() }

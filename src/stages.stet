@@ -68,6 +68,10 @@ pub fn read_rows(
   // There's one label for each pixel of the rows that were asked for.
   claim if succeeds { result.labels.size == rows.count * page.extent.width }
 
+  // Each part is checked as was asked, and one that misses the tolerance fails the whole strip.
+  claim before read_part(_, _, _, used, _) { used == checking }
+  claim if succeeds { read_part never failed }
+
   parts = rows.divide(max(max_pixels / page.extent.width, 1))
   if parts.size == 1 { return read_part(page, correction, learned, checking, rows) }
   proof strips.counts_add_up(rows, parts)
