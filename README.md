@@ -11,12 +11,16 @@ Build it with `stet build -o tmp/undertext`, and try it on a made-up page:
 
 Twelve 16-bit photographs of 8176 x 6132 pixels take 0.2 to 0.4 s and 12 MB on four cores, once the
 system has them in its cache. Otherwise add the time that the disk takes to read their 1.2 GB. Each
-core keeps a row of squares in memory, so a `--tile` in the thousands takes about 110 MB.
+core keeps a row of squares in memory, so a `--tile` in the thousands takes about 110 MB. The
+doubtful squares are kept too, so `--tile 1` can take 200 MB.
 
 ## What goes in
 A page is a folder with two or more photographs of the same size, named `*.tif` or `*.tiff`. Each is
 an uncompressed 8-bit or 16-bit grayscale TIFF, with levels proportional to the light. The parchment
 has to fill most of the middle of the frame, since the lighting is estimated from it.
+
+**If the camera clips below the most that its files can hold, give `--clip`.** Otherwise glare on
+brightly lit parchment can be labeled as bare parchment.
 
 The folder's `samples.txt` has a rectangle on each line, in pixels from the top left corner:
 
@@ -50,7 +54,8 @@ It exits with 2 for bad input, 3 if the folder can't be made, and 1 if the toler
 ## Scores and the tolerance
 A pixel has a score for each ink, which is 0 on bare parchment and 1 on that ink's samples. One near
 0.5 is a close call, and is labeled uncertain. So is a pixel that's like no mixture of the three
-kinds, such as a stain. Two more scores measure that and glare.
+kinds, such as a stain. Two more scores measure that and glare. It takes several photographs to
+notice a stain. Two never do, and with three it may still pass for old ink.
 
 **Each SIMD score is within 0.001 of the plain, double-precision version's,** or within 0.1% for a
 score beyond 1 or -1. Under glare, only the glare score is compared.
@@ -94,6 +99,7 @@ A page is labeled and drawn in strips of rows. `stet prove --list-claims` has th
 **Only tested**
 - Decoding the photographs, the lighting, the learning and the scores themselves, and that a pixel's
   scores come from its own place in the photographs.
+- That a photograph is refused if it's black over the parchment, or stored in a way that isn't read.
 - That every strip is passed on to be written, and the pictures' file names, headers and colors.
 - That an area is no more than the rectangle around squares that share sides, and the text of
   `uncertain.csv` and `summary.txt`.
