@@ -282,3 +282,21 @@ test "a page is read though its photographs have black that belongs there" (
 test "a page is read though that black reaches its only middle cell" with scenarios {
   expect_read_despite(Ruled { width: 48, height: 48, bands: 2 }, each(Black.all))
 }
+
+// Small pages of three photographs, each in a folder of its own.
+const small_pages = embed "../test/pages/"
+
+fn with_small_pages(scene: fn()) {
+  with_tool(() => {
+    for (name, bytes) in small_pages { write_file(name, bytes) }
+    scene()
+  })
+}
+
+test "a flat gray photograph is refused" with scenarios {
+  with_small_pages(() => {
+    expect run_command("enhance blank_green --out found {each("--learn-from sound", "--clip 255")}")
+      == refusal(2, "blank_green: green.tif: it's blank, with the same level at every pixel")
+    expect read_file_bytes("found/labels.tif") is none
+  })
+}
