@@ -4,6 +4,7 @@ import server/scenarios {
   CommandResult, check_all_or_nothing, check_concurrent, read_file, read_file_bytes, run_command,
   write_file,
 }
+import sim
 
 fn with_tool(scene: fn()) { scenarios.run(main, autostart: false, scene) }
 
@@ -298,5 +299,40 @@ test "a flat gray photograph is refused" with scenarios {
     expect run_command("enhance blank_green --out found {each("--learn-from sound", "--clip 255")}")
       == refusal(2, "blank_green: green.tif: it's blank, with the same level at every pixel")
     expect read_file_bytes("found/labels.tif") is none
+  })
+}
+
+type Gray = u16 where it > 0
+
+test "a blank photograph never gives a result, on either page and with any options" (
+  made: Ruled,
+  gray: Gray,
+  which: u8,
+) with scenarios {
+  blank = Int(which) % made.bands
+  options = sim.one_of(["", " --clip 4095", " --clip 65535", " --glare 4 --tile 7 --verify"])
+  with_tool(() => {
+    made.save("sound", (band, x, y) => made.level(band, x, y))
+    made.save("page", (band, x, y) => if band == blank { gray } else { made.level(band, x, y) })
+    for pages in ["page", "page --learn-from sound", "sound --learn-from page"] {
+      expect run_command("enhance {pages} --out found{options}")
+        == refusal(2, "page: {blank}.tif: it's blank, with the same level at every pixel")
+      expect read_file_bytes("found/labels.tif") is none
+    }
+  })
+}
+
+test "a photograph isn't blank if any one pixel differs" (made: Ruled, gray: Gray, bit: u8)
+    with scenarios {
+  odd_x = sim.one_of([0, made.width - 1, Sim.below(made.width)])
+  odd_y = sim.one_of([0, made.height - 1, Sim.below(made.height)])
+  with_tool(() => {
+    made.save("sound", (band, x, y) => made.level(band, x, y))
+    made.save("page", (band, x, y) => {
+      if band != 1 { return made.level(band, x, y) }
+      if x == odd_x and y == odd_y { gray ^ (u16(1) << (bit % 16)) } else { gray }
+    })
+
+    expect run_command("enhance page --out found --learn-from sound").exit_code == 0
   })
 }
