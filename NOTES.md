@@ -10,8 +10,8 @@
   three photographs a stain can be labeled as sure old ink. A limit would make such a stain
   uncertain, along with any old ink that's as dark.
 - **Should `--learn-from` refuse a page that the weights don't suit?** It compares only the names.
-  If two photographs are swapped, or one is a flat gray, the run succeeds, with an ink mostly
-  uncertain and some old ink labeled as parchment. Refusing takes a limit on how pages may differ.
+  If two photographs are swapped, the run succeeds, with an ink mostly uncertain and some old ink
+  labeled as parchment. Refusing takes a limit on how pages may differ.
 - **Should a dim photograph, or a black border in one, be refused?** Neither is. A dim one's noise
   is marked as specks of glare. A border that's left by aligning comes out as uncertain or as later
   ink, or with only two photographs, even as old ink.
@@ -38,6 +38,8 @@
 5. The SIMD scores agree with the plain version's, within the tolerance that README.md states.
 6. The lab's files are never changed, and results appear whole or not at all.
 7. A damaged or mismatched input is refused with its reason. It never gives a crash or a wrong page.
+8. A blank photograph, with the same level at every pixel, never gives a result. That holds with any
+   options, and for the `--learn-from` page too.
 
 ## Other rules that a user would notice
 - An ink's score is a close call within 0.125 of one half. Noisy samples widen that, until the
@@ -53,6 +55,7 @@
 - A photograph is refused if a quarter of every part of it is pure black, as when its lamp failed.
   So is one that's pure black right across the page where the others show parchment, as when its
   copy stopped partway. That may be missed in less than a twelfth of the page's height.
+- An all-black photograph is refused as black, and not as blank.
 - Only a TIFF's first image is read. Names that begin with a dot are skipped, and a link that leads
   out of the page's folder is refused.
 - The folder that holds `--out` has to exist.

@@ -17,7 +17,8 @@ doubtful squares are kept too, so `--tile 1` can take 200 MB.
 ## What goes in
 A page is a folder with two or more photographs of the same size, named `*.tif` or `*.tiff`. Each is
 an uncompressed 8-bit or 16-bit grayscale TIFF, with levels proportional to the light. The parchment
-has to fill most of the middle of the frame, since the lighting is estimated from it.
+has to fill most of the middle of the frame, since the lighting is estimated from it. A page is
+refused if any of its photographs is blank, with the same level at every pixel.
 
 **If the camera clips below the most that its files can hold, give `--clip`.** Otherwise glare on
 brightly lit parchment can be labeled as bare parchment.
@@ -87,6 +88,8 @@ A page is labeled and drawn in strips of rows. `stet prove --list-claims` has th
 **Proved about files**
 - No file can crash the code that parses TIFF tags and samples, short of running out of memory. A
   TIFF that's accepted is long enough for all of its rows, and a sample is inside the page.
+- No page is learned from or labeled until it has passed the check for blank photographs. What that
+  check finds is only tested.
 - Only the code that saves a new folder can change a file.
 
 **Checked on every run**
@@ -99,7 +102,8 @@ A page is labeled and drawn in strips of rows. `stet prove --list-claims` has th
 **Only tested**
 - Decoding the photographs, the lighting, the learning and the scores themselves, and that a pixel's
   scores come from its own place in the photographs.
-- That a photograph is refused if it's black over the parchment, or stored in a way that isn't read.
+- That a photograph is refused if it's blank, black over the parchment, or stored in a way that
+  isn't read.
 - That every strip is passed on to be written, and the pictures' file names, headers and colors.
 - That an area is no more than the rectangle around squares that share sides, and the text of
   `uncertain.csv` and `summary.txt`.

@@ -310,7 +310,7 @@ test "a blank photograph never gives a result, on either page and with any optio
   which: u8,
 ) with scenarios {
   blank = Int(which) % made.bands
-  options = sim.one_of(["", " --clip 4095", " --clip 65535", " --glare 4 --tile 7 --verify"])
+  options = sim.one_of(["", " --clip 40000", " --clip 65535", " --glare 4 --tile 7 --verify"])
   with_tool(() => {
     made.save("sound", (band, x, y) => made.level(band, x, y))
     made.save("page", (band, x, y) => if band == blank { gray } else { made.level(band, x, y) })

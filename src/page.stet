@@ -17,6 +17,7 @@ pub type Problem =
   | unreadable(name: Text, tiff.Problem)
   | mismatched(name: Text, Extent, others: Extent)
   | unlit(name: Text)
+  | blank(name: Text)
 
 pub fn Problem.message(self) -> Text {
   match self {
@@ -25,6 +26,7 @@ pub fn Problem.message(self) -> Text {
     :unreadable(name, problem) => "{name}: {problem.message}"
     :mismatched(name, extent, others) => "{name} is {extent}, but the first photograph is {others}"
     :unlit(name) => "{name}: it's black where there should be bare parchment"
+    :blank(name) => "{name}: it's blank, with the same level at every pixel"
   }
 }
 
@@ -67,6 +69,27 @@ pub fn Page.band_names(self) -> List<Text> { @bands.map(band => band.name) }
 
 // The highest level that each band's file can hold.
 pub fn Page.full_scales(self) -> List<u16> { @bands.map(band => band.layout.depth.full_scale) }
+
+pub fn Page.refuse_if_blank(self) {
+  for band in @bands {
+    if band.is_blank() { fail Problem.blank(band.name) }
+  }
+}
+
+// This starts in the middle, where the parchment is, so one row usually clears a sound photograph.
+fn Band.is_blank(self) -> Bool {
+  (Extent { width, height }, depth) = (@layout.extent, @layout.depth)
+  var row = List<u8>.filled(@layout.row_bytes(), 0), first: u16 = 0
+  for i in 0..height {
+    @read(Point { x: 0, y: (height / 2 + i) % height }, edit row)
+    if i == 0 { first = tiff.level_at(row, depth, 0) }
+    for x in 0..width {
+      if tiff.level_at(row, depth, x) != first { return false }
+    }
+  }
+
+  true
+}
 
 pub data Point { x: Size, y: Size }
 

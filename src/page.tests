@@ -1,3 +1,4 @@
+import cursor { ByteOrder }
 import random
 import sim
 import system { FakeDisk }
@@ -97,6 +98,30 @@ test "reads bands of either depth and byte order, in any strips" (is_wide: Bool,
   expect page.rows(top, height)
     == List.filled_by(height - top, i => bands.map(rows => rows[top + i]))
   expect page.levels_at([Point { x, y: top }]) == bands.map(rows => rows[top][x])
+}
+
+test "finds a blank photograph of either depth and byte order, in any strips" {
+  (bits, order) = (u32(each(8, 16)), each(ByteOrder.little, ByteOrder.big))
+  odd = each(0..=15)  // The last is beyond the photograph, which is then blank.
+  rows = List.filled_by(5, y => List.filled_by(3, x => u16(if 3 * y + x == odd { 8 } else { 9 })))
+  io.make_folders("page")
+  io.save("page/a.tif", photograph(3, List.filled_by(15, at => u16(at))))
+  io.save("page/b.tif", drafts.draft(rows, bits, order, each(1, 2, 99)).bytes())
+  if odd == 15 {
+    expect open("page").refuse_if_blank() fails Problem.blank("b.tif")
+  } else {
+    expect open("page").refuse_if_blank() succeeds
+  }
+}
+
+test "one row of each photograph shows that a page with a flat backdrop isn't blank" {
+  io.make_folders("page")
+  levels = List.filled_by(10 * 50, at => u16(if 100 <= at < 400 { at } else { 0 }))
+  for name in ["a", "b"] { io.save("page/{name}.tif", photograph(10, levels)) }
+  page = open("page")
+  before = Disk.read_at.calls.size
+  page.refuse_if_blank()
+  expect Disk.read_at.calls[before..].map(call => call.result) == [:ok(20), :ok(20)]
 }
 
 test "reads a large page through only if it's slow to read, and much of it is wanted" {

@@ -18,6 +18,9 @@ pub fn correction_for(page: Page, glare: Glare) -> Correction {
     fail Problem.unlit(page.band_names()[unlit.band])
   }
 
+  // This comes after the lighting, which has a better reason for a photograph that's all black.
+  page.refuse_if_blank()
+
   Correction {
     extent: page.extent,
     gains,
