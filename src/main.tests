@@ -336,3 +336,120 @@ test "a photograph isn't blank if any one pixel differs" (made: Ruled, gray: Gra
     expect run_command("enhance page --out found --learn-from sound").exit_code == 0
   })
 }
+
+fn summary_of(arguments: Str) -> Text {
+  var printed = ""
+  with_small_pages(() => {
+    ran = run_command("enhance {arguments} --out found")
+    expect ran.exit_code == 0 and read_file("found/summary.txt") == ran.stdout
+    printed = ran.stdout
+  })
+
+  printed
+}
+
+test "glare that clips below the most that a file can hold is hidden without --clip"
+    with scenarios {
+  expect summary_of("clipped") == """
+      old ink   new ink  weight of
+        -4.90      0.55  blue.tif
+         2.09     -1.02  green.tif
+         4.40     -1.57  red.tif
+         9.30     35.41  separation from parchment, in standard deviations
+
+            444   86.7%  bare parchment
+             24    4.7%  old ink
+              0    0.0%  uncertain
+             24    4.7%  hidden by later ink
+             20    3.9%  hidden by glare
+
+    0 uncertain areas
+    blue.tif clips at 120
+    green.tif clips at 120
+    red.tif clips at 120
+
+    """
+}
+
+test "so is that of a 12-bit camera" with scenarios {
+  expect summary_of("twelve_bit") == """
+      old ink   new ink  weight of
+        -4.50      0.64  blue.tif
+         2.92     -1.37  green.tif
+         3.08     -1.28  red.tif
+        21.02     65.90  separation from parchment, in standard deviations
+
+            444   86.7%  bare parchment
+             24    4.7%  old ink
+              0    0.0%  uncertain
+             24    4.7%  hidden by later ink
+             20    3.9%  hidden by glare
+
+    0 uncertain areas
+    blue.tif clips at 3967
+    green.tif clips at 3967
+    red.tif clips at 3967
+
+    """
+}
+
+test "nothing is guessed with --clip" with scenarios {
+  expect summary_of("clipped --clip 255") == """
+      old ink   new ink  weight of
+        -4.90      0.55  blue.tif
+         2.09     -1.02  green.tif
+         4.40     -1.57  red.tif
+         9.30     35.41  separation from parchment, in standard deviations
+
+            464   90.6%  bare parchment
+             24    4.7%  old ink
+              0    0.0%  uncertain
+             24    4.7%  hidden by later ink
+              0    0.0%  hidden by glare
+
+    0 uncertain areas
+
+    """
+}
+
+// At their highest level and the one below, blue has 16 and 8 pixels, green 16 and 9, and red 15
+// and 0.
+test "each photograph is judged for itself" with scenarios {
+  expect summary_of("borderline") == """
+      old ink   new ink  weight of
+        -5.17      0.70  blue.tif
+         2.72     -1.36  green.tif
+         3.80     -1.28  red.tif
+         9.82     38.63  separation from parchment, in standard deviations
+
+            400   78.1%  bare parchment
+             24    4.7%  old ink
+             48    9.4%  uncertain
+             24    4.7%  hidden by later ink
+             16    3.1%  hidden by glare
+
+    1 uncertain area
+    blue.tif clips at 120
+
+    """
+}
+
+test "the other page's clipped pixels are left out of its samples, and it gets no line"
+    with scenarios {
+  expect summary_of("unmarked --learn-from glare_marked") == """
+      old ink   new ink  weight of
+        -4.68      0.47  blue.tif
+         1.51     -0.87  green.tif
+         4.74     -1.63  red.tif
+        10.20     34.98  separation from parchment, in standard deviations
+
+            464   90.6%  bare parchment
+             24    4.7%  old ink
+              0    0.0%  uncertain
+             24    4.7%  hidden by later ink
+              0    0.0%  hidden by glare
+
+    0 uncertain areas
+
+    """
+}
