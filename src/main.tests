@@ -453,3 +453,68 @@ test "the other page's clipped pixels are left out of its samples, and it gets n
 
     """
 }
+
+// The rule for a photograph's clip level, in the owner's words.
+fn plain_clip_level(levels: [Int]) -> Int {
+  highest = levels.max() else panic("it has pixels")
+  at_highest = levels.count(level => level == highest)
+  one_below = levels.count(level => level == highest - 1)
+  if at_highest >= 16 and at_highest >= 2 * one_below { highest } else { 65_535 }
+}
+
+// Each photograph has some pixels at a ceiling of its own, and some just below, in numbers that are
+// near the rule's limits. They may be anywhere but in the samples' columns.
+fn Ruled.with_glints(self, seed: u32) -> List<List<Int>> {
+  var rng = random.new(seed)
+  List.filled_by(@bands, band => {
+    var levels = List.filled_by(@width * @height, at => @level(band, at % @width, at / @width))
+    ceiling = sim.one_of([40_000, 40_001, 40_960, 65_534, 65_535])
+    count = sim.one_of([15, 16, 17, 40])
+    glints = List.filled(count, ceiling)
+      + List.filled(sim.one_of([0, count / 2, count / 2 + 1]), ceiling - 1)
+      + List.filled(sim.one_of([0, 30]), ceiling - 2)
+
+    for level in glints {
+      x = if rng.below(4) == 0 { @width - 1 } else { (27 + rng.below(@width - 3)) % @width }
+      y = if rng.below(4) == 0 { rng.below(2) * (@height - 1) } else { rng.below(@height) }
+      levels[y * @width + x] = level
+    }
+
+    levels
+  })
+}
+
+test "just the pixels at a clip level, given or found, are hidden on every picture" (
+  made: Ruled,
+  seed: u32,
+  is_given: Bool,
+  learns_elsewhere: Bool,
+) with scenarios {
+  (bands, others) = (made.with_glints(seed), made.with_glints(seed +% 1))
+  given = sim.one_of([40_000, 40_960, 65_535])
+  clip_levels = bands.map(levels => if is_given { given } else { plain_clip_level(levels) })
+  var options = " --glare 4", lines = ""  // No pixel is four times as bright as the parchment.
+  if is_given { options.add(" --clip {given}") }
+  if learns_elsewhere { options.add(" --learn-from other") }
+  for band, level in clip_levels {
+    if not is_given and level < 65_535 { lines.add("{band}.tif clips at {level}\n") }
+  }
+
+  with_tool(() => {
+    made.save("page", (band, x, y) => bands[band][y * made.width + x])
+    made.save("other", (band, x, y) => others[band][y * made.width + x])
+    ran = run_command("enhance page --out found{options}")
+    expect ran.exit_code == 0
+
+    is_clipped = List.filled_by(made.width * made.height, at => {
+      List.filled_by(bands.size, band => bands[band][at] >= clip_levels[band]).has(true)
+    })
+
+    for (name, marker) in [("labels", u8(4)), ("enhanced", u8(255)), ("review", u8(255))] {
+      file = read_file_bytes("found/{name}.tif") else panic("{name} is missing")
+      expect file.last_items(is_clipped.size).map(pixel => pixel == marker) == is_clipped
+    }
+
+    expect ran.stdout.ends_with(" area\n{lines}") or ran.stdout.ends_with(" areas\n{lines}")
+  })
+}
