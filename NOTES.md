@@ -1,9 +1,6 @@
 # Notes
 
 ## Open questions about the spec
-- **At what level does the lab's camera clip?** It's taken to be the most that a file can hold. With
-  a 12-bit camera, bright parchment and no `--clip`, all of a page's glare can be labeled as bare
-  parchment, against rule 1. The alternative is to require `--clip`.
 - **How faint a glare has to be hidden?** A sheen that's under `--glare` isn't, and old ink beneath
   it can be labeled as parchment. Later ink beneath it is mostly uncertain, and so is given a shade.
 - **Can old ink be much darker than its samples?** Its score has no upper limit, so with two or
@@ -40,6 +37,8 @@
 7. A damaged or mismatched input is refused with its reason. It never gives a crash or a wrong page.
 8. A blank photograph, with the same level at every pixel, never gives a result. That holds with any
    options, and for the `--learn-from` page too.
+9. A pixel at its photograph's clip level, given or found, is hidden on every picture, wherever it
+   is on the page. With `--clip`, nothing is guessed.
 
 ## Other rules that a user would notice
 - An ink's score is a close call within 0.125 of one half. Noisy samples widen that, until the

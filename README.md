@@ -9,19 +9,17 @@ Build it with `stet build -o tmp/undertext`, and try it on a made-up page:
     tmp/undertext demo --out tmp/page
     tmp/undertext enhance tmp/page --out tmp/found
 
-Twelve 16-bit photographs of 8176 x 6132 pixels take 0.2 to 0.4 s and 12 MB on four cores, once the
-system has them in its cache. Otherwise add the time that the disk takes to read their 1.2 GB. Each
-core keeps a row of squares in memory, so a `--tile` in the thousands takes about 110 MB. The
-doubtful squares are kept too, so `--tile 1` can take 200 MB.
+Twelve 16-bit photographs of 8176 x 6132 pixels take 0.3 to 0.5 s and 12 MB on four cores, once the
+system has them in its cache. Otherwise add the time that the disk takes to read their 1.2 GB.
+`--clip` saves one reading of them, which is 0.1 s from the cache. Each core keeps a row of squares
+in memory, so a `--tile` in the thousands takes about 110 MB. The doubtful squares are kept too, so
+`--tile 1` can take 200 MB.
 
 ## What goes in
 A page is a folder with two or more photographs of the same size, named `*.tif` or `*.tiff`. Each is
 an uncompressed 8-bit or 16-bit grayscale TIFF, with levels proportional to the light. The parchment
 has to fill most of the middle of the frame, since the lighting is estimated from it. A page is
 refused if any of its photographs is blank, with the same level at every pixel.
-
-**If the camera clips below the most that its files can hold, give `--clip`.** Otherwise glare on
-brightly lit parchment can be labeled as bare parchment.
 
 The folder's `samples.txt` has a rectangle on each line, in pixels from the top left corner:
 
@@ -37,9 +35,27 @@ Each kind needs more pixels than there are photographs. Hundreds, from all over 
 | `--out FOLDER` | Names the folder to create, which mustn't exist yet |
 | `--learn-from PAGE` | Uses another page's samples. Its photographs need the same names |
 | `--glare RATIO` | Counts a pixel as glare above this multiple of the parchment's level (1.5) |
-| `--clip LEVEL` | Gives the level at which the camera clips, such as 4095 for 12 bits |
+| `--clip LEVEL` | Gives the level at which the camera clips, such as 4095, in place of a guess |
 | `--tile PIXELS` | Sets the side of the squares that make up areas (32). About a letter's size is best |
 | `--verify` | Compares every pixel's SIMD scores with the plain version's, which takes seconds |
+
+## Where the camera clips
+A pixel that reaches its photograph's clip level is hidden by glare, and is left out of the samples.
+Without `--clip`, each photograph is judged for itself, on the `--learn-from` page too. It clips at
+its highest level if at least 16 pixels have that, and those are at least twice as many as have the
+level one below. Otherwise it clips at the most that its file can hold. The summary ends with a line
+such as `blue.tif clips at 3967` for each of the labeled page's photographs that's found to clip
+lower than that.
+
+**This is a guess, so give `--clip` where it fails:**
+- It misses the level if fewer than 16 pixels clip, if even one hot pixel or a stamped caption is
+  brighter, or if processing has spread the clipped pixels over several levels, as subtracting a
+  dark frame or resampling can. Glare on bright parchment can then be labeled as bare parchment. If
+  the level was spread, give the lowest.
+- It finds a level that isn't there if the brightest pixels share one for another reason, as in a
+  photograph with few levels or no noise. It's likelier if levels were scaled up, as from 8 bits to
+  16, since none is then one below. Sound pixels are hidden, and the samples may be refused as
+  glare. `--clip 65535` turns the guess off.
 
 ## What comes out
 | File | What it holds |
@@ -48,7 +64,7 @@ Each kind needs more pixels than there are photographs. Hundreds, from all over 
 | `review.tif` | The same, with uncertain pixels in orange and uncertain areas in yellow |
 | `labels.tif` | For each pixel: 0 parchment, 1 old ink, 2 uncertain, 3 hidden by later ink, 4 hidden by glare |
 | `uncertain.csv` | The rectangle around each uncertain area, and its counts of pixels |
-| `summary.txt` | The weights, how well they separate the samples, and the labels' counts. It's also printed |
+| `summary.txt` | The weights, how well they separate the samples, the labels' counts, and any clip levels that were found. It's also printed |
 
 It exits with 2 for bad input, 3 if the folder can't be made, and 1 if the tolerance is missed.
 
@@ -71,6 +87,11 @@ A page is labeled and drawn in strips of rows. `stet prove --list-claims` has th
   that's below 0.4. It's neither unless its score for later ink is below 0.4.
 - Scores within the tolerance can't swap parchment with old ink, or either with later ink.
 - The strips cover each row of the page once, and reading one gives as many labels as it has pixels.
+
+**Proved about clipping**
+- The guess follows its rule exactly, for the levels that it's given, however they're batched. That
+  it's given each of a photograph's pixels once is only tested.
+- With `--clip`, the step that prepares a page makes no guess.
 
 **Proved about pictures.** These stop at the bytes that are written for a strip.
 - In all three pictures, a pixel is drawn from its own label and shade, and from whether its own
@@ -102,6 +123,7 @@ A page is labeled and drawn in strips of rows. `stet prove --list-claims` has th
 **Only tested**
 - Decoding the photographs, the lighting, the learning and the scores themselves, and that a pixel's
   scores come from its own place in the photographs.
+- That a pixel at a clip level scores as glare, and is left out of the samples.
 - That a photograph is refused if it's blank, black over the parchment, or stored in a way that
   isn't read.
 - That every strip is passed on to be written, and the pictures' file names, headers and colors.

@@ -27,7 +27,7 @@ data Enhance {
   out: cli.File,            // the folder to create
   learn_from: cli.File?,    // use the samples that were marked on another page
   glare: GlareRatio = 1.5,  // how many times as bright as parchment is glare
-  clip: ClipLevel?,         // the level at which the camera clips, such as 4095
+  clip: ClipLevel?,         // the level at which the camera clips, in place of a guess
   tile: tiff.Length = 32,   // the side of the squares that make up uncertain areas
   verify: Bool,             // compare every SIMD score with the plain version's
 }
@@ -173,6 +173,7 @@ fn enhance(folder: cli.File, options: Enhance) {
     none => subject.learn(glare)
   }
 
+  guessed = stages.guessed_clip_levels(subject.page, glare, correction)
   checking: Checking = if options.verify { :every_pixel } else { :some_pixels }
   text = results.save(
     options.out.path(),
@@ -180,7 +181,7 @@ fn enhance(folder: cli.File, options: Enhance) {
     options.tile,
     strips.divide(extent, options.tile),
     rows => subject.read(correction, learned, checking, rows),
-    (tiles, doubted) => summary.describe(band_names, learned, tiles.totals, doubted),
+    (tiles, doubted) => summary.describe(band_names, learned, tiles.totals, doubted, guessed),
   ) catch e {
     fail match e {
       Failure(failure) => failure

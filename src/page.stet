@@ -2,6 +2,7 @@
 import cores
 import io
 import system { Disk }
+import ./clipping { Peak }
 import ./tiff { Depth, Extent, Layout }
 
 // One row of pixels, as little-endian u16s. Each band's begin `pitch` bytes after the last one's.
@@ -69,6 +70,15 @@ pub fn Page.band_names(self) -> List<Text> { @bands.map(band => band.name) }
 
 // The highest level that each band's file can hold.
 pub fn Page.full_scales(self) -> List<u16> { @bands.map(band => band.layout.depth.full_scale) }
+
+// Reads all of each band, for the level at which it seems to clip. If none, that's its full scale.
+pub fn Page.find_clip_levels(self) -> List<u16> {
+  cores.map(@bands, band => {
+    var peak = Peak()
+    band.read_through(bytes => peak.add(tiff.levels_of(bytes, band.layout.depth)))
+    peak.clip_level() else band.layout.depth.full_scale
+  })
+}
 
 pub fn Page.refuse_if_blank(self) {
   for band in @bands {
@@ -238,7 +248,9 @@ pub fn Page.preload(self) {
   _ = cores.map(@bands, band => {
     // This only saves time. A later read that needs these bytes reports what's wrong with them.
     {
-      if not band.is_cached() { band.read_through() }
+      if not band.is_cached() {
+        band.read_through(_ => {})
+      }
     } catch _ {}
   })
 }
@@ -263,12 +275,15 @@ fn Band.is_cached(self) -> Bool {
   true
 }
 
-fn Band.read_through(self) {
+// Visits all of the stored pixels, a few rows at a time.
+fn Band.read_through(self, visit: fn([u8])) {
   (row_bytes, height) = (@layout.row_bytes(), @layout.extent.height)
   rows_at_once = max(read_bytes / row_bytes, 1)
   var buffer = List<u8>.filled(rows_at_once * row_bytes, 0)
   for top in 0..height by rows_at_once {
     bottom = min(top + rows_at_once, height)
-    @read_stored_rows(top, bottom, edit buffer[..(bottom - top) * row_bytes])
+    edit bytes = buffer[..(bottom - top) * row_bytes]
+    @read_stored_rows(top, bottom, edit bytes)
+    visit(bytes)
   }
 }

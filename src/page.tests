@@ -61,6 +61,8 @@ test "notices a file that's cut short after it was opened" {
   io.open_to_write("page/blue.tif").resize(256 + 7)
   expect page.levels_at([Point { x: 1, y: 1 }]) fails Problem.unreadable("blue.tif", :truncated)
   expect page.row(1) fails Problem.unreadable("blue.tif", :truncated)
+  expect page.find_clip_levels() fails Problem.unreadable("blue.tif", :truncated)
+  expect page.refuse_if_blank() fails Problem.unreadable("blue.tif", :truncated)
 }
 
 test "finds the levels at any points, however far apart" (count: u8) {
@@ -98,6 +100,22 @@ test "reads bands of either depth and byte order, in any strips" (is_wide: Bool,
   expect page.rows(top, height)
     == List.filled_by(height - top, i => bands.map(rows => rows[top + i]))
   expect page.levels_at([Point { x, y: top }]) == bands.map(rows => rows[top][x])
+}
+
+test "finds each band's clip level from all of its pixels, and no other bytes" {
+  (bits, order) = (u32(each(8, 16)), each(ByteOrder.little, ByteOrder.big))
+  (width, height) = (read_bytes / 5, 7)  // The last read has fewer rows than the others.
+  io.make_folders("page")
+  for band, clipped in [16, 15] {
+    var rows = List.filled(height, List.filled(width, u16(100)))
+    for i in 0..clipped {
+      rows[i % height][if i < height { 0 } else { width - 1 - i / 14 }] = 200
+    }
+
+    io.save("page/{band}.tif", drafts.draft(rows, bits, order, each(1, 3, 99)).bytes())
+  }
+
+  expect open("page").find_clip_levels() == [200, if bits == 8 { 255 } else { 65_535 }]
 }
 
 test "finds a blank photograph of either depth and byte order, in any strips" {
@@ -140,7 +158,7 @@ test "reads a large page through only if it's slow to read, and much of it is wa
   expect Disk.read_at.calls[before..].all(call => call.result == :ok(1))
 
   probed = Disk.read_at.calls.size
-  page.bands[0].read_through()
+  page.bands[0].read_through(_ => {})
   expect Disk.read_at.calls[probed..].all(call => call.result == :ok(read_bytes))
   expect (Disk.read_at.calls.size - probed) * read_bytes == 2 * 512 * 512
 }

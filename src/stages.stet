@@ -10,10 +10,19 @@ import ./samples { Kind, Sample }
 import ./strips { Rows }
 import ./weighting { Tally, Weighting }
 
-// What counts as glare. With no `clip_level`, each band's is the most that its file can hold.
+// What counts as glare. With no `clip_level`, each band's is found from its own pixels.
 pub data Glare { ratio: F64, clip_level: u16? }
 
 pub fn correction_for(page: Page, glare: Glare) -> Correction {
+  claim if succeeds { Page.refuse_if_blank(page) returned _ }
+  claim if glare.clip_level is not none { Page.find_clip_levels never called }
+
+  // This comes first, since the lighting's scattered reads would slow a disk's reading ahead.
+  clip_levels = match glare.clip_level {
+    some(given) => page.full_scales().map(scale => min(scale, given))
+    none => page.find_clip_levels()
+  }
+
   gains = lighting.estimate(page.extent, points => page.levels_at(points)) catch Unlit(unlit) {
     fail Problem.unlit(page.band_names()[unlit.band])
   }
@@ -21,12 +30,16 @@ pub fn correction_for(page: Page, glare: Glare) -> Correction {
   // This comes after the lighting, which has a better reason for a photograph that's all black.
   page.refuse_if_blank()
 
-  Correction {
-    extent: page.extent,
-    gains,
-    clip_levels: page.full_scales().map(scale => min(scale, glare.clip_level else scale)),
-    glare_ratio: glare.ratio,
-  }
+  Correction { extent: page.extent, gains, clip_levels, glare_ratio: glare.ratio }
+}
+
+// For each band, its clip level if that wasn't given, and is below the most that its file can hold.
+pub fn guessed_clip_levels(page: Page, glare: Glare, correction: Correction) -> List<u16?> {
+  full_scales = page.full_scales()
+  List.filled_by(full_scales.size, band => {
+    level = correction.clip_levels[band]
+    if glare.clip_level is none and level < full_scales[band] { level } else { none }
+  })
 }
 
 // Each core takes about this many marked pixels at a time.

@@ -4,11 +4,18 @@ import ./areas { Totals }
 import ./labels { Label }
 import ./weighting { Ink, Weighting }
 
-pub fn describe(band_names: [Text], learned: Weighting, totals: Totals, doubted: Int) -> Text {
+pub fn describe(
+  band_names: [Text],
+  learned: Weighting,
+  totals: Totals,
+  doubted: Int,
+  guessed_clip_levels: [u16?],
+) -> Text {
   weights(band_names, learned)
     + "\n"
     + shares(totals)
     + "\n{doubted.with_noun("uncertain area", "uncertain areas")}\n"
+    + clipping(band_names, guessed_clip_levels)
 }
 
 fn weights(band_names: [Text], learned: Weighting) -> Text {
@@ -34,6 +41,16 @@ fn shares(totals: Totals) -> Text {
     text.add(
       "{count.with_commas().pad_start(11)} {percent.to_fixed(1).pad_start(6)}%  {label.title}\n"
     )
+  }
+
+  text
+}
+
+fn clipping(band_names: [Text], levels: [u16?]) -> Text {
+  var text = ""
+  for band, name in band_names {
+    level = levels[band] else continue
+    text.add("{printf.replace_control_chars(name)} clips at {level}\n")
   }
 
   text

@@ -6,7 +6,7 @@ test "lists the weights, the labels and the areas" {
     misfits: [],
   }
 
-  expect describe(["uv.tif", "red.tif"], learned, [1996, 1, 1, 1, 1], 1) == """
+  expect describe(["uv.tif", "red.tif"], learned, [1996, 1, 1, 1, 1], 1, [none, none]) == """
       old ink   new ink  weight of
        -12.50      0.25  uv.tif
          3.00     -1.50  red.tif
@@ -21,4 +21,8 @@ test "lists the weights, the labels and the areas" {
     1 uncertain area
 
     """
+}
+
+test "a name can't add a line about clipping" {
+  expect clipping(["uv.tif", "a\nb.tif"], [none, 4095]).lines().size == 1
 }

@@ -205,6 +205,15 @@ pub inline fn level_at(bytes: [u8], depth: Depth, x: Size) -> u16 {
   }
 }
 
+// The levels of some stored pixels.
+pub simd fn levels_of(bytes: [u8], depth: Depth) -> List<u16> {
+  match depth {
+    :eight => bytes.map(level => u16(level))
+    :sixteen_little => List.filled_by(bytes.size / 2, x => bytes.load_le16(2 * x))
+    :sixteen_big => List.filled_by(bytes.size / 2, x => bytes.load_be16(2 * x))
+  }
+}
+
 // Turns stored pixels into little-endian u16s.
 pub simd fn decode_levels(bytes: [u8], depth: Depth, edit levels: [u8]) {
   require bytes.size == levels.size / 2 * depth.bytes

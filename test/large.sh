@@ -1,6 +1,6 @@
 #!/bin/sh
 # Holds the processor's real vector instructions to the plain version, at every pixel of a large
-# page. Pass a width and a height to try another size. It takes 27 bytes of disk for each pixel.
+# page. Pass a width and a height to try another size. It takes 33 bytes of disk for each pixel.
 set -eu
 
 width=${1:-3001}
@@ -32,4 +32,17 @@ if [ $# = 0 ]; then
   rm -r tall "$long"
 fi
 
-rm -r page found
+# Turning each byte 255 into 254 makes the photographs clip at 65278, which has to be found. So high
+# a --glare leaves the hiding to the clip level.
+for photograph in page/*.tif; do
+  { head -c 256 "$photograph"; tail -c +257 "$photograph" | LC_ALL=C tr '\377' '\376'; } > lowered
+  mv lowered "$photograph"
+  echo "${photograph#page/} clips at 65278"
+done > lines
+
+"$PROGRAM" enhance page --out given --glare 4 --clip 65278 > summary
+"$PROGRAM" enhance page --out guessed --glare 4 > printed
+cat summary lines | diff - printed
+diff -r -x summary.txt given guessed
+
+rm -r page found given guessed
