@@ -92,6 +92,9 @@ A page is labeled and drawn in strips of rows. `stet prove --list-claims` has th
 - The guess follows its rule exactly, for the levels that it's given, however they're batched. That
   it's given each of a photograph's pixels once is only tested.
 - With `--clip`, the step that prepares a page makes no guess.
+- When a row is labeled, each pixel that reaches any photograph's clip level is labeled as hidden by
+  glare. That starts from the row's levels, and covers the SIMD code. That the levels which were
+  given or found are the ones used is only tested.
 
 **Proved about pictures.** These stop at the bytes that are written for a strip.
 - In all three pictures, a pixel is drawn from its own label and shade, and from whether its own
@@ -123,7 +126,7 @@ A page is labeled and drawn in strips of rows. `stet prove --list-claims` has th
 **Only tested**
 - Decoding the photographs, the lighting, the learning and the scores themselves, and that a pixel's
   scores come from its own place in the photographs.
-- That a pixel at a clip level scores as glare, and is left out of the samples.
+- That a pixel at a clip level is left out of the samples.
 - That a photograph is refused if it's blank, black over the parchment, or stored in a way that
   isn't read.
 - That every strip is passed on to be written, and the pictures' file names, headers and colors.

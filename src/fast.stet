@@ -49,8 +49,12 @@ pub type Scorer {
   pub readonly scores: RowScores,
 }
 
+pub spec fn Scorer.clip_levels(self) -> [u16] { @bands.map(band => band.clip_level) }
+
 pub fn Scorer.new(correction: Correction, weighting: Weighting) -> Scorer {
   require weighting.parchment.size == correction.gains.size
+
+  claim result.clip_levels() == correction.clip_levels
 
   bands = List.filled_by(correction.gains.size, band => Band {
     gain: [0.0; lighting.max_degree + 1],
@@ -90,6 +94,8 @@ fn in_pairs(rows: Matrix) -> List<RowPair> {
 }
 
 pub fn Scorer.move_to_row(edit self, y: Size) {
+  claim @clip_levels() == (old self).clip_levels()
+
   v = F64(2 * y + 1 - @correction.extent.height) / F64(@correction.extent.height)
   for i, edit band in @bands { band.gain = gain_along_row(@correction.gains[i], v) }
 }
@@ -107,9 +113,18 @@ fn gain_along_row(gain: Gain, v: F64) -> [F32; lighting.max_degree + 1] {
 pub simd fn Scorer.score(edit self, row: Row, left: Size, count: Size) {
   require count <= part_pixels, @centered.size == @bands.size
 
+  // A clipped pixel scores as glare, wherever it is in the row.
+  claim every x in 0..count {
+    if row.is_clipped(@clip_levels(), left + x) { @scores.glare.get(x) == F32.infinity() }
+  }
+
   width = @correction.extent.width
   per_glare_ratio = F32(1.0 / @correction.glare_ratio)
   for at in 0..count by block_pixels {
+    invariant every x in 0..at {
+      if row.is_clipped(@clip_levels(), left + x) { @scores.glare.get(x) == F32.infinity() }
+    }
+
     first_u = F32(F64(2 * (left + at) + 1 - width) / F64(width))
     var u = zeros(), old_ink = zeros(), new_ink = zeros(), brightest = zeros()
     for j in 0..vectors {
@@ -118,6 +133,10 @@ pub simd fn Scorer.score(edit self, row: Row, left: Size, count: Size) {
 
     var headroom: Headroom = [[u16(65_535); 2 * lanes]; vectors / 2]
     for i, band in @bands {
+      invariant every x in 0..block_pixels {
+        if row.is_clipped(@clip_levels()[..i], left + at + x) { has_none(headroom, x) }
+      }
+
       start = i * row.pitch + 2 * (left + at)
       levels = row.bytes[start..start + 2 * block_pixels]
       lower_headroom(edit headroom, levels, band.clip_level)
@@ -149,6 +168,10 @@ pub simd fn Scorer.score(edit self, row: Row, left: Size, count: Size) {
 inline fn zeros() -> Block { [[0.0; lanes]; vectors] }
 
 inline fn store(block: Block, edit scores: [F32], at: Size) {
+  claim scores.size == (old scores).size and at + block_pixels <= scores.size
+  claim every x in 0..at { identical(scores[x], (old scores)[x]) }
+  claim every x in 0..block_pixels { identical(scores[at + x], block[x / lanes][x % lanes]) }
+
   edit part = scores[at..at + block_pixels]
   for j in 0..vectors {
     for k in 0..lanes { part[j * lanes + k] = block[j][k] }
@@ -176,8 +199,18 @@ inline fn correct(
 // For each pixel of a block, the least that any band is below its clip level. Zero means clipped.
 type Headroom = [[u16; 2 * lanes]; vectors / 2]
 
+spec fn has_none(headroom: Headroom, x: Int) -> Bool {
+  require 0 <= x < block_pixels
+
+  headroom[x / (2 * lanes)][x % (2 * lanes)] == 0
+}
+
 inline fn lower_headroom(edit headroom: Headroom, levels: [u8], clip_level: u16) {
   require levels.size == 2 * block_pixels
+
+  claim every x in 0..block_pixels {
+    if has_none(old headroom, x) or levels.load_le16(2 * x) >= clip_level { has_none(headroom, x) }
+  }
 
   for j in 0..vectors / 2 {
     for k in 0..2 * lanes {
@@ -188,6 +221,10 @@ inline fn lower_headroom(edit headroom: Headroom, levels: [u8], clip_level: u16)
 }
 
 inline fn glare(brightest: Block, headroom: Headroom, per_glare_ratio: F32) -> Block {
+  claim every x in 0..block_pixels {
+    if has_none(headroom, x) { result[x / lanes][x % lanes] == F32.infinity() }
+  }
+
   var scores = zeros()
   for j in 0..vectors {
     for k in 0..lanes {

@@ -13,6 +13,13 @@ pub const overrun = 64
 
 pub fn Row.level(self, band: Size, x: Size) -> u16 { @bytes.load_le16(band * @pitch + 2 * x) }
 
+// The pixel reaches the clip level of one of the bands.
+pub spec fn Row.is_clipped(self, clip_levels: [u16], x: Int) -> Bool {
+  any band, clip_level in clip_levels {
+    @bytes.le16(band * @pitch + 2 * x) is some(level) and level >= clip_level
+  }
+}
+
 pub type Problem =
   | too_few_photographs(found: Int)
   | unreadable(name: Text, tiff.Problem)

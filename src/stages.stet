@@ -117,6 +117,7 @@ fn read_part(
   var scorer = Scorer(correction, learned), strip = Reading(rows.count * width)
   page.each_row(rows.top, rows.top + rows.count, (y, row) => {
     invariant strip.labels.size == (y - rows.top) * width
+    invariant scorer.clip_levels() == correction.clip_levels
 
     read_row(row, y, width, correction, learned, checking, edit scorer, edit strip)
   })
@@ -134,7 +135,18 @@ fn read_row(
   edit scorer: Scorer,
   edit strip: Reading,
 ) {
+  proved require scorer.clip_levels() == correction.clip_levels
+
   claim if succeeds { strip.labels.size == (old strip.labels).size + width }
+
+  // A pixel that reaches any band's clip level is hidden, wherever it is in the row.
+  claim if succeeds {
+    every x in 0..width {
+      if row.is_clipped(correction.clip_levels, x) {
+        strip.labels[(old strip.labels).size + x] == :hidden_by_glare
+      }
+    }
+  }
 
   // No labels come from scores that were found to miss the tolerance.
   claim if succeeds { plain.agrees never returned false }
@@ -144,6 +156,11 @@ fn read_row(
   plain_row = RowCorrection(correction, y)
   for left in 0..width by fast.part_pixels {
     invariant strip.labels.size == (old strip.labels).size + min(left, width)
+    invariant every x in 0..min(left, width) {
+      if row.is_clipped(correction.clip_levels, x) {
+        strip.labels[(old strip.labels).size + x] == :hidden_by_glare
+      }
+    }
 
     count = min(fast.part_pixels, width - left)
     scorer.score(row, left, count)
