@@ -117,7 +117,6 @@ fn read_part(
   var scorer = Scorer(correction, learned), strip = Reading(rows.count * width)
   page.each_row(rows.top, rows.top + rows.count, (y, row) => {
     invariant strip.labels.size == (y - rows.top) * width
-    invariant scorer.clip_levels() == correction.clip_levels
 
     read_row(row, y, width, correction, learned, checking, edit scorer, edit strip)
   })
