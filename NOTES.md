@@ -1,30 +1,7 @@
 # Notes
 
 ## Open questions about the spec
-- **How faint a glare has to be hidden?** A sheen that's under `--glare` isn't, and old ink beneath
-  it can be labeled as parchment. Later ink beneath it is mostly uncertain, and so is given a shade.
-- **Can old ink be much darker than its samples?** Its score has no upper limit, so with two or
-  three photographs a stain can be labeled as sure old ink. A limit would make such a stain
-  uncertain, along with any old ink that's as dark.
-- **Should `--learn-from` refuse a page that the weights don't suit?** It compares only the names.
-  If two photographs are swapped, the run succeeds, with an ink mostly uncertain and some old ink
-  labeled as parchment. Refusing takes a limit on how pages may differ.
-- **Should a dim photograph, or a black border in one, be refused?** Neither is. A dim one's noise
-  is marked as specks of glare. A border that's left by aligning comes out as uncertain or as later
-  ink, or with only two photographs, even as old ink.
-- **How is the lighting known?** The lab supplies no photographs of a white card, so the light is
-  estimated from each page's own bare parchment. If the lab has such flat fields, they would be better.
-  The estimate can't follow a narrow shadow, as in a fold, where some old ink then reads as
-  parchment. And a small fragment on a large backdrop isn't refused with `--learn-from`: the
-  backdrop is taken for the parchment, and the whole page is mislabeled.
-- **What formats does the lab use?** Uncompressed grayscale TIFF is assumed for the photographs, and
-  a text file of rectangles for the samples.
-- **Is the shade of an uncertain pixel "painting in"?** It's taken not to be, since it's that pixel's
-  own measurement. Only hidden pixels lose their shade.
-- **How large is an "area" that's thick with uncertain pixels?** It's taken to be a square of the
-  `--tile` grid. A smaller patch, or one that's split among squares, may make none of them doubtful.
-  Its pixels are still orange on the review page, but it isn't listed. With the usual squares, that
-  can happen to a solid patch of 14 x 14 pixels.
+None.
 
 ## Rules that must always hold
 1. A pixel under later ink or glare is marked as hidden, on every page that's written. It's never
@@ -39,6 +16,8 @@
    options, and for the `--learn-from` page too.
 9. A pixel at its photograph's clip level, given or found, is hidden on every picture, wherever it
    is on the page. With `--clip`, nothing is guessed.
+
+The owner has accepted the limits that README.md gives on what rules 1, 4 and 7 can detect.
 
 ## Other rules that a user would notice
 - An ink's score is a close call within 0.125 of one half. Noisy samples widen that, until the

@@ -77,6 +77,20 @@ notice a stain. Two never do, and with three it may still pass for old ink.
 **Each SIMD score is within 0.001 of the plain, double-precision version's,** or within 0.1% for a
 score beyond 1 or -1. Under glare, only the glare score is compared.
 
+## Limits
+- The lighting is estimated from the page itself, and can't follow a narrow shadow, as in a fold.
+  Old ink there may be labeled as parchment. With `--learn-from`, a small fragment on a large
+  backdrop isn't refused: the backdrop is taken for the parchment, and the page is mislabeled.
+- A sheen under `--glare` isn't hidden unless it clips, and old ink beneath it may be labeled as
+  parchment.
+- Old ink's score has no upper limit, so a dark stain that isn't noticed can be labeled as old ink.
+- An uncertain pixel keeps its own shade. That's its own measurement, and isn't painting in.
+- `--learn-from` goes by the photographs' names, so it doesn't notice if two are swapped.
+- A dim photograph isn't refused, and its noise may be marked as specks of glare. Nor is a black
+  border in one, which may be labeled as either ink, or as uncertain.
+- An area is made of squares of the `--tile` grid. A small patch that's split among squares may be
+  only orange, and not listed. A smaller `--tile` finds it.
+
 ## How sure it is
 A page is labeled and drawn in strips of rows. `stet prove --list-claims` has the exact claims.
 
@@ -135,5 +149,4 @@ A page is labeled and drawn in strips of rows. `stet prove --list-claims` has th
 - That the tuned code gives exactly the results of the plain code that it replaced.
 - That results appear whole or not at all, through crashes and failed writes and syncs.
 
-The test pages are made up, and no real manuscript has been tried. Glare that's too faint to stand
-out from the parchment can't always be detected.
+The test pages are made up, and no real manuscript has been tried.
