@@ -302,6 +302,18 @@ test "a flat gray photograph is refused" with scenarios {
   })
 }
 
+test "it's the one that's named, though the others show a black backdrop" with scenarios {
+  made = Ruled { width: 48, height: 96, bands: 2 }
+  with_tool(() => {
+    made.save("page", (band, x, y) => {
+      if band == 1 { 30_000 } else if y < 16 { 0 } else { made.level(band, x, y) }
+    })
+
+    expect run_command("enhance page --out found")
+      == refusal(2, "page: 1.tif: it's blank, with the same level at every pixel")
+  })
+}
+
 type Gray = u16 where it > 0
 
 test "a blank photograph never gives a result, on either page and with any options" (
