@@ -252,21 +252,23 @@ test "nor is one whose zeros begin anywhere in a cell" with scenarios {
 // Aligning the photographs leaves a border in some, and black cloth is often bright in infrared.
 type Black = border | backdrop | bright_backdrop | gap_between_leaves | blot | later_ink
 
+fn Ruled.level_with(self, black: Black?, band: Int, x: Int, y: Int) -> Int {
+  level = @level(band, x, y)
+  kind = black else return level
+  match kind {
+    :border if band == 0 and (x < 6 or y < 6) => 0
+    :backdrop if y < 16 => 0
+    :bright_backdrop if y < 16 => if band == 0 { 0 } else { level / 2 }
+    :gap_between_leaves if 32 <= y < 48 and @height >= 96 => 0
+    :blot if band == 0 and x < 22 => 0
+    :later_ink if x % 8 == 0 => 0
+    else => level
+  }
+}
+
 fn expect_read_despite(made: Ruled, black: Black) {
   with_tool(() => {
-    made.save("page", (band, x, y) => {
-      level = made.level(band, x, y)
-      match black {
-        :border if band == 0 and (x < 6 or y < 6) => 0
-        :backdrop if y < 16 => 0
-        :bright_backdrop if y < 16 => if band == 0 { 0 } else { level / 2 }
-        :gap_between_leaves if 32 <= y < 48 and made.height >= 96 => 0
-        :blot if band == 0 and x < 22 => 0
-        :later_ink if x % 8 == 0 => 0
-        else => level
-      }
-    })
-
+    made.save("page", (band, x, y) => made.level_with(black, band, x, y))
     expect run_command("enhance page --out found").exit_code == 0
     given = read_file_bytes("found/labels.tif") else panic("there are no labels")
     expect given.last_items(made.width * made.height)[24 * made.width + 24..][..4] == [3, 1, 0, 0]
@@ -320,12 +322,16 @@ test "a blank photograph never gives a result, on either page and with any optio
   made: Ruled,
   gray: Gray,
   which: u8,
+  black: Black?,
 ) with scenarios {
   blank = Int(which) % made.bands
   options = sim.one_of(["", " --clip 40000", " --clip 65535", " --glare 4 --tile 7 --verify"])
   with_tool(() => {
     made.save("sound", (band, x, y) => made.level(band, x, y))
-    made.save("page", (band, x, y) => if band == blank { gray } else { made.level(band, x, y) })
+    made.save("page", (band, x, y) => {
+      if band == blank { gray } else { made.level_with(black, band, x, y) }
+    })
+
     for pages in ["page", "page --learn-from sound", "sound --learn-from page"] {
       expect run_command("enhance {pages} --out found{options}")
         == refusal(2, "page: {blank}.tif: it's blank, with the same level at every pixel")
