@@ -89,23 +89,25 @@ pub fn Page.find_clip_levels(self) -> List<u16> {
 
 pub fn Page.refuse_if_blank(self) {
   for band in @bands {
-    if band.is_blank() { fail Problem.blank(band.name) }
+    level = band.only_level() else continue
+    fail if level == 0 { Problem.unlit(band.name) } else { Problem.blank(band.name) }
   }
 }
 
-// This starts in the middle, where the parchment is, so one row usually clears a sound photograph.
-fn Band.is_blank(self) -> Bool {
+// Returns none as soon as two pixels differ. It starts in the middle, where the parchment is, so
+// that's usually in the first row that it reads.
+fn Band.only_level(self) -> u16? {
   (Extent { width, height }, depth) = (@layout.extent, @layout.depth)
   var row = List<u8>.filled(@layout.row_bytes(), 0), first: u16 = 0
   for i in 0..height {
     @read(Point { x: 0, y: (height / 2 + i) % height }, edit row)
     if i == 0 { first = tiff.level_at(row, depth, 0) }
     for x in 0..width {
-      if tiff.level_at(row, depth, x) != first { return false }
+      if tiff.level_at(row, depth, x) != first { return none }
     }
   }
 
-  true
+  first
 }
 
 pub data Point { x: Size, y: Size }

@@ -17,7 +17,10 @@ pub fn correction_for(page: Page, glare: Glare) -> Correction {
   claim if succeeds { Page.refuse_if_blank(page) returned _ }
   claim if glare.clip_level is not none { Page.find_clip_levels never called }
 
-  // This comes first, since the lighting's scattered reads would slow a disk's reading ahead.
+  // The lighting would take a blank photograph for parchment.
+  page.refuse_if_blank()
+
+  // This is before the lighting too, whose scattered reads would slow a disk's reading ahead.
   clip_levels = match glare.clip_level {
     some(given) => page.full_scales().map(scale => min(scale, given))
     none => page.find_clip_levels()
@@ -26,9 +29,6 @@ pub fn correction_for(page: Page, glare: Glare) -> Correction {
   gains = lighting.estimate(page.extent, points => page.levels_at(points)) catch Unlit(unlit) {
     fail Problem.unlit(page.band_names()[unlit.band])
   }
-
-  // This comes after the lighting, which has a better reason for a photograph that's all black.
-  page.refuse_if_blank()
 
   Correction { extent: page.extent, gains, clip_levels, glare_ratio: glare.ratio }
 }
