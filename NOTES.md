@@ -7,15 +7,22 @@ None.
 1. A pixel under later ink or glare is marked as hidden, on every page that's written. It's never
    painted in, and nothing that was measured there shows through.
 2. Every pixel gets exactly one label.
-3. A close call is labeled uncertain. It's never passed off as old ink or as bare parchment.
+3. A close call is labeled uncertain. It's never passed off as old ink or as bare parchment. For a
+   pooled pixel, it's the pooled score that says whether old ink is a close call.
 4. Transcribers are told of every area that's thick with uncertain pixels.
-5. The SIMD scores agree with the plain version's, within the tolerance that README.md states.
+5. The SIMD scores agree with the plain version's, within the tolerance that README.md states. So
+   do pooled scores, with a plain version that pools the same pixels.
 6. The lab's files are never changed, and results appear whole or not at all.
 7. A damaged or mismatched input is refused with its reason. It never gives a crash or a wrong page.
 8. A blank photograph, with the same level at every pixel, never gives a result. That holds with any
    options, and for the `--learn-from` page too.
 9. A pixel at its photograph's clip level, given or found, is hidden on every picture, wherever it
    is on the page. With `--clip`, nothing is guessed.
+10. Pooling never changes which pixels are hidden, and nothing measured at a hidden pixel goes into
+    another pixel's pooled levels.
+11. Pooling never turns sure old ink into sure parchment, or the reverse.
+12. A pixel's label and shade don't depend on `--tile` or the number of cores.
+13. Without `--pool`, pooling changes no byte of any result, and costs no time.
 
 The owner has accepted the limits that README.md gives on what rules 1, 4 and 7 can detect.
 
@@ -30,6 +37,11 @@ The owner has accepted the limits that README.md gives on what rules 1, 4 and 7 
 - Marked pixels under glare are left out. A pixel that's marked twice counts once, and one that's
   marked as two kinds is an error.
 - Samples are refused if old ink's separation is under 0.5 standard deviations, or new ink's under 2.5.
+- With `--pool`, the second learning has the same refusals, and its message mentions `--pool`. It
+  leaves out the marked pixels of parchment and old ink that aren't pooled. For later ink it uses
+  the first learning's samples, unpooled.
+- A pixel whose score for old ink is far below 0 is still clear, so it can be pooled. A pooled score
+  that's far below 0 is uncertain.
 - A photograph is refused if a quarter of every part of it is pure black, as when its lamp failed.
   So is one that's pure black right across the page where the others show parchment, as when its
   copy stopped partway. That may be missed in less than a twelfth of the page's height.
