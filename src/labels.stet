@@ -76,6 +76,35 @@ pub inline fn position_of(scores: Scores, margins: Margins) -> u8 {
   u8(position)
 }
 
+// Only a clear pixel is pooled, or pooled into another. Its score for old ink doesn't matter.
+pub inline fn is_clear(scores: Scores, margins: Margins) -> Bool {
+  // It's clear just if it would be labeled as old ink, had it enough. So a hidden pixel never is.
+  claim result == (label_of(Scores { ..scores, old_ink: F32.infinity() }, margins) == :old_ink)
+  claim if result { not label_of(scores, margins).is_hidden }
+
+  (not (scores.glare > 1.0)) & (scores.new_ink <= 0.5 - margins.new_ink) & (scores.misfit <= 1.0)
+}
+
+// The label of a pooled pixel, from the one that it had `alone` and its pooled score for old ink.
+pub inline fn pooled_label(alone: Label, old_ink: F32, margin: Margin) -> Label {
+  claim (result == :old_ink) == (alone != :parchment and old_ink >= 0.5 + margin)
+  claim (result == :parchment) == (alone != :old_ink and -0.5 - margin <= old_ink <= 0.5 - margin)
+  claim not result.is_hidden
+
+  // Whatever the margin, no letter is invented or overlooked.
+  claim if result == :old_ink { old_ink > 0.6 }
+  claim if result == :parchment { old_ink < 0.4 }
+
+  scores = Scores { old_ink, new_ink: 0.0, misfit: 0.0, glare: 0.0 }
+  position = position_of(scores, Margins { old_ink: margin, new_ink: min_margin })
+
+  // Otherwise a hairline would be wiped out, or a narrow gap filled.
+  is_reversed = ((alone == :parchment) & (position == wide(:old_ink)))
+    | ((alone == :old_ink) & (position == wide(:parchment)))
+
+  label_at(if is_reversed { u8(wide(:uncertain)) } else { position })
+}
+
 inline fn wide(label: Label) -> u32 { u32(Int(label)) }
 
 // This tests bits, since the compiler makes comparisons into a table that it reads byte by byte.

@@ -67,3 +67,34 @@ test "gives the plain version's label on each side of every threshold" {
     expect label_of(scores, margins) == plain_label(scores, margins)
   }
 }
+
+fn clear(old_ink: F32, new_ink: F32, misfit: F32, glare: F32) -> Bool {
+  is_clear(Scores { old_ink, new_ink, misfit, glare }, Margins { old_ink: 0.25, new_ink: 0.125 })
+}
+
+test clear {
+  0.0, 0.375, 1.0, 1.0     => true
+  0.5, 0.0, 0.0, 0.0       => true
+  -9.0, 0.0, 0.0, 0.0      => true
+  0.0, 0.38, 0.0, 0.0      => false
+  0.0, 1.0, 0.0, 0.0       => false
+  0.0, 0.0, 1.01, 0.0      => false
+  0.0, 0.0, 0.0, 1.01      => false
+  0.0, F32.nan(), 0.0, 0.0 => false
+}
+
+test pooled_label {
+  :uncertain, -0.76, 0.25     => :uncertain
+  :uncertain, -0.75, 0.25     => :parchment
+  :uncertain, 0.25, 0.25      => :parchment
+  :uncertain, 0.26, 0.25      => :uncertain
+  :uncertain, 0.74, 0.25      => :uncertain
+  :uncertain, 0.75, 0.25      => :old_ink
+  :uncertain, F32.nan(), 0.25 => :uncertain
+  :parchment, 0.0, 0.25       => :parchment
+  :parchment, 0.5, 0.25       => :uncertain
+  :parchment, 1.0, 0.25       => :uncertain
+  :old_ink, 0.0, 0.25         => :uncertain
+  :old_ink, 0.5, 0.25         => :uncertain
+  :old_ink, 1.0, 0.25         => :old_ink
+}
