@@ -217,6 +217,14 @@ pub fn Page.each_row<E>(self, top: Size, bottom: Size, visit: fn(Int, Row) fails
   }
 }
 
+// The bytes of a `Row` whose pitch is twice the page's width, for a caller that keeps them.
+pub fn Page.read_row(self, y: Size) -> List<u8> {
+  pitch = 2 * @extent.width
+  var bytes = List<u8>.filled(@bands.size * pitch + 2 * overrun, 0)
+  for number, band in @bands { band.read_rows(y, y + 1, edit bytes.chunk(number, pitch)) }
+  bytes
+}
+
 // Fills `levels` with little-endian u16s. If the file holds those, they need no second copy.
 fn Band.read_rows(self, top: Size, bottom: Size, edit levels: [u8]) {
   if @layout.depth == :sixteen_little {

@@ -8,7 +8,7 @@ import ./weighting { Weighting }
 pub data Pixel { shares: List<F64>, glare: F64 }
 
 // The correction of one row.
-pub type RowCorrection { page: read Correction, gains: List<RowGain> }
+pub type RowCorrection { pub readonly page: read Correction, gains: List<RowGain> }
 
 pub fn RowCorrection.new(page: Correction, y: Size) -> RowCorrection {
   v = lighting.position(y, page.extent.height)

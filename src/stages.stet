@@ -1,14 +1,15 @@
 // Takes a page through each stage: its lighting, the weighting, and then every pixel.
 import cores
-import ./fast { Scorer }
+import ./fast { RowScores, Scorer }
 import ./lighting { Correction, Unlit }
 import ./marks { Marker }
-import ./page { Page, Problem, Row }
+import ./page { Page, Point, Problem, Row }
 import ./plain { RowCorrection }
 import ./reading { Reading }
 import ./samples { Kind, Sample }
 import ./strips { Rows }
 import ./weighting { Tally, Weighting }
+import ./window { Line }
 
 // What counts as glare. With no `clip_level`, each band's is found from its own pixels.
 pub data Glare { ratio: F64, clip_level: u16? }
@@ -66,6 +67,9 @@ pub table Checking | stride: Int {
   every_pixel      | 1
   some_pixels      | 1021
 }
+
+// How many pixels there are before the next one to check, counting from this place on the page.
+fn Checking.skipped(self, place: Int) -> Int { (-place).floor_mod(@stride) }
 
 pub data Disagreement { x: Int, y: Int }
 
@@ -163,13 +167,56 @@ fn read_row(
 
     count = min(fast.part_pixels, width - left)
     scorer.score(row, left, count)
-    for at in (-(y * width + left)).floor_mod(checking.stride)..count by checking.stride {
-      x = left + at
-      levels = List.filled_by(correction.gains.size, band => row.level(band, x))
-      wanted = plain.score(learned, plain_row.correct(levels, x))
-      if not plain.agrees(scorer.scores.at(at), wanted) { fail Disagreement { x, y } }
-    }
-
+    check_scores(scorer.scores, row, Point { x: left, y }, count, plain_row, learned, checking)
     strip.add_row(scorer.scores, count, margins)
   }
+}
+
+// The scores are those of `count` pixels of the row, from `start` on.
+fn check_scores(
+  scores: RowScores,
+  row: Row,
+  start: Point,
+  count: Size,
+  plain_row: RowCorrection,
+  learned: Weighting,
+  checking: Checking,
+) {
+  claim if succeeds { plain.agrees never returned false }
+
+  correction = plain_row.page
+  for at in checking.skipped(
+    start.y * correction.extent.width + start.x
+  )..count by checking.stride {
+    x = start.x + at
+    levels = List.filled_by(correction.gains.size, band => row.level(band, x))
+    wanted = plain.score(learned, plain_row.correct(levels, x))
+    if not plain.agrees(scores.at(at), wanted) { fail Disagreement { x, y: start.y } }
+  }
+}
+
+// Reads a row as `read_row` does, and keeps what pooling needs of it.
+fn judge_row(
+  page: Page,
+  y: Size,
+  correction: Correction,
+  learned: Weighting,
+  checking: Checking,
+  edit scorer: Scorer,
+) -> Line {
+  (width, margins) = (page.extent.width, learned.margins())
+  bytes = page.read_row(y)
+  row = Row { bytes, pitch: 2 * width }
+  scorer.move_to_row(y)
+  plain_row = RowCorrection(correction, y)
+  var alone = Reading(width), is_clear = List<Bool>()
+  for left in 0..width by fast.part_pixels {
+    count = min(fast.part_pixels, width - left)
+    scorer.score(row, left, count)
+    check_scores(scorer.scores, row, Point { x: left, y }, count, plain_row, learned, checking)
+    alone.add_row(scorer.scores, count, margins)
+    window.add_clear(edit is_clear, scorer.scores, count, margins)
+  }
+
+  Line(y, alone, is_clear, correction.gains.size, bytes)
 }

@@ -162,3 +162,35 @@ test "learning in batches gives exactly the weighting of one pixel at a time" {
   expect marked.size > 2 * batch_pixels
   expect learn(opened, correction, marked) == tally.learn()
 }
+
+// A made-up page, and what's learned from it without pooling.
+data Taught { page: Page, correction: Correction, marked: List<Sample>, learned: Weighting }
+
+fn taught(width: demo.Side, height: demo.Side) -> Taught {
+  demo.save("page", width, height)
+  opened = page.open("page")
+  correction = correction_for(opened, Glare { ratio: 1.5, clip_level: none })
+  marked = samples.parse(io.read_text("page/samples.txt"), opened.extent)
+  learned = learn(opened, correction, marked)
+  Taught { page: opened, correction, marked, learned }
+}
+
+test "a row is judged for pooling just as it's read without" {
+  Taught { page: opened, correction, learned, .. } = taught(100, 100)
+  var scorer = Scorer(correction, learned), uncertain = Set<Bool>()
+  for y in 0..100 {
+    line = judge_row(opened, y, correction, learned, :every_pixel, edit scorer)
+    expect line.alone
+      == read_rows(opened, correction, learned, :some_pixels, Rows { top: y, count: 1 })
+    for x, label in line.alone.labels {
+      if label == :uncertain {
+        uncertain.add(line.is_clear[x])
+      } else {
+        expect line.is_clear[x] == not label.is_hidden
+      }
+    }
+  }
+
+  // The faded corner is clear, and the stain isn't.
+  expect uncertain.size == 2
+}
