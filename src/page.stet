@@ -13,6 +13,11 @@ pub const overrun = 64
 
 pub fn Row.level(self, band: Size, x: Size) -> u16 { @bytes.load_le16(band * @pitch + 2 * x) }
 
+// The bytes of one band's levels, for `count` pixels from the column `left` on.
+pub inline fn Row.part(self, band: Size, left: Size, count: Size) -> [u8] {
+  @bytes[band * @pitch + 2 * left..][..2 * count]
+}
+
 // The pixel reaches the clip level of one of the bands.
 pub spec fn Row.is_clipped(self, clip_levels: [u16], x: Int) -> Bool {
   any band, clip_level in clip_levels {

@@ -1,8 +1,10 @@
 // Scores one pixel in the obvious way, in double precision. This defines what the scores are, and
 // the SIMD version is held to it, so the two must share no arithmetic.
+import math
 import ./labels { Label, Margins, Scores }
 import ./lighting { Correction, RowGain }
 import ./weighting { Weighting }
+import ./window { Window }
 
 // A pixel's level in each band, as a share of bare parchment's, and its glare score.
 pub data Pixel { shares: List<F64>, glare: F64 }
@@ -28,6 +30,47 @@ pub fn RowCorrection.correct(self, levels: [u16], x: Size) -> Pixel {
   }
 
   pixel
+}
+
+// Pixels that are this near each other share the sums of their neighborhoods' columns.
+const run_pixels = 256
+
+// The pooled shares of the pixels in these columns of the window's middle row, or none for one that
+// isn't pooled. The columns go from left to right.
+pub fn pool(rows: Window, page: Correction, columns: [Size]) -> List<List<F64>?> {
+  (radius, side) = (rows.radius, 2 * rows.radius + 1)
+  corrections = rows.lines.map(line => RowCorrection(page, line.y))
+  columns.chunks_by(x => x / run_pixels).flat_map(run => {
+    (left, right) =
+      (max(run[0] - radius, 0), min(run[run.size - 1] + radius + 1, page.extent.width))
+    counts = List.filled_by(right - left, i => rows.lines.count(line => line.is_clear[left + i]))
+    sums = column_sums(rows, corrections, left, right)
+    run.map(x => {
+      (first, end) = (max(x - radius, left) - left, min(x + radius + 1, right) - left)
+      count = counts[first..end].sum()
+      if not rows.middle().is_clear[x] or 2 * count <= side * side { return none }
+      sums.map(of_band => math.sum(of_band[first..end]) / F64(count))
+    })
+  })
+}
+
+// For each band, the sum of the clear pixels' shares in each column. The others' levels are 0.
+fn column_sums(
+  rows: Window,
+  corrections: [RowCorrection],
+  left: Size,
+  right: Size,
+) -> List<List<F64>> {
+  us = List.filled_by(right - left, i => lighting.position(left + i, rows.extent.width))
+  List.filled_by(corrections[0].gains.size, band => {
+    var sums = List.filled(us.size, 0.0)
+    for n, line in rows.lines {
+      (levels, gain) = (line.levels().part(band, left, us.size), corrections[n].gains[band])
+      for i in 0..us.size { sums[i] += F64(levels.load_le16(2 * i)) * gain.at(us[i]) }
+    }
+
+    sums
+  })
 }
 
 pub fn score(weighting: Weighting, pixel: Pixel) -> Scores {

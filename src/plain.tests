@@ -40,3 +40,28 @@ test is_near {
   F32.infinity(), F32.infinity() => true
   0.5, F32.infinity()            => false
 }
+
+// Pools every pixel of a small page, whose gain is 0.5 in both bands.
+fn pooled_page(levels: [List<u16>], is_clear: [List<Bool>]) -> List<List<List<F64>?>> {
+  var gain = Gain { coefficients: [[0.0; 5]; 5] }
+  gain.coefficients[0][0] = 0.5
+  extent = Extent { width: levels[0].size, height: levels.size }
+  correction = Correction { extent, gains: [gain, gain], clip_levels: [255, 255], glare_ratio: 2.0 }
+  var rows = Window(1, extent)
+  List.filled_by(extent.height, y => {
+    rows.move_to(y, n => window.line_of(n, [levels[n], levels[n].map(l => 2 * l)], is_clear[n]))
+    pool(rows, correction, List.filled_by(extent.width, x => Size(x)))
+  })
+}
+
+test "pools the clear pixels as worked out by hand" {
+  found = pooled_page(
+    [[10, 20, 30, 40], [50, 60, 999, 80], [90, 100, 999, 120]],
+    [[true, true, true, true], [true, true, false, true], [true, true, false, true]],
+  )
+
+  // It takes five of nine, so a corner is never pooled, and nor is a pixel that isn't clear.
+  expect found[0] == [none, [17.0, 34.0], [23.0, 46.0], none]
+  expect found[1] == [[27.5, 55.0], [180.0 / 7.0, 360.0 / 7.0], none, none]
+  expect found[2] == [none, none, none, none]
+}
