@@ -40,6 +40,17 @@ pub simd fn Marks.correct(self, correction: Correction, levels: [u16]) -> List<V
   found
 }
 
+// Visits the columns that each row has of each kind, from left to right.
+pub fn Marks.each_row<E>(self, visit: fn(Size, Kind, [Size]) fails E) {
+  var first = 0
+  for points in @points.chunks_by(point => point.y) {
+    var columns = Kind.all.map(_ => List<Size>())
+    for i, point in points { columns[Int(@kinds[first + i])].push(point.x) }
+    for kind in Kind.all { visit(points[0].y, kind, columns[Int(kind)].sorted()) }
+    first += points.size
+  }
+}
+
 // Goes down the page, through the marked pixels. One that's in several rectangles appears once.
 pub type Marker {
   samples: List<Sample>,
@@ -68,10 +79,11 @@ fn Marker.find_crossing(edit self) {
   @crossing.sort()
 }
 
-// Returns the marks of whole rows, and stops once it has `enough`.
-pub fn Marker.next(edit self, enough: Size) -> Marks? {
+// Returns the marks of whole rows, and stops once it has `enough`, or they span `max_rows`.
+pub fn Marker.next(edit self, enough: Size, max_rows: Size = Size.largest()) -> Marks? {
   var points = List<Point>(), kinds = List<Kind>()
   while @y < @bottom and points.size < enough {
+    if points.first() is some(top) and @y - top.y >= max_rows { break }
     first = points.size
     @find_crossing()
     for at in @crossing {

@@ -74,3 +74,18 @@ test "many rectangles are quick on a page of any shape, in any order" {
   while marker.next(256) is some(marks) { found += marks.points.size }
   expect found == width * height
 }
+
+test "a batch spans only so many rows, and gives each row's columns in order" {
+  marked = samples.parse("old_ink 5 1 1 3\nparchment 3 1 1 1\nold_ink 0 1 2 1", test_page())
+  var marker = Marker(marked, test_page()), found = List<Text>()
+  while marker.next(99, max_rows: 2) is some(marks) {
+    marks.each_row((y, kind, columns) => {
+      if not columns.is_empty() { found.push("{y} {kind.name} {columns}") }
+    })
+
+    found.push("end")
+  }
+
+  expect found
+    == ["1 parchment [3]", "1 old_ink [0, 1, 5]", "2 old_ink [5]", "end", "3 old_ink [5]", "end"]
+}

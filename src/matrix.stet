@@ -68,6 +68,12 @@ pub simd fn Moments.add(edit self, vectors: Vectors) {
   }
 }
 
+pub fn Moments.merge(edit self, other: Moments) {
+  @count += other.count
+  add_scaled(edit @sums, other.sums, 1.0)
+  for i, edit row in @products { add_scaled(edit row, other.products[i], 1.0) }
+}
+
 // A tile of the products stays in registers while all the vectors are added to it.
 const tile_rows = 4
 

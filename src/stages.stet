@@ -2,14 +2,16 @@
 import cores
 import ./fast { RowScores, Scorer }
 import ./lighting { Correction, Unlit }
-import ./marks { Marker }
+import ./marks { Marker, Marks }
+import ./matrix { Vectors }
 import ./page { Page, Point, Problem, Row }
 import ./plain { RowCorrection }
+import ./pooling { Pooling }
 import ./reading { Reading }
 import ./samples { Kind, Sample }
 import ./strips { Rows }
 import ./weighting { Tally, Weighting }
-import ./window { Line }
+import ./window { Line, Radius, Window }
 
 // What counts as glare. With no `clip_level`, each band's is found from its own pixels.
 pub data Glare { ratio: F64, clip_level: u16? }
@@ -46,8 +48,12 @@ pub fn guessed_clip_levels(page: Page, glare: Glare, correction: Correction) -> 
 // Each core takes about this many marked pixels at a time.
 const batch_pixels = 256
 
-// The pixels are added up in order, so the weighting doesn't depend on the number of cores.
 pub fn learn(page: Page, correction: Correction, marked: [Sample]) -> Weighting {
+  tally_alone(page, correction, marked).learn()
+}
+
+// The pixels are added up in order, so the weighting doesn't depend on the number of cores.
+fn tally_alone(page: Page, correction: Correction, marked: [Sample]) -> Tally {
   (total, _) = cores.fold_stream(
     Marker(copy marked, page.extent),
     (edit marker) => marker.next(batch_pixels),
@@ -59,7 +65,58 @@ pub fn learn(page: Page, correction: Correction, marked: [Sample]) -> Weighting 
     },
   )
 
-  total.learn()
+  total
+}
+
+// The rows around a batch have to be judged too, so these batches are larger.
+const pooled_batch_pixels = 128 * 1024
+const pooled_batch_rows = 64
+
+// Learns a second time, from pooled levels. `first` says which pixels are clear.
+pub fn learn_pooled(
+  page: Page,
+  correction: Correction,
+  marked: [Sample],
+  first: Weighting,
+  radius: Radius,
+  checking: Checking,
+) -> Pooling {
+  claim if succeeds { result.radius == radius }
+
+  (total, _) = cores.fold_stream(
+    Marker(marked.filter(sample => sample.kind != :new_ink), page.extent),
+    (edit marker) => marker.next(pooled_batch_pixels, pooled_batch_rows),
+    :in_order,
+    tally_alone(page, correction, marked.filter(sample => sample.kind == :new_ink)),
+    batch => tally_pooled(page, correction, batch, first, radius, checking),
+    (edit tally, take part) => tally.merge(part),
+  )
+
+  second = total.learn() catch problem { fail pooling.Refused { radius, problem } }
+  Pooling { radius, weighting: second }
+}
+
+fn tally_pooled(
+  page: Page,
+  correction: Correction,
+  batch: Marks,
+  first: Weighting,
+  radius: Radius,
+  checking: Checking,
+) -> Tally {
+  bands = correction.gains.size
+  var tally = Tally(bands), rows = Window(radius, page.extent), scorer = Scorer(correction, first)
+  batch.each_row((y, kind, columns) => {
+    rows.move_to(y, next => judge_row(page, next, correction, first, checking, edit scorer))
+    var pixels = Vectors(bands, columns.size)
+    for pooled in plain.pool(rows, correction, columns) {
+      if pooled is some(shares) { pixels.push(band => shares[band]) }
+    }
+
+    tally.add(kind, pixels)
+  })
+
+  tally
 }
 
 // How many of the SIMD scores to compare with the plain version's. A prime stride tries every lane.

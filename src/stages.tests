@@ -194,3 +194,79 @@ test "a row is judged for pooling just as it's read without" {
   // The faded corner is clear, and the stain isn't.
   expect uncertain.size == 2
 }
+
+// A slow model of pooling, in the owner's words. It has each pixel's levels and scores, row by row.
+data Model { extent: tiff.Extent, pixels: List<plain.Pixel>, is_clear: List<Bool> }
+
+fn Taught.model(self) -> Model {
+  extent = @page.extent
+  var pixels = List<plain.Pixel>()
+  @page.each_row(0, extent.height, (y, row) => {
+    plain_row = RowCorrection(@correction, y)
+    for x in 0..extent.width {
+      pixels.push(
+        plain_row.correct(List.filled_by(@correction.gains.size, n => row.level(n, x)), x)
+      )
+    }
+  })
+
+  margin = @learned.margins().new_ink
+  is_clear = pixels.map(pixel => {
+    scores = plain.score(@learned, pixel)
+    is_hidden = scores.glare > 1.0 or scores.new_ink >= 0.5 + margin
+    not (is_hidden or (scores.new_ink - 0.5).abs() < margin or scores.misfit > 1.0)
+  })
+
+  Model { extent, pixels, is_clear }
+}
+
+fn Model.has_clear(self, x: Int, y: Int) -> Bool {
+  0 <= x < @extent.width and 0 <= y < @extent.height and @is_clear[y * @extent.width + x]
+}
+
+fn Model.pooled(self, x: Int, y: Int, radius: Int) -> plain.Pixel? {
+  var sums = @pixels[0].shares.map(_ => 0.0), clear = 0, places = 0
+  for row in y - radius..=y + radius {
+    for column in x - radius..=x + radius {
+      places += 1
+      if not @has_clear(column, row) { continue }
+      clear += 1
+      for band, share in @pixels[row * @extent.width + column].shares { sums[band] += share }
+    }
+  }
+
+  if not (@has_clear(x, y) and clear > places / 2) { return none }
+  plain.Pixel { shares: sums.map(sum => sum / F64(clear)), glare: 0.0 }
+}
+
+fn Model.learn(self, marked: [Sample], radius: Int) -> Weighting {
+  bands = @pixels[0].shares.size
+  var tally = Tally(bands), seen = Set<(Int, Int)>()
+  for sample in marked {
+    var found = Vectors(bands)
+    for at in 0..sample.width * sample.height {
+      (x, y) = (sample.x + at % sample.width, sample.y + at / sample.width)
+      if seen.has((x, y)) { continue }
+      seen.add((x, y))
+      alone = @pixels[y * @extent.width + x]
+      pixel = if sample.kind == :new_ink { alone } else { @pooled(x, y, radius) else continue }
+      if pixel.glare <= 1.0 { found.push(band => pixel.shares[band]) }
+    }
+
+    tally.add(sample.kind, found)
+  }
+
+  tally.learn()
+}
+
+test "the second learning is the model's" {
+  made = taught(300, 100)
+  radius = Radius(each(1, 2))
+  found = learn_pooled(made.page, made.correction, made.marked, made.learned, radius, :some_pixels)
+  wanted = made.model().learn(made.marked, radius)
+  expect found.weighting.old_ink.spread.is_near(wanted.old_ink.spread, 1e-6)
+  for band, weight in wanted.old_ink.weights {
+    expect found.weighting.old_ink.weights[band].is_near(weight, 1e-6)
+    expect found.weighting.parchment[band].is_near(wanted.parchment[band], 1e-9)
+  }
+}

@@ -34,10 +34,11 @@ pub fn Weighting.margins(self) -> Margins {
 
 pub type Problem = too_few_pixels(Kind, found: Int, needed: Int) | inseparable
 
-pub fn Problem.message(self) -> Text {
+// `usable` says which of the marked pixels count.
+pub fn Problem.message(self, usable: Str = "are free of glare") -> Text {
   match self {
     :too_few_pixels(kind, found, needed) =>
-      "mark at least {needed} pixels of {kind.name} that are free of glare; there are {found}"
+      "mark at least {needed} pixels of {kind.name} that {usable}; there are {found}"
     :inseparable => "no weighting of these photographs tells the three kinds of sample apart"
   }
 }
@@ -48,6 +49,10 @@ pub type Tally { bands: Size, kinds: List<Moments> }
 pub fn Tally.new(bands: Size) -> Tally { Tally { bands, kinds: Kind.all.map(_ => Moments(bands)) } }
 
 pub fn Tally.add(edit self, kind: Kind, pixels: Vectors) { @kinds[Int(kind)].add(pixels) }
+
+pub fn Tally.merge(edit self, other: Tally) {
+  for i, edit moments in @kinds { moments.merge(other.kinds[i]) }
+}
 
 // No camera is cleaner than this share of the parchment's level. Assuming so keeps the weights
 // modest when two photographs are the same, or one is blank.
