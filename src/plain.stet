@@ -1,7 +1,7 @@
 // Scores one pixel in the obvious way, in double precision. This defines what the scores are, and
 // the SIMD version is held to it, so the two must share no arithmetic.
 import math
-import ./labels { Label, Margins, Scores }
+import ./labels { Label, Margin, Margins, Scores }
 import ./lighting { Correction, RowGain }
 import ./weighting { Weighting }
 import ./window { Window }
@@ -75,20 +75,22 @@ fn column_sums(
 
 pub fn score(weighting: Weighting, pixel: Pixel) -> Scores {
   var squares = 0.0
-  for weights in weighting.misfits { squares += combine(weighting, weights, pixel).powi(2) }
+  for weights in weighting.misfits { squares += combine(weighting, weights, pixel.shares).powi(2) }
   Scores {
-    old_ink: F32(combine(weighting, weighting.old_ink.weights, pixel)),
-    new_ink: F32(combine(weighting, weighting.new_ink.weights, pixel)),
+    old_ink: F32(combine(weighting, weighting.old_ink.weights, pixel.shares)),
+    new_ink: F32(combine(weighting, weighting.new_ink.weights, pixel.shares)),
     misfit: F32(squares.sqrt()),
     glare: F32(pixel.glare),
   }
 }
 
-fn combine(weighting: Weighting, weights: [F64], pixel: Pixel) -> F64 {
+pub fn pooled_score(weighting: Weighting, shares: [F64]) -> F32 {
+  F32(combine(weighting, weighting.old_ink.weights, shares))
+}
+
+fn combine(weighting: Weighting, weights: [F64], shares: [F64]) -> F64 {
   var sum = 0.0
-  for band, weight in weights {
-    sum += weight * (pixel.shares[band] - weighting.parchment[band])
-  }
+  for band, weight in weights { sum += weight * (shares[band] - weighting.parchment[band]) }
 
   sum
 }
@@ -118,6 +120,14 @@ pub fn agrees(fast: Scores, plain: Scores) -> Bool {
         and is_near(fast.misfit, plain.misfit)))
 }
 
+// Both versions pool the pixel and their scores are near, or else neither pools it.
+pub fn agrees_pooled(fast: F32?, plain: F32?) -> Bool {
+  match (fast, plain) {
+    (some(found), some(wanted)) => is_near(found, wanted)
+    else => fast is none and plain is none
+  }
+}
+
 // The tolerance is too small to turn parchment into old ink or back, or to read through new ink.
 pub proof fn agreement_keeps_the_reading(fast: Scores, plain: Scores, margins: Margins) {
   require agrees(fast, plain)
@@ -127,4 +137,19 @@ pub proof fn agreement_keeps_the_reading(fast: Scores, plain: Scores, margins: M
   claim if found == :old_ink { wanted != :parchment and wanted != :hidden_by_new_ink }
   claim if found == :parchment { wanted != :old_ink and wanted != :hidden_by_new_ink }
   claim if found == :hidden_by_new_ink { wanted != :old_ink and wanted != :parchment }
+}
+
+// Nor can it do that to a pooled pixel.
+pub proof fn agreement_keeps_the_pooled_reading(
+  fast: F32,
+  plain: F32,
+  alone: Label,
+  margin: Margin,
+) {
+  require agrees_pooled(fast, plain)
+
+  spec found = labels.pooled_label(alone, fast, margin)
+  spec wanted = labels.pooled_label(alone, plain, margin)
+  claim if found == :old_ink { wanted != :parchment }
+  claim if found == :parchment { wanted != :old_ink }
 }

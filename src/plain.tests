@@ -65,3 +65,11 @@ test "pools the clear pixels as worked out by hand" {
   expect found[1] == [[27.5, 55.0], [180.0 / 7.0, 360.0 / 7.0], none, none]
   expect found[2] == [none, none, none, none]
 }
+
+test agrees_pooled {
+  0.5009, 0.5 => true
+  0.5011, 0.5 => false
+  none, none  => true
+  0.5, none   => false
+  none, 0.5   => false
+}

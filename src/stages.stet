@@ -93,7 +93,9 @@ pub fn learn_pooled(
   )
 
   second = total.learn() catch problem { fail pooling.Refused { radius, problem } }
-  Pooling { radius, weighting: second }
+
+  // They'd only slow the scoring.
+  Pooling { radius, weighting: Weighting { ..second, misfits: [] } }
 }
 
 fn tally_pooled(

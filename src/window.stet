@@ -1,5 +1,5 @@
 // The rows that hold the neighborhoods of one row's pixels, each judged without pooling.
-import ./fast { RowScores }
+import ./fast { RowScores, Scorer }
 import ./labels { Margins }
 import ./page { Row }
 import ./reading { Reading }
@@ -13,6 +13,7 @@ pub type Line {
   pub readonly y: Size,
   pub readonly alone: Reading,
   pub readonly is_clear: List<Bool>,
+  pub readonly old_ink: List<F32>,  // It's empty until `rescore` fills it.
   bands: Size,
   bytes: List<u8>,
 }
@@ -55,7 +56,7 @@ pub fn Line.new(
   claim result.y == y and result.alone == alone and result.is_clear == is_clear
 
   for band in 0..bands { erase(edit bytes.chunk(band, 2 * is_clear.size), is_clear) }
-  Line { y, alone, is_clear, bands, bytes }
+  Line { y, alone, is_clear, old_ink: [], bands, bytes }
 }
 
 simd fn erase(edit levels: [u8], is_clear: [Bool]) {
@@ -70,6 +71,25 @@ simd fn erase(edit levels: [u8], is_clear: [Bool]) {
 
 // The levels of the clear pixels. The others' are 0.
 pub fn Line.levels(self) -> Row { Row { bytes: @bytes, pitch: 2 * @is_clear.size } }
+
+// Scores the clear pixels for old ink, by the second weighting. The others' scores are 0.
+pub simd fn Line.rescore(edit self, edit scorer: Scorer) {
+  claim identical(self, Line { ..old self, old_ink: @old_ink })
+
+  width = @is_clear.size
+  var found = List<F32>.filled(width, 0.0)
+  scorer.move_to_row(@y)
+  for left in 0..width by fast.part_pixels {
+    count = min(fast.part_pixels, width - left)
+    scorer.score(@levels(), left, count)
+    (scores, is_clear) = (scorer.scores.old_ink[..count], @is_clear[left..left + count])
+    for x, edit score in found[left..left + count] {
+      score = if is_clear[x] { scores[x] } else { 0.0 }
+    }
+  }
+
+  @old_ink = found
+}
 
 // It moves down a page, and judges each row that it comes to once.
 pub type Window {
