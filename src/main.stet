@@ -148,11 +148,11 @@ fn learn_elsewhere(teacher: Opened, band_names: [Text], glare: Glare) -> Weighti
 
 fn enhance(folder: cli.File, options: Enhance) {
   // No test would notice if --verify were ignored, since the results are the same.
-  claim before stages.read_rows(_, _, _, used, _, _) { (used == :every_pixel) == options.verify }
+  claim before stages.read_rows(_, _, _, used, _, _, _) { (used == :every_pixel) == options.verify }
 
   // No page is learned from or labeled until it's been found to have no blank photograph.
   claim before stages.learn(used, _, _) { Page.refuse_if_blank(used) returned _ }
-  claim before stages.read_rows(used, _, _, _, _, _) { Page.refuse_if_blank(used) returned _ }
+  claim before stages.read_rows(used, _, _, _, _, _, _) { Page.refuse_if_blank(used) returned _ }
 
   // Saving checks this too, but only after the learning.
   is_taken = io.exists(options.out.path()) catch e {

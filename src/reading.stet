@@ -1,6 +1,6 @@
 // What was found in a strip of a page: a label and a shade for each pixel, row by row.
 import ./fast { RowScores }
-import ./labels { Label, Margins, label_at, label_of, position_of }
+import ./labels { Label, Margin, Margins, label_at, label_of, pooled_label, position_of }
 
 // A shade runs from 0 for clean parchment to `darkest` for strong old ink.
 pub const darkest = 253
@@ -41,6 +41,41 @@ pub simd fn Reading.add_row(edit self, scores: RowScores, width: Size, margins: 
   positions = positions_of(scores, width, margins)
   for x in 0..width { @labels.push(label_at(positions[x])) }
   for x in 0..width { @shades.push(shade_of(scores.old_ink[x])) }
+}
+
+// Adds a row that was read as `alone` without pooling. `old_ink` has its pooled scores.
+pub simd fn Reading.add_pooled_row(
+  edit self,
+  alone: Reading,
+  is_pooled: [Bool],
+  old_ink: [F32],
+  margin: Margin,
+) {
+  require is_pooled.size == alone.labels.size, old_ink.size == alone.labels.size
+  proved require every x, label in alone.labels { not (label.is_hidden and is_pooled[x]) }
+
+  spec start = (old @labels).size
+  claim @labels.size == start + alone.labels.size
+  claim @labels[..start] == old @labels and @shades[..start] == old @shades
+
+  // A pooled pixel goes by its pooled score, and any other keeps its label and its shade.
+  claim every x, label in alone.labels {
+    @labels[start + x] == if is_pooled[x] { pooled_label(label, old_ink[x], margin) } else { label }
+  }
+
+  claim every x, shade in alone.shades {
+    @shades[start + x] == if is_pooled[x] { shade_of(old_ink[x]) } else { shade }
+  }
+
+  for x, label in alone.labels {
+    pooled = pooled_label(label, old_ink[x], margin)
+    @labels.push(if is_pooled[x] { pooled } else { label })
+  }
+
+  for x, shade in alone.shades {
+    pooled = shade_of(old_ink[x])
+    @shades.push(if is_pooled[x] { pooled } else { shade })
+  }
 }
 
 pub fn Reading.append(edit self, below: Reading) {

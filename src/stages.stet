@@ -142,23 +142,27 @@ pub fn read_rows(
   learned: Weighting,
   checking: Checking,
   rows: Rows,
+  pooled: Pooling? = none,
   max_pixels: Size = max_part_pixels,
 ) -> Reading {
   // There's one label for each pixel of the rows that were asked for.
   claim if succeeds { result.labels.size == rows.count * page.extent.width }
 
   // Each part is checked as was asked, and one that misses the tolerance fails the whole strip.
-  claim before read_part(_, _, _, used, _) { used == checking }
+  claim before read_part(_, _, _, used, _, _) { used == checking }
   claim if succeeds { read_part never failed }
 
   parts = rows.divide(max(max_pixels / page.extent.width, 1))
-  if parts.size == 1 { return read_part(page, correction, learned, checking, rows) }
+  if parts.size == 1 {
+    return read_part(page, correction, learned, checking, rows, pooled)
+  }
+
   proof strips.counts_add_up(rows, parts)
   joined = cores.fold(
     parts,
     :in_order,
     Reading(rows.count * page.extent.width),
-    part => read_part(page, correction, learned, checking, part),
+    part => read_part(page, correction, learned, checking, part, pooled),
     (edit whole, take part) => whole.append(part),
   )
 
@@ -172,9 +176,15 @@ fn read_part(
   learned: Weighting,
   checking: Checking,
   rows: Rows,
+  pooled: Pooling?,
 ) -> Reading {
   claim if succeeds { result.labels.size == rows.count * page.extent.width }
-  claim if succeeds { read_row never failed }
+  claim if succeeds { read_row never failed and read_pooled_part never failed }
+  claim if pooled is none { read_pooled_part never called }
+
+  if pooled is some(second) {
+    return read_pooled_part(page, correction, learned, checking, rows, second)
+  }
 
   width = page.extent.width
   var scorer = Scorer(correction, learned), strip = Reading(rows.count * width)
@@ -252,6 +262,72 @@ fn check_scores(
     wanted = plain.score(learned, plain_row.correct(levels, x))
     if not plain.agrees(scores.at(at), wanted) { fail Disagreement { x, y: start.y } }
   }
+}
+
+// The rows just above and below are judged too, so it doesn't matter where a part begins.
+fn read_pooled_part(
+  page: Page,
+  correction: Correction,
+  learned: Weighting,
+  checking: Checking,
+  rows: Rows,
+  second: Pooling,
+) -> Reading {
+  claim if succeeds { result.labels.size == rows.count * page.extent.width }
+  claim if succeeds { judge_row never failed and read_pooled_row never failed }
+
+  var scorer = Scorer(correction, learned), rescorer = Scorer(correction, second.weighting)
+  var around = Window(second.radius, page.extent), strip = Reading(rows.count * page.extent.width)
+  for y in rows.top..rows.top + rows.count {
+    around.move_to(y, next => {
+      var line = judge_row(page, next, correction, learned, checking, edit scorer)
+      line.rescore(edit rescorer)
+      line
+    })
+
+    read_pooled_row(around, correction, second.weighting, checking, edit strip)
+  }
+
+  strip
+}
+
+// Adds the window's middle row.
+fn read_pooled_row(
+  around: Window,
+  correction: Correction,
+  second: Weighting,
+  checking: Checking,
+  edit strip: Reading,
+) {
+  spec start = (old strip.labels).size
+  claim if succeeds { strip.labels.size == start + around.extent.width }
+
+  // Pooling neither hides a pixel nor uncovers one, and never reverses a sure reading.
+  claim if succeeds {
+    every x, before in around.middle().alone.labels {
+      after = strip.labels[start + x]
+      (if before.is_hidden or after.is_hidden { after == before })
+        and not (before == :old_ink and after == :parchment)
+        and not (before == :parchment and after == :old_ink)
+    }
+  }
+
+  // No labels come from pooled scores that were found to miss the tolerance.
+  claim if succeeds { plain.agrees_pooled never returned false }
+
+  (width, y) = (around.extent.width, around.y)
+  found = pooling.pool(around)
+  var checked = List<Size>()
+  for x in checking.skipped(y * width)..width by checking.stride { checked.push(x) }
+  for at, pooled in plain.pool(around, correction, checked) {
+    wanted = pooled.map(shares => plain.pooled_score(second, shares))
+    if not plain.agrees_pooled(found.at(checked[at]), wanted) {
+      fail Disagreement { x: checked[at], y }
+    }
+  }
+
+  margin = second.margins().old_ink
+  strip.add_pooled_row(around.middle().alone, found.is_pooled, found.old_ink, margin)
 }
 
 // Reads a row as `read_row` does, and keeps what pooling needs of it.

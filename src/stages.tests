@@ -88,11 +88,11 @@ test "scores that single precision can't hold to the tolerance are refused" {
   expect read_page(opened, correction, learned, each(Checking.all)) fails Disagreement { .. }
 }
 
-// Reads a blank page, on which only the pixel at this place misses the tolerance.
-fn read_with_one_miss(at: Int, checking: Checking) -> Reading {
+// A page of three rows, on which parchment's level is 1,024.
+fn two_like_bands(level_at: fn(Int) -> u16) -> (Page, Correction) {
   extent = tiff.Extent { width: 1100, height: 3 }
   var file = tiff.gray_header(extent)
-  file.put_le16s(List.filled_by(1100 * 3, i => u16(if i == at { 512 } else { 1024 })), n => n)
+  file.put_le16s(List.filled_by(1100 * 3, level_at), n => n)
   io.make_folders("page")
   for name in ["a", "b"] { io.save("page/{name}.tif", file) }
 
@@ -105,10 +105,18 @@ fn read_with_one_miss(at: Int, checking: Checking) -> Reading {
     glare_ratio: 1.5,
   }
 
-  // Single precision loses the 1, which matters only where the level isn't the parchment's.
-  ink = weighting.Ink { weights: [1e9 + 1.0, -1e9], spread: 0.1 }
+  (page.open("page"), correction)
+}
+
+// Single precision loses the 1, which matters only where the level isn't the parchment's.
+fn lossy_ink() -> weighting.Ink { weighting.Ink { weights: [1e9 + 1.0, -1e9], spread: 0.1 } }
+
+// Reads a blank page, on which only the pixel at this place misses the tolerance.
+fn read_with_one_miss(at: Int, checking: Checking) -> Reading {
+  (opened, correction) = two_like_bands(i => if i == at { 512 } else { 1024 })
+  ink = lossy_ink()
   learned = Weighting { parchment: [1.0, 1.0], old_ink: ink, new_ink: ink, misfits: [] }
-  read_page(page.open("page"), correction, learned, checking)
+  read_page(opened, correction, learned, checking)
 }
 
 test "--verify finds a miss at any one pixel, and a usual run at every 1,021st" {
@@ -268,5 +276,74 @@ test "the second learning is the model's" {
   for band, weight in wanted.old_ink.weights {
     expect found.weighting.old_ink.weights[band].is_near(weight, 1e-6)
     expect found.weighting.parchment[band].is_near(wanted.parchment[band], 1e-9)
+  }
+}
+
+// Returns none if the score is within the tolerance of a threshold.
+fn model_label(alone: Label, score: F32, margin: F32) -> Label? {
+  if [0.5 + margin, 0.5 - margin, -0.5 - margin].any(edge => (score - edge).abs() < 0.001) {
+    none
+  } else if score > 0.5 + margin and alone != :parchment {
+    :old_ink
+  } else if -0.5 - margin < score < 0.5 - margin and alone != :old_ink {
+    :parchment
+  } else {
+    :uncertain
+  }
+}
+
+// The page is wider than a part of a row, so that neighborhoods reach across the join.
+test "pooled labels and shades are the model's, however the page is divided" {
+  set_time_limit(120s)
+  made = taught(1060, 100)
+  Taught { page: opened, correction, learned, .. } = made
+  second = learn_pooled(opened, correction, made.marked, learned, 1, :some_pixels).weighting
+  model = made.model()
+  for (radius, top) in [(1, 0), (2, 20), (3, 72), (8, 96)] {
+    (rows, pooled) = (Rows { top, count: 4 }, Pooling { radius, weighting: second })
+    alone = read_rows(opened, correction, learned, :some_pixels, rows)
+    found = read_rows(opened, correction, learned, :every_pixel, rows, pooled)
+    expect found != alone
+    expect found == read_rows(opened, correction, learned, :some_pixels, rows, pooled, 1060)
+    for at, label in found.labels {
+      pixel = model.pooled(at % 1060, top + at / 1060, radius) else {
+        expect label == alone.labels[at] and found.shades[at] == alone.shades[at]
+        continue
+      }
+
+      score = plain.score(second, pixel).old_ink
+      expect (F32(found.shades[at]) - ((score + 0.25) / 1.5).clamp(0.0, 1.0) * 253.0).abs() < 0.7
+      wanted = model_label(alone.labels[at], score, second.margins().old_ink) else continue
+      expect label == wanted
+    }
+  }
+}
+
+test "--verify finds a pooled miss at any one pixel, and a usual run at every 1,021st" {
+  at = each(1101, 2042, 2124, 2198)
+
+  // Of the odd pixel's neighbors in the middle row, only that itself is clear.
+  (opened, correction) = two_like_bands(place => match place - at {
+    0 => 512
+    -1 | 1 => 2048
+    else => 1024
+  })
+
+  exact = weighting.Ink { weights: [0.0, 0.0], spread: 0.1 }
+  first = Weighting { parchment: [1.0, 1.0], old_ink: exact, new_ink: exact, misfits: [] }
+  second = Pooling { radius: 1, weighting: Weighting { ..first, old_ink: lossy_ink() } }
+  rows = Rows { top: 1, count: 1 }
+  (x, y) = (at % 1100, at / 1100)
+  expect read_rows(opened, correction, first, :every_pixel, rows, second) fails Disagreement {
+    x,
+    y,
+  }
+
+  if at % 1021 == 0 {
+    expect read_rows(opened, correction, first, :some_pixels, rows, second) fails Disagreement {
+      ..,
+    }
+  } else {
+    expect read_rows(opened, correction, first, :some_pixels, rows, second) succeeds
   }
 }
