@@ -6,6 +6,7 @@ import system
 import ./demo/demo
 import ./lighting { Correction }
 import ./page { Page }
+import ./pooling { Pooling }
 import ./reading { Reading }
 import ./results
 import ./samples
@@ -14,6 +15,7 @@ import ./strips { Rows }
 import ./summary
 import ./tiff
 import ./weighting { Weighting }
+import ./window { Radius }
 
 // The lab's files are only read. Whatever is written goes into a new folder, through `results`.
 claim never uses files except [files.read, results.save, results.save_folder, TreeWriter.add_file]
@@ -28,6 +30,7 @@ data Enhance {
   learn_from: cli.File?,    // use the samples that were marked on another page
   glare: GlareRatio = 1.5,  // how many times as bright as parchment is glare
   clip: ClipLevel?,         // the level at which the camera clips, in place of a guess
+  pool: Radius?,            // read faint writing from the pixels up to this far away, 1 to 8
   tile: tiff.Length = 32,   // the side of the squares that make up uncertain areas
   verify: Bool,             // compare every SIMD score with the plain version's
 }
@@ -49,6 +52,7 @@ Enhance is cli.Cli {
   learn_from as "--learn-from PAGE",
   glare as "--glare RATIO",
   clip as "--clip LEVEL",
+  pool as "--pool R",
   tile as "--tile PIXELS"
 }
 
@@ -74,6 +78,17 @@ fn not_written(out: cli.File, reason: Str) -> Failure {
   Failure { exit: :not_written, message: "{out.text()}: {reason}" }
 }
 
+fn inaccurate(folder: cli.File?, pixel: stages.Disagreement) -> Failure {
+  reason = "the SIMD scores at {pixel.x} {pixel.y} are too far from the plain version's"
+  Failure {
+    exit: :inaccurate,
+    message: folder.map(named => "{named.text()}: {reason}") else reason,
+  }
+}
+
+// What a page's samples teach. The second learning is only for `--pool`.
+data Learned { first: Weighting, second: Pooling? }
+
 // A page's photographs, and the folder to name in messages about it.
 type Opened { folder: cli.File, page: Page }
 
@@ -98,18 +113,23 @@ fn Opened.survey(self, glare: Glare) -> Correction {
 }
 
 // Estimates the page's lighting, and learns from its samples.
-fn Opened.learn(self, glare: Glare) -> (Correction, Weighting) {
+fn Opened.learn(self, glare: Glare, pool: Radius?, checking: Checking) -> (Correction, Learned) {
   {
     marked = samples.parse(io.read_text("{@folder.path()}/samples.txt"), @page.extent)
     @page.prepare_for(marked.sum(sample => Int(sample.height)))
     correction = stages.correction_for(@page, glare)
-    (correction, stages.learn(@page, correction, marked))
+    first = stages.learn(@page, correction, marked)
+    radius = pool else return (correction, Learned { first, second: none })
+    second = stages.learn_pooled(@page, correction, marked, first, radius, checking)
+    (correction, Learned { first, second })
   } catch e {
     fail match e {
       io.Error(error) => unreadable(error)
       page.Problem(problem) => bad_input(@folder, problem.message())
       samples.Problem(problem) => bad_input(@folder, "samples.txt: {problem.message()}")
       weighting.Problem(problem) => bad_input(@folder, "samples.txt: {problem.message()}")
+      pooling.Refused(refused) => bad_input(@folder, "samples.txt: {refused.message()}")
+      stages.Disagreement(pixel) => inaccurate(@folder, pixel)
     }
   }
 }
@@ -117,32 +137,35 @@ fn Opened.learn(self, glare: Glare) -> (Correction, Weighting) {
 fn Opened.read(
   self,
   correction: Correction,
-  learned: Weighting,
+  learned: Learned,
   checking: Checking,
   rows: Rows,
 ) -> Reading {
   claim if succeeds { result.labels.size == rows.count * @page.extent.width }
   claim if succeeds { stages.read_rows never failed }
 
-  stages.read_rows(@page, correction, learned, checking, rows) catch e {
+  stages.read_rows(@page, correction, learned.first, checking, rows, learned.second) catch e {
     fail match e {
       io.Error(error) => unreadable(error)
       page.Problem(problem) => bad_input(@folder, problem.message())
-      stages.Disagreement(pixel) => Failure {
-        exit: :inaccurate,
-        message: "the SIMD scores at {pixel.x} {pixel.y} are too far from the plain version's",
-      }
+      stages.Disagreement(pixel) => inaccurate(none, pixel)
     }
   }
 }
 
 // Weights belong to colors of light, and only the photographs' names say which those are.
-fn learn_elsewhere(teacher: Opened, band_names: [Text], glare: Glare) -> Weighting {
+fn learn_elsewhere(
+  teacher: Opened,
+  band_names: [Text],
+  glare: Glare,
+  pool: Radius?,
+  checking: Checking,
+) -> Learned {
   if teacher.page.band_names() != band_names {
     fail bad_input(teacher.folder, "its photographs don't have the same names as the page's")
   }
 
-  (_, learned) = teacher.learn(glare)
+  (_, learned) = teacher.learn(glare, pool, checking)
   learned
 }
 
@@ -150,8 +173,13 @@ fn enhance(folder: cli.File, options: Enhance) {
   // No test would notice if --verify were ignored, since the results are the same.
   claim before stages.read_rows(_, _, _, used, _, _, _) { (used == :every_pixel) == options.verify }
 
+  // Without --pool, nothing is pooled.
+  claim if options.pool is none { stages.learn_pooled never called }
+  claim before stages.read_rows(_, _, _, _, _, pooled, _) { pooled?.radius == options.pool }
+
   // No page is learned from or labeled until it's been found to have no blank photograph.
   claim before stages.learn(used, _, _) { Page.refuse_if_blank(used) returned _ }
+  claim before stages.learn_pooled(used, _, _, _, _, _) { Page.refuse_if_blank(used) returned _ }
   claim before stages.read_rows(used, _, _, _, _, _, _) { Page.refuse_if_blank(used) returned _ }
 
   // Saving checks this too, but only after the learning.
@@ -162,26 +190,28 @@ fn enhance(folder: cli.File, options: Enhance) {
   if is_taken { fail not_written(options.out, "it already exists") }
 
   glare = Glare { ratio: options.glare, clip_level: options.clip }
+  checking: Checking = if options.verify { :every_pixel } else { :some_pixels }
   subject = open(folder)
   (extent, band_names) = (subject.page.extent, subject.page.band_names())
   (correction, learned) = match options.learn_from {
     some(other) => {
-      taught = learn_elsewhere(open(other), band_names, glare)
+      taught = learn_elsewhere(open(other), band_names, glare, options.pool, checking)
       subject.page.preload()
       (subject.survey(glare), taught)
     }
-    none => subject.learn(glare)
+    none => subject.learn(glare, options.pool, checking)
   }
 
   guessed = stages.guessed_clip_levels(subject.page, glare, correction)
-  checking: Checking = if options.verify { :every_pixel } else { :some_pixels }
   text = results.save(
     options.out.path(),
     extent,
     options.tile,
     strips.divide(extent, options.tile),
     rows => subject.read(correction, learned, checking, rows),
-    (tiles, doubted) => summary.describe(band_names, learned, tiles.totals, doubted, guessed),
+    (tiles, doubted) => {
+      summary.describe(band_names, learned.first, tiles.totals, doubted, guessed, learned.second)
+    },
   ) catch e {
     fail match e {
       Failure(failure) => failure

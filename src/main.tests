@@ -536,3 +536,146 @@ test "just the pixels at a clip level, given or found, are hidden on every pictu
     expect ran.stdout.ends_with(" area\n{lines}") or ran.stdout.ends_with(" areas\n{lines}")
   })
 }
+
+test "pooling reads a faint page" with scenarios {
+  expect summary_of("faint --pool 1") == """
+      old ink   new ink  weight of
+       -16.79      0.61  blue.tif
+         6.15     -0.90  green.tif
+        14.09     -1.54  red.tif
+         3.62     15.76  separation from parchment, in standard deviations
+    pooled over 3 x 3 pixels; without that, old ink's separation is 1.16
+
+            637   62.2%  bare parchment
+            151   14.7%  old ink
+            140   13.7%  uncertain
+             96    9.4%  hidden by later ink
+              0    0.0%  hidden by glare
+
+    0 uncertain areas
+
+    """
+}
+
+test "so does a wider neighborhood, with every score verified" with scenarios {
+  expect summary_of("faint_too --pool 2 --tile 4 --verify") == """
+      old ink   new ink  weight of
+       -14.10      0.39  blue.tif
+         2.10     -0.71  green.tif
+        15.67     -1.50  red.tif
+         6.10     18.02  separation from parchment, in standard deviations
+    pooled over 5 x 5 pixels; without that, old ink's separation is 1.48
+
+            626   61.1%  bare parchment
+            201   19.6%  old ink
+            101    9.9%  uncertain
+             96    9.4%  hidden by later ink
+              0    0.0%  hidden by glare
+
+    5 uncertain areas
+
+    """
+}
+
+test "pooling leaves out later ink, glare and a stain" with scenarios {
+  expect summary_of("crowded --pool 1 --tile 8") == """
+      old ink   new ink  weight of
+        -8.91      0.51  blue.tif
+         2.95     -0.81  green.tif
+         7.77     -1.50  red.tif
+         8.12     21.07  separation from parchment, in standard deviations
+    pooled over 3 x 3 pixels; without that, old ink's separation is 2.81
+
+            577   56.3%  bare parchment
+            198   19.3%  old ink
+            101    9.9%  uncertain
+            128   12.5%  hidden by later ink
+             20    2.0%  hidden by glare
+
+    1 uncertain area
+    blue.tif clips at 127
+    green.tif clips at 127
+    red.tif clips at 127
+
+    """
+}
+
+test "pooling doesn't wipe out a hairline" with scenarios {
+  expect summary_of("hairline --pool 2") == """
+      old ink   new ink  weight of
+        -4.61      0.42  blue.tif
+         1.54     -0.75  green.tif
+         4.07     -1.48  red.tif
+        12.12     41.40  separation from parchment, in standard deviations
+    pooled over 5 x 5 pixels; without that, old ink's separation is 11.91
+
+            616   60.2%  bare parchment
+            222   21.7%  old ink
+             90    8.8%  uncertain
+             96    9.4%  hidden by later ink
+              0    0.0%  hidden by glare
+
+    0 uncertain areas
+
+    """
+}
+
+test "both learnings use the other page alone" with scenarios {
+  expect summary_of("faint_unmarked --pool 1 --learn-from faint_marked") == """
+      old ink   new ink  weight of
+       -11.54      0.32  blue.tif
+         1.00     -0.64  green.tif
+        13.83     -1.51  red.tif
+         4.39     18.60  separation from parchment, in standard deviations
+    pooled over 3 x 3 pixels; without that, old ink's separation is 1.64
+
+            690   67.4%  bare parchment
+            151   14.7%  old ink
+             87    8.5%  uncertain
+             96    9.4%  hidden by later ink
+              0    0.0%  hidden by glare
+
+    0 uncertain areas
+
+    """
+}
+
+test "a second learning that's refused mentions --pool, and names the page that was marked"
+    with scenarios {
+  reason = "with --pool 1, mark at least 4 pixels of old_ink that can be pooled; there are 0"
+  with_small_pages(() => {
+    pages = each("marked_in_gap", "faint --learn-from marked_in_gap")
+    expect run_command("enhance {pages} --out found --pool 1")
+      == refusal(2, "marked_in_gap: samples.txt: {reason}")
+    expect read_file_bytes("found/labels.tif") is none
+  })
+}
+
+test "samples that can't be pooled still serve without --pool" with scenarios {
+  expect summary_of("marked_in_gap") == """
+      old ink   new ink  weight of
+        -3.85      0.40  blue.tif
+         0.62     -0.77  green.tif
+         4.19     -1.42  red.tif
+        11.83     40.84  separation from parchment, in standard deviations
+
+            615   60.1%  bare parchment
+            228   22.3%  old ink
+             33    3.2%  uncertain
+            128   12.5%  hidden by later ink
+             20    2.0%  hidden by glare
+
+    0 uncertain areas
+    blue.tif clips at 127
+    green.tif clips at 127
+    red.tif clips at 127
+
+    """
+}
+
+test "--pool takes a whole number from 1 to 8" with scenarios {
+  with_small_pages(() => {
+    ran = run_command("enhance faint --out found --pool {each("9", "0", "-1", "1.5", "two", "")}")
+    expect ran.exit_code == 2 and ran.stdout == "" and ran.stderr.contains("--pool")
+  })
+}

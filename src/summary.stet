@@ -2,6 +2,7 @@
 import printf
 import ./areas { Totals }
 import ./labels { Label }
+import ./pooling { Pooling }
 import ./weighting { Ink, Weighting }
 
 pub fn describe(
@@ -10,26 +11,35 @@ pub fn describe(
   totals: Totals,
   doubted: Int,
   guessed_clip_levels: [u16?],
+  pooled: Pooling? = none,
 ) -> Text {
-  weights(band_names, learned)
+  weights(band_names, pooled?.weighting.old_ink else learned.old_ink, learned.new_ink)
+    + (pooled.map(second => neighborhood(second, learned.old_ink)) else "")
     + "\n"
     + shares(totals)
     + "\n{doubted.with_noun("uncertain area", "uncertain areas")}\n"
     + clipping(band_names, guessed_clip_levels)
 }
 
-fn weights(band_names: [Text], learned: Weighting) -> Text {
+fn weights(band_names: [Text], old_ink: Ink, new_ink: Ink) -> Text {
   var text = "  old ink   new ink  weight of\n"
   for band, name in band_names {
-    (old_ink, new_ink) = (learned.old_ink.weights[band], learned.new_ink.weights[band])
-    text.add("{column(old_ink)} {column(new_ink)}  {printf.replace_control_chars(name)}\n")
+    both = columns(old_ink.weights[band], new_ink.weights[band])
+    text.add("{both}  {printf.replace_control_chars(name)}\n")
   }
 
-  (old_ink, new_ink) = (separation(learned.old_ink), separation(learned.new_ink))
-  text + "{column(old_ink)} {column(new_ink)}  separation from parchment, in standard deviations\n"
+  both = columns(separation(old_ink), separation(new_ink))
+  text + "{both}  separation from parchment, in standard deviations\n"
+}
+
+fn neighborhood(pooled: Pooling, unpooled: Ink) -> Text {
+  (side, before) = (2 * pooled.radius + 1, separation(unpooled).to_fixed(2))
+  "pooled over {side} x {side} pixels; without that, old ink's separation is {before}\n"
 }
 
 fn separation(ink: Ink) -> F64 { 1.0 / ink.spread }
+
+fn columns(old_ink: F64, new_ink: F64) -> Text { "{column(old_ink)} {column(new_ink)}" }
 
 fn column(number: F64) -> Text { number.to_fixed(2).pad_start(9) }
 
