@@ -109,7 +109,10 @@ fn tally_pooled(
   bands = correction.gains.size
   var tally = Tally(bands), rows = Window(radius, page.extent), scorer = Scorer(correction, first)
   batch.each_row((y, kind, columns) => {
-    rows.move_to(y, next => judge_row(page, next, correction, first, checking, edit scorer))
+    rows.move_to(y, next => {
+      judge_row(page.read_row(next), next, correction, first, checking, edit scorer)
+    })
+
     var pixels = Vectors(bands, columns.size)
     for pooled in plain.pool(rows, correction, columns) {
       if pooled is some(shares) { pixels.push(band => shares[band]) }
@@ -180,6 +183,7 @@ fn read_part(
 ) -> Reading {
   claim if succeeds { result.labels.size == rows.count * page.extent.width }
   claim if succeeds { read_row never failed and read_pooled_part never failed }
+  claim before read_pooled_part(_, _, _, used, _, _) { used == checking }
   claim if pooled is none { read_pooled_part never called }
 
   if pooled is some(second) {
@@ -275,12 +279,14 @@ fn read_pooled_part(
 ) -> Reading {
   claim if succeeds { result.labels.size == rows.count * page.extent.width }
   claim if succeeds { judge_row never failed and read_pooled_row never failed }
+  claim before judge_row(_, _, _, _, used, _) { used == checking }
+  claim before read_pooled_row(_, _, _, used, _) { used == checking }
 
   var scorer = Scorer(correction, learned), rescorer = Scorer(correction, second.weighting)
   var around = Window(second.radius, page.extent), strip = Reading(rows.count * page.extent.width)
   for y in rows.top..rows.top + rows.count {
     around.move_to(y, next => {
-      var line = judge_row(page, next, correction, learned, checking, edit scorer)
+      var line = judge_row(page.read_row(next), next, correction, learned, checking, edit scorer)
       line.rescore(edit rescorer)
       line
     })
@@ -326,26 +332,47 @@ fn read_pooled_row(
     }
   }
 
-  margin = second.margins().old_ink
-  strip.add_pooled_row(around.middle().alone, found.is_pooled, found.old_ink, margin)
+  line = around.middle()
+  strip.add_pooled_row(line.alone, found.is_pooled, found.old_ink, second.margins().old_ink)
 }
 
 // Reads a row as `read_row` does, and keeps what pooling needs of it.
 fn judge_row(
-  page: Page,
+  take bytes: List<u8>,
   y: Size,
   correction: Correction,
   learned: Weighting,
   checking: Checking,
   edit scorer: Scorer,
 ) -> Line {
-  (width, margins) = (page.extent.width, learned.margins())
-  bytes = page.read_row(y)
+  proved require scorer.clip_levels() == correction.clip_levels
+
+  claim scorer.clip_levels() == correction.clip_levels
+  claim if succeeds { plain.agrees never returned false }
+
+  // A pixel that reaches any band's clip level is hidden, wherever it is in the row.
+  claim if succeeds {
+    result.alone.labels.size == correction.extent.width and every x, label in result.alone.labels {
+      if Row { bytes: old bytes, pitch: 2 * correction.extent.width }.is_clipped(
+        correction.clip_levels, x,
+      ) {
+        label == :hidden_by_glare
+      }
+    }
+  }
+
+  (width, margins) = (correction.extent.width, learned.margins())
   row = Row { bytes, pitch: 2 * width }
   scorer.move_to_row(y)
   plain_row = RowCorrection(correction, y)
   var alone = Reading(width), is_clear = List<Bool>()
   for left in 0..width by fast.part_pixels {
+    invariant alone.labels.size == min(left, width) and is_clear.size == min(left, width)
+    invariant every x, label in alone.labels { not (label.is_hidden and is_clear[x]) }
+    invariant every x, label in alone.labels {
+      if row.is_clipped(correction.clip_levels, x) { label == :hidden_by_glare }
+    }
+
     count = min(fast.part_pixels, width - left)
     scorer.score(row, left, count)
     check_scores(scorer.scores, row, Point { x: left, y }, count, plain_row, learned, checking)

@@ -187,7 +187,7 @@ test "a row is judged for pooling just as it's read without" {
   Taught { page: opened, correction, learned, .. } = taught(100, 100)
   var scorer = Scorer(correction, learned), uncertain = Set<Bool>()
   for y in 0..100 {
-    line = judge_row(opened, y, correction, learned, :every_pixel, edit scorer)
+    line = judge_row(opened.read_row(y), y, correction, learned, :every_pixel, edit scorer)
     expect line.alone
       == read_rows(opened, correction, learned, :some_pixels, Rows { top: y, count: 1 })
     for x, label in line.alone.labels {
