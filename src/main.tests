@@ -679,3 +679,42 @@ test "--pool takes a whole number from 1 to 8" with scenarios {
     expect ran.exit_code == 2 and ran.stdout == "" and ran.stderr.contains("--pool")
   })
 }
+
+test "pooling hides the same pixels on every picture, and never reverses a sure reading"
+    with scenarios {
+  with_page(() => {
+    expect run_command("enhance page --out alone").exit_code == 0
+    expect run_command("enhance page --out found --verify --pool {each(1, 2, 8)}").exit_code == 0
+    (before, after) = (pixels("alone/labels.tif"), pixels("found/labels.tif"))
+    expect after != before
+    for at, label in after { expect label == before[at] or (max(label, before[at]) == 2) }
+
+    for picture in ["enhanced", "review"] {
+      for at, shown in pixels("found/{picture}.tif") {
+        expect (shown == 254) == (before[at] == 3) and (shown == 255) == (before[at] == 4)
+      }
+    }
+  })
+}
+
+test "a page of one row has no pixel to pool" with scenarios {
+  reason = "with --pool 8, mark at least 3 pixels of parchment that can be pooled; there are 0"
+  with_tiny_page(() => {
+    expect run_command("enhance page --out found --pool 8")
+      == refusal(2, "page: samples.txt: {reason}")
+  })
+}
+
+test "a page that's narrower than a neighborhood is read as it is without --pool" with scenarios {
+  with_small_pages(() => {
+    for name in ["blue", "green", "red"] {
+      write_file("thin/{name}.tif", photograph([900, 910, 900, 700, 100, 890, 900]))
+    }
+
+    expect run_command("enhance thin --out alone --learn-from faint").exit_code == 0
+    expect run_command("enhance thin --out found --learn-from faint --pool 4").exit_code == 0
+    for name in ["labels", "enhanced", "review"] {
+      expect read_file_bytes("found/{name}.tif") == read_file_bytes("alone/{name}.tif")
+    }
+  })
+}

@@ -347,3 +347,35 @@ test "--verify finds a pooled miss at any one pixel, and a usual run at every 1,
     expect read_rows(opened, correction, first, :some_pixels, rows, second) succeeds
   }
 }
+
+test "what was measured at hidden pixels changes nothing that's pooled or learned" {
+  Taught { page: opened, correction, marked, learned } = taught(100, 100)
+  (rows, radius) = (Rows { top: 0, count: 100 }, Radius(each(1, 3)))
+  second = learn_pooled(opened, correction, marked, learned, radius, :some_pixels)
+  found = read_rows(opened, correction, learned, :some_pixels, rows, second)
+
+  // Each hidden pixel becomes clipped, apart from the samples of later ink.
+  is_changed = List.filled_by(100 * 100, at => {
+    found.labels[at].is_hidden and not marked.any(sample => {
+      0 <= at % 100 - sample.x < sample.width and 0 <= at / 100 - sample.y < sample.height
+    })
+  })
+
+  io.make_folders("changed")
+  for name in opened.band_names() {
+    var file = io.read("page/{name}")
+    for at in 0..100 * 100 {
+      if is_changed[at] { file.store_le16(256 + 2 * at, 65_535) }
+    }
+
+    io.save("changed/{name}", file)
+  }
+
+  changed = page.open("changed")
+  expect learn_pooled(changed, correction, marked, learned, radius, :some_pixels) == second
+  again = read_rows(changed, correction, learned, :some_pixels, rows, second)
+  expect again != found
+  for at, label in again.labels {
+    expect is_changed[at] or (label == found.labels[at] and again.shades[at] == found.shades[at])
+  }
+}
