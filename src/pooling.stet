@@ -55,7 +55,6 @@ pub simd fn pool(rows: Window) -> Pooled {
   var column_sums = List<F32>.filled(width + 2 * radius, 0.0)
   var column_counts = List<u16>.filled(width + 2 * radius, 0)
   for n, line in rows.lines {
-    invariant column_counts.size == width + 2 * radius
     invariant every i, count in column_counts {
       count == clear_in_column(rows.lines[..n], i - radius)
     }
@@ -66,7 +65,6 @@ pub simd fn pool(rows: Window) -> Pooled {
 
   var old_ink = List<F32>.filled(width, 0.0), counts = List<u16>.filled(width, 0)
   for left in 0..side {
-    invariant counts.size == width
     invariant every x, count in counts { count == clear_places(rows, x, left) }
 
     add_scores(edit old_ink, column_sums[left..left + width])

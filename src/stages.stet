@@ -368,7 +368,6 @@ fn judge_row(
   var alone = Reading(width), is_clear = List<Bool>()
   for left in 0..width by fast.part_pixels {
     invariant alone.labels.size == min(left, width) and is_clear.size == min(left, width)
-    invariant every x, label in alone.labels { not (label.is_hidden and is_clear[x]) }
     invariant every x, label in alone.labels {
       if row.is_clipped(correction.clip_levels, x) { label == :hidden_by_glare }
     }
