@@ -94,7 +94,7 @@ pub fn learn_pooled(
 
   second = total.learn() catch problem { fail pooling.Refused { radius, problem } }
 
-  // They'd only slow the scoring.
+  // Its misfits aren't used, and would only slow the scoring.
   Pooling { radius, weighting: Weighting { ..second, misfits: [] } }
 }
 
@@ -258,9 +258,8 @@ fn check_scores(
   claim if succeeds { plain.agrees never returned false }
 
   correction = plain_row.page
-  for at in checking.skipped(
-    start.y * correction.extent.width + start.x
-  )..count by checking.stride {
+  first = checking.skipped(start.y * correction.extent.width + start.x)
+  for at in first..count by checking.stride {
     x = start.x + at
     levels = List.filled_by(correction.gains.size, band => row.level(band, x))
     wanted = plain.score(learned, plain_row.correct(levels, x))
@@ -348,6 +347,7 @@ fn judge_row(
   proved require scorer.clip_levels() == correction.clip_levels
 
   claim scorer.clip_levels() == correction.clip_levels
+  claim if succeeds { result.y == y and result.bands == correction.gains.size }
   claim if succeeds { plain.agrees never returned false }
 
   // A pixel that reaches any band's clip level is hidden, wherever it is in the row.

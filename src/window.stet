@@ -14,7 +14,7 @@ pub type Line {
   pub readonly alone: Reading,
   pub readonly is_clear: List<Bool>,
   pub readonly old_ink: List<F32>,  // It's empty until `rescore` fills it.
-  bands: Size,
+  pub readonly bands: Size,
   bytes: List<u8>,
 }
   claim @is_clear.size == @alone.labels.size
@@ -54,6 +54,7 @@ pub fn Line.new(
   proved require every x, label in alone.labels { not (label.is_hidden and is_clear[x]) }
 
   claim result.y == y and result.alone == alone and result.is_clear == is_clear
+  claim result.bands == bands
 
   for band in 0..bands { erase(edit bytes.chunk(band, 2 * is_clear.size), is_clear) }
   Line { y, alone, is_clear, old_ink: [], bands, bytes }
