@@ -37,9 +37,10 @@ The owner has accepted the limits that README.md gives on what rules 1, 4 and 7 
 - Marked pixels under glare are left out. A pixel that's marked twice counts once, and one that's
   marked as two kinds is an error.
 - Samples are refused if old ink's separation is under 0.5 standard deviations, or new ink's under 2.5.
-- With `--pool`, the second learning has the same refusals, and its message mentions `--pool`. It
-  leaves out the marked pixels of parchment and old ink that aren't pooled. For later ink it uses
-  the first learning's samples, unpooled.
+- With `--pool`, the second learning has the same refusals, and its message mentions `--pool`. For
+  later ink it uses the first learning's samples, unpooled.
+- The second learning judges the rows around the samples, and holds their scores to the tolerance,
+  on the `--learn-from` page too. A miss there names that page.
 - A pixel whose score for old ink is far below 0 is still clear, so it can be pooled. A pooled score
   that's far below 0 is uncertain.
 - A photograph is refused if a quarter of every part of it is pure black, as when its lamp failed.

@@ -13,7 +13,9 @@ Twelve 16-bit photographs of 8176 x 6132 pixels take 0.3 to 0.5 s and 12 MB on f
 system has them in its cache. Otherwise add the time that the disk takes to read their 1.2 GB.
 `--clip` saves one reading of them, which is 0.1 s from the cache. Each core keeps a row of squares
 in memory, so a `--tile` in the thousands takes about 110 MB. The doubtful squares are kept too, so
-`--tile 1` can take 200 MB.
+`--tile 1` can take 200 MB, or 900 MB if half the page is uncertain. `--pool` makes a run two to
+three times as long, and takes up to 35 MB. Each million marked pixels add up to 0.1 s to that, or
+about a second if they're scattered singly.
 
 ## What goes in
 A page is a folder with two or more photographs of the same size, named `*.tif` or `*.tiff`. Each is
@@ -36,6 +38,7 @@ Each kind needs more pixels than there are photographs. Hundreds, from all over 
 | `--learn-from PAGE` | Uses another page's samples. Its photographs need the same names |
 | `--glare RATIO` | Counts a pixel as glare above this multiple of the parchment's level (1.5) |
 | `--clip LEVEL` | Gives the level at which the camera clips, such as 4095, in place of a guess |
+| `--pool R` | Reads faint writing from the pixels up to R away, from 1 to 8 |
 | `--tile PIXELS` | Sets the side of the squares that make up areas (32). About a letter's size is best |
 | `--verify` | Compares every pixel's SIMD scores with the plain version's, which takes seconds |
 
@@ -57,6 +60,28 @@ lower than that.
   16, since none is then one below. Sound pixels are hidden, and the samples may be refused as
   glare. `--clip 65535` turns the guess off.
 
+## Faint writing
+If much of a page is uncertain, `--pool R` reads each pixel from its *neighborhood*, the square of
+2R + 1 pixels a side that's centered on it. **Choose R so that the square is no wider than the old
+text's strokes:** 1 for strokes of 3 or 4 pixels, 2 for 5 or 6, and so on. Start low, and stop once
+the writing can be read. The summary gives old ink's separation with pooling and without.
+
+- Each pixel is first judged alone. It's *clear* unless it's hidden, a close call for later ink, or
+  like no mixture of the three kinds. It's *pooled* if it's clear, and so are more than half of its
+  neighborhood's places. Places off the page aren't clear. Other pixels keep their label and shade.
+- A pooled pixel's levels are the means of its neighborhood's clear pixels', corrected for lighting.
+- Old ink's weights and its margin for close calls are learned again, from the pooled levels of the
+  marked pixels of parchment and old ink that are pooled. Each of those two kinds needs more such
+  pixels than there are photographs. With `--learn-from`, both learnings use the other page.
+- The pooled score gives a pixel its shade and its label. But if that would turn sure parchment into
+  old ink, or the reverse, it's uncertain, so a hairline isn't wiped out or a narrow gap filled.
+
+It has two limits:
+- **A neighborhood that's wider than the strokes blurs them.** The demo's strokes are thin, so
+  pooling leaves more of that page uncertain.
+- **A few large rectangles of samples make pooled labels look surer than they are,** since their
+  pixels share neighbors. Mark many small ones, all over the page.
+
 ## What comes out
 | File | What it holds |
 |-|-|
@@ -75,7 +100,8 @@ kinds, such as a stain. Two more scores measure that and glare. It takes several
 notice a stain. Two never do, and with three it may still pass for old ink.
 
 **Each SIMD score is within 0.001 of the plain, double-precision version's,** or within 0.1% for a
-score beyond 1 or -1. Under glare, only the glare score is compared.
+score beyond 1 or -1. Under glare, only the glare score is compared. A pooled score is held to the
+same tolerance, against a plain version that pools the same pixels.
 
 ## Limits
 - The lighting is estimated from the page itself, and can't follow a narrow shadow, as in a fold.
@@ -84,7 +110,8 @@ score beyond 1 or -1. Under glare, only the glare score is compared.
 - A sheen under `--glare` isn't hidden unless it clips, and old ink beneath it may be labeled as
   parchment.
 - Old ink's score has no upper limit, so a dark stain that isn't noticed can be labeled as old ink.
-- An uncertain pixel keeps its own shade. That's its own measurement, and isn't painting in.
+- An uncertain pixel keeps its own shade, or its pooled one. That's measured at visible pixels, and
+  isn't painting in.
 - `--learn-from` goes by the photographs' names, so it doesn't notice if two are swapped.
 - A dim photograph isn't refused, and its noise may be marked as specks of glare. Nor is a black
   border in one, which may be labeled as either ink, or as uncertain.
@@ -94,7 +121,7 @@ score beyond 1 or -1. Under glare, only the glare score is compared.
 ## How sure it is
 A page is labeled and drawn in strips of rows. `stet prove --list-claims` has the exact claims.
 
-**Proved about labels.** These proofs start from a row's scores.
+**Proved about labels.** These proofs start from a row's scores, before any pooling.
 - A row's pixels each get one label and one shade, from their own scores. A pixel that scores as
   glare is always labeled hidden, and so is later ink that scores beyond a close call.
 - A pixel is labeled old ink only if its score for old ink is above 0.6, and parchment only if
@@ -102,13 +129,24 @@ A page is labeled and drawn in strips of rows. `stet prove --list-claims` has th
 - Scores within the tolerance can't swap parchment with old ink, or either with later ink.
 - The strips cover each row of the page once, and reading one gives as many labels as it has pixels.
 
+**Proved about pooling.** These are about one row, and the rows around it that it's given.
+- A pixel is pooled exactly if it's clear, and so are more than half of its neighborhood's places. A
+  hidden pixel is never clear.
+- Pooling never changes whether a pixel is hidden, or by what. It never turns sure old ink into sure
+  parchment, or the reverse.
+- A pooled pixel's label and shade follow the rules for its pooled score, and any other pixel keeps
+  its own. Pooled scores within the tolerance can't swap parchment with old ink.
+- In the rows that are kept for pooling, every level of a pixel that isn't clear is erased to 0.
+  That the pooled levels come from those rows alone is only tested.
+- Without `--pool`, there's no second learning and no strip is pooled.
+
 **Proved about clipping**
 - The guess follows its rule exactly, for the levels that it's given, however they're batched. That
   it's given each of a photograph's pixels once is only tested.
 - With `--clip`, the step that prepares a page makes no guess.
 - When a row is labeled, each pixel that reaches any photograph's clip level is labeled as hidden by
-  glare. That starts from the row's levels, and covers the SIMD code. That the levels which were
-  given or found are the ones used is only tested.
+  glare. That starts from the row's levels, and covers the SIMD code, with `--pool` too. That the
+  levels which were given or found are the ones used is only tested.
 
 **Proved about pictures.** These stop at the bytes that are written for a strip.
 - In all three pictures, a pixel is drawn from its own label and shade, and from whether its own
@@ -131,9 +169,9 @@ A page is labeled and drawn in strips of rows. `stet prove --list-claims` has th
 - Only the code that saves a new folder can change a file.
 
 **Checked on every run**
-- The tolerance, on one pixel in 1,021, or on all of them with `--verify`. If it's missed, nothing
-  is written. It's proved that `--verify` asks for all of them, and that a miss that's found fails
-  its strip. Which pixels are then compared is only tested.
+- The tolerance, for pooled scores too, on one pixel in 1,021, or on all of them with `--verify`. If
+  it's missed, nothing is written. It's proved that `--verify` asks for all of them, and that a miss
+  that's found fails its strip. Which pixels are then compared is only tested.
 - That a strip has as many labels as pixels, once more before it's drawn.
 - That nothing but `--out` and its unfinished copy is changed, by the limits in package.stet.
 
@@ -141,6 +179,9 @@ A page is labeled and drawn in strips of rows. `stet prove --list-claims` has th
 - Decoding the photographs, the lighting, the learning and the scores themselves, and that a pixel's
   scores come from its own place in the photographs.
 - That a pixel at a clip level is left out of the samples.
+- The pooled levels and scores, the second learning, and that its weights and margin are the ones
+  used. Also that a row is pooled with the right rows around it, whatever the `--tile` and the
+  number of cores.
 - That a photograph is refused if it's blank, black over the parchment, or stored in a way that
   isn't read.
 - That every strip is passed on to be written, and the pictures' file names, headers and colors.
