@@ -1,7 +1,10 @@
 # Notes
 
 ## Open questions about the spec
-None.
+- **Should `--replace` spare a page that the run doesn't read?** The ticket has it replace a folder
+  with "whatever was in it", but rule 6 says that the lab's files are never changed. So it refuses a
+  folder that holds the page or the `--learn-from` page. It can't tell any other page from stale
+  files, so `enhance page1 --out page2 --replace` removes page2's photographs.
 
 ## Rules that must always hold
 1. A pixel under later ink or glare is marked as hidden, on every page that's written. It's never
@@ -12,7 +15,9 @@ None.
 4. Transcribers are told of every area that's thick with uncertain pixels.
 5. The SIMD scores agree with the plain version's, within the tolerance that README.md states. So
    do pooled scores, with a plain version that pools the same pixels.
-6. The lab's files are never changed, and results appear whole or not at all.
+6. The lab's files are never changed, and results appear whole or not at all. That outranks
+   `--replace`, which never removes the page or the `--learn-from` page, or a photograph or
+   `samples.txt` of either.
 7. A damaged or mismatched input is refused with its reason. It never gives a crash or a wrong page.
 8. A blank photograph, with the same level at every pixel, never gives a result. That holds with any
    options, and for the `--learn-from` page too.
@@ -23,6 +28,9 @@ None.
 11. Pooling never turns sure old ink into sure parchment, or the reverse.
 12. A pixel's label and shade don't depend on `--tile` or the number of cores.
 13. Without `--pool`, pooling changes no byte of any result, and costs no time.
+14. Results that replace others are the same bytes as in a new folder, and are never mixed with the
+    old ones. The old folder stays until they're complete.
+15. Nothing is replaced without `--replace`, and a file or a link that `--out` names never is.
 
 The owner has accepted the limits that README.md gives on what rules 1, 4 and 7 can detect.
 
@@ -50,6 +58,12 @@ The owner has accepted the limits that README.md gives on what rules 1, 4 and 7 
 - Only a TIFF's first image is read. Names that begin with a dot are skipped, and a link that leads
   out of the page's folder is refused.
 - The folder that holds `--out` has to exist.
+- `--replace` exits with 3 if `--out` holds a page that the run reads, or if it can't tell. Bad
+  input is reported first. A folder inside the page's is replaced, unless one of the page's files is
+  a link into it.
+- A link inside a replaced folder is removed, and what it leads to is left alone.
+- A folder can't be replaced if it's another user's, has a disk mounted in it, or is named by a path
+  whose last part is `.` or `..`.
 - While a page is being labeled, its results are in `.partial-tree-of-NAME`, beside `--out`. A run
   that's killed leaves that behind, and the next run with the same `--out` removes it.
 - If that folder can't be used, as when NAME is over 238 bytes long, the results are the same, but
