@@ -13,9 +13,19 @@ import ./reading { Reading }
 import ./strips { Rows, Strip }
 import ./tiff { Extent, Length }
 
-// Makes a new folder, which appears whole or not at all. It never replaces anything.
-pub fn save_folder<E>(folder: Path, fill: fn(edit TreeWriter) fails E | error.Error) {
-  options = system.TreeOptions { max_total_bytes: Size.largest(), mode: 0o666 }
+// Makes a new folder, which appears whole or not at all. With `may_replace`, it then takes the
+// place of any folder of that name, which is removed with all that's in it.
+pub fn save_folder<E>(
+  folder: Path,
+  fill: fn(edit TreeWriter) fails E | error.Error,
+  may_replace: Bool = false,
+) {
+  options = system.TreeOptions {
+    max_total_bytes: Size.largest(),
+    mode: 0o666,
+    replace_target: may_replace,
+  }
+
   file_trees.save_tree_with(folder, options, fill)
 }
 
@@ -28,6 +38,7 @@ pub fn save<E: Copy>(
   all_rows: [Rows],
   read: concurrent fn(Rows) -> Reading fails E,
   describe: fn(Tiles, Size) -> Text,
+  may_replace: Bool = false,
 ) -> Text {
   proved require strips.is_division(all_rows, extent, side)
 
@@ -53,7 +64,7 @@ pub fn save<E: Copy>(
     summary = describe(tiles, doubted.size)
     writer.add_file("uncertain.csv", fill: add => add(areas.to_csv(doubted)))
     writer.add_file("summary.txt", fill: add => add(summary))
-  })
+  }, may_replace)
 
   summary
 }

@@ -31,7 +31,7 @@ fn reading_of(rows: Rows) -> Reading {
   found
 }
 
-fn save_page(folder: Path) -> Text {
+fn save_page(folder: Path, may_replace: Bool = false) -> Text {
   all_rows = Rows { top: 0, count: height }.divide(4)
   save(
     folder,
@@ -43,6 +43,7 @@ fn save_page(folder: Path) -> Text {
       reading_of(rows)
     },
     (tiles, doubted) => "{tiles.totals} {doubted}",
+    may_replace,
   )
 }
 
@@ -129,6 +130,57 @@ test "a strip that lacks a row is never saved, since that row would read as bare
   ) fails tasks.StopReport { .. }
 
   expect not io.exists("found")
+}
+
+// One of these has the name of a new file, and the other doesn't.
+fn save_old_files(folder: Path) -> List<(Text, List<u8>)> {
+  io.make_folders(folder)
+  for name in ["labels.tif", "stale.txt"] { io.save("{folder}/{name}", "old") }
+  files_in(folder)
+}
+
+test "a folder is replaced only if that's asked for, and leaves nothing behind" {
+  Fs.supports_swaps = each(true, false)
+  name = each("found", "n".repeat(250))
+  folder: Path = "day/{name}"
+  before = save_old_files(folder)
+  expect save_page(folder) fails error.Error { code: "exists", .. }
+  expect files_in(folder) == before
+
+  _ = save_page(folder, may_replace: true)
+  expect files_in(folder) == plain_files() and io.list_names("day") == [name]
+}
+
+test "the unfinished folder is found beside the one that it will replace, which is still whole" {
+  before = save_old_files("found")
+  save_folder("found", may_replace: true, fill: (edit writer) => {
+    expect unfinished_tree("found") is not none
+    writer.add_file("labels.tif", fill: add => add("new"))
+    expect files_in("found") == before
+  })
+}
+
+test "whatever fails, a folder that's being replaced holds all the old files or all the new" {
+  before = save_old_files("found")
+  summary = simulate(() => some(save_page("found", may_replace: true)) catch _ { none })
+  Disk.restart(Sim.below(9))  // The power fails, and what wasn't synced may be lost.
+  expect summary is not none or Sim.has_faults()
+  expect files_in("found") == plain_files() or (summary is none and files_in("found") == before)
+}
+
+test "a strip that can't be read leaves the old folder as it was" {
+  before = save_old_files("day/found")
+  expect save(
+    "day/found",
+    test_extent(),
+    side,
+    Rows { top: 0, count: height }.divide(4),
+    rows => if rows.top == 8 { fail Unreadable {} } else { reading_of(rows) },
+    (_, _) => "",
+    may_replace: true,
+  ) fails Unreadable {}
+
+  expect files_in("day/found") == before and io.list_names("day") == ["found"]
 }
 
 // A sync that starts beside the writes is still running after the last of them. As on a real disk,
