@@ -1,5 +1,7 @@
 // A page is a folder of aligned photographs, one for each color of light. Each is called a band.
 import cores
+import file_details
+import file_trees
 import io
 import system { Disk }
 import ./clipping { Peak }
@@ -64,6 +66,29 @@ pub fn open(folder: Path) -> Page {
 fn is_photograph(name: Text) -> Bool {
   not name.starts_with(".")
     and (name.ends_with_no_case_ascii(".tif") or name.ends_with_no_case_ascii(".tiff"))
+}
+
+// Whether removing the folder `outer` would remove the page in `folder`, or any of its files. Each
+// file is asked about, since it may be a link into a subfolder.
+pub fn has_files_in(folder: Path, outer: Path) -> Bool {
+  names = io.list_names(folder).filter(name => is_photograph(name) or name == "samples.txt")
+  names.any(name => io.is_within("{folder}/{name}", outer)) or is_found_in(folder, outer)
+}
+
+// This goes by the folder's identity, so it's found on a disk that's mounted in two places too.
+fn is_found_in(folder: Path, outer: Path) -> Bool {
+  wanted = file_details.metadata(folder, follow: true) else return false
+  var is_found = false
+  file_trees.walk(outer, entry => {
+    if entry.event is :failed(reason) { fail file_trees.error_at(entry, reason) }
+    if entry.event is :found(:folder) and file_trees.metadata_of(entry) is some(met) {
+      if met.is_same_file(wanted) { is_found = true }
+    }
+
+    if is_found { :stop } else { :enter }
+  })
+
+  is_found
 }
 
 fn open_band(folder: Path, name: Str) -> Band {
