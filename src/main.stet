@@ -1,5 +1,6 @@
 import cli
 import error
+import file_details
 import file_trees { TreeWriter }
 import io
 import system
@@ -27,6 +28,7 @@ type Command =
 
 data Enhance {
   out: cli.File,            // the folder to create
+  replace: Bool,            // if that folder exists, replace it and all that's in it
   learn_from: cli.File?,    // use the samples that were marked on another page
   glare: GlareRatio = 1.5,  // how many times as bright as parchment is glare
   clip: ClipLevel?,         // the level at which the camera clips, in place of a guess
@@ -169,6 +171,32 @@ fn learn_elsewhere(
   learned
 }
 
+// Saving checks this too, but only after the learning.
+fn refuse_if_taken(out: cli.File, may_replace: Bool) {
+  existing = file_details.metadata(out.path(), follow: false) catch e {
+    fail Failure { exit: :not_written, message: e.unquoted() }
+  }
+
+  match existing?.kind {
+    none => {}
+    some(_) if not may_replace => fail not_written(out, "it already exists")
+    some(:folder) => {}
+    some(:link) => fail not_written(out, "it's a link, and only a folder can be replaced")
+    some(_) => fail not_written(out, "it's a file, and only a folder can be replaced")
+  }
+}
+
+// Replacing `out` removes all that's in it, and the lab's files are never changed.
+fn refuse_if_holding(out: cli.File, folder: cli.File) {
+  is_holding = (io.exists(out.path()) and page.has_files_in(folder.path(), out.path())) catch e {
+    fail not_written(out, "it can't be checked for the files of {folder.text()}: {e.unquoted()}")
+  }
+
+  if is_holding {
+    fail not_written(out, "replacing it would remove the lab's files for the page {folder.text()}")
+  }
+}
+
 fn enhance(folder: cli.File, options: Enhance) {
   // No test would notice if --verify were ignored, since the results are the same.
   claim before stages.read_rows(_, _, _, used, _, _, _) { (used == :every_pixel) == options.verify }
@@ -182,12 +210,7 @@ fn enhance(folder: cli.File, options: Enhance) {
   claim before stages.learn_pooled(used, _, _, _, _, _) { Page.refuse_if_blank(used) returned _ }
   claim before stages.read_rows(used, _, _, _, _, _, _) { Page.refuse_if_blank(used) returned _ }
 
-  // Saving checks this too, but only after the learning.
-  is_taken = io.exists(options.out.path()) catch e {
-    fail Failure { exit: :not_written, message: e.unquoted() }
-  }
-
-  if is_taken { fail not_written(options.out, "it already exists") }
+  refuse_if_taken(options.out, options.replace)
 
   glare = Glare { ratio: options.glare, clip_level: options.clip }
   checking: Checking = if options.verify { :every_pixel } else { :some_pixels }
@@ -202,6 +225,11 @@ fn enhance(folder: cli.File, options: Enhance) {
     none => subject.learn(glare, options.pool, checking)
   }
 
+  if options.replace {
+    refuse_if_holding(options.out, folder)
+    if options.learn_from is some(other) { refuse_if_holding(options.out, other) }
+  }
+
   guessed = stages.guessed_clip_levels(subject.page, glare, correction)
   text = results.save(
     options.out.path(),
@@ -212,6 +240,7 @@ fn enhance(folder: cli.File, options: Enhance) {
     (tiles, doubted) => {
       summary.describe(band_names, learned.first, tiles.totals, doubted, guessed, learned.second)
     },
+    may_replace: options.replace,
   ) catch e {
     fail match e {
       Failure(failure) => failure

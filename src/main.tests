@@ -1,8 +1,8 @@
 // These tests run the real main on a simulated machine.
 import random
 import server/scenarios {
-  CommandResult, check_all_or_nothing, check_concurrent, read_file, read_file_bytes, run_command,
-  write_file,
+  CommandResult, check_all_or_nothing, check_concurrent, main_host, read_file, read_file_bytes,
+  run_command, write_file,
 }
 import sim
 
@@ -716,5 +716,193 @@ test "a page that's narrower than a neighborhood is read as it is without --pool
     for name in ["labels", "enhanced", "review"] {
       expect read_file_bytes("found/{name}.tif") == read_file_bytes("alone/{name}.tif")
     }
+  })
+}
+
+// The path and contents of each file that's in `folder`, however deep.
+fn files_below(folder: Str) -> List<(Text, List<u8>)> {
+  files = main_host().edit_disk(disk => copy disk.files)
+  files.filter_map((path, bytes) => (Text(try path.strip_prefix("{folder}/")), bytes)).sorted()
+}
+
+// Returns what the run printed, once it's found to have left its five files alone in `found`.
+fn summary_in_found(arguments: Str) -> Text {
+  ran = run_command("enhance {arguments}")
+  expect ran.exit_code == 0 and ran.stderr == "" and read_file("found/summary.txt") == ran.stdout
+  expect files_below("found").map(((name, _)) => name)
+    == ["enhanced.tif", "labels.tif", "review.tif", "summary.txt", "uncertain.csv"]
+
+  ran.stdout
+}
+
+fn expect_no_change(arguments: Str, exit_code: u8, message: Str) {
+  before = main_host().edit_disk(disk => copy disk.files)
+  expect run_command("enhance {arguments}") == refusal(exit_code, message)
+  expect main_host().edit_disk(disk => copy disk.files) == before
+}
+
+test "a page is run again into the same folder, which outlasts the runs that are refused"
+    with scenarios {
+  with_small_pages(() => {
+    expect summary_in_found("faint --out found --replace") == """
+        old ink   new ink  weight of
+         -16.97      0.61  blue.tif
+           5.53     -0.90  green.tif
+          15.04     -1.54  red.tif
+           1.16     15.76  separation from parchment, in standard deviations
+
+               18    1.8%  bare parchment
+                3    0.3%  old ink
+              907   88.6%  uncertain
+               96    9.4%  hidden by later ink
+                0    0.0%  hidden by glare
+
+      1 uncertain area
+
+      """
+
+    expect summary_in_found("faint --out found --pool 1 --replace") == """
+        old ink   new ink  weight of
+         -16.79      0.61  blue.tif
+           6.15     -0.90  green.tif
+          14.09     -1.54  red.tif
+           3.62     15.76  separation from parchment, in standard deviations
+      pooled over 3 x 3 pixels; without that, old ink's separation is 1.16
+
+              637   62.2%  bare parchment
+              151   14.7%  old ink
+              140   13.7%  uncertain
+               96    9.4%  hidden by later ink
+                0    0.0%  hidden by glare
+
+      0 uncertain areas
+
+      """
+
+    expect_no_change(
+      "faint --out found --replace --learn-from nowhere",
+      2,
+      "nowhere: no such file or folder",
+    )
+
+    expect_no_change("faint --out found --pool 1", 3, "found: it already exists")
+
+    write_file("faint/samples.txt", "parchment 0 0 33 1")
+    expect_no_change(
+      "faint --out found --replace",
+      2,
+      "faint: samples.txt: line 1: the rectangle isn't inside the 32 x 32 page",
+    )
+  })
+}
+
+test "so is one that learns from another page" with scenarios {
+  arguments = "faint_unmarked --out found --learn-from faint_marked"
+  with_small_pages(() => {
+    expect summary_in_found(arguments) == """
+        old ink   new ink  weight of
+         -11.14      0.32  blue.tif
+           0.79     -0.64  green.tif
+          13.57     -1.51  red.tif
+           1.64     18.60  separation from parchment, in standard deviations
+
+              124   12.1%  bare parchment
+               25    2.4%  old ink
+              779   76.1%  uncertain
+               96    9.4%  hidden by later ink
+                0    0.0%  hidden by glare
+
+      1 uncertain area
+
+      """
+
+    expect summary_in_found("{arguments} --pool 1 --replace") == """
+        old ink   new ink  weight of
+         -11.54      0.32  blue.tif
+           1.00     -0.64  green.tif
+          13.83     -1.51  red.tif
+           4.39     18.60  separation from parchment, in standard deviations
+      pooled over 3 x 3 pixels; without that, old ink's separation is 1.64
+
+              690   67.4%  bare parchment
+              151   14.7%  old ink
+               87    8.5%  uncertain
+               96    9.4%  hidden by later ink
+                0    0.0%  hidden by glare
+
+      0 uncertain areas
+
+      """
+  })
+}
+
+test "results that replace others are the same bytes as in a new folder, with nothing stale"
+    with scenarios {
+  options = each("", " --pool 2 --tile 4 --verify", " --learn-from faint --glare 2 --clip 200")
+  with_small_pages(() => {
+    expect run_command("enhance crowded --out found").exit_code == 0
+    for name in ["samples.txt", "blue.tif", ".hidden", "notes/labels.tif"] {
+      write_file("found/{name}", "stale")
+    }
+
+    printed = summary_in_found("faint_too --replace --out {each("found", "found/")}{options}")
+    expect run_command("enhance faint_too --out new{options}").stdout == printed
+    expect files_below("found") == files_below("new")
+  })
+}
+
+test "a plain file isn't replaced" with scenarios {
+  with_small_pages(() => {
+    write_file("found", "a plain file\n")
+    expect_no_change(
+      "faint --out found --replace",
+      3,
+      "found: it's a file, and only a folder can be replaced",
+    )
+  })
+}
+
+test "nor is a link, or what it leads to" with scenarios {
+  target: Path = each("faint", "sound", "sound/red.tif", "nowhere")
+  out = each("found", "found/")
+  with_small_pages(() => {
+    main_host().run_function(() => file_details.make_symlink(target, "found"))
+    expect_no_change(
+      "faint --out {out} --replace",
+      3,
+      "{out}: it's a link, and only a folder can be replaced",
+    )
+
+    expect_no_change("faint --out {out}", 3, "{out}: it already exists")
+  })
+}
+
+test "nor is a folder that holds a page that the run reads" with scenarios {
+  out = each("day/page", "day/page/", "./day/../day/page", "day", "/here/day")
+  pages = each("day/page", "day/page --learn-from sound", "sound --learn-from day/page")
+  with_small_pages(() => {
+    for (name, bytes) in files_below("faint") { write_file("day/page/{name}", bytes) }
+    expect_no_change(
+      "{pages} --out {out} --replace",
+      3,
+      "{out}: replacing it would remove the lab's files for the page day/page",
+    )
+  })
+}
+
+test "results inside the page's folder are replaced" with scenarios {
+  with_small_pages(() => {
+    expect run_command("enhance faint --out faint/found --replace").exit_code == 0
+    printed = run_command("enhance faint --out faint/found --replace --pool 1").stdout
+    expect printed.contains("pooled") and read_file("faint/found/summary.txt") == printed
+  })
+}
+
+test "--replace takes no value, and only enhance has it" with scenarios {
+  with_small_pages(() => {
+    expect run_command("enhance --help").stdout.contains("  --replace  ")
+    expect run_command("enhance faint --out found --replace=yes").exit_code == 2
+    expect run_command("demo --out found --replace").exit_code == 2
+    expect files_below("found").is_empty()
   })
 }

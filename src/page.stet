@@ -4,6 +4,7 @@ import file_details
 import file_trees
 import io
 import system { Disk }
+import unix { Metadata }
 import ./clipping { Peak }
 import ./tiff { Depth, Extent, Layout }
 
@@ -68,27 +69,34 @@ fn is_photograph(name: Text) -> Bool {
     and (name.ends_with_no_case_ascii(".tif") or name.ends_with_no_case_ascii(".tiff"))
 }
 
-// Whether removing the folder `outer` would remove the page in `folder`, or any of its files. Each
-// file is asked about, since it may be a link into a subfolder.
+// Whether removing the folder `outer` would remove the page in `folder`, or any of its files. It
+// goes by identity and not by name, since a folder has many names, and a disk may be mounted twice.
 pub fn has_files_in(folder: Path, outer: Path) -> Bool {
-  names = io.list_names(folder).filter(name => is_photograph(name) or name == "samples.txt")
-  names.any(name => io.is_within("{folder}/{name}", outer)) or is_found_in(folder, outer)
-}
-
-// This goes by the folder's identity, so it's found on a disk that's mounted in two places too.
-fn is_found_in(folder: Path, outer: Path) -> Bool {
-  wanted = file_details.metadata(folder, follow: true) else return false
+  wanted = places_of(folder)
   var is_found = false
   file_trees.walk(outer, entry => {
     if entry.event is :failed(reason) { fail file_trees.error_at(entry, reason) }
-    if entry.event is :found(:folder) and file_trees.metadata_of(entry) is some(met) {
-      if met.is_same_file(wanted) { is_found = true }
+    if file_trees.metadata_of(entry) is some(met) and wanted.any(place => place.is_same_file(met)) {
+      is_found = true
     }
 
     if is_found { :stop } else { :enter }
   })
 
   is_found
+}
+
+// The page's folder, and each file of the page that's kept in a subfolder, behind a link.
+fn places_of(folder: Path) -> List<Metadata> {
+  var places: List<Metadata?> = [file_details.metadata(folder, follow: true)]
+  for name in io.list_names(folder).filter(name => is_photograph(name) or name == "samples.txt") {
+    file: Path = "{folder}/{name}"
+    if file_details.metadata(file, follow: false)?.kind is some(:link) {
+      places.push(file_details.metadata(file, follow: true))
+    }
+  }
+
+  places.filter_map(place => place)
 }
 
 fn open_band(folder: Path, name: Str) -> Band {
