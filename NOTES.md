@@ -64,6 +64,7 @@ The owner has accepted the limits that README.md gives on what rules 1, 4 and 7 
 - A link inside a replaced folder is removed, and what it leads to is left alone.
 - A folder can't be replaced if it's another user's, has a disk mounted in it, or is named by a path
   whose last part is `.` or `..`.
+- If two runs replace the same folder at once, one may exit with 3 and say that it's busy.
 - While a page is being labeled, its results are in `.partial-tree-of-NAME`, beside `--out`. A run
   that's killed leaves that behind, and the next run with the same `--out` removes it.
 - If that folder can't be used, as when NAME is over 238 bytes long, the results are the same, but

@@ -906,3 +906,51 @@ test "--replace takes no value, and only enhance has it" with scenarios {
     expect files_below("found").is_empty()
   })
 }
+
+fn with_old_results(scene: fn()) {
+  with_tiny_page(() => {
+    for name in ["labels.tif", "notes/stale.txt"] { write_file("found/{name}", "old") }
+    scene()
+  })
+}
+
+test "whatever fails, the old results stay or the new ones take their place whole" with scenarios {
+  with_old_results(() => check_all_or_nothing("enhance page --out found --replace"))
+}
+
+test "two runs that replace the same folder don't mix their results" with scenarios {
+  with_old_results(() => {
+    write_file("other/uv.tif", photograph([900, 700, 900, 100, 900]))
+    write_file("other/red.tif", photograph([900, 900, 900, 100, 900]))
+    check_concurrent(
+      "enhance page --out found --replace",
+      "enhance other --out found --replace --learn-from page",
+      busy: ["busy"],  // One may give way to the other.
+    )
+  })
+}
+
+test "a folder that can't be replaced is left as it was" with scenarios {
+  with_old_results(() => {
+    reason = match each(0..4) {
+      0 => {
+        main_host().run_function(() => file_details.chown("found", 5, none))
+        "it belongs to another user"
+      }
+      1 => {
+        main_host().edit_disk(disk => disk.mount("found/notes"))
+        "the two are on different disks"
+      }
+      2 => {
+        main_host().run_function(() => file_details.chmod("found/notes", 0))
+        "it can't be checked for the files of page: found/notes: access is denied"
+      }
+      else => {
+        main_host().edit_disk(disk => { disk.free_bytes = 100 })
+        "the disk is full"
+      }
+    }
+
+    expect_no_change("page --out found --replace", 3, "found: {reason}")
+  })
+}
