@@ -188,6 +188,11 @@ fn refuse_if_taken(out: cli.File, may_replace: Bool) {
 
 // Replacing `out` removes all that's in it, and the lab's files are never changed.
 fn refuse_if_holding(out: cli.File, folder: cli.File) {
+  claim if succeeds {
+    io.exists(out.path()) returned false
+      or page.has_files_in(folder.path(), out.path()) returned false
+  }
+
   is_holding = (io.exists(out.path()) and page.has_files_in(folder.path(), out.path())) catch e {
     fail not_written(out, "it can't be checked for the files of {folder.text()}: {e.unquoted()}")
   }
@@ -209,6 +214,21 @@ fn enhance(folder: cli.File, options: Enhance) {
   claim before stages.learn(used, _, _) { Page.refuse_if_blank(used) returned _ }
   claim before stages.learn_pooled(used, _, _, _, _, _) { Page.refuse_if_blank(used) returned _ }
   claim before stages.read_rows(used, _, _, _, _, _, _) { Page.refuse_if_blank(used) returned _ }
+
+  // Only --out is ever replaced, and only with --replace.
+  claim before results.save_folder(saved, _, may_replace) {
+    saved.bytes == options.out.path().bytes and may_replace == options.replace
+  }
+
+  // It isn't replaced until it's been found to hold neither page's files.
+  claim before results.save_folder(_, _, may_replace) {
+    if may_replace {
+      refuse_if_holding(options.out, folder) returned _
+        and if options.learn_from is some(other) {
+          refuse_if_holding(options.out, other) returned _
+        }
+    }
+  }
 
   refuse_if_taken(options.out, options.replace)
 

@@ -20,6 +20,12 @@ pub fn save_folder<E>(
   fill: fn(edit TreeWriter) fails E | error.Error,
   may_replace: Bool = false,
 ) {
+  claim before file_trees.save_tree_with(saved, used, _) {
+    saved.bytes == folder.bytes
+      and used.replace_target == may_replace
+      and not used.allow_empty_target
+  }
+
   options = system.TreeOptions {
     max_total_bytes: Size.largest(),
     mode: 0o666,

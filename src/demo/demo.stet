@@ -10,6 +10,8 @@ pub type Side = Int where 100 <= it <= 40_000
 const rows_per_batch = 256
 
 pub fn save(folder: Path, width: Side, height: Side) {
+  claim before results.save_folder(_, _, may_replace) { not may_replace }
+
   page = Scene(Extent { width, height })
   results.save_folder(folder, (edit writer) => {
     writer.add_file("samples.txt", fill: add => {
