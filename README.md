@@ -34,7 +34,8 @@ Each kind needs more pixels than there are photographs. Hundreds, from all over 
 
 | Option | What it does |
 |-|-|
-| `--out FOLDER` | Names the folder to create, which mustn't exist yet |
+| `--out FOLDER` | Names the folder to create, which mustn't exist yet without `--replace` |
+| `--replace` | Replaces that folder if it exists, along with all that's in it |
 | `--learn-from PAGE` | Uses another page's samples. Its photographs need the same names |
 | `--glare RATIO` | Counts a pixel as glare above this multiple of the parchment's level (1.5) |
 | `--clip LEVEL` | Gives the level at which the camera clips, such as 4095, in place of a guess |
@@ -91,7 +92,22 @@ It has two limits:
 | `uncertain.csv` | The rectangle around each uncertain area, and its counts of pixels |
 | `summary.txt` | The weights, how well they separate the samples, the labels' counts, and any clip levels that were found. It's also printed |
 
-It exits with 2 for bad input, 3 if the folder can't be made, and 1 if the tolerance is missed.
+It exits with 2 for bad input, 3 if the folder can't be made or replaced, and 1 if the tolerance is
+missed.
+
+## Running a page again
+    tmp/undertext enhance tmp/page --out tmp/found --pool 1 --replace
+
+With `--replace`, the new results take the place of the folder that `--out` names, which then holds
+just those five files. **All that was in it is removed, with no prompt and no backup.** The old
+folder stays until the new results are complete, so a run that's refused leaves it as it was.
+
+- A plain file or a link is never replaced.
+- Nor is a folder that holds the page or the `--learn-from` page, or a photograph or `samples.txt`
+  of either. **Any other page isn't noticed,** so take care not to name one as `--out`.
+- The two folders are swapped in one step. On a disk that can't do that, such as NFS, SMB or exFAT,
+  the name is missing for a moment. If the run is killed just then, the next one puts it back.
+- If the disk fails just after the swap, the run may exit with 3 though the new results are there.
 
 ## Scores and the tolerance
 A pixel has a score for each ink, which is 0 on bare parchment and 1 on that ink's samples. One near
@@ -166,7 +182,10 @@ A page is labeled and drawn in strips of rows. `stet prove --list-claims` has th
   TIFF that's accepted is long enough for all of its rows, and a sample is inside the page.
 - No page is learned from or labeled until it has passed the check for blank photographs. What that
   check finds is only tested.
-- Only the code that saves a new folder can change a file.
+- Only the code that saves a new folder can change or remove a file.
+- That code is only asked to replace `--out`, and only by `enhance` with `--replace`. Before that, a
+  folder of that name has been searched for the files of the page and the `--learn-from` page, and
+  none were found. The search itself is only tested.
 
 **Checked on every run**
 - The tolerance, for pooled scores too, on one pixel in 1,021, or on all of them with `--verify`. If
@@ -189,5 +208,7 @@ A page is labeled and drawn in strips of rows. `stet prove --list-claims` has th
   `uncertain.csv` and `summary.txt`.
 - That the tuned code gives exactly the results of the plain code that it replaced.
 - That results appear whole or not at all, through crashes and failed writes and syncs.
+- That results which replace others are the same bytes as in a new folder, and are never mixed with
+  the old ones, which stay until then. Also that a plain file or a link isn't replaced.
 
 The test pages are made up, and no real manuscript has been tried.
