@@ -137,6 +137,11 @@ same tolerance, against a plain version that pools the same pixels.
 ## How sure it is
 A page is labeled and drawn in strips of rows. `stet prove --list-claims` has the exact claims.
 
+The proofs say what's done with a pixel's scores. **That real ink or glare gets the right scores is
+only tested.** Scores depend on the lighting, which is estimated from the whole page before anything
+is hidden. So hidden pixels can sway other pixels' labels, and a broad patch of glare can pass for
+lighting and not be hidden (REVIEWS.md).
+
 **Proved about labels.** These proofs start from a row's scores, before any pooling.
 - A row's pixels each get one label and one shade, from their own scores. A pixel that scores as
   glare is always labeled hidden, and so is later ink that scores beyond a close call.
@@ -148,8 +153,9 @@ A page is labeled and drawn in strips of rows. `stet prove --list-claims` has th
 **Proved about pooling.** These are about one row, and the rows around it that it's given.
 - A pixel is pooled exactly if it's clear, and so are more than half of its neighborhood's places. A
   hidden pixel is never clear.
-- Pooling never changes whether a pixel is hidden, or by what. It never turns sure old ink into sure
-  parchment, or the reverse.
+- Once a pixel has been judged alone, pooling never changes whether it's hidden, or by what. It
+  never turns sure old ink into sure parchment, or the reverse. That the first judgment is the same
+  as in a run without `--pool` is only tested.
 - A pooled pixel's label and shade follow the rules for its pooled score, and any other pixel keeps
   its own. Pooled scores within the tolerance can't swap parchment with old ink.
 - In the rows that are kept for pooling, every level of a pixel that isn't clear is erased to 0.
@@ -157,9 +163,9 @@ A page is labeled and drawn in strips of rows. `stet prove --list-claims` has th
 - Without `--pool`, there's no second learning and no strip is pooled.
 
 **Proved about clipping**
-- The guess follows its rule exactly, for the levels that it's given, however they're batched. That
-  it's given each of a photograph's pixels once is only tested.
-- With `--clip`, the step that prepares a page makes no guess.
+- The guess at a clip level follows its rule exactly, for the pixels that it's given. That it's
+  given each of a photograph's pixels once is only tested.
+- No guess is made for a page that's given a clip level.
 - When a row is labeled, each pixel that reaches any photograph's clip level is labeled as hidden by
   glare. That starts from the row's levels, and covers the SIMD code, with `--pool` too. That the
   levels which were given or found are the ones used is only tested.
@@ -179,13 +185,14 @@ A page is labeled and drawn in strips of rows. `stet prove --list-claims` has th
 
 **Proved about files**
 - No file can crash the code that parses TIFF tags and samples, short of running out of memory. A
-  TIFF that's accepted is long enough for all of its rows, and a sample is inside the page.
+  TIFF that's accepted is long enough for all of its rows.
+- Every sample is checked for being inside the page. That check itself is only tested.
 - No page is learned from or labeled until it has passed the check for blank photographs. What that
   check finds is only tested.
-- Only the code that saves a new folder can change or remove a file.
-- That code is only asked to replace `--out`, and only by `enhance` with `--replace`. Before that, a
-  folder of that name has been searched for the files of the page and the `--learn-from` page, and
-  none were found. The search itself is only tested.
+- Only the code that saves the `--out` folder can change or remove a file.
+- It's never asked to replace any other folder, or to replace that one without `--replace`.
+- With `--replace`, nothing is saved until any folder of that name has been searched, and no file of
+  the page or the `--learn-from` page was found. The search itself is only tested.
 
 **Checked on every run**
 - The tolerance, for pooled scores too, on one pixel in 1,021, or on all of them with `--verify`. If
