@@ -89,3 +89,92 @@ Two more that neither file names:
 - Steep lighting, dense old ink, a blot in the middle, a photograph given twice, and `samples.txt`
   with odd line ends and encodings, repeats, and rectangles at the edge.
 - 240 photographs, pages 40,000 pixels long, and a full-size page. The slowest took 5 s.
+
+## 2027-01-07, a second review, at 8594a17
+Three more bugs. The code hasn't changed, so 1 to 3 still stand. Each bug below starts from
+`undertext demo --out clean`, `undertext enhance clean --out before` and `cp -r clean page`. Counts
+compare `labels.tif` with that of `before`. Bugs 4 and 5 change the page with this:
+
+    import array, glob
+    def edit(change):
+        for band, name in enumerate(sorted(glob.glob('page/*.tif'))):
+            data = open(name, 'rb').read()
+            levels = array.array('H', data[256:])
+            for i, level in enumerate(levels):
+                levels[i] = min(int(change(band, i % 960, i // 960, level)), 65535)
+            open(name, 'wb').write(data[:256] + levels.tobytes())
+
+### 4. Thin streaks of glare on 5% of a page mislabel the rest of it, even if they clip
+Add streaks, as on wrinkled parchment, to four photographs. They cover a fifth of the frame's middle.
+
+    streak = lambda x, y: 280 <= x < 680 and 190 <= y < 470 and (x + y) % 20 < 6
+    edit(lambda band, x, y, level: level * 1.8 if band < 4 and streak(x, y) else level)
+
+Then run `undertext enhance page --out found`, with and without `--learn-from clean`.
+
+**Right:** the streaks are hidden, since they're over `--glare` (rule 1), and the rest is labeled
+about as before. The parchment still fills most of the middle, as README.md asks.
+
+**Seen:** exit 0.
+- Of the streaks' 33,600 pixels, 13,000 are labeled as bare parchment and 1,999 as sure old ink.
+- With `--learn-from clean`, **80,273 pixels of untouched parchment are sure old ink**, which is
+  more than all of the real old ink. Of those, 70,229 are outside any doubtful square.
+- Unlike bug 1, it also happens when the glare is hidden. With the streaks at 65535 in every
+  photograph, `--learn-from clean` labels 240,329 pixels of parchment and 40,631 of old ink as hidden
+  by later ink.
+
+### 5. A broad area of old ink is labeled as bare parchment
+Fill the top 80 rows with the demo's own old ink, like an erased headpiece:
+
+    before = open('before/labels.tif', 'rb').read()[1792:]
+    ink = [.115, .11, .1, .085, .06, .04, .02, .01, .005, 0, 0, 0]
+    bare = lambda x, y: y < 80 and before[960 * y + x] == 0
+    edit(lambda band, x, y, level: level * (1 - ink[band]) if bare(x, y) else level)
+
+Drop the samples there, with `awk '$3 >= 80' clean/samples.txt > page/samples.txt`. Then run
+`undertext enhance page --out found`.
+
+**Right:** those rows are old ink, or at worst uncertain, since the ink is as strong as the samples'.
+README.md's limits excuse lost old ink only in a narrow shadow or under a sheen.
+
+**Seen:** exit 0. Of 64,990 pixels of old ink there, 42,428 are sure bare parchment, and 25,770 of
+those are outside any doubtful square. A 150 x 150 patch in the corner, like an initial, loses about
+half of its ink in the same way.
+
+### 6. A TIFF whose tags contradict each other is read as a photograph
+Change one byte, so that the file says 8 bits a pixel, while its strip's size is still that for 16:
+
+    printf '\010' | dd of=page/365nm.tif bs=1 seek=42 conv=notrunc
+    undertext enhance page --out found
+
+**Right:** exit 2, naming 365nm.tif as damaged (rule 7).
+
+**Seen:** exit 0, with 120,303 pixels of parchment and 20,469 of old ink hidden as glare. A zero at
+byte 79, which starts the pixels inside the TIFF's header, is accepted too, and hides 1,305 pixels of
+old ink. So are strips that partly overlap.
+
+### More gaps, for the owner to decide
+Each was seen, with exit 0. README.md's limits come near the first two, but don't say this much.
+- **A second later ink that wasn't marked can be sure old ink.** With all twelve photographs, 3,688
+  of 5,777 pixels of a pale brown one were, and none was hidden. Once marked, it was hidden. Later
+  ink at 35% of its strength was mostly bare parchment, even with five samples on it.
+- A tea-colored stain, 200 x 200 and up to 20% dark, was sure old ink with all twelve photographs,
+  and in no listed area. README.md suggests that several photographs will notice a stain.
+- `--learn-from` keeps the other page's margin for close calls. With three photographs and 4% more
+  noise, 69,994 pixels of parchment were sure old ink, against 3,587 with the page's own samples.
+  Most were in doubtful squares.
+- A photograph that's upside down, a negative, or blank but for one pixel isn't refused.
+- `--replace` exits with 3 if the page's `samples.txt` is a link out of its folder, even with
+  `--learn-from`, which doesn't read it. The same run into a new folder succeeds.
+
+### Tried, with no fault found
+- Backdrops of ten shades around the page, a large hole, an overexposed photograph, two leaves of
+  different brightness, and 100 draws of just 16 marked pixels of each kind.
+- TIFFs of either byte order, with strips in reverse. Of 1,536 changes to one byte of the tags, none
+  crashed. On a page of 400 rows, every copy that stopped from 4% to 92% short was refused.
+- One to four cores, with and without `--pool`: the same bytes. Each option at its limits, and demos
+  of eight odd sizes with `--verify`.
+- Odd names for photographs, a folder or a pipe named `*.tif`, a page or a link named
+  `.partial-tree-of-NAME`, `--out` as the working folder, and limits on file size and open files.
+  No photograph or earlier result was lost.
+- A 4000 x 3000 page with every sure pixel marked singly: 2.4 s with `--pool 8`.
