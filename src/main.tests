@@ -954,3 +954,59 @@ test "a folder that can't be replaced is left as it was" with scenarios {
     expect_no_change("page --out found --replace", 3, "found: {reason}")
   })
 }
+
+fn would_remove(out: Str, file: Str) -> Text {
+  "{out}: replacing it would remove {file}, which may be one of the lab's files"
+}
+
+// What the samples of second_leaf teach.
+const second_leaf_weights = """
+    old ink   new ink  weight of
+      -3.70      0.25  blue.tif
+      -0.01     -0.57  green.tif
+       3.66     -1.11  red.tif
+      13.43     39.82  separation from parchment, in standard deviations
+
+  """
+
+test "a page that the run doesn't read isn't replaced, though stale results are" with scenarios {
+  with_small_pages(() => {
+    expect_no_change(
+      "first_leaf --out second_leaf --replace",
+      3,
+      would_remove("second_leaf", "blue.tif"),
+    )
+
+    for name in ["notes.txt", "._blue.tif", "first try/labels.tif"] {
+      write_file("found/{name}", "stale\n")
+    }
+
+    expect summary_in_found("second_leaf --out found --replace") == second_leaf_weights + """
+
+              464   90.6%  bare parchment
+               24    4.7%  old ink
+                0    0.0%  uncertain
+               24    4.7%  hidden by later ink
+                0    0.0%  hidden by glare
+
+      0 uncertain areas
+
+      """
+  })
+}
+
+test "nor is a folder that has a photograph deep inside" with scenarios {
+  with_small_pages(() => {
+    write_file("shelf/labels.tif", "stale\n")
+    write_file(
+      "shelf/box/raw/IMG_01.TIFF",
+      read_file_bytes("second_leaf/blue.tif") else panic("it was saved"),
+    )
+
+    expect_no_change(
+      "first_leaf --out shelf --replace",
+      3,
+      would_remove("shelf", "box/raw/IMG_01.TIFF"),
+    )
+  })
+}
