@@ -1010,3 +1010,78 @@ test "nor is a folder that has a photograph deep inside" with scenarios {
     )
   })
 }
+
+// Whether a file or a link of this name is one that the lab may have supplied.
+table Name      | word: Str          | is_labs: Bool {
+  samples       | "samples.txt"      | true
+  photograph    | "365nm.tif"        | true
+  long_ending   | "scan.tiff"        | true
+  capitals      | "IMG 01.TiF"       | true
+  near_result   | "old labels.tif"   | true
+  result_ending | "review.tiff"      | true
+  result_case   | "Enhanced.tif"     | true
+  enhanced      | "enhanced.tif"     | false
+  review        | "review.tif"       | false
+  labels        | "labels.tif"       | false
+  summary       | "summary.txt"      | false
+  hidden        | "._365nm.tif"      | false
+  near_samples  | "more samples.txt" | false
+  other_ending  | "365nm.tif.log"    | false
+}
+
+type Thing = file | folder | link_to_file | link_to_page | broken_link
+type Shelf = top | below | deep | hidden | named_as_photograph
+
+// Puts a thing in `found`, and returns its path from there.
+fn put_in_found(thing: Thing, name: Name, shelf: Shelf) -> Text {
+  folders = match shelf {
+    :top => ""
+    :below => "raw/"
+    :deep => "a/b/c/d/"
+    :hidden => ".kept/"
+    :named_as_photograph => "box.tif/"
+  }
+
+  write_file("found/{folders}notes", "stale")
+  below = "{folders}{name.word}"
+  if thing is :file | :folder {
+    write_file(if thing == :file { "found/{below}" } else { "found/{below}/notes" }, "kept")
+    return below
+  }
+
+  main_host().run_function(() => {
+    target: Path = match thing {
+      :link_to_file => "/here/page/uv.tif"
+      :link_to_page => "/here/page"
+      else => "nowhere"
+    }
+
+    found: Path = "found"
+    file_details.make_symlink(target, found.inside(below) else panic("it's a plain path"))
+  })
+
+  below
+}
+
+test "a folder is replaced just if nothing in it may be the lab's" (
+  things: [(Thing, Name, Shelf); 3],
+) with scenarios {
+  with_tiny_page(() => {
+    var taken = Set<(Name, Shelf)>(), labs = List<Text>()
+    for (thing, name, shelf) in things {
+      if taken.has((name, shelf)) { continue }
+      taken.add((name, shelf))
+      below = put_in_found(thing, name, shelf)
+      if name.is_labs and thing != :folder { labs.push(below) }
+    }
+
+    page_files = files_below("page")
+    if labs.min() is some(first) {
+      expect_no_change("page --out found --replace", 3, would_remove("found", first))
+    } else {
+      _ = summary_in_found("page --out found --replace")
+    }
+
+    expect files_below("page") == page_files
+  })
+}
