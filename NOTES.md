@@ -1,10 +1,7 @@
 # Notes
 
 ## Open questions about the spec
-- **Should `--replace` spare a page that the run doesn't read?** The ticket has it replace a folder
-  with "whatever was in it", but rule 6 says that the lab's files are never changed. So it refuses a
-  folder that holds the page or the `--learn-from` page. It can't tell any other page from stale
-  files, so `enhance page1 --out page2 --replace` removes page2's photographs.
+None.
 
 ## Rules that must always hold
 1. A pixel under later ink or glare is marked as hidden, on every page that's written. It's never
@@ -16,8 +13,8 @@
 5. The SIMD scores agree with the plain version's, within the tolerance that README.md states. So
    do pooled scores, with a plain version that pools the same pixels.
 6. The lab's files are never changed, and results appear whole or not at all. That outranks
-   `--replace`, which never removes the page or the `--learn-from` page, or a photograph or
-   `samples.txt` of either.
+   `--replace`, so no run removes a page's photographs or samples, whether it reads that page or
+   not.
 7. A damaged or mismatched input is refused with its reason. It never gives a crash or a wrong page.
 8. A blank photograph, with the same level at every pixel, never gives a result. That holds with any
    options, and for the `--learn-from` page too.
@@ -58,9 +55,11 @@ The owner has accepted the limits that README.md gives on what rules 1, 4 and 7 
 - Only a TIFF's first image is read. Names that begin with a dot are skipped, and a link that leads
   out of the page's folder is refused.
 - The folder that holds `--out` has to exist.
-- `--replace` exits with 3 if `--out` holds a page that the run reads, or if it can't tell. Bad
-  input is reported first. A folder inside the page's is replaced, unless one of the page's files is
-  a link into it.
+- `--replace` exits with 3 if it can't tell whether `--out` holds any of the lab's files. Bad input
+  is reported first. A folder inside the page's is replaced, unless it holds such a file, or one of
+  the page's files is a link into it.
+- `samples.txt` and the three pictures are known by their exact names, so `--replace` takes
+  `Labels.tif` for a photograph. It looks into folders whose names begin with a dot too.
 - A link inside a replaced folder is removed, and what it leads to is left alone.
 - A folder can't be replaced if it's another user's, has a disk mounted in it, or is named by a path
   whose last part is `.` or `..`.

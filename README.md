@@ -35,7 +35,7 @@ Each kind needs more pixels than there are photographs. Hundreds, from all over 
 | Option | What it does |
 |-|-|
 | `--out FOLDER` | Names the folder to create, which mustn't exist yet without `--replace` |
-| `--replace` | Replaces that folder if it exists, along with all that's in it |
+| `--replace` | Replaces that folder if it exists, along with all that's in it, unless it holds the lab's files |
 | `--learn-from PAGE` | Uses another page's samples. Its photographs need the same names |
 | `--glare RATIO` | Counts a pixel as glare above this multiple of the parchment's level (1.5) |
 | `--clip LEVEL` | Gives the level at which the camera clips, such as 4095, in place of a guess |
@@ -104,7 +104,11 @@ folder stays until the new results are complete, so a run that's refused leaves 
 
 - A plain file or a link is never replaced.
 - Nor is a folder that holds the page or the `--learn-from` page, or a photograph or `samples.txt`
-  of either. **Any other page isn't noticed,** so take care not to name one as `--out`.
+  of either.
+- Nor is one that holds, at any depth, a file or a link named `samples.txt`, or named as a
+  photograph would be, other than `enhanced.tif`, `review.tif` and `labels.tif`. The message names
+  one. Links to folders aren't followed. **This goes by names alone,** so a photograph of another
+  page isn't noticed if it's kept there under some other name, behind a link.
 - The two folders are swapped in one step. On a disk that can't do that, such as NFS, SMB or exFAT,
   the name is missing for a moment. If the run is killed just then, the next one puts it back.
 - If the disk fails just after the swap, the run may exit with 3 though the new results are there.
@@ -192,7 +196,8 @@ lighting and not be hidden (REVIEWS.md).
 - Only the code that saves the `--out` folder can change or remove a file.
 - It's never asked to replace any other folder, or to replace that one without `--replace`.
 - With `--replace`, nothing is saved until any folder of that name has been searched, and no file of
-  the page or the `--learn-from` page was found. The search itself is only tested.
+  the page or the `--learn-from` page was found, nor any that's named as the lab's are. The searches
+  themselves are only tested, and so is that the one by names is made again just before the swap.
 
 **Checked on every run**
 - The tolerance, for pooled scores too, on one pixel in 1,021, or on all of them with `--verify`. If

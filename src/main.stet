@@ -28,7 +28,7 @@ type Command =
 
 data Enhance {
   out: cli.File,            // the folder to create
-  replace: Bool,            // if that folder exists, replace it and all that's in it
+  replace: Bool,            // if that folder exists and has no lab's files, replace it
   learn_from: cli.File?,    // use the samples that were marked on another page
   glare: GlareRatio = 1.5,  // how many times as bright as parchment is glare
   clip: ClipLevel?,         // the level at which the camera clips, in place of a guess

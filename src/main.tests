@@ -841,7 +841,7 @@ test "results that replace others are the same bytes as in a new folder, with no
   options = each("", " --pool 2 --tile 4 --verify", " --learn-from faint --glare 2 --clip 200")
   with_small_pages(() => {
     expect run_command("enhance crowded --out found").exit_code == 0
-    for name in ["samples.txt", "blue.tif", ".hidden", "notes/labels.tif"] {
+    for name in ["notes.txt", "._blue.tif", ".hidden", "notes/labels.tif"] {
       write_file("found/{name}", "stale")
     }
 
@@ -1084,4 +1084,15 @@ test "a folder is replaced just if nothing in it may be the lab's" (
 
     expect files_below("page") == page_files
   })
+}
+
+test "a page that another run saves meanwhile isn't replaced" with scenarios {
+  set_time_limit(120s)
+  with_tiny_page(
+    () => check_concurrent(
+      "enhance page --out found --replace",
+      "demo --out found --width 100 --height 100",
+      busy: ["busy"],
+    )
+  )
 }

@@ -69,6 +69,9 @@ fn is_photograph(name: Text) -> Bool {
     and (name.ends_with_no_case_ascii(".tif") or name.ends_with_no_case_ascii(".tiff"))
 }
 
+// Whether a file of this name would be part of a page.
+pub fn is_page_file(name: Text) -> Bool { is_photograph(name) or name == "samples.txt" }
+
 // Whether removing the folder `outer` would remove the page in `folder`, or any of its files. It
 // goes by identity and not by name, since a folder has many names, and a disk may be mounted twice.
 pub fn has_files_in(folder: Path, outer: Path) -> Bool {
@@ -89,7 +92,7 @@ pub fn has_files_in(folder: Path, outer: Path) -> Bool {
 // The page's folder, and each file of the page that's kept in a subfolder, behind a link.
 fn places_of(folder: Path) -> List<Metadata> {
   var places: List<Metadata?> = [file_details.metadata(folder, follow: true)]
-  for name in io.list_names(folder).filter(name => is_photograph(name) or name == "samples.txt") {
+  for name in io.list_names(folder).filter(is_page_file) {
     file: Path = "{folder}/{name}"
     if file_details.metadata(file, follow: false)?.kind is some(:link) {
       places.push(file_details.metadata(file, follow: true))

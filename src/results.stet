@@ -8,13 +8,15 @@ import system
 import tasks
 import unix { FileInfo }
 import ./areas { Tiles }
+import ./page
 import ./pictures { Picture }
 import ./reading { Reading }
 import ./strips { Rows, Strip }
 import ./tiff { Extent, Length }
 
 // Makes a new folder, which appears whole or not at all. With `may_replace`, it then takes the
-// place of any folder of that name, which is removed with all that's in it.
+// place of any folder of that name, which is removed with all that's in it, unless some of that may
+// be the lab's.
 pub fn save_folder<E>(
   folder: Path,
   fill: fn(edit TreeWriter) fails E | error.Error,
@@ -26,13 +28,38 @@ pub fn save_folder<E>(
       and not used.allow_empty_target
   }
 
+  // Nothing is replaced until it's been searched for the files of any page.
+  claim before file_trees.save_tree_with(_, used, _) {
+    if used.replace_target { refuse_if_labs(folder) returned _ }
+  }
+
+  if may_replace { refuse_if_labs(folder) }
   options = system.TreeOptions {
     max_total_bytes: Size.largest(),
     mode: 0o666,
     replace_target: may_replace,
   }
 
-  file_trees.save_tree_with(folder, options, fill)
+  file_trees.save_tree_with(folder, options, (edit writer) => {
+    fill(edit writer)
+    if may_replace { refuse_if_labs(folder) }  // A page may have been put there meanwhile.
+  })
+}
+
+// Only its name says that a file is the lab's, since it may be of a page that this run never reads.
+fn refuse_if_labs(folder: Path) {
+  if not io.exists(folder) { return }
+  file_trees.walk(folder, entry => {
+    if entry.event is :failed(reason) { fail file_trees.error_at(entry, reason) }
+    name = system.decode_file_name(entry.name)
+    is_labs = page.is_page_file(name) and not Picture.all.any(picture => picture.file_name == name)
+    if is_labs and entry.event is :found(kind) and kind != :folder {
+      file = system.unquoted_line(system.decode_file_name(entry.relative_path))
+      fail error.other("replacing it would remove {file}, which may be one of the lab's files")
+    }
+
+    :enter
+  })
 }
 
 // Saves the results of a page, whose strips `read` is asked for on all cores. Returns the summary,

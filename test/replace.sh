@@ -27,7 +27,7 @@ cksum lab/page/* lab/other/* > sums
 mkdir lab/found/notes
 touch lab/found/notes/stale lab/found/.hidden
 ln -s ../page lab/found/page
-ln lab/page/365nm.tif lab/found/365nm.tif
+ln lab/page/365nm.tif lab/found/365nm.old
 "$PROGRAM" enhance lab/page --out lab/found --pool 1 --replace > printed
 "$PROGRAM" enhance lab/page --out new --pool 1 | cmp - printed
 diff -r new lab/found
@@ -46,6 +46,11 @@ for out in lab/page lab/page/ "$PWD/lab/page" lab/found/../page alias/page lab .
   expect_refused "$out" lab/page
   expect_refused "$out" lab/other --learn-from alias/page
 done
+
+# Nor are those of a page that the run doesn't read, or a link that's named as one of them.
+expect_refused lab/other lab/page
+ln -s nowhere lab/found/samples.txt
+expect_refused lab/found lab/page
 
 mkdir lab/page/raw
 mv lab/page/530nm.tif lab/page/raw
