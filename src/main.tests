@@ -1096,3 +1096,10 @@ test "a page that another run saves meanwhile isn't replaced" with scenarios {
     )
   )
 }
+
+test "a photograph that contradicts itself is refused as damaged" with scenarios {
+  folder = each("wrong_depth", "overlapping")
+  with_small_pages(() => {
+    expect_no_change("{folder} --out found", 2, "{folder}: green.tif: its TIFF tags are damaged")
+  })
+}
