@@ -117,3 +117,108 @@ test "a file is read only if each tag says that its bytes are plain levels" (oth
     expect decode_with(meaning.number, [value]) fails _
   }
 }
+
+// A file with room for pixels before its tags and after them, and whether each byte is in that
+// room.
+fn with_room(take made: Draft) -> (List<u8>, List<Bool>) {
+  made.body = List.filled(100, 0)
+  tagged = made.bytes() + [0, 0, 0, 0]  // The directory ends by saying that no image follows.
+  file = tagged + List.filled(100, u8(0))
+  (file, List.filled_by(file.size, at => 8 <= at < 108 or at >= tagged.size))
+}
+
+type Few = Int where 1 <= it <= 4
+
+test "strips are read just if each pixel has bytes of its own, wherever they are" (
+  width: Few,
+  height: Few,
+  rows_per_strip: Few,
+  is_deep: Bool,
+  order: ByteOrder,
+) {
+  rows = List.filled(height, List.filled(width, u16(0)))
+  var made = draft(rows, if is_deep { 16 } else { 8 }, order, rows_per_strip)
+  (room, sizes) = (with_room(made).0.size, made.tags[279])
+
+  // Each strip begins or ends within a byte or two of something else, or is anywhere.
+  var edges = [8, 108, room - 100] + List<Int>(), offsets = List<u32>()
+  for size in sizes {
+    near = sim.one_of(edges) - sim.one_of([0, Int(size)]) + sim.one_of([0, 0, 0, -1, 1, -2, 2])
+    offset = sim.one_of([near, near, Sim.below(room)]).clamp(0, room - size)
+    edges.extend([offset, offset + size])
+    offsets.push(u32(offset))
+  }
+
+  made.tags[273] = offsets
+  (file, is_room) = with_room(made)
+  used = List.filled_by(sizes.size, n => List.filled_by(sizes[n], i => offsets[n] + i)).flatten()
+  if used.all(at => is_room[at]) and Set.of(used).size == used.size {
+    expect decode(file) == rows
+  } else {
+    expect decode(file) fails Problem.damaged
+  }
+}
+
+test "a strip's stated size is what its rows need, rounded up if odd, or a full strip's if last" {
+  // Five rows of three bytes are in strips of three rows, or of two, or in one strip for seven.
+  (rows_per_strip, strip, allowed) = each(
+    (3, 0, Set.of([9, 10])),
+    (3, 1, Set.of([6, 9, 10])),
+    (2, 1, Set.of([6])),
+    (2, 2, Set.of([3, 4, 6])),
+    (7, 0, Set.of([15, 16, 21, 22])),
+  )
+
+  (rows, size) = (List.filled(5, List.filled(3, u16(9))), each(0..32))
+  var made = draft(rows, 8, :little, rows_per_strip)
+  made.tags[279][strip] = u32(size)
+  if allowed.has(size) {
+    expect decode(made.bytes()) == rows
+  } else {
+    expect decode(made.bytes()) fails Problem.damaged
+  }
+}
+
+test "the values of any tag, of any type, are no place for pixels" {
+  // These are the types of TIFF 6.0, and the bytes that a value of each takes.
+  (kind, bytes) = each(
+    (1, 1),
+    (2, 1),
+    (3, 2),
+    (4, 4),
+    (5, 8),
+    (6, 1),
+    (7, 1),
+    (8, 2),
+    (9, 4),
+    (10, 8),
+    (11, 4),
+    (12, 8),
+  )
+
+  var made = draft([[1, 2]], 8, :big, 1)
+  made.tags[273] = [100]
+  var file = with_room(made).0
+  last = file.size - 104 - entry_bytes
+  file.store_be16(last + 2, u16(kind))
+  file.store_be32(last + 4, 5)
+  file.store_be32(last + 8, u32(100 - 5 * bytes))
+  expect decode(file) == [[0, 0]]
+  file.store_be32(last + 8, u32(101 - 5 * bytes))
+  expect decode(file) fails Problem.damaged
+}
+
+test "two tags may share their values" {
+  var made = small()
+  made.tags[65_001] = [7, 7, 7]
+  var file = made.bytes()
+  file.store_be32(file.size - 4, file.load_be32(file.size - 4 - entry_bytes))
+  expect decode(file) == decode(small().bytes())
+}
+
+test "a file that's too small for its pixels only because its strips overlap is damaged" {
+  var made = draft(List.filled(4, List.filled(200, u16(0))), 8, :little, 1)
+  made.tags[273] = [8, 8, 8, 8]
+  made.body.truncate(200)
+  expect decode(made.bytes()) fails Problem.damaged
+}
