@@ -52,6 +52,9 @@ The owner has accepted the limits that README.md gives on what rules 1, 4 and 7 
   So is one that's pure black right across the page where the others show parchment, as when its
   copy stopped partway. That may be missed in less than a twelfth of the page's height.
 - An all-black photograph is refused as black, and not as blank.
+- A TIFF is damaged if a strip's pixels overlap another's, the header or any of the first image's
+  tags, or if its stated size isn't what its rows need. An odd size may be rounded up by one byte,
+  and a last strip may be sized as a full one. A file that's also too short is still called damaged.
 - Only a TIFF's first image is read. Names that begin with a dot are skipped, and a link that leads
   out of the page's folder is refused.
 - The folder that holds `--out` has to exist.

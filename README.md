@@ -214,7 +214,7 @@ lighting and not be hidden (REVIEWS.md).
   used. Also that a row is pooled with the right rows around it, whatever the `--tile` and the
   number of cores.
 - That a photograph is refused if it's blank, black over the parchment, or stored in a way that
-  isn't read.
+  isn't read, or if its strips contradict its tags.
 - That every strip is passed on to be written, and the pictures' file names, headers and colors.
 - That an area is no more than the rectangle around squares that share sides, and the text of
   `uncertain.csv` and `summary.txt`.

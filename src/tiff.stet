@@ -99,10 +99,6 @@ pub fn read_layout<E>(file_size: Size, read: fn(Int, Int) -> List<u8>? fails E) 
 
   width = Length.of(tags.number(:width)) else fail Problem.damaged
   height = Length.of(tags.number(:height)) else fail Problem.damaged
-
-  // Strips may overlap, so without this a tiny file could ask for gigabytes of memory.
-  if i128(width) * height * depth.bytes > min(file_size, max_bytes) { fail Problem.truncated }
-
   rows_per_strip =
     Length.of(tags.number(:rows_per_strip, default: max_bytes)) else fail Problem.damaged
 
@@ -112,6 +108,8 @@ pub fn read_layout<E>(file_size: Size, read: fn(Int, Int) -> List<u8>? fails E) 
     fail Problem.damaged
   }
 
+  check_strips(offsets, sizes, width * depth.bytes, height, rows_per_strip, tags.spans)
+  if i128(width) * height * depth.bytes > min(file_size, max_bytes) { fail Problem.truncated }
   for strip, offset in offsets {
     invariant every y in 0..min(strip * rows_per_strip, height) {
       offsets[y / rows_per_strip] + (y % rows_per_strip + 1) * width * depth.bytes <= file_size
@@ -119,7 +117,6 @@ pub fn read_layout<E>(file_size: Size, read: fn(Int, Int) -> List<u8>? fails E) 
 
     rows = min(rows_per_strip, height - strip * rows_per_strip)
     needed = rows * width * depth.bytes
-    if sizes[strip] < needed { fail Problem.damaged }
     if offset + needed > file_size { fail Problem.truncated }
     prove every y in strip * rows_per_strip..strip * rows_per_strip + rows {
       y / rows_per_strip == strip and (y % rows_per_strip + 1) * width * depth.bytes <= needed
@@ -129,8 +126,52 @@ pub fn read_layout<E>(file_size: Size, read: fn(Int, Int) -> List<u8>? fails E) 
   Layout { extent: Extent { width, height }, depth, rows_per_strip, strip_offsets: offsets }
 }
 
-// The tags of the first image that this module knows.
-type Tags { order: ByteOrder, values: Map<Tag, List<u32>> }
+// Some of a file's bytes, and whether they hold pixels.
+data Span { start: Int, end: Int, is_pixels: Bool = false }
+
+// Each strip has to be stated to be the size of its rows, and to have those bytes to itself.
+fn check_strips(
+  offsets: [u32],
+  sizes: [u32],
+  row_bytes: Size,
+  height: Length,
+  rows_per_strip: Length,
+  take spans: List<Span>,
+) {
+  require offsets.size == height.ceil_div(rows_per_strip), sizes.size == offsets.size
+
+  full = i128(rows_per_strip) * row_bytes
+  for strip, size in sizes {
+    needed = i128(min(rows_per_strip, height - strip * rows_per_strip)) * row_bytes
+    if size < needed or not (is_size_for(size, needed) or is_size_for(size, full)) {
+      fail Problem.damaged
+    }
+
+    start = Int(offsets[strip])
+    spans.push(Span { start, end: start + Int(needed), is_pixels: true })
+  }
+
+  if has_shared_pixels(spans) { fail Problem.damaged }
+}
+
+// Some programs round an odd size up.
+fn is_size_for(stated: u32, bytes: i128) -> Bool { stated == bytes or stated == bytes + bytes % 2 }
+
+// Two tags may share their values, so only an overlap with pixels counts.
+fn has_shared_pixels(take spans: List<Span>) -> Bool {
+  spans.sort_by_int(span => span.start)
+  var pixels_end = 0, any_end = 0
+  for span in spans {
+    if span.start < (if span.is_pixels { any_end } else { pixels_end }) { return true }
+    if span.is_pixels { pixels_end = span.end }
+    any_end = max(any_end, span.end)
+  }
+
+  false
+}
+
+// The tags of the first image that this module knows. `spans` has the header and all of its tags.
+type Tags { order: ByteOrder, values: Map<Tag, List<u32>>, spans: List<Span> }
 
 fn Tags.number(self, tag: Tag, default: u32? = none) -> u32 {
   values = @values.get(tag) else return default else fail Problem.damaged
@@ -150,14 +191,36 @@ fn read_tags<E>(file_size: Size, read: fn(Int, Int) -> List<u8>? fails E) -> Tag
   count = short_at(read(directory, 2) else fail Problem.truncated, 0, order)
   entries = read(directory + 2, Int(count) * entry_bytes) else fail Problem.truncated
   var values = Map<Tag, List<u32>>()
+
+  // The directory ends with the offset of the next image's.
+  var spans: List<Span> = [
+    Span { start: 0, end: header.size },
+    Span { start: directory, end: directory + 2 + Int(count) * entry_bytes + 4 },
+  ]
+
   for entry in entries.chunks(entry_bytes) {
+    size = Int(long_at(entry, 4, order)) * bytes_per_value(short_at(entry, 2, order))
+    if size > 4 {
+      start = Int(long_at(entry, 8, order))
+      spans.push(Span { start, end: start + size })
+    }
+
     number = short_at(entry, 0, order)
     tag = Tag.all.first_where(tag => tag.number == number) else continue
     if values.has(tag) { fail Problem.damaged }
     values[tag] = read_values(entry, order, file_size, read)
   }
 
-  Tags { order, values }
+  Tags { order, values, spans }
+}
+
+// For each of TIFF's types of value. A reader has to skip an entry of a type that it doesn't know.
+table bytes_per_value(kind: u16) -> u8 {
+  1 or 2 or 6 or 7   => 1
+  3 or 8             => 2
+  4 or 9 or 11 or 13 => 4
+  5 or 10 or 12      => 8
+  else               => 0
 }
 
 // An entry holds its values if they fit in its last four bytes, and otherwise their offset.

@@ -50,7 +50,7 @@ test "refuses sizes that don't add up" {
   expect decode_with(273, [8]) fails Problem.damaged
   expect decode_with(279, [8, 3]) fails Problem.damaged
   expect decode_with(273, [8, 0xffff_ffff]) fails Problem.truncated
-  expect decode_with(256, [0xffff_ffff]) fails Problem.truncated
+  expect decode_with(256, [0xffff_ffff]) fails Problem.damaged
 }
 
 test "a file that's cut anywhere is refused" {
