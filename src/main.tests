@@ -171,7 +171,7 @@ fn black_out(path: Str, top: Size) {
 test "a photograph whose lamp failed, or whose copy stopped partway, is refused" with scenarios {
   with_page(() => {
     expect run_command("demo --out other --width 100 --height 100").exit_code == 0
-    black_out("page/530nm.tif", each(0, 75))
+    black_out("page/530nm.tif", each(0, 75, 86, 91))
     expect run_command("enhance page --out found --learn-from other")
       == refusal(2, "page: 530nm.tif: it's black where there should be bare parchment")
   })
@@ -1102,4 +1102,14 @@ test "a photograph that contradicts itself is refused as damaged" with scenarios
   with_small_pages(() => {
     expect_no_change("{folder} --out found", 2, "{folder}: green.tif: its TIFF tags are damaged")
   })
+}
+
+test "a copy that stopped 3 rows short of 32 is refused" with scenarios {
+  with_small_pages(
+    () => expect_no_change(
+      "stopped --out found",
+      2,
+      "stopped: blue.tif: it's black where there should be bare parchment",
+    )
+  )
 }
