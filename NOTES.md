@@ -50,7 +50,8 @@ The owner has accepted the limits that README.md gives on what rules 1, 4 and 7 
   that's far below 0 is uncertain.
 - A photograph is refused if a quarter of every part of it is pure black, as when its lamp failed.
   So is one that's pure black right across the page where the others show parchment, as when its
-  copy stopped partway. That may be missed in less than a twelfth of the page's height.
+  copy stopped partway. That may be missed in less than a twelfth of the page's height. The rows
+  needn't be together, and a border that aligning left counts too.
 - An all-black photograph is refused as black, and not as blank.
 - A TIFF is damaged if a strip's pixels overlap another's, the header or any of the first image's
   tags, or if its stated size isn't what its rows need. An odd size may be rounded up by one byte,

@@ -134,7 +134,8 @@ same tolerance, against a plain version that pools the same pixels.
   isn't painting in.
 - `--learn-from` goes by the photographs' names, so it doesn't notice if two are swapped.
 - A dim photograph isn't refused, and its noise may be marked as specks of glare. Nor is a black
-  border in one, which may be labeled as either ink, or as uncertain.
+  border in one, which may be labeled as either ink, or as uncertain. But it's refused if a twelfth
+  of its height is black right across, where the others show parchment.
 - An area is made of squares of the `--tile` grid. A small patch that's split among squares may be
   only orange, and not listed. A smaller `--tile` finds it.
 

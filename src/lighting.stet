@@ -66,7 +66,61 @@ pub fn estimate<E: Copy>(
     }
   }
 
+  // Looking at every row is slow, so that waits until a sample has a quarter of the share.
+  sample = spread(0, extent.height, sampled_rows)
+  if most_lost(sample, extent, gains, levels_at).rows * 4 * refused_part >= sample.size {
+    lost = most_lost(List.filled_by(extent.height, y => Size(y)), extent, gains, levels_at)
+    if lost.rows * refused_part >= extent.height { fail Unlit { band: lost.band } }
+  }
+
   gains
+}
+
+// A band is refused if it has lost one row in this many, even if they fill no row of cells.
+const refused_part = 12
+const sampled_rows = 256
+
+data Loss { band: Int, rows: Int }
+
+// The band with the most of these rows that are black right across, where others show parchment.
+fn most_lost<E: Copy>(
+  rows: [Size],
+  extent: Extent,
+  gains: [Gain],
+  levels_at: concurrent fn([Point]) -> List<u16> fails E,
+) -> Loss {
+  columns = List.filled_by(cells_along(extent.width), i => probes(i, extent.width)).flatten()
+  bands = List.filled_by(gains.size, band => band)
+  var losses = bands.map(band => Loss { band, rows: 0 })
+
+  // One pixel of each rules out most rows.
+  glimpses = levels_at(rows.map(y => Point { x: columns[columns.size / 2], y }))
+  for at, y in rows {
+    if not glimpses.chunk(at, bands.size).has(0) { continue }
+    points = columns.map(x => Point { x, y })
+    found = levels_at(points)
+    lit = bands.filter(band => found.chunks(bands.size).any(pixel => pixel[band] > 0))
+    if lit.size == bands.size { continue }
+    shows_parchment = List.filled_by(cells_along(extent.width), i => i).any(i => {
+      part = found.chunk(i, probes_per_cell_side * bands.size)
+      Cell.of(points.chunk(i, probes_per_cell_side), part, extent, 1.0).is_parchment(lit, gains)
+    })
+
+    for edit loss in losses { loss.rows += Int(shows_parchment and not lit.has(loss.band)) }
+  }
+
+  copy (losses.max_by(loss => loss.rows) else panic("a page has bands"))
+}
+
+// At most `count` of the `length` places from `first` on, one from each equal part. Its place in
+// its part moves on by the golden ratio, so that the sample can't keep step with ruled lines. Each
+// `turn` gives another sample.
+pub fn spread(first: Size, length: Length, count: Size, turn: Size = 0) -> List<Size> {
+  if length <= count { return List.filled_by(length, i => Size(first + i)) }
+  List.filled_by(count, i => {
+    (start, end) = (i * length / count, (i + 1) * length / count)
+    Size(first + start + (i + turn) * 40_503 % 65_536 * (end - start) / 65_536)
+  })
 }
 
 // With no light, a camera records noise about zero, so half of the levels are 0. Ink, a hole or a
@@ -74,7 +128,8 @@ pub fn estimate<E: Copy>(
 fn got_no_light(cells: [Cell], band: Int) -> Bool { cells.all(cell => cell.is_partly_black(band)) }
 
 // A copy that stopped partway leaves zeros right across the page. A backdrop can too, but then the
-// other bands don't show parchment there. The border that aligning leaves is thinner than a cell.
+// other bands don't show parchment there. The border that aligning leaves is usually thinner than a
+// cell.
 fn is_blacked_out(row: [Cell], band: Int, gains: [Gain]) -> Bool {
   row.all(cell => cell.black_probes[band] == probes_per_cell)
     and row.any(cell => cell.is_parchment_where_lit(gains))
@@ -140,6 +195,10 @@ fn Cell.is_partly_black(self, band: Int) -> Bool { 4 * @black_probes[band] >= pr
 
 fn Cell.is_parchment_where_lit(self, gains: [Gain]) -> Bool {
   lit = List.filled_by(gains.size, band => band).filter(band => not @is_partly_black(band))
+  @is_parchment(lit, gains)
+}
+
+fn Cell.is_parchment(self, lit: [Int], gains: [Gain]) -> Bool {
   not lit.is_empty() and lit.all(band => {
     (@levels[band] * gains[band].at(@u, @v) - 1.0).abs() <= Round.edges.allowed_error
   })

@@ -207,11 +207,26 @@ test "a twelfth of any page that's black right across is refused, wherever those
     band: 1,
   }
 
-  // A backdrop is no parchment.
-  expect estimate_with_black(extent, some_rows(rows, least, height, edit rng), 0.5) succeeds
+  // A backdrop is no parchment. But in a single row of cells, three black rows pass for no light.
+  if cells_along(height) > 1 {
+    expect estimate_with_black(extent, some_rows(rows, least, height, edit rng), 0.5) succeeds
+  }
 
   // Less is let through, unless it fills a row of cells.
   if height < 12 * 12 or rows is :scattered | :evenly_spaced {
     expect estimate_with_black(extent, some_rows(rows, least - 1, height, edit rng), 1.0) succeeds
   }
+}
+
+test "a sample is in order and in range, and doesn't keep step with ruled lines" (turn: u8) {
+  (count, period) = (128, each(2..=16))
+  length = count * period * each(1, 2, 5)
+  sample = spread(7, length, count, turn)
+  expect sample.size == count and sample.is_sorted() and Set.of(sample).size == count
+  expect sample.all(at => 7 <= at < 7 + length)
+  for line in 0..period {
+    expect (sample.count(at => at % period == line) - count / period).abs() <= 4
+  }
+
+  expect spread(7, 3, count, turn) == [7, 8, 9]
 }

@@ -256,7 +256,7 @@ fn Ruled.level_with(self, black: Black?, band: Int, x: Int, y: Int) -> Int {
   level = @level(band, x, y)
   kind = black else return level
   match kind {
-    :border if band == 0 and (x < 6 or y < 6) => 0
+    :border if band == 0 and (x < 6 or y < min(6, (@height - 1) / 12)) => 0
     :backdrop if y < 16 => 0
     :bright_backdrop if y < 16 => if band == 0 { 0 } else { level / 2 }
     :gap_between_leaves if 32 <= y < 48 and @height >= 96 => 0
