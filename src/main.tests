@@ -1113,3 +1113,115 @@ test "a copy that stopped 3 rows short of 32 is refused" with scenarios {
     )
   )
 }
+
+test "streaks of glare are hidden, clipped or not, and the rest is read" with scenarios {
+  expect summary_of("streaked --learn-from second_leaf --clip 127") == second_leaf_weights + """
+
+            610   59.6%  bare parchment
+             17    1.7%  old ink
+              0    0.0%  uncertain
+             13    1.3%  hidden by later ink
+            384   37.5%  hidden by glare
+
+    0 uncertain areas
+
+    """
+}
+
+test "what's too far over the usual level is hidden, though it could be lighting" with scenarios {
+  expect summary_of("steep --learn-from second_leaf --clip 255") == second_leaf_weights + """
+
+          4,560   89.1%  bare parchment
+             24    0.5%  old ink
+              0    0.0%  uncertain
+             24    0.5%  hidden by later ink
+            512   10.0%  hidden by glare
+
+    0 uncertain areas
+
+    """
+}
+
+const demo_width = 960
+const demo_pixels = demo_width * 660
+
+// Makes the demo as `clean`, and as `page` with its levels changed. Gives the labels of `clean`.
+fn with_changed_demo(change: fn(Int, Int, Int, F64) -> F64, scene: fn([u8])) {
+  with_tool(() => {
+    expect run_command("demo --out clean").exit_code == 0
+    for band, (name, bytes) in files_below("clean") {
+      var file = copy bytes
+      if name.ends_with(".tif") {
+        for at in 0..demo_pixels {
+          level = change(band, at % demo_width, at / demo_width, F64(file.load_le16(256 + 2 * at)))
+          file.store_le16(256 + 2 * at, u16(level.to_int_clamped(0, 65_535)))
+        }
+      }
+
+      write_file("page/{name}", file)
+    }
+
+    scene(demo_labels("clean"))
+  })
+}
+
+fn demo_labels(arguments: Str) -> List<u8> {
+  expect run_command("enhance {arguments} --out found --replace").exit_code == 0
+  copy (read_file_bytes("found/labels.tif") else panic("there are no labels")).last_items(
+    demo_pixels
+  )
+}
+
+fn is_streaked(x: Int, y: Int) -> Bool { 280 <= x < 680 and 190 <= y < 470 and (x + y) % 20 < 6 }
+
+test "streaks on 5% of the demo are hidden, and don't mislabel the rest" with scenarios {
+  set_time_limit(120s)
+  (bands, factor) = each((4, 1.8), (12, 1000.0))
+  with_changed_demo(
+    (band, x, y, level) => {
+      if band < bands and is_streaked(x, y) { level * factor } else { level }
+    },
+    before => {
+      for arguments in ["page", "page --learn-from clean"] {
+        var untouched = 0, swapped = 0, missed = 0
+        for at, label in demo_labels(arguments) {
+          if is_streaked(at % demo_width, at / demo_width) {
+            missed += Int(before[at] == 0 and label != 4)
+          } else {
+            untouched += 1
+            swapped += Int(label != before[at] and label is 0 | 1 | 3 and before[at] is 0 | 1 | 3)
+          }
+        }
+
+        expect missed == 0
+        expect 1000 * swapped < untouched
+      }
+    },
+  )
+}
+
+fn soft_glare(x: Int, y: Int) -> F64 {
+  25_000.0 * (-F64((x - 400) * (x - 400) + (y - 330) * (y - 330)) / 20_000.0).exp()
+}
+
+test "a broad, soft patch of glare is hidden where it doubles the parchment" with scenarios {
+  set_time_limit(120s)
+  with_changed_demo(
+    (_, x, y, level) => level + soft_glare(x, y),
+    before => {
+      clean = read_file_bytes("clean/365nm.tif") else panic("it was made")
+      for arguments in ["page", "page --learn-from clean"] {
+        var doubled = 0, hidden = 0
+        for at, label in demo_labels(arguments) {
+          added = soft_glare(at % demo_width, at / demo_width).floor()
+          if before[at] == 0 and added > F64(clean.load_le16(256 + 2 * at)) {
+            doubled += 1
+            hidden += Int(label == 4)
+          }
+        }
+
+        expect doubled > 4000 and hidden == doubled
+      }
+    },
+  )
+}
