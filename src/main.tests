@@ -1225,3 +1225,108 @@ test "a broad, soft patch of glare is hidden where it doubles the parchment" wit
     },
   )
 }
+
+// A photograph's usual level, in the owner's words.
+fn Ruled.usual_level(self, levels: [Int], clip_level: Int) -> Int {
+  var middle = List<Int>()
+  for at, level in levels {
+    (x, y) = (F64(at % @width) + 0.5, F64(at / @width) + 0.5)
+    is_inside = 0.25 <= x / F64(@width) <= 0.75 and 0.25 <= y / F64(@height) <= 0.75
+    if is_inside and level < clip_level { middle.push(level) }
+  }
+
+  middle.sorted()[middle.size / 2]
+}
+
+test "a pixel over --glare times its photograph's usual level is hidden on every picture" (
+  made: Ruled,
+  seed: u32,
+) with scenarios {
+  var rng = random.new(seed)
+  (ratio, clip_level) = (sim.one_of([1.2, 1.5, 2.0]), sim.one_of([50_000, 65_535]))
+  options = sim.one_of(["", " --tile 5", " --pool 1"])
+
+  // A soft patch or a slope, of any size and anywhere, in some of the photographs.
+  (left, top) = (rng.below(made.width), rng.below(made.height))
+  (reach, peak) = (F64(4 + rng.below(made.width)), 10_000.0 + 25_000.0 * rng.float())
+  bands = List.filled_by(made.bands, band => {
+    strength = if band == 0 or rng.below(2) == 0 { peak } else { 0.0 }
+    List.filled_by(made.width * made.height, at => {
+      (x, y) = (at % made.width, at / made.width)
+      glare = strength * (-(F64(x - left).hypot(F64(y - top)) / reach).powi(2)).exp()
+      made.level(band, x, y) / 2 + glare.to_int_clamped()
+    })
+  })
+
+  usual = bands.map(levels => made.usual_level(levels, clip_level))
+  with_tool(() => {
+    made.save("sound", (band, x, y) => made.level(band, x, y))
+    made.save("page", (band, x, y) => bands[band][y * made.width + x])
+    _ = summary_in_found(
+      "page --out found --learn-from sound --verify --glare {ratio} --clip {clip_level}{options}"
+    )
+
+    for (name, marker) in [("labels", u8(4)), ("enhanced", u8(255)), ("review", u8(255))] {
+      file = read_file_bytes("found/{name}.tif") else panic("{name} is missing")
+      for band, levels in bands {
+        for at, shown in file.last_items(levels.size) {
+          if F64(levels[at]) > ratio * F64(usual[band]) { expect shown == marker }
+        }
+      }
+    }
+  })
+}
+
+fn is_sampled(x: Int, y: Int) -> Bool { 24 <= x <= 26 and 20 <= y < 28 }
+
+type Shape = streaks | specks | band_across | square
+
+// Each covers under half of the page's middle.
+fn Ruled.shape(self, shape: Shape, edit rng: random.Rng) -> List<Bool> {
+  (period, shift) = (5 + rng.below(20), rng.below(1000))
+  List.filled_by(@width * @height, at => {
+    (x, y) = (at % @width, at / @width)
+    match shape {
+      :streaks => (x + y + shift) % period < period / 3
+      :specks => rng.below(3) == 0
+      :band_across => (y + shift) % @height < @height / 6
+      :square => (6 * x / @width) is 2 | 3 and (6 * y / @height) is 2 | 3
+    }
+  })
+}
+
+test "glare of any shape changes no other label, and how bright it is changes nothing" (
+  made: Ruled,
+  shape: Shape,
+  seed: u32,
+) with scenarios {
+  var rng = random.new(seed)
+  is_covered = made.shape(shape, edit rng)
+  struck = rng.below(made.bands)
+  pages = sim.one_of(["page", "page --learn-from sound", "sound --learn-from page"])
+  var results = List<List<(Text, List<u8>)>>()
+  with_tool(() => {
+    made.save("sound", (band, x, y) => made.level(band, x, y))
+    for lowest in [58_000, 62_000, 65_535] {
+      made.save("page", (band, x, y) => {
+        is_glare = is_covered[y * made.width + x] and not is_sampled(x, y)
+        if is_glare and (band == struck or lowest == 62_000) {
+          lowest + rng.below(65_536 - lowest)
+        } else {
+          made.level(band, x, y)
+        }
+      })
+
+      _ = summary_in_found("{pages} --out found --replace --clip 65535")
+      results.push(files_below("found"))
+    }
+
+    expect results[1] == results[0] and results[2] == results[0]
+    given = read_file_bytes("found/labels.tif") else panic("there are no labels")
+    for at, label in given.last_items(is_covered.size) {
+      (x, y) = (at % made.width, at / made.width)
+      is_glare = pages.starts_with("page") and is_covered[at] and not is_sampled(x, y)
+      expect label == if is_glare { 4 } else if x % 8 == 0 { 3 } else { u8(Int(x % 8 == 1)) }
+    }
+  })
+}
