@@ -28,6 +28,9 @@ None.
 14. Results that replace others are the same bytes as in a new folder, and are never mixed with the
     old ones. The old folder stays until they're complete.
 15. Nothing is replaced without `--replace`, and a file or a link that `--out` names never is.
+16. A pixel over `--glare` times its photograph's usual level is hidden on every picture. It's left
+    out of the lighting, the samples and pooling, as one that clips is, on the `--learn-from` page too.
+17. Leaving out glare changes no byte of the results for a sound page that has none.
 
 The owner has accepted the limits that README.md gives on what rules 1, 4 and 7 can detect.
 
@@ -39,6 +42,12 @@ The owner has accepted the limits that README.md gives on what rules 1, 4 and 7 
   as hidden by later ink, and a white one as glare.
 - A square is doubtful if at least a sixteenth of its visible pixels are uncertain, and those are no
   fewer than its sure old ink. Doubtful squares that share a side are one area.
+- The middle half of a page is the pixels whose centers are in it. The usual level is taken from all
+  of them, or from a sample of 128 by 128, and is the higher of two medians. It leaves out only the
+  pixels that clip in its own photograph.
+- The whole middle clips if each pixel of that sample does, in one photograph or another. The
+  message names the one that clips most.
+- A page is also refused with 2 if glare leaves no pixel to estimate its lighting from.
 - Marked pixels under glare are left out. A pixel that's marked twice counts once, and one that's
   marked as two kinds is an error.
 - Samples are refused if old ink's separation is under 0.5 standard deviations, or new ink's under 2.5.

@@ -32,7 +32,7 @@ data Band {
   parchment: F32,
   old_ink_weight: F32,
   new_ink_weight: F32,
-  clip_level: u16,
+  glare_level: u16,
 }
 
 // Two rows of the misfit's weights, from the first band at which either isn't zero.
@@ -49,19 +49,20 @@ pub type Scorer {
   pub readonly scores: RowScores,
 }
 
-pub spec fn Scorer.clip_levels(self) -> [u16] { @bands.map(band => band.clip_level) }
+pub spec fn Scorer.glare_levels(self) -> [u16] { @bands.map(band => band.glare_level) }
 
 pub fn Scorer.new(correction: Correction, weighting: Weighting) -> Scorer {
   require weighting.parchment.size == correction.gains.size
 
-  claim result.clip_levels() == correction.clip_levels
+  claim result.glare_levels() == correction.glare_levels()
 
+  glare_levels = correction.glare_levels()
   bands = List.filled_by(correction.gains.size, band => Band {
     gain: [0.0; lighting.max_degree + 1],
     parchment: F32(weighting.parchment[band]),
     old_ink_weight: F32(weighting.old_ink.weights[band]),
     new_ink_weight: F32(weighting.new_ink.weights[band]),
-    clip_level: correction.clip_levels[band],
+    glare_level: glare_levels[band],
   })
 
   width = correction.extent.width
@@ -94,7 +95,7 @@ fn in_pairs(rows: Matrix) -> List<RowPair> {
 }
 
 pub fn Scorer.move_to_row(edit self, y: Size) {
-  claim @clip_levels() == (old self).clip_levels()
+  claim @glare_levels() == (old self).glare_levels()
 
   v = F64(2 * y + 1 - @correction.extent.height) / F64(@correction.extent.height)
   for i, edit band in @bands { band.gain = gain_along_row(@correction.gains[i], v) }
@@ -113,16 +114,16 @@ fn gain_along_row(gain: Gain, v: F64) -> [F32; lighting.max_degree + 1] {
 pub simd fn Scorer.score(edit self, row: Row, left: Size, count: Size) {
   require count <= part_pixels, @centered.size == @bands.size
 
-  // A clipped pixel scores as glare, wherever it is in the row.
+  // A pixel that reaches any band's glare level scores as glare, wherever it is in the row.
   claim every x in 0..count {
-    if row.is_clipped(@clip_levels(), left + x) { @scores.glare.get(x) == F32.infinity() }
+    if row.reaches(@glare_levels(), left + x) { @scores.glare.get(x) == F32.infinity() }
   }
 
   width = @correction.extent.width
   per_glare_ratio = F32(1.0 / @correction.glare_ratio)
   for at in 0..count by block_pixels {
     invariant every x in 0..at {
-      if row.is_clipped(@clip_levels(), left + x) { @scores.glare.get(x) == F32.infinity() }
+      if row.reaches(@glare_levels(), left + x) { @scores.glare.get(x) == F32.infinity() }
     }
 
     first_u = F32(F64(2 * (left + at) + 1 - width) / F64(width))
@@ -134,12 +135,12 @@ pub simd fn Scorer.score(edit self, row: Row, left: Size, count: Size) {
     var headroom: Headroom = [[u16(65_535); 2 * lanes]; vectors / 2]
     for i, band in @bands {
       invariant every x in 0..block_pixels {
-        if row.is_clipped(@clip_levels()[..i], left + at + x) { has_none(headroom, x) }
+        if row.reaches(@glare_levels()[..i], left + at + x) { has_none(headroom, x) }
       }
 
       start = i * row.pitch + 2 * (left + at)
       levels = row.bytes[start..start + 2 * block_pixels]
-      lower_headroom(edit headroom, levels, band.clip_level)
+      lower_headroom(edit headroom, levels, band.glare_level)
       for j in 0..vectors {
         shares = correct(levels.chunk(j, 2 * lanes), band.gain, u[j])
         var centered = [F32(0); lanes]
@@ -196,7 +197,7 @@ inline fn correct(
   shares
 }
 
-// For each pixel of a block, the least that any band is below its clip level. Zero means clipped.
+// For each pixel of a block, the least that any band is below its glare level, or else 0.
 type Headroom = [[u16; 2 * lanes]; vectors / 2]
 
 spec fn has_none(headroom: Headroom, x: Int) -> Bool {
@@ -205,17 +206,17 @@ spec fn has_none(headroom: Headroom, x: Int) -> Bool {
   headroom[x / (2 * lanes)][x % (2 * lanes)] == 0
 }
 
-inline fn lower_headroom(edit headroom: Headroom, levels: [u8], clip_level: u16) {
+inline fn lower_headroom(edit headroom: Headroom, levels: [u8], glare_level: u16) {
   require levels.size == 2 * block_pixels
 
   claim every x in 0..block_pixels {
-    if has_none(old headroom, x) or levels.load_le16(2 * x) >= clip_level { has_none(headroom, x) }
+    if has_none(old headroom, x) or levels.load_le16(2 * x) >= glare_level { has_none(headroom, x) }
   }
 
   for j in 0..vectors / 2 {
     for k in 0..2 * lanes {
       level = levels.load_le16(2 * (j * 2 * lanes + k))
-      headroom[j][k] = min(headroom[j][k], clip_level.saturating_sub(level))
+      headroom[j][k] = min(headroom[j][k], glare_level.saturating_sub(level))
     }
   }
 }
@@ -228,8 +229,8 @@ inline fn glare(brightest: Block, headroom: Headroom, per_glare_ratio: F32) -> B
   var scores = zeros()
   for j in 0..vectors {
     for k in 0..lanes {
-      is_clipped = headroom[j / 2][j % 2 * lanes + k] == 0
-      scores[j][k] = if is_clipped { F32.infinity() } else { brightest[j][k] * per_glare_ratio }
+      is_glare = headroom[j / 2][j % 2 * lanes + k] == 0
+      scores[j][k] = if is_glare { F32.infinity() } else { brightest[j][k] * per_glare_ratio }
     }
   }
 

@@ -37,6 +37,9 @@ test "agrees with the plain version, at any width and number of bands" (
     extent,
     gains: levels.map(level => any_gain(edit rng, level)),
     clip_levels: levels.map(level => u16((1.29 * level).to_int_clamped(0, 65_535))),
+    usual_levels: levels.map(level => {
+      u16((between(edit rng, 0.83, 1.0) * level).to_int_clamped(0, 65_535))
+    }),
     glare_ratio: 1.5,
   }
 
@@ -94,7 +97,10 @@ fn untuned_scores(
     [c0, c1, c2, c3, c4] = gain_along_row(correction.gains[band], v)
     share = F32(level) * c4.mul_add(u, c3).mul_add(u, c2).mul_add(u, c1).mul_add(u, c0)
     centered.push(share - F32(learned.parchment[band]))
-    brightness = if level >= correction.clip_levels[band] { F32.infinity() } else { share }
+    is_glare = level >= correction.clip_levels[band]
+      or F64(level) > correction.glare_ratio * F64(correction.usual_levels[band])
+
+    brightness = if is_glare { F32.infinity() } else { share }
     if brightness > brightest { brightest = brightness }
   }
 
@@ -123,6 +129,7 @@ test "a misfit that's about 1 is exactly the untuned version's" (seed: u32, band
     extent: Extent { width: 256, height: 1 },
     gains: List.filled_by(bands, _ => any_gain(edit rng, 30_000.0)),
     clip_levels: List.filled(bands, 65_535),
+    usual_levels: List.filled(bands, 30_000),
     glare_ratio: 1.5,
   }
 

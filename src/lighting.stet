@@ -44,20 +44,74 @@ pub data Correction {
   gains: List<Gain>,
 
   // A pixel is glare if it reaches any band's clip level, or if in any band it's more than
-  // `glare_ratio` times as bright as bare parchment.
+  // `glare_ratio` times the usual level, or that many times as bright as the parchment where it is.
   clip_levels: List<u16>,
+  usual_levels: List<u16>,
   glare_ratio: F64,
-} where clip_levels.size == gains.size
+} where clip_levels.size == gains.size, usual_levels.size == gains.size
+
+pub fn Correction.glare_levels(self) -> List<u16> {
+  glare_levels_for(@clip_levels, @usual_levels, @glare_ratio)
+}
+
+// For each band, the lowest level that's glare wherever it is on the page.
+pub fn glare_levels_for(clip_levels: [u16], usual_levels: [u16], ratio: F64) -> List<u16> {
+  require usual_levels.size == clip_levels.size
+
+  List.filled_by(
+    clip_levels.size,
+    band => glare_level(clip_levels[band], usual_levels[band], ratio),
+  )
+}
+
+fn glare_level(clip_level: u16, usual_level: u16, ratio: F64) -> u16 {
+  u16(min((ratio * F64(usual_level)).to_int_clamped(-1, 65_535) + 1, Int(clip_level)))
+}
+
+// Whether a pixel is below the limit in every band.
+pub inline fn is_below(pixel: [u16], limits: [u16]) -> Bool {
+  require pixel.size == limits.size
+
+  var reached = 0
+  for band, level in pixel { reached += Int(level >= limits[band]) }
+  reached == 0
+}
 
 // This band is black where there should be bare parchment, so nothing can be read from it there.
 pub data Unlit { band: Int }
 
+// Every pixel that was looked at is glare.
+pub data AllGlare {}
+
 // Returns a gain for each band. The parchment has to fill most of the middle of the photographs.
+// A pixel that reaches any band's glare level is left out.
 pub fn estimate<E: Copy>(
   extent: Extent,
+  glare_levels: [u16],
   levels_at: concurrent fn([Point]) -> List<u16> fails E,
 ) -> List<Gain> {
-  cells = survey(extent, levels_at)
+  cells = survey(extent, glare_levels, levels_at)
+
+  // Black can lower a band's usual level until its parchment passes for glare, and then no
+  // parchment would be found beside the black. So that search ignores such a band's glare level.
+  lenient = List.filled_by(glare_levels.size, band => {
+    if cells.any(cell => cell.is_partly_black(band)) { u16(65_535) } else { glare_levels[band] }
+  })
+
+  if lenient == glare_levels {
+    return gains_unless_black(cells, extent, glare_levels, levels_at)
+  }
+
+  _ = gains_unless_black(survey(extent, lenient, levels_at), extent, lenient, levels_at)
+  gains_for(cells, extent)
+}
+
+fn gains_unless_black<E: Copy>(
+  cells: [Cell],
+  extent: Extent,
+  glare_levels: [u16],
+  levels_at: concurrent fn([Point]) -> List<u16> fails E,
+) -> List<Gain> {
   gains = gains_for(cells, extent)
   rows = cells.chunks(cells_along(extent.width)).list()
   for band in 0..gains.size {
@@ -68,8 +122,10 @@ pub fn estimate<E: Copy>(
 
   // Looking at every row is slow, so that waits until a sample has a quarter of the share.
   sample = spread(0, extent.height, sampled_rows)
-  if most_lost(sample, extent, gains, levels_at).rows * 4 * refused_part >= sample.size {
-    lost = most_lost(List.filled_by(extent.height, y => Size(y)), extent, gains, levels_at)
+  sampled = most_lost(sample, extent, glare_levels, gains, levels_at)
+  if sampled.rows * 4 * refused_part >= sample.size {
+    all_rows = List.filled_by(extent.height, y => Size(y))
+    lost = most_lost(all_rows, extent, glare_levels, gains, levels_at)
     if lost.rows * refused_part >= extent.height { fail Unlit { band: lost.band } }
   }
 
@@ -86,6 +142,7 @@ data Loss { band: Int, rows: Int }
 fn most_lost<E: Copy>(
   rows: [Size],
   extent: Extent,
+  glare_levels: [u16],
   gains: [Gain],
   levels_at: concurrent fn([Point]) -> List<u16> fails E,
 ) -> Loss {
@@ -103,7 +160,8 @@ fn most_lost<E: Copy>(
     if lit.size == bands.size { continue }
     shows_parchment = List.filled_by(cells_along(extent.width), i => i).any(i => {
       part = found.chunk(i, probes_per_cell_side * bands.size)
-      Cell.of(points.chunk(i, probes_per_cell_side), part, extent, 1.0).is_parchment(lit, gains)
+      patch = Patch.of(points.chunk(i, probes_per_cell_side), part, glare_levels, extent, 1.0)
+      patch is some(seen) and seen.is_parchment(lit, gains)
     })
 
     for edit loss in losses { loss.rows += Int(shows_parchment and not lit.has(loss.band)) }
@@ -136,23 +194,28 @@ fn is_blacked_out(row: [Cell], band: Int, gains: [Gain]) -> Bool {
 }
 
 fn gains_for(cells: [Cell], extent: Extent) -> List<Gain> {
-  var kept = middle_cells(cells), gains = List<Gain>()
+  patches = cells.filter_map(cell => cell.patch)
 
-  // The fit grows outward from the middle, and takes in only the cells that agree with it. So it
+  // If glare covers the middle, the nearest patches stand in for it.
+  nearest = patches.min_by(patch => patch.ring)?.ring else fail AllGlare {}
+  var kept = middle_patches(patches, max(nearest, 0.5)), gains = List<Gain>()
+
+  // The fit grows outward from the middle, and takes in only the patches that agree with it. So it
   // isn't drawn toward a backdrop, a ruler or a painted initial.
   for round in Round.all {
     powers = powers_for(kept.size, round.degree, extent)
-    gains = List.filled_by(cells[0].levels.size, band => fit(cells, kept, band, powers))
-    errors = errors_of(cells, gains)
+    gains = List.filled_by(patches[0].levels.size, band => fit(patches, kept, band, powers))
+    errors = errors_of(patches, gains)
     limit = max(round.allowed_error, 3.0 * median(kept.map(at => errors[at])))
-    kept = places_where(cells, at => cells[at].ring <= round.reach and errors[at] <= limit)
+    reach = max(nearest, round.reach)
+    kept = places_where(patches, at => patches[at].ring <= reach and errors[at] <= limit)
   }
 
   gains
 }
 
-fn places_where(cells: [Cell], is_wanted: fn(Int) -> Bool) -> List<Int> {
-  List.filled_by(cells.size, at => at).filter(is_wanted)
+fn places_where(patches: [Patch], is_wanted: fn(Int) -> Bool) -> List<Int> {
+  List.filled_by(patches.size, at => at).filter(is_wanted)
 }
 
 // Each round fits a surface, and then chooses the cells for the next: those within its reach whose
@@ -181,36 +244,40 @@ const probes_per_cell_side = 12
 const cells_per_coefficient = 4
 
 data Cell {
+  patch: Patch?,            // It's none if all of the pixels that were looked at are glare.
+  black_probes: List<Int>,  // For each band, how many of those pixels are 0.
+}
+
+// What should be a cell's bare parchment.
+data Patch {
   ring: F64,  // How far out the cell is, from 0 in the middle of the page to 1 at an edge.
 
-  // Where its bare parchment is, and the level of that in each band.
+  // Where it is, and its level in each band.
   u: F64,
   v: F64,
   levels: List<F64>,
-
-  black_probes: List<Int>,  // For each band, how many of the pixels that were looked at are 0.
 }
 
 fn Cell.is_partly_black(self, band: Int) -> Bool { 4 * @black_probes[band] >= probes_per_cell }
 
 fn Cell.is_parchment_where_lit(self, gains: [Gain]) -> Bool {
   lit = List.filled_by(gains.size, band => band).filter(band => not @is_partly_black(band))
-  @is_parchment(lit, gains)
+  @patch is some(patch) and patch.is_parchment(lit, gains)
 }
 
-fn Cell.is_parchment(self, lit: [Int], gains: [Gain]) -> Bool {
+fn Patch.is_parchment(self, lit: [Int], gains: [Gain]) -> Bool {
   not lit.is_empty() and lit.all(band => {
     (@levels[band] * gains[band].at(@u, @v) - 1.0).abs() <= Round.edges.allowed_error
   })
 }
 
-// How far each cell is from bare parchment, in its worst band.
-simd fn errors_of(cells: [Cell], gains: [Gain]) -> List<F64> {
-  (us, vs) = (cells.map(cell => cell.u), cells.map(cell => cell.v))
-  var errors = List.filled(cells.size, 0.0)
+// How far each patch is from bare parchment, in its worst band.
+simd fn errors_of(patches: [Patch], gains: [Gain]) -> List<F64> {
+  (us, vs) = (patches.map(patch => patch.u), patches.map(patch => patch.v))
+  var errors = List.filled(patches.size, 0.0)
   for band, gain in gains {
-    levels = cells.map(cell => cell.levels[band])
-    for at in 0..cells.size {
+    levels = patches.map(patch => patch.levels[band])
+    for at in 0..patches.size {
       errors[at] = max(errors[at], (levels[at] * gain.at(us[at], vs[at]) - 1.0).abs())
     }
   }
@@ -235,6 +302,7 @@ const batch_cells = 8
 
 fn survey<E: Copy>(
   extent: Extent,
+  glare_levels: [u16],
   levels_at: concurrent fn([Point]) -> List<u16> fails E,
 ) -> List<Cell> {
   across = cells_along(extent.width)
@@ -256,25 +324,45 @@ fn survey<E: Copy>(
         (i, j) = batch[at]
         ring = max(position(i, across).abs(), position(j, down).abs())
         found = levels.chunk(at, levels.size / batch.size)
-        Cell.of(points.chunk(at, probes_per_cell), found, extent, ring)
+        Cell {
+          patch: Patch.of(points.chunk(at, probes_per_cell), found, glare_levels, extent, ring),
+          black_probes: List.filled_by(glare_levels.size, band => {
+            count_black(found, band, glare_levels.size)
+          }),
+        }
       })
     })
     .flatten()
 }
 
+fn count_black(found: [u16], band: Int, bands: Int) -> Int {
+  var count = 0
+  for at in band..found.size by bands { count += Int(found[at] == 0) }
+  count
+}
+
 // A pixel's place among its cell's, and the mean of the logarithms of its levels.
 data Probe { at: Size, brightness: F64 }
 
-// Ink darkens, so this looks at the brighter half of the pixels. It takes their color apart from
-// their brightness, since mottling sways the brightness far more than old ink does the color.
-fn Cell.of(points: [Point], found: [u16], extent: Extent, ring: F64) -> Cell {
-  bands = found.size / points.size
+// Ink darkens, so this looks at the brighter half of the pixels that aren't glare. It takes their
+// color apart from their brightness, since mottling sways the brightness far more than old ink does
+// the color.
+fn Patch.of(
+  points: [Point],
+  found: [u16],
+  glare_levels: [u16],
+  extent: Extent,
+  ring: F64,
+) -> Patch? {
+  bands = glare_levels.size
   logs = found.map(level => logarithms[level])
   var pixels = List.filled_by(points.size, at => Probe {
     at,
     brightness: math.sum(logs.chunk(at, bands)) / F64(bands),
   })
 
+  pixels.retain(pixel => is_below(found.chunk(pixel.at, bands), glare_levels))
+  if pixels.is_empty() { return none }
   pixels.sort_by(pixel => pixel.brightness)
   bright = pixels[pixels.size / 2..]
   brightness = bright[bright.size / 2].brightness
@@ -290,10 +378,7 @@ fn Cell.of(points: [Point], found: [u16], extent: Extent, ring: F64) -> Cell {
 
   u = median(bright.map(pixel => position(points[pixel.at].x, extent.width)))
   v = median(bright.map(pixel => position(points[pixel.at].y, extent.height)))
-  black_probes =
-    List.filled_by(bands, band => pixels.count(pixel => found[pixel.at * bands + band] == 0))
-
-  Cell { ring, u, v, levels, black_probes }
+  Patch { ring, u, v, levels }
 }
 
 // The logarithm of each level. Pure black has none, so it counts as 1.
@@ -306,11 +391,11 @@ fn median(take values: List<F64>) -> F64 {
   values[values.size / 2]
 }
 
-// The places of the cells in the middle of the page that are about as bright as most there.
-fn middle_cells(cells: [Cell]) -> List<Int> {
-  middle = places_where(cells, at => cells[at].ring <= 0.5)
-  usual = median(middle.map(at => math.sum(cells[at].levels)))
-  middle.filter(at => (math.sum(cells[at].levels) / usual - 1.0).abs() <= 0.25)
+// The places of the patches within `reach` of the middle that are about as bright as most there.
+fn middle_patches(patches: [Patch], reach: F64) -> List<Int> {
+  middle = places_where(patches, at => patches[at].ring <= reach)
+  usual = median(middle.map(at => math.sum(patches[at].levels)))
+  middle.filter(at => (math.sum(patches[at].levels) / usual - 1.0).abs() <= 0.25)
 }
 
 // The powers of u and v to fit, up to the highest degree that there are enough cells for.
@@ -332,13 +417,13 @@ fn powers_up_to(degree: Int, extent: Extent) -> List<(Int, Int)> {
   powers
 }
 
-// The gain that brings the kept cells' levels nearest to 1, by least squares.
-fn fit(cells: [Cell], kept: [Int], band: Int, powers: [(Int, Int)]) -> Gain {
+// The gain that brings the kept patches' levels nearest to 1, by least squares.
+fn fit(patches: [Patch], kept: [Int], band: Int, powers: [(Int, Int)]) -> Gain {
   var terms = Vectors(powers.size, kept.size), moments = Moments(powers.size)
   for at in kept {
-    cell = cells[at]
-    (of_u, of_v) = (powers_of(cell.u), powers_of(cell.v))
-    terms.push(k => cell.levels[band] * of_u[powers[k].0] * of_v[powers[k].1])
+    patch = patches[at]
+    (of_u, of_v) = (powers_of(patch.u), powers_of(patch.v))
+    terms.push(k => patch.levels[band] * of_u[powers[k].0] * of_v[powers[k].1])
   }
 
   moments.add(terms)

@@ -13,10 +13,14 @@ fn lamp(band: Int, u: F64, v: F64) -> F64 {
 // estimate anywhere within `reach` of the middle.
 fn worst_error(reach: F64, reflectance: concurrent fn(Int, F64, F64) -> F64) -> F64 {
   extent = test_extent()
-  gains = estimate(extent, points => points.flat_map(point => List.filled_by(2, band => {
-    (u, v) = (position(point.x, extent.width), position(point.y, extent.height))
-    u16((lamp(band, u, v) * reflectance(band, u, v)).to_int_clamped(0, 65_535))
-  })))
+  gains = estimate(
+    extent,
+    [65_535, 65_535],
+    points => points.flat_map(point => List.filled_by(2, band => {
+      (u, v) = (position(point.x, extent.width), position(point.y, extent.height))
+      u16((lamp(band, u, v) * reflectance(band, u, v)).to_int_clamped(0, 65_535))
+    })),
+  )
 
   var worst = 0.0
   for band, gain in gains {
@@ -52,32 +56,50 @@ test "isn't misled by a backdrop that fills half the frame" {
 test "any page has finite gains" (width: u8, height: u8, levels: [u16; 4]) {
   extent = Extent { width: 1 + Int(width), height: 1 + Int(height) / 4 }
   margins = List.filled_by(extent.height, _ => [sim.one_of(levels), sim.one_of(levels)])
-  cells = survey(extent, points => points.flat_map(point => List.filled_by(2, band => {
-    if point.x < 40 { margins[point.y][band] } else { levels[point.x / 20 % 4] }
-  })))
+  glare_levels = [sim.one_of([u16(65_535), levels[0]]), 65_535]
+  cells = survey(
+    extent,
+    glare_levels,
+    points => points.flat_map(point => List.filled_by(2, band => {
+      if point.x < 40 { margins[point.y][band] } else { levels[point.x / 20 % 4] }
+    })),
+  )
+
+  if cells.all(cell => cell.patch is none) {
+    expect gains_for(cells, extent) fails AllGlare {}
+    return
+  }
 
   gains = gains_for(cells, extent)
   expect gains.size == 2 and gains.all(gain => gain.at(1.0, -1.0).is_finite())
 }
 
 // The untuned survey of one cell, which looks up each level by itself and sorts for each median.
-fn plain_cell(i: Int, j: Int, extent: Extent, levels_of: fn(Int, Int) -> List<u16>) -> Cell {
+fn plain_cell(
+  i: Int,
+  j: Int,
+  extent: Extent,
+  glare_level: u16,
+  levels_of: fn(Int, Int) -> List<u16>,
+) -> Cell {
   var pixels = List<PlainProbe>(), black_probes = levels_of(0, 0).map(_ => 0)
   for y in probes(j, extent.height) {
     for x in probes(i, extent.width) {
       levels = levels_of(x, y)
       for band, level in levels { black_probes[band] += Int(level == 0) }
+      if levels.any(level => level >= glare_level) { continue }
       logs = levels.map(level => F64(max(level, 1)).ln())
       (u, v) = (position(x, extent.width), position(y, extent.height))
       pixels.push(PlainProbe { u, v, levels, logs, brightness: math.sum(logs) / F64(logs.size) })
     }
   }
 
+  if pixels.is_empty() { return Cell { patch: none, black_probes } }
   pixels.sort_by(pixel => pixel.brightness)
   bright = pixels[pixels.size / 2..]
   brightness = plain_median(bright.map(pixel => pixel.brightness))
   (across, down) = (cells_along(extent.width), cells_along(extent.height))
-  Cell {
+  patch = Patch {
     ring: max(position(i, across).abs(), position(j, down).abs()),
     u: plain_median(bright.map(pixel => pixel.u)),
     v: plain_median(bright.map(pixel => pixel.v)),
@@ -86,8 +108,9 @@ fn plain_cell(i: Int, j: Int, extent: Extent, levels_of: fn(Int, Int) -> List<u1
       highest = bright.map(pixel => pixel.levels[band]).max() else panic("it has pixels")
       min((brightness + color).exp(), F64(max(highest, 1)))
     }),
-    black_probes,
   }
+
+  Cell { patch, black_probes }
 }
 
 data PlainProbe { u: F64, v: F64, levels: List<u16>, logs: List<F64>, brightness: F64 }
@@ -103,15 +126,26 @@ fn noise(seed: u32, choices: Int, bands: Int, x: Int, y: Int) -> List<u16> {
 test "the survey finds exactly the plain version's cells" (seed: u32, width: u8, height: u8) {
   extent = Extent { width: 1 + Int(width) / 4, height: 1 + Int(height) / 4 }
   (choices, bands) = (sim.one_of([1, 3, 65_536]), sim.one_of([2, 5, 12]))
-  cells = survey(extent, points => points.flat_map(at => noise(seed, choices, bands, at.x, at.y)))
+  glare_level = u16(sim.one_of([1, 2, 60_000, 65_535]))
+  cells = survey(
+    extent,
+    List.filled(bands, glare_level),
+    points => points.flat_map(at => noise(seed, choices, bands, at.x, at.y)),
+  )
   across = cells_along(extent.width)
   expect cells == List.filled_by(across * cells_along(extent.height), at => {
-    plain_cell(at % across, at / across, extent, (x, y) => noise(seed, choices, bands, x, y))
+    plain_cell(
+      at % across,
+      at / across,
+      extent,
+      glare_level,
+      (x, y) => noise(seed, choices, bands, x, y),
+    )
   })
 }
 
 // The untuned fit, which adds up one cell at a time.
-fn plain_fit(cells: [Cell], band: Int, powers: [(Int, Int)]) -> Gain {
+fn plain_fit(cells: [Patch], band: Int, powers: [(Int, Int)]) -> Gain {
   var products = matrix.zeros(powers.size), sums = List.filled(powers.size, 0.0)
   for cell in cells {
     terms = powers.map(((i, j)) => cell.levels[band] * cell.u.powi(i) * cell.v.powi(j))
@@ -130,7 +164,7 @@ fn plain_fit(cells: [Cell], band: Int, powers: [(Int, Int)]) -> Gain {
   gain
 }
 
-fn plain_error(cell: Cell, gains: [Gain]) -> F64 {
+fn plain_error(cell: Patch, gains: [Gain]) -> F64 {
   var worst = 0.0
   for band, gain in gains {
     worst = max(worst, (cell.levels[band] * gain.at(cell.u, cell.v) - 1.0).abs())
@@ -139,7 +173,7 @@ fn plain_error(cell: Cell, gains: [Gain]) -> F64 {
   worst
 }
 
-fn plain_gains(cells: [Cell], extent: Extent) -> List<Gain> {
+fn plain_gains(cells: [Patch], extent: Extent) -> List<Gain> {
   middle = cells.filter(cell => cell.ring <= 0.5)
   usual = plain_median(middle.map(cell => math.sum(cell.levels)))
   var kept = middle.filter(cell => (math.sum(cell.levels) / usual - 1.0).abs() <= 0.25)
@@ -157,15 +191,16 @@ fn plain_gains(cells: [Cell], extent: Extent) -> List<Gain> {
 test "the gains are exactly the plain version's" (seed: u32, narrower: u8, shorter: u8) {
   extent = Extent { width: 200 - Int(narrower) % 200, height: 160 - Int(shorter) % 160 }
   var rng = random.new(seed)
-  cells = List.filled_by(cells_along(extent.width) * cells_along(extent.height), at => {
+  patches = List.filled_by(cells_along(extent.width) * cells_along(extent.height), at => {
     u = position(at % cells_along(extent.width), cells_along(extent.width))
     v = position(at / cells_along(extent.width), cells_along(extent.height))
     blot = if rng.below(8) == 0 { 0.5 + rng.float() } else { 1.0 }
     levels = List.filled_by(3, band => lamp(band, u, v) * blot * (1.0 + 0.02 * rng.normal()))
-    Cell { ring: max(u.abs(), v.abs()), u, v, levels, black_probes: [0, 0, 0] }
+    Patch { ring: max(u.abs(), v.abs()), u, v, levels }
   })
 
-  expect gains_for(cells, extent) == plain_gains(cells, extent)
+  cells = patches.map(patch => Cell { patch, black_probes: [0, 0, 0] })
+  expect gains_for(cells, extent) == plain_gains(patches, extent)
 }
 
 type Rows = at_the_end | together | scattered | evenly_spaced
@@ -186,12 +221,16 @@ fn some_rows(rows: Rows, count: Int, height: Int, edit rng: random.Rng) -> Set<I
 // Estimates the lighting of a page with upright strokes, whose second band is black in some rows.
 // There the other two reflect this share of what they should.
 fn estimate_with_black(extent: Extent, black: Set<Int>, others: F64) {
-  _ = estimate(extent, points => points.flat_map(point => List.filled_by(3, band => {
-    (u, v) = (position(point.x, extent.width), position(point.y, extent.height))
-    ink = if point.x % 8 == 7 { 0.2 } else { 1.0 }
-    share = if not black.has(point.y) { 1.0 } else if band == 1 { 0.0 } else { others }
-    u16((30_000.0 * (1.0 - 0.1 * u * u + 0.1 * v) * ink * share).to_int_clamped(0, 65_535))
-  })))
+  _ = estimate(
+    extent,
+    [65_535, 65_535, 65_535],
+    points => points.flat_map(point => List.filled_by(3, band => {
+      (u, v) = (position(point.x, extent.width), position(point.y, extent.height))
+      ink = if point.x % 8 == 7 { 0.2 } else { 1.0 }
+      share = if not black.has(point.y) { 1.0 } else if band == 1 { 0.0 } else { others }
+      u16((30_000.0 * (1.0 - 0.1 * u * u + 0.1 * v) * ink * share).to_int_clamped(0, 65_535))
+    })),
+  )
 }
 
 test "a twelfth of any page that's black right across is refused, wherever those rows are" (

@@ -5,6 +5,7 @@ import server/scenarios {
   run_command, write_file,
 }
 import sim
+import ./demo/scene as demo_scene
 
 fn with_tool(scene: fn()) { scenarios.run(main, autostart: false, scene) }
 
@@ -344,14 +345,20 @@ test "a photograph isn't blank if any one pixel differs" (made: Ruled, gray: Gra
     with scenarios {
   odd_x = sim.one_of([0, made.width - 1, Sim.below(made.width)])
   odd_y = sim.one_of([0, made.height - 1, Sim.below(made.height)])
+  odd = gray ^ (u16(1) << (bit % 16))
   with_tool(() => {
     made.save("sound", (band, x, y) => made.level(band, x, y))
     made.save("page", (band, x, y) => {
       if band != 1 { return made.level(band, x, y) }
-      if x == odd_x and y == odd_y { gray ^ (u16(1) << (bit % 16)) } else { gray }
+      if x == odd_x and y == odd_y { odd } else { gray }
     })
 
-    expect run_command("enhance page --out found --learn-from sound").exit_code == 0
+    // Where the gray is the highest level it's taken to clip, which is another reason to refuse it.
+    ran = run_command("enhance page --out found --learn-from sound")
+    expect if odd > gray { ran.exit_code == 0 } else { not ran.stderr.contains("blank") }
+    if gray < 65_535 {
+      expect run_command("enhance page --out given --learn-from sound --clip 65535").exit_code == 0
+    }
   })
 }
 
@@ -370,9 +377,9 @@ test "glare that clips below the most that a file can hold is hidden without --c
     with scenarios {
   expect summary_of("clipped") == """
       old ink   new ink  weight of
-        -4.90      0.55  blue.tif
+        -4.89      0.55  blue.tif
          2.09     -1.02  green.tif
-         4.40     -1.57  red.tif
+         4.39     -1.57  red.tif
          9.30     35.41  separation from parchment, in standard deviations
 
             444   86.7%  bare parchment
@@ -392,8 +399,8 @@ test "glare that clips below the most that a file can hold is hidden without --c
 test "so is that of a 12-bit camera" with scenarios {
   expect summary_of("twelve_bit") == """
       old ink   new ink  weight of
-        -4.50      0.64  blue.tif
-         2.92     -1.37  green.tif
+        -4.49      0.64  blue.tif
+         2.91     -1.37  green.tif
          3.08     -1.28  red.tif
         21.02     65.90  separation from parchment, in standard deviations
 
@@ -435,9 +442,9 @@ test "nothing is guessed with --clip" with scenarios {
 test "each photograph is judged for itself" with scenarios {
   expect summary_of("borderline") == """
       old ink   new ink  weight of
-        -5.17      0.70  blue.tif
-         2.72     -1.36  green.tif
-         3.80     -1.28  red.tif
+        -5.16      0.70  blue.tif
+         2.72     -1.37  green.tif
+         3.81     -1.28  red.tif
          9.82     38.63  separation from parchment, in standard deviations
 
             400   78.1%  bare parchment
@@ -456,9 +463,9 @@ test "the other page's clipped pixels are left out of its samples, and it gets n
     with scenarios {
   expect summary_of("unmarked --learn-from glare_marked") == """
       old ink   new ink  weight of
-        -4.68      0.47  blue.tif
+        -4.67      0.47  blue.tif
          1.51     -0.87  green.tif
-         4.74     -1.63  red.tif
+         4.75     -1.63  red.tif
         10.20     34.98  separation from parchment, in standard deviations
 
             464   90.6%  bare parchment
@@ -580,7 +587,7 @@ test "so does a wider neighborhood, with every score verified" with scenarios {
 test "pooling leaves out later ink, glare and a stain" with scenarios {
   expect summary_of("crowded --pool 1 --tile 8") == """
       old ink   new ink  weight of
-        -8.91      0.51  blue.tif
+        -8.90      0.51  blue.tif
          2.95     -0.81  green.tif
          7.77     -1.50  red.tif
          8.12     21.07  separation from parchment, in standard deviations
@@ -1145,6 +1152,10 @@ test "what's too far over the usual level is hidden, though it could be lighting
 const demo_width = 960
 const demo_pixels = demo_width * 660
 
+fn demo_extent() -> tiff.Extent {
+  tiff.Extent { width: demo_width, height: demo_pixels / demo_width }
+}
+
 // Makes the demo as `clean`, and as `page` with its levels changed. Gives the labels of `clean`.
 fn with_changed_demo(change: fn(Int, Int, Int, F64) -> F64, scene: fn([u8])) {
   with_tool(() => {
@@ -1177,6 +1188,7 @@ fn is_streaked(x: Int, y: Int) -> Bool { 280 <= x < 680 and 190 <= y < 470 and (
 test "streaks on 5% of the demo are hidden, and don't mislabel the rest" with scenarios {
   set_time_limit(120s)
   (bands, factor) = each((4, 1.8), (12, 1000.0))
+  made = demo_scene.Scene(demo_extent())
   with_changed_demo(
     (band, x, y, level) => {
       if band < bands and is_streaked(x, y) { level * factor } else { level }
@@ -1185,8 +1197,11 @@ test "streaks on 5% of the demo are hidden, and don't mislabel the rest" with sc
       for arguments in ["page", "page --learn-from clean"] {
         var untouched = 0, swapped = 0, missed = 0
         for at, label in demo_labels(arguments) {
-          if is_streaked(at % demo_width, at / demo_width) {
-            missed += Int(before[at] == 0 and label != 4)
+          (x, y) = (at % demo_width, at / demo_width)
+          if is_streaked(x, y) {
+            // Under the soft edge of a later stroke, a streak may be no brighter than parchment.
+            is_hidden = label == 4 or (made.truth(x, y).new_ink > 0.0 and label is 2 | 3)
+            missed += Int(before[at] == 0 and not is_hidden)
           } else {
             untouched += 1
             swapped += Int(label != before[at] and label is 0 | 1 | 3 and before[at] is 0 | 1 | 3)
@@ -1204,34 +1219,39 @@ fn soft_glare(x: Int, y: Int) -> F64 {
   25_000.0 * (-F64((x - 400) * (x - 400) + (y - 330) * (y - 330)) / 20_000.0).exp()
 }
 
-test "a broad, soft patch of glare is hidden where it doubles the parchment" with scenarios {
+fn demo_levels(file: [u8]) -> List<Int> {
+  List.filled_by(demo_pixels, at => Int(file.load_le16(256 + 2 * at)))
+}
+
+test "a broad, soft patch of glare is hidden where it's over the usual level" with scenarios {
   set_time_limit(120s)
   with_changed_demo(
     (_, x, y, level) => level + soft_glare(x, y),
-    before => {
-      clean = read_file_bytes("clean/365nm.tif") else panic("it was made")
-      for arguments in ["page", "page --learn-from clean"] {
-        var doubled = 0, hidden = 0
-        for at, label in demo_labels(arguments) {
-          added = soft_glare(at % demo_width, at / demo_width).floor()
-          if before[at] == 0 and added > F64(clean.load_le16(256 + 2 * at)) {
-            doubled += 1
-            hidden += Int(label == 4)
-          }
-        }
+    _ => {
+      found = [demo_labels("page"), demo_labels("page --learn-from clean")]
+      var over = Set<Int>()
+      for (name, file) in files_below("page") {
+        if not name.ends_with(".tif") { continue }
+        levels = demo_levels(file)
 
-        expect doubled > 4000 and hidden == doubled
+        // The median of a sample may be a little off.
+        limit = 1.005 * 1.5 * F64(usual_level(levels, demo_extent(), 65_535))
+        for at, level in levels {
+          if F64(level) > limit { over.add(at) }
+        }
       }
+
+      expect over.size > 20_000 and found.all(given => over.all(at => given[at] == 4))
     },
   )
 }
 
 // A photograph's usual level, in the owner's words.
-fn Ruled.usual_level(self, levels: [Int], clip_level: Int) -> Int {
+fn usual_level(levels: [Int], extent: tiff.Extent, clip_level: Int) -> Int {
   var middle = List<Int>()
   for at, level in levels {
-    (x, y) = (F64(at % @width) + 0.5, F64(at / @width) + 0.5)
-    is_inside = 0.25 <= x / F64(@width) <= 0.75 and 0.25 <= y / F64(@height) <= 0.75
+    (x, y) = (F64(at % extent.width) + 0.5, F64(at / extent.width) + 0.5)
+    is_inside = 0.25 <= x / F64(extent.width) <= 0.75 and 0.25 <= y / F64(extent.height) <= 0.75
     if is_inside and level < clip_level { middle.push(level) }
   }
 
@@ -1258,7 +1278,8 @@ test "a pixel over --glare times its photograph's usual level is hidden on every
     })
   })
 
-  usual = bands.map(levels => made.usual_level(levels, clip_level))
+  extent = tiff.Extent { width: made.width, height: made.height }
+  usual = bands.map(levels => usual_level(levels, extent, clip_level))
   with_tool(() => {
     made.save("sound", (band, x, y) => made.level(band, x, y))
     made.save("page", (band, x, y) => bands[band][y * made.width + x])
@@ -1328,5 +1349,42 @@ test "glare of any shape changes no other label, and how bright it is changes no
       is_glare = pages.starts_with("page") and is_covered[at] and not is_sampled(x, y)
       expect label == if is_glare { 4 } else if x % 8 == 0 { 3 } else { u8(Int(x % 8 == 1)) }
     }
+  })
+}
+
+test "a page whose whole middle clips is refused, in one photograph or between them"
+    with scenarios {
+  made = Ruled { width: 48, height: 48, bands: 3 }
+  (cut, clip_level) = (each(0, 20), each(65_535, 40_000))
+  with_tool(() => {
+    made.save("sound", (band, x, y) => made.level(band, x, y))
+    made.save("page", (band, x, y) => {
+      is_middle = 12 <= x < 36 and 12 <= y < 36
+      if is_middle and band == (if x < cut { 0 } else { 1 }) {
+        clip_level
+      } else {
+        made.level(band, x, y)
+      }
+    })
+
+    for pages in ["page", "page --learn-from sound", "sound --learn-from page"] {
+      expect_no_change(
+        "{pages} --out found",
+        2,
+        "page: the whole middle of the page clips, most of all in 1.tif",
+      )
+    }
+  })
+}
+
+test "so is one that's all glare" with scenarios {
+  made = Ruled { width: 48, height: 48, bands: 3 }
+  with_tool(() => {
+    made.save("page", (band, x, y) => if (x + y) % 3 == band { 50_000 } else { 20_000 })
+    expect_no_change(
+      "page --out found --clip 65535",
+      2,
+      "page: it's all glare, so its lighting can't be estimated",
+    )
   })
 }

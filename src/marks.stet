@@ -11,7 +11,7 @@ pub data Marks { points: List<Point>, kinds: List<Kind> } where kinds.size == po
 // Returns the shares of each kind's pixels, less those under glare. They're the plain version's to
 // the bit, with the bands side by side in vectors.
 pub simd fn Marks.correct(self, correction: Correction, levels: [u16]) -> List<Vectors> {
-  bands = correction.gains.size
+  (bands, glare_levels) = (correction.gains.size, correction.glare_levels())
 
   // Lists of one size reuse each other's memory.
   var found = Kind.all.map(_ => Vectors(bands, @points.size.round_up(512)))
@@ -26,12 +26,12 @@ pub simd fn Marks.correct(self, correction: Correction, levels: [u16]) -> List<V
     }
 
     u = lighting.position(point.x, correction.extent.width)
-    (pixel, clip_levels) = (levels.chunk(at, bands), correction.clip_levels)
+    pixel = levels.chunk(at, bands)
     (c0, c1, c2, c3, c4) = (by_power[0], by_power[1], by_power[2], by_power[3], by_power[4])
     var glaring = 0
     for i in 0..bands {
       shares[i] = F64(pixel[i]) * ((((c4[i] * u + c3[i]) * u + c2[i]) * u + c1[i]) * u + c0[i])
-      glaring += Int((pixel[i] >= clip_levels[i]) | (shares[i] > correction.glare_ratio))
+      glaring += Int((pixel[i] >= glare_levels[i]) | (shares[i] > correction.glare_ratio))
     }
 
     if glaring == 0 { found[Int(@kinds[at])].push(band => shares[band]) }

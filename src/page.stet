@@ -21,10 +21,10 @@ pub inline fn Row.part(self, band: Size, left: Size, count: Size) -> [u8] {
   @bytes[band * @pitch + 2 * left..][..2 * count]
 }
 
-// The pixel reaches the clip level of one of the bands.
-pub spec fn Row.is_clipped(self, clip_levels: [u16], x: Int) -> Bool {
-  any band, clip_level in clip_levels {
-    @bytes.le16(band * @pitch + 2 * x) is some(level) and level >= clip_level
+// The pixel reaches the limit of one of the bands.
+pub spec fn Row.reaches(self, limits: [u16], x: Int) -> Bool {
+  any band, limit in limits {
+    @bytes.le16(band * @pitch + 2 * x) is some(level) and level >= limit
   }
 }
 
@@ -34,6 +34,8 @@ pub type Problem =
   | mismatched(name: Text, Extent, others: Extent)
   | unlit(name: Text)
   | blank(name: Text)
+  | clipped_middle(name: Text)
+  | all_glare
 
 pub fn Problem.message(self) -> Text {
   match self {
@@ -43,6 +45,8 @@ pub fn Problem.message(self) -> Text {
     :mismatched(name, extent, others) => "{name} is {extent}, but the first photograph is {others}"
     :unlit(name) => "{name}: it's black where there should be bare parchment"
     :blank(name) => "{name}: it's blank, with the same level at every pixel"
+    :clipped_middle(name) => "the whole middle of the page clips, most of all in {name}"
+    :all_glare => "it's all glare, so its lighting can't be estimated"
   }
 }
 

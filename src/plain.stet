@@ -24,9 +24,12 @@ pub fn RowCorrection.correct(self, levels: [u16], x: Size) -> Pixel {
   for band, gain in @gains {
     share = F64(levels[band]) * gain.at(u)
     is_clipped = levels[band] >= @page.clip_levels[band]
+    is_unusual = F64(levels[band]) > @page.glare_ratio * F64(@page.usual_levels[band])
     pixel.shares[band] = share
-    pixel.glare =
-      max(pixel.glare, if is_clipped { F64.infinity() } else { share / @page.glare_ratio })
+    pixel.glare = max(
+      pixel.glare,
+      if is_clipped or is_unusual { F64.infinity() } else { share / @page.glare_ratio },
+    )
   }
 
   pixel

@@ -9,7 +9,14 @@ fn top_right(first: u16, second: u16) -> Pixel {
   gain.coefficients[1][0] = 0.004
   gain.coefficients[0][1] = 0.002
   extent = Extent { width: 2, height: 2 }
-  correction = Correction { extent, gains: [gain, gain], clip_levels: [255, 120], glare_ratio: 2.0 }
+  correction = Correction {
+    extent,
+    gains: [gain, gain],
+    clip_levels: [255, 120],
+    usual_levels: [100, 100],
+    glare_ratio: 2.0,
+  }
+
   RowCorrection(correction, 0).correct([first, second], 1)
 }
 
@@ -46,7 +53,14 @@ fn pooled_page(levels: [List<u16>], is_clear: [List<Bool>]) -> List<List<List<F6
   var gain = Gain { coefficients: [[0.0; 5]; 5] }
   gain.coefficients[0][0] = 0.5
   extent = Extent { width: levels[0].size, height: levels.size }
-  correction = Correction { extent, gains: [gain, gain], clip_levels: [255, 255], glare_ratio: 2.0 }
+  correction = Correction {
+    extent,
+    gains: [gain, gain],
+    clip_levels: [255, 255],
+    usual_levels: [200, 200],
+    glare_ratio: 2.0,
+  }
+
   var rows = Window(1, extent)
   List.filled_by(extent.height, y => {
     rows.move_to(y, n => window.line_of(n, [levels[n], levels[n].map(l => 2 * l)], is_clear[n]))

@@ -31,7 +31,14 @@ test "agrees with the plain version, whatever is clear" (
   scale = sim.one_of([1.0, 30.0, 600.0])
   ink = Ink { weights: gains.map(_ => between(edit rng, -scale, scale)), spread: 0.1 }
   second = Weighting { parchment: [0.9, 1.0, 1.1], old_ink: ink, new_ink: ink, misfits: [] }
-  correction = Correction { extent, gains, clip_levels: [65_535, 65_535, 65_535], glare_ratio: 1.5 }
+  correction = Correction {
+    extent,
+    gains,
+    clip_levels: [65_535, 65_535, 65_535],
+    usual_levels: [50_000, 50_000, 50_000],
+    glare_ratio: 1.5,
+  }
+
   clear_share = sim.one_of([0.5, 0.9, 1.0])
 
   var rows = Window(radius, extent), scorer = Scorer(correction, second)

@@ -1,9 +1,11 @@
 // Takes a page through each stage: its lighting, the weighting, and then every pixel.
 import cores
+import io
 import ./fast { RowScores, Scorer }
-import ./lighting { Correction, Unlit }
+import ./lighting { AllGlare, Correction, Unlit }
 import ./marks { Marker, Marks }
 import ./matrix { Vectors }
+import ./middle
 import ./page { Page, Point, Problem, Row }
 import ./plain { RowCorrection }
 import ./pooling { Pooling }
@@ -29,11 +31,20 @@ pub fn correction_for(page: Page, glare: Glare) -> Correction {
     none => page.find_clip_levels()
   }
 
-  gains = lighting.estimate(page.extent, points => page.levels_at(points)) catch Unlit(unlit) {
-    fail Problem.unlit(page.band_names()[unlit.band])
+  {
+    usual_levels = middle.usual_levels(page.extent, clip_levels, points => page.levels_at(points))
+    glare_levels = lighting.glare_levels_for(clip_levels, usual_levels, glare.ratio)
+    gains = lighting.estimate(page.extent, glare_levels, points => page.levels_at(points))
+    Correction { extent: page.extent, gains, clip_levels, usual_levels, glare_ratio: glare.ratio }
+  } catch e {
+    match e {
+      middle.Clipped(clipped) => fail Problem.clipped_middle(page.band_names()[clipped.band])
+      Unlit(unlit) => fail Problem.unlit(page.band_names()[unlit.band])
+      AllGlare(_) => fail Problem.all_glare
+      Problem(problem) => fail problem
+      io.Error(error) => fail error
+    }
   }
-
-  Correction { extent: page.extent, gains, clip_levels, glare_ratio: glare.ratio }
 }
 
 // For each band, its clip level if that wasn't given, and is below the most that its file can hold.
@@ -211,14 +222,14 @@ fn read_row(
   edit scorer: Scorer,
   edit strip: Reading,
 ) {
-  proved require scorer.clip_levels() == correction.clip_levels
+  proved require scorer.glare_levels() == correction.glare_levels()
 
   claim if succeeds { strip.labels.size == (old strip.labels).size + width }
 
-  // A pixel that reaches any band's clip level is hidden, wherever it is in the row.
+  // A pixel that reaches any band's glare level is hidden, wherever it is in the row.
   claim if succeeds {
     every x in 0..width {
-      if row.is_clipped(correction.clip_levels, x) {
+      if row.reaches(correction.glare_levels(), x) {
         strip.labels[(old strip.labels).size + x] == :hidden_by_glare
       }
     }
@@ -233,7 +244,7 @@ fn read_row(
   for left in 0..width by fast.part_pixels {
     invariant strip.labels.size == (old strip.labels).size + min(left, width)
     invariant every x in 0..min(left, width) {
-      if row.is_clipped(correction.clip_levels, x) {
+      if row.reaches(correction.glare_levels(), x) {
         strip.labels[(old strip.labels).size + x] == :hidden_by_glare
       }
     }
@@ -344,17 +355,18 @@ fn judge_row(
   checking: Checking,
   edit scorer: Scorer,
 ) -> Line {
-  proved require scorer.clip_levels() == correction.clip_levels
+  proved require scorer.glare_levels() == correction.glare_levels()
 
-  claim scorer.clip_levels() == correction.clip_levels
+  claim scorer.glare_levels() == correction.glare_levels()
   claim if succeeds { result.y == y and result.bands == correction.gains.size }
   claim if succeeds { plain.agrees never returned false }
 
-  // A pixel that reaches any band's clip level is hidden, wherever it is in the row.
+  // A pixel that reaches any band's glare level is hidden, wherever it is in the row.
   claim if succeeds {
     result.alone.labels.size == correction.extent.width and every x, label in result.alone.labels {
-      if Row { bytes: old bytes, pitch: 2 * correction.extent.width }.is_clipped(
-        correction.clip_levels, x,
+      if Row { bytes: old bytes, pitch: 2 * correction.extent.width }.reaches(
+        correction.glare_levels(),
+        x,
       ) {
         label == :hidden_by_glare
       }
@@ -369,7 +381,7 @@ fn judge_row(
   for left in 0..width by fast.part_pixels {
     invariant alone.labels.size == min(left, width) and is_clear.size == min(left, width)
     invariant every x, label in alone.labels {
-      if row.is_clipped(correction.clip_levels, x) { label == :hidden_by_glare }
+      if row.reaches(correction.glare_levels(), x) { label == :hidden_by_glare }
     }
 
     count = min(fast.part_pixels, width - left)

@@ -102,6 +102,7 @@ fn two_like_bands(level_at: fn(Int) -> u16) -> (Page, Correction) {
     extent,
     gains: [gain, gain],
     clip_levels: [65_535, 65_535],
+    usual_levels: [1024, 1024],
     glare_ratio: 1.5,
   }
 
