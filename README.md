@@ -167,13 +167,14 @@ lighting and not be hidden (REVIEWS.md).
   That the pooled levels come from those rows alone is only tested.
 - Without `--pool`, there's no second learning and no strip is pooled.
 
-**Proved about clipping**
+**Proved about clipping and glare**
 - The guess at a clip level follows its rule exactly, for the pixels that it's given. That it's
   given each of a photograph's pixels once is only tested.
 - No guess is made for a page that's given a clip level.
-- When a row is labeled, each pixel that reaches any photograph's clip level is labeled as hidden by
-  glare. That starts from the row's levels, and covers the SIMD code, with `--pool` too. That the
-  levels which were given or found are the ones used is only tested.
+- When a row is labeled, each pixel that reaches any photograph's clip level, or is over `--glare`
+  times its usual level, is labeled as hidden by glare. That starts from the row's levels, and covers
+  the SIMD code, with `--pool` too. Finding the usual levels is only tested, and so is that they,
+  the ratio and the clip levels which were given or found are the ones used.
 
 **Proved about pictures.** These stop at the bytes that are written for a strip.
 - In all three pictures, a pixel is drawn from its own label and shade, and from whether its own
@@ -210,7 +211,8 @@ lighting and not be hidden (REVIEWS.md).
 **Only tested**
 - Decoding the photographs, the lighting, the learning and the scores themselves, and that a pixel's
   scores come from its own place in the photographs.
-- That a pixel at a clip level is left out of the samples.
+- That a pixel at a clip level, or too far over the usual level, is left out of the samples and the
+  lighting.
 - The pooled levels and scores, the second learning, and that its weights and margin are the ones
   used. Also that a row is pooled with the right rows around it, whatever the `--tile` and the
   number of cores.

@@ -38,6 +38,9 @@ inline fn polynomial(coefficients: [F64], x: F64) -> F64 {
   value
 }
 
+// The SIMD scores' tolerance relies on the upper limit.
+pub type GlareRatio = F64 where 1.0 < it <= 4.0, "must be above 1, and at most 4"
+
 // How to turn one page's levels into shares of its bare parchment's, and which of them are glare.
 pub data Correction {
   extent: Extent,
@@ -47,15 +50,24 @@ pub data Correction {
   // `glare_ratio` times the usual level, or that many times as bright as the parchment where it is.
   clip_levels: List<u16>,
   usual_levels: List<u16>,
-  glare_ratio: F64,
+  glare_ratio: GlareRatio,
 } where clip_levels.size == gains.size, usual_levels.size == gains.size
 
 pub fn Correction.glare_levels(self) -> List<u16> {
+  // A level reaches its band's glare level just if it clips, or is too far over the usual level.
+  claim result.size == @gains.size
+  claim every band, limit in result {
+    every level: u16 {
+      (level >= limit)
+        == (level >= @clip_levels[band] or F64(level) > @glare_ratio * F64(@usual_levels[band]))
+    }
+  }
+
   glare_levels_for(@clip_levels, @usual_levels, @glare_ratio)
 }
 
 // For each band, the lowest level that's glare wherever it is on the page.
-pub fn glare_levels_for(clip_levels: [u16], usual_levels: [u16], ratio: F64) -> List<u16> {
+pub fn glare_levels_for(clip_levels: [u16], usual_levels: [u16], ratio: GlareRatio) -> List<u16> {
   require usual_levels.size == clip_levels.size
 
   List.filled_by(
@@ -64,8 +76,9 @@ pub fn glare_levels_for(clip_levels: [u16], usual_levels: [u16], ratio: F64) -> 
   )
 }
 
-fn glare_level(clip_level: u16, usual_level: u16, ratio: F64) -> u16 {
-  u16(min((ratio * F64(usual_level)).to_int_clamped(-1, 65_535) + 1, Int(clip_level)))
+fn glare_level(clip_level: u16, usual_level: u16, ratio: GlareRatio) -> u16 {
+  highest_sound = (ratio * F64(usual_level)).to_int() else panic("the ratio is at most 4")
+  u16(min(highest_sound + 1, Int(clip_level)))
 }
 
 // Whether a pixel is below the limit in every band.

@@ -5,7 +5,7 @@ import file_trees { TreeWriter }
 import io
 import system
 import ./demo/demo
-import ./lighting { Correction }
+import ./lighting { Correction, GlareRatio }
 import ./page { Page }
 import ./pooling { Pooling }
 import ./reading { Reading }
@@ -37,8 +37,6 @@ data Enhance {
   verify: Bool,             // compare every SIMD score with the plain version's
 }
 
-// The SIMD scores' tolerance relies on the upper limit.
-type GlareRatio = F64 where 1.0 < it <= 4.0, "must be above 1, and at most 4"
 type ClipLevel = u16 where it > 0
 
 data Demo {

@@ -2,7 +2,7 @@
 import cores
 import io
 import ./fast { RowScores, Scorer }
-import ./lighting { AllGlare, Correction, Unlit }
+import ./lighting { AllGlare, Correction, GlareRatio, Unlit }
 import ./marks { Marker, Marks }
 import ./matrix { Vectors }
 import ./middle
@@ -16,7 +16,7 @@ import ./weighting { Tally, Weighting }
 import ./window { Line, Radius, Window }
 
 // What counts as glare. With no `clip_level`, each band's is found from its own pixels.
-pub data Glare { ratio: F64, clip_level: u16? }
+pub data Glare { ratio: GlareRatio, clip_level: u16? }
 
 pub fn correction_for(page: Page, glare: Glare) -> Correction {
   claim if succeeds { Page.refuse_if_blank(page) returned _ }
