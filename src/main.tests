@@ -1388,3 +1388,19 @@ test "so is one that's all glare" with scenarios {
     )
   })
 }
+
+// The later text is dense here, so the zeros bring the median down to its level, or else to 0.
+test "a stopped copy is refused as black, whatever its zeros do to the usual level" with scenarios {
+  made = Ruled { width: 64, height: 96, bands: 3 }
+  top = 4 * each(10..20)
+  with_tool(() => {
+    made.save("sound", (band, x, y) => made.level(band, x, y))
+    made.save("page", (band, x, y) => {
+      if band == 1 and y >= top { return 0 }
+      made.level(band, x, y) / if x % 8 is 3 | 5 { 5 } else { 1 }
+    })
+
+    expect run_command("enhance page --out found --learn-from sound")
+      == refusal(2, "page: 1.tif: it's black where there should be bare parchment")
+  })
+}
