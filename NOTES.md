@@ -1,7 +1,10 @@
 # Notes
 
 ## Open questions about the spec
-None.
+- **Is a photograph under another name the lab's?** The ticket has `--replace` go by names, but
+  rule 6 covers any page. If `page2/blue.tif` is a link to `page2/raw/kept`, then
+  `enhance page1 --out page2/raw --replace` still removes it. For a page that the run reads, that's
+  refused, though a link in the middle of a chain is noticed only by its name.
 
 ## Rules that must always hold
 1. A pixel under later ink or glare is marked as hidden, on every page that's written. It's never

@@ -37,14 +37,30 @@ Each kind needs more pixels than there are photographs. Hundreds, from all over 
 | `--out FOLDER` | Names the folder to create, which mustn't exist yet without `--replace` |
 | `--replace` | Replaces that folder if it exists, along with all that's in it, unless it holds the lab's files |
 | `--learn-from PAGE` | Uses another page's samples. Its photographs need the same names |
-| `--glare RATIO` | Counts a pixel as glare above this multiple of the parchment's level (1.5) |
+| `--glare RATIO` | Counts a pixel as glare above this multiple of the usual level, or of the parchment's (1.5) |
 | `--clip LEVEL` | Gives the level at which the camera clips, such as 4095, in place of a guess |
 | `--pool R` | Reads faint writing from the pixels up to R away, from 1 to 8 |
 | `--tile PIXELS` | Sets the side of the squares that make up areas (32). About a letter's size is best |
 | `--verify` | Compares every pixel's SIMD scores with the plain version's, which takes seconds |
 
+## What counts as glare
+A photograph's *usual level* is its median over the middle half of the page's width and height,
+leaving out pixels that clip. On a large page it's taken from an even sample. A pixel is hidden by
+glare, and left out of the samples and of pooling, if in any photograph:
+
+- it clips,
+- it's more than `--glare` times the usual level, or
+- it's more than `--glare` times as bright as bare parchment would be in its place.
+
+The first two are also left out when the lighting is estimated. All of this goes for the
+`--learn-from` page too. A page is refused if its whole middle clips.
+
+Photographs can't always tell glare from lighting, so the rule has two limits:
+- **Very steep lighting needs a higher `--glare`,** or the brightest part of the page is hidden.
+- **A weaker sheen can still mislabel ink, under it and elsewhere.** It isn't hidden, and it counts
+  as lighting. The rim of a broad, soft patch of glare is such a sheen.
+
 ## Where the camera clips
-A pixel that reaches its photograph's clip level is hidden by glare, and is left out of the samples.
 Without `--clip`, each photograph is judged for itself, on the `--learn-from` page too. It clips at
 its highest level if at least 16 pixels have that, and those are at least twice as many as have the
 level one below. Otherwise it clips at the most that its file can hold. The summary ends with a line
@@ -117,7 +133,7 @@ folder stays until the new results are complete, so a run that's refused leaves 
 A pixel has a score for each ink, which is 0 on bare parchment and 1 on that ink's samples. One near
 0.5 is a close call, and is labeled uncertain. So is a pixel that's like no mixture of the three
 kinds, such as a stain. Two more scores measure that and glare. It takes several photographs to
-notice a stain. Two never do, and with three it may still pass for old ink.
+notice a stain. Two never do, and with any number it may still pass for old ink.
 
 **Each SIMD score is within 0.001 of the plain, double-precision version's,** or within 0.1% for a
 score beyond 1 or -1. Under glare, only the glare score is compared. A pooled score is held to the
@@ -127,12 +143,15 @@ same tolerance, against a plain version that pools the same pixels.
 - The lighting is estimated from the page itself, and can't follow a narrow shadow, as in a fold.
   Old ink there may be labeled as parchment. With `--learn-from`, a small fragment on a large
   backdrop isn't refused: the backdrop is taken for the parchment, and the page is mislabeled.
-- A sheen under `--glare` isn't hidden unless it clips, and old ink beneath it may be labeled as
-  parchment.
-- Old ink's score has no upper limit, so a dark stain that isn't noticed can be labeled as old ink.
+- If ink or a dark backdrop fills half of the middle, that sets the usual level, and the parchment
+  may be hidden as glare.
+- A broad area of old ink, such as an erased headpiece or initial, can pass for parchment.
+- A stain, or a later ink that wasn't marked, can pass for old ink, however many photographs there
+  are. Old ink's score has no upper limit, so a dark one can too.
 - An uncertain pixel keeps its own shade, or its pooled one. That's measured at visible pixels, and
   isn't painting in.
-- `--learn-from` goes by the photographs' names, so it doesn't notice if two are swapped.
+- `--learn-from` goes by the photographs' names, so it doesn't notice if two are swapped. Nor does
+  it notice a noisier page, whose close calls are then labeled as sure.
 - A dim photograph isn't refused, and its noise may be marked as specks of glare. Nor is a black
   border in one, which may be labeled as either ink, or as uncertain. But it's refused if a twelfth
   of its height is black right across, where the others show parchment.
@@ -143,9 +162,9 @@ same tolerance, against a plain version that pools the same pixels.
 A page is labeled and drawn in strips of rows. `stet prove --list-claims` has the exact claims.
 
 The proofs say what's done with a pixel's scores. **That real ink or glare gets the right scores is
-only tested.** Scores depend on the lighting, which is estimated from the whole page before anything
-is hidden. So hidden pixels can sway other pixels' labels, and a broad patch of glare can pass for
-lighting and not be hidden (REVIEWS.md).
+only tested.** Scores depend on the lighting, which is estimated from all of the page but what clips
+or is too far over the usual level. So other hidden pixels, such as later ink, can sway other pixels'
+labels.
 
 **Proved about labels.** These proofs start from a row's scores, before any pooling.
 - A row's pixels each get one label and one shade, from their own scores. A pixel that scores as

@@ -30,7 +30,7 @@ data Enhance {
   out: cli.File,            // the folder to create
   replace: Bool,            // if that folder exists and has no lab's files, replace it
   learn_from: cli.File?,    // use the samples that were marked on another page
-  glare: GlareRatio = 1.5,  // how many times as bright as parchment is glare
+  glare: GlareRatio = 1.5,  // how many times as bright as the usual parchment is glare
   clip: ClipLevel?,         // the level at which the camera clips, in place of a guess
   pool: Radius?,            // read faint writing from the pixels up to this far away, 1 to 8
   tile: tiff.Length = 32,   // the side of the squares that make up uncertain areas
