@@ -209,9 +209,12 @@ fn is_blacked_out(row: [Cell], band: Int, gains: [Gain]) -> Bool {
 fn gains_for(cells: [Cell], extent: Extent) -> List<Gain> {
   patches = cells.filter_map(cell => cell.patch)
 
-  // If glare covers the middle, the nearest patches stand in for it.
-  nearest = patches.min_by(patch => patch.ring)?.ring else fail AllGlare {}
-  var kept = middle_patches(patches, max(nearest, 0.5)), gains = List<Gain>()
+  // What glare leaves of a cell may be all ink, so the fit starts from the clearer ones, if any. If
+  // the middle has none, the nearest stand in for it.
+  clearer = patches.filter(patch => not patch.is_mostly_glare)
+  guides = if clearer.is_empty() { patches[..] } else { clearer[..] }
+  nearest = guides.min_by(patch => patch.ring)?.ring else fail AllGlare {}
+  var kept = middle_patches(patches, guides, max(nearest, 0.5)), gains = List<Gain>()
 
   // The fit grows outward from the middle, and takes in only the patches that agree with it. So it
   // isn't drawn toward a backdrop, a ruler or a painted initial.
@@ -269,6 +272,8 @@ data Patch {
   u: F64,
   v: F64,
   levels: List<F64>,
+
+  is_mostly_glare: Bool,
 }
 
 fn Cell.is_partly_black(self, band: Int) -> Bool { 4 * @black_probes[band] >= probes_per_cell }
@@ -391,7 +396,7 @@ fn Patch.of(
 
   u = median(bright.map(pixel => position(points[pixel.at].x, extent.width)))
   v = median(bright.map(pixel => position(points[pixel.at].y, extent.height)))
-  Patch { ring, u, v, levels }
+  Patch { ring, u, v, levels, is_mostly_glare: 2 * pixels.size < points.size }
 }
 
 // The logarithm of each level. Pure black has none, so it counts as 1.
@@ -404,11 +409,13 @@ fn median(take values: List<F64>) -> F64 {
   values[values.size / 2]
 }
 
-// The places of the patches within `reach` of the middle that are about as bright as most there.
-fn middle_patches(patches: [Patch], reach: F64) -> List<Int> {
-  middle = places_where(patches, at => patches[at].ring <= reach)
-  usual = median(middle.map(at => math.sum(patches[at].levels)))
-  middle.filter(at => (math.sum(patches[at].levels) / usual - 1.0).abs() <= 0.25)
+// The places of the patches within `reach` of the middle that are about as bright as most of the
+// guides there.
+fn middle_patches(patches: [Patch], guides: [Patch], reach: F64) -> List<Int> {
+  usual = median(guides.filter(guide => guide.ring <= reach).map(guide => math.sum(guide.levels)))
+  places_where(patches, at => {
+    patches[at].ring <= reach and (math.sum(patches[at].levels) / usual - 1.0).abs() <= 0.25
+  })
 }
 
 // The powers of u and v to fit, up to the highest degree that there are enough cells for.

@@ -108,6 +108,7 @@ fn plain_cell(
       highest = bright.map(pixel => pixel.levels[band]).max() else panic("it has pixels")
       min((brightness + color).exp(), F64(max(highest, 1)))
     }),
+    is_mostly_glare: pixels.size < 72,
   }
 
   Cell { patch, black_probes }
@@ -196,7 +197,7 @@ test "the gains are exactly the plain version's" (seed: u32, narrower: u8, short
     v = position(at / cells_along(extent.width), cells_along(extent.height))
     blot = if rng.below(8) == 0 { 0.5 + rng.float() } else { 1.0 }
     levels = List.filled_by(3, band => lamp(band, u, v) * blot * (1.0 + 0.02 * rng.normal()))
-    Patch { ring: max(u.abs(), v.abs()), u, v, levels }
+    Patch { ring: max(u.abs(), v.abs()), u, v, levels, is_mostly_glare: false }
   })
 
   cells = patches.map(patch => Cell { patch, black_probes: [0, 0, 0] })
@@ -268,4 +269,16 @@ test "a sample is in order and in range, and doesn't keep step with ruled lines"
   }
 
   expect spread(7, 3, count, turn) == [7, 8, 9]
+}
+
+// The glare covers the middle cells exactly, and only the ink under it doesn't clip.
+fn error_with_glare_over(ink: F64) -> F64 {
+  worst_error(1.0, (_, u, v) => {
+    if u.abs() > 0.5 or v.abs() > 0.6 { 1.0 } else if (u * 90.0).sin() > 0.8 { ink } else { 20.0 }
+  })
+}
+
+test "isn't misled by the ink that's left where glare covers the middle" {
+  expect error_with_glare_over(0.2) == error_with_glare_over(20.0)
+  expect error_with_glare_over(0.2) < 0.02
 }

@@ -1316,11 +1316,7 @@ fn Ruled.shape(self, shape: Shape, edit rng: random.Rng) -> List<Bool> {
   })
 }
 
-test "glare of any shape changes no other label, and how bright it is changes nothing" (
-  made: Ruled,
-  shape: Shape,
-  seed: u32,
-) with scenarios {
+fn expect_no_harm_from(made: Ruled, shape: Shape, seed: u32) {
   var rng = random.new(seed)
   is_covered = made.shape(shape, edit rng)
   struck = rng.below(made.bands)
@@ -1350,6 +1346,18 @@ test "glare of any shape changes no other label, and how bright it is changes no
       expect label == if is_glare { 4 } else if x % 8 == 0 { 3 } else { u8(Int(x % 8 == 1)) }
     }
   })
+}
+
+test "glare of any shape changes no other label, and how bright it is changes nothing" (
+  made: Ruled,
+  shape: Shape,
+  seed: u32,
+) with scenarios {
+  expect_no_harm_from(made, shape, seed)
+}
+
+test "nor does glare that leaves only ink in the page's one middle cell" with scenarios {
+  expect_no_harm_from(Ruled { width: 50, height: 48, bands: 2 }, :square, 0)
 }
 
 test "a page whose whole middle clips is refused, in one photograph or between them"
