@@ -5,6 +5,7 @@
 // parchment.
 import cores
 import math
+import random
 import sorted
 import ./matrix { Cholesky, Moments, Vectors }
 import ./page { Point }
@@ -133,10 +134,10 @@ fn gains_unless_black<E: Copy>(
     }
   }
 
-  // Looking at every row is slow, so that waits until a sample has a quarter of the share.
+  // Looking at every row is slow, so that waits until a sample has an eighth of the share.
   sample = spread(0, extent.height, sampled_rows)
   sampled = most_lost(sample, extent, glare_levels, gains, levels_at)
-  if sampled.rows * 4 * refused_part >= sample.size {
+  if sampled.rows * 8 * refused_part >= sample.size {
     all_rows = List.filled_by(extent.height, y => Size(y))
     lost = most_lost(all_rows, extent, glare_levels, gains, levels_at)
     if lost.rows * refused_part >= extent.height { fail Unlit { band: lost.band } }
@@ -184,13 +185,13 @@ fn most_lost<E: Copy>(
 }
 
 // At most `count` of the `length` places from `first` on, one from each equal part. Its place in
-// its part moves on by the golden ratio, so that the sample can't keep step with ruled lines. Each
-// `turn` gives another sample.
-pub fn spread(first: Size, length: Length, count: Size, turn: Size = 0) -> List<Size> {
+// its part is drawn from `seed`, since any pattern would keep step with some page's ruled lines.
+pub fn spread(first: Size, length: Length, count: Size, seed: Size = 0) -> List<Size> {
   if length <= count { return List.filled_by(length, i => Size(first + i)) }
+  var rng = random.new(seed)
   List.filled_by(count, i => {
     (start, end) = (i * length / count, (i + 1) * length / count)
-    Size(first + start + (i + turn) * 40_503 % 65_536 * (end - start) / 65_536)
+    Size(first + start + rng.below(end - start))
   })
 }
 

@@ -247,28 +247,39 @@ test "a twelfth of any page that's black right across is refused, wherever those
     band: 1,
   }
 
-  // A backdrop is no parchment. But in a single row of cells, three black rows pass for no light.
-  if cells_along(height) > 1 {
-    expect estimate_with_black(extent, some_rows(rows, least, height, edit rng), 0.5) succeeds
-  }
+  // A backdrop is no parchment.
+  expect_let_through(extent, some_rows(rows, least, height, edit rng), 0.5)
 
-  // Less is let through, unless it fills a row of cells.
+  // Less is let through too, unless it fills a row of cells.
   if height < 12 * 12 or rows is :scattered | :evenly_spaced {
-    expect estimate_with_black(extent, some_rows(rows, least - 1, height, edit rng), 1.0) succeeds
+    expect_let_through(extent, some_rows(rows, least - 1, height, edit rng), 1.0)
   }
 }
 
-test "a sample is in order and in range, and doesn't keep step with ruled lines" (turn: u8) {
-  (count, period) = (128, each(2..=16))
-  length = count * period * each(1, 2, 5)
-  sample = spread(7, length, count, turn)
-  expect sample.size == count and sample.is_sorted() and Set.of(sample).size == count
-  expect sample.all(at => 7 <= at < 7 + length)
-  for line in 0..period {
-    expect (sample.count(at => at % period == line) - count / period).abs() <= 4
+// Rows that happen to be a quarter of those that each cell probes pass for a lamp that failed.
+fn expect_let_through(extent: Extent, black: Set<Int>, others: F64) {
+  probed = List.filled_by(cells_along(extent.height), cell => probes(cell, extent.height))
+  if probed.all(ys => 4 * ys.count(y => black.has(y)) >= ys.size) {
+    expect estimate_with_black(extent, black, others) fails Unlit { band: 1 }
+  } else {
+    expect estimate_with_black(extent, black, others) succeeds
   }
+}
 
-  expect spread(7, 3, count, turn) == [7, 8, 9]
+test "a sample has one place from each equal part, or else every place" (seed: u8) {
+  (count, part) = (128, each(1, 2, 7, 48))
+  expect spread(7, count * part, count, seed).map(at => (at - 7) / part)
+    == List.filled_by(count, i => i)
+  expect spread(7, 3, count, seed) == [7, 8, 9]
+}
+
+test "on a page of any height, the sampled rows don't keep step with every twelfth row" {
+  for height in 12..10_000 {
+    sample = spread(0, height, sampled_rows)
+    for line in 0..12 {
+      expect sample.count(y => y % 12 == line) * 8 * 12 >= sample.size
+    }
+  }
 }
 
 // The glare covers the middle cells exactly, and only the ink under it doesn't clip.

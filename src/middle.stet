@@ -16,8 +16,8 @@ pub fn usual_levels<E>(
   levels_at: fn([Point]) -> List<u16> fails E,
 ) -> List<u16> {
   var points = List<Point>()
-  for turn, y in sample_along(extent.height, 0) {
-    for x in sample_along(extent.width, turn) { points.push(Point { x, y }) }
+  for y in sample_along(extent.height, 0) {
+    for x in sample_along(extent.width, y) { points.push(Point { x, y }) }
   }
 
   found = levels_at(points)
@@ -43,7 +43,7 @@ pub fn usual_levels<E>(
 }
 
 // A pixel is in the middle half if its center is.
-fn sample_along(length: Length, turn: Size) -> List<Size> {
+fn sample_along(length: Length, seed: Size) -> List<Size> {
   margin = (length + 1) / 4
-  lighting.spread(margin, length - 2 * margin, samples_per_side, turn)
+  lighting.spread(margin, length - 2 * margin, samples_per_side, seed)
 }

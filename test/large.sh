@@ -18,12 +18,12 @@ tr -d , < summary | awk -v pixels="$((width * height))" '
 # At the usual size, the results are kept byte for byte.
 if [ $# = 0 ]; then
   sum=$(cat found/* | cksum)
-  [ "$sum" = '2176108362 18041060' ] || { echo "the results' checksum is now $sum"; exit 1; }
+  [ "$sum" = '3007433916 18041060' ] || { echo "the results' checksum is now $sum"; exit 1; }
 
   # Tall squares make strips that are drawn in many pieces.
   "$PROGRAM" enhance page --out tall --tile 700 > summary
   sum=$(cat tall/* | cksum)
-  [ "$sum" = '3485842023 18039162' ] || { echo "with tall squares it's now $sum"; exit 1; }
+  [ "$sum" = '731025348 18039162' ] || { echo "with tall squares it's now $sum"; exit 1; }
 
   # With a name this long, the pictures are drawn from memory.
   long=$(printf '%0250d' 0)
