@@ -32,7 +32,8 @@
     old ones. The old folder stays until they're complete.
 15. Nothing is replaced without `--replace`, and a file or a link that `--out` names never is.
 16. A pixel over `--glare` times its photograph's usual level is hidden on every picture. It's left
-    out of the lighting, the samples and pooling, as one that clips is, on the `--learn-from` page too.
+    out of the lighting, the samples and pooling, as one that clips is, on the `--learn-from` page
+    too.
 17. Leaving out glare changes no byte of the results for a sound page that has none.
 
 The owner has accepted the limits that README.md gives on what rules 1, 4 and 7 can detect.
