@@ -1,14 +1,11 @@
 # Notes
 
-## Open questions about the spec
-- **Is a photograph under another name the lab's?** The ticket has `--replace` go by names, but
-  rule 6 covers any page. If `page2/blue.tif` is a link to `page2/raw/kept`, then
-  `enhance page1 --out page2/raw --replace` still removes it. For a page that the run reads, that's
-  refused, though a link in the middle of a chain is noticed only by its name.
-
 ## Rules that must always hold
-1. A pixel under later ink or glare is marked as hidden, on every page that's written. It's never
-   painted in, and nothing that was measured there shows through.
+1. A pixel under later ink or glare is marked as hidden on every picture. It's never painted in, and
+   nothing that was measured there shows through. Glare includes each pixel, wherever it is, that's
+   at its photograph's clip level, given or found, or over `--glare` times its usual level. Those
+   are left out of the lighting, the samples and pooling, on the `--learn-from` page too. With
+   `--clip`, no clip level is guessed.
 2. Every pixel gets exactly one label.
 3. A close call is labeled uncertain. It's never passed off as old ink or as bare parchment. For a
    pooled pixel, it's the pooled score that says whether old ink is a close call.
@@ -17,26 +14,17 @@
    do pooled scores, with a plain version that pools the same pixels.
 6. The lab's files are never changed, and results appear whole or not at all. That outranks
    `--replace`, so no run removes a page's photographs or samples, whether it reads that page or
-   not.
-7. A damaged or mismatched input is refused with its reason. It never gives a crash or a wrong page.
-8. A blank photograph, with the same level at every pixel, never gives a result. That holds with any
-   options, and for the `--learn-from` page too.
-9. A pixel at its photograph's clip level, given or found, is hidden on every picture, wherever it
-   is on the page. With `--clip`, nothing is guessed.
-10. Pooling never changes which pixels are hidden, and nothing measured at a hidden pixel goes into
-    another pixel's pooled levels.
-11. Pooling never turns sure old ink into sure parchment, or the reverse.
-12. A pixel's label and shade don't depend on `--tile` or the number of cores.
-13. Without `--pool`, pooling changes no byte of any result, and costs no time.
-14. Results that replace others are the same bytes as in a new folder, and are never mixed with the
-    old ones. The old folder stays until they're complete.
-15. Nothing is replaced without `--replace`, and a file or a link that `--out` names never is.
-16. A pixel over `--glare` times its photograph's usual level is hidden on every picture. It's left
-    out of the lighting, the samples and pooling, as one that clips is, on the `--learn-from` page
-    too.
-17. Leaving out glare changes no byte of the results for a sound page that has none.
+   not. Nothing is replaced without `--replace`, and a file or a link that `--out` names never is.
+   The old folder stays until the new results are complete. They're the same bytes as in a new
+   folder, and are never mixed with the old ones.
+7. A damaged, blank or mismatched input is refused with its reason, with any options, and on the
+   `--learn-from` page too. It never gives a crash or a result.
+8. Pooling never changes which pixels are hidden, and never turns sure old ink into sure parchment,
+   or the reverse. Nothing measured at a hidden pixel goes into another pixel's pooled levels.
+9. A pixel's label and shade don't depend on `--tile` or the number of cores.
 
-The owner has accepted the limits that README.md gives on what rules 1, 4 and 7 can detect.
+The owner has accepted the limits that README.md gives on what rules 1, 4, 6 and 7 can detect. That
+on rule 6 is that `--replace` goes by names alone for a page that the run doesn't read.
 
 ## Other rules that a user would notice
 - An ink's score is a close call within 0.125 of one half. Noisy samples widen that, until the
