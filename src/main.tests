@@ -1412,3 +1412,77 @@ test "a stopped copy is refused as black, whatever its zeros do to the usual lev
       == refusal(2, "page: 1.tif: it's black where there should be bare parchment")
   })
 }
+
+test "a lower --glare hides a weak sheen, on a page of two photographs that's pooled"
+    with scenarios {
+  expect summary_of("two_lights --glare 1.25 --pool 1") == """
+      old ink   new ink  weight of
+        -5.27      0.19  blue.tif
+         5.66     -1.65  red.tif
+        17.94     25.67  separation from parchment, in standard deviations
+    pooled over 3 x 3 pixels; without that, old ink's separation is 5.97
+
+            903   88.2%  bare parchment
+             38    3.7%  old ink
+             17    1.7%  uncertain
+             36    3.5%  hidden by later ink
+             30    2.9%  hidden by glare
+
+    0 uncertain areas
+
+    """
+}
+
+// Its samples.txt has comments, CR LF line ends and some pixels that are marked twice.
+test "a page is read though its photographs differ in byte order and in their names' endings"
+    with scenarios {
+  with_small_pages(() => {
+    write_file("mixed_files/._blue.tif", "not a photograph\n")
+    expect summary_in_found("mixed_files --out found") == """
+        old ink   new ink  weight of
+          -5.54      0.40  blue.tif
+           1.51     -0.59  green.TIFF
+           4.53     -1.25  red.tiff
+           8.41     47.96  separation from parchment, in standard deviations
+
+              366   81.3%  bare parchment
+               48   10.7%  old ink
+                0    0.0%  uncertain
+               36    8.0%  hidden by later ink
+                0    0.0%  hidden by glare
+
+      0 uncertain areas
+
+      """
+  })
+}
+
+test "where the whole middle clips, the photograph that clips most is named" with scenarios {
+  message = "clipped_middle: the whole middle of the page clips, most of all in red.tif"
+  with_small_pages(() => expect_no_change("clipped_middle --out found", 2, message))
+}
+
+test "an 8-bit page that's all glare is refused" with scenarios {
+  message = "all_glare: it's all glare, so its lighting can't be estimated"
+  with_small_pages(() => expect_no_change("all_glare --out found --clip 255", 2, message))
+}
+
+test "a photograph of 48 rows is refused if 4 scattered ones are black, or the last 28"
+    with scenarios {
+  (folder, name) = each(("scattered_black", "green.tif"), ("mostly_black", "red.tif"))
+  message = "{folder}: {name}: it's black where there should be bare parchment"
+  with_small_pages(() => expect_no_change("{folder} --out found", 2, message))
+}
+
+test "bad samples are reported before a folder that can't be replaced" with scenarios {
+  arguments = "marked_twice --out found --replace"
+  reason = "the pixel at 6 5 is marked as two different kinds"
+  with_small_pages(() => {
+    write_file("found/.kept/Labels.tif", "kept\n")
+    expect_no_change(arguments, 2, "marked_twice: samples.txt: {reason}")
+
+    mended = "parchment 18 2 6 8\nold_ink 5 3 2 10\nnew_ink 12 3 3 8\n"
+    write_file("marked_twice/samples.txt", mended)
+    expect_no_change(arguments, 3, would_remove("found", ".kept/Labels.tif"))
+  })
+}
