@@ -10,6 +10,7 @@ import sorted
 import ./matrix { Cholesky, Moments, Vectors }
 import ./page { Point }
 import ./tiff { Extent, Length }
+import ./spacing
 
 pub const max_degree = 4
 
@@ -135,7 +136,7 @@ fn gains_unless_black<E: Copy>(
   }
 
   // Looking at every row is slow, so that waits until a sample has an eighth of the share.
-  sample = spread(0, extent.height, sampled_rows)
+  sample = spacing.spread(0, extent.height, sampled_rows)
   sampled = most_lost(sample, extent, glare_levels, gains, levels_at)
   if sampled.rows * 8 * refused_part >= sample.size {
     all_rows = List.filled_by(extent.height, y => Size(y))
@@ -182,17 +183,6 @@ fn most_lost<E: Copy>(
   }
 
   copy (losses.max_by(loss => loss.rows) else panic("a page has bands"))
-}
-
-// At most `count` of the `length` places from `first` on, one from each equal part. Its place in
-// its part is drawn from `seed`, since any pattern would keep step with some page's ruled lines.
-pub fn spread(first: Size, length: Length, count: Size, seed: Size = 0) -> List<Size> {
-  if length <= count { return List.filled_by(length, i => Size(first + i)) }
-  var rng = random.new(seed)
-  List.filled_by(count, i => {
-    (start, end) = (i * length / count, (i + 1) * length / count)
-    Size(first + start + rng.below(end - start))
-  })
 }
 
 // With no light, a camera records noise about zero, so half of the levels are 0. Ink, a hole or a

@@ -1,5 +1,6 @@
 import random
 import sim
+import ./spacing
 
 fn test_extent() -> Extent { Extent { width: 200, height: 160 } }
 
@@ -266,16 +267,9 @@ fn expect_let_through(extent: Extent, black: Set<Int>, others: F64) {
   }
 }
 
-test "a sample has one place from each equal part, or else every place" (seed: u8) {
-  (count, part) = (128, each(1, 2, 7, 48))
-  expect spread(7, count * part, count, seed).map(at => (at - 7) / part)
-    == List.filled_by(count, i => i)
-  expect spread(7, 3, count, seed) == [7, 8, 9]
-}
-
 test "on a page of any height, the sampled rows don't keep step with every twelfth row" {
   for height in 12..10_000 {
-    sample = spread(0, height, sampled_rows)
+    sample = spacing.spread(0, height, sampled_rows)
     for line in 0..12 {
       expect sample.count(y => y % 12 == line) * 8 * 12 >= sample.size
     }

@@ -3,6 +3,7 @@ import sorted
 import ./lighting
 import ./page { Point }
 import ./tiff { Extent, Length }
+import ./spacing
 
 // Every pixel of the middle clips in some band, and no band has more of them than this one.
 pub data Clipped { band: Int }
@@ -45,5 +46,5 @@ pub fn usual_levels<E>(
 // A pixel is in the middle half if its center is.
 fn sample_along(length: Length, seed: Size) -> List<Size> {
   margin = (length + 1) / 4
-  lighting.spread(margin, length - 2 * margin, samples_per_side, seed)
+  spacing.spread(margin, length - 2 * margin, samples_per_side, seed)
 }
