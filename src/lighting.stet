@@ -3,14 +3,15 @@
 // The page is surveyed in a grid of cells, and a smooth surface is fitted to the parchment's level
 // in each. A surface can't follow a blot or a stain, so correcting by it never turns one into
 // parchment.
-import cores
 import math
 import random
-import sorted
 import ./matrix { Cholesky, Moments, Vectors }
 import ./page { Point }
 import ./tiff { Extent, Length }
 import ./spacing
+import ./survey {
+  Cell, Patch, Survey, cells_along, median, probes, probes_per_cell, probes_per_cell_side,
+}
 
 pub const max_degree = 4
 
@@ -105,29 +106,30 @@ pub fn estimate<E: Copy>(
   glare_levels: [u16],
   levels_at: concurrent fn([Point]) -> List<u16> fails E,
 ) -> List<Gain> {
-  cells = survey(extent, glare_levels, levels_at)
+  surveyed = Survey.of(extent, glare_levels, levels_at)
 
   // Black can lower a band's usual level until its parchment passes for glare, and then no
   // parchment would be found beside the black. So that search ignores such a band's glare level.
   lenient = List.filled_by(glare_levels.size, band => {
-    if cells.any(cell => cell.is_partly_black(band)) { u16(65_535) } else { glare_levels[band] }
+    if surveyed.cells.any(cell => is_partly_black(cell, band)) {
+      u16(65_535)
+    } else {
+      glare_levels[band]
+    }
   })
 
-  if lenient == glare_levels {
-    return gains_unless_black(cells, extent, glare_levels, levels_at)
-  }
+  if lenient == glare_levels { return gains_unless_black(surveyed, levels_at) }
 
-  _ = gains_unless_black(survey(extent, lenient, levels_at), extent, lenient, levels_at)
-  gains_for(cells, extent)
+  _ = gains_unless_black(Survey.of(extent, lenient, levels_at), levels_at)
+  gains_for(surveyed)
 }
 
 fn gains_unless_black<E: Copy>(
-  cells: [Cell],
-  extent: Extent,
-  glare_levels: [u16],
+  surveyed: Survey,
   levels_at: concurrent fn([Point]) -> List<u16> fails E,
 ) -> List<Gain> {
-  gains = gains_for(cells, extent)
+  Survey { extent, glare_levels, cells } = surveyed
+  gains = gains_for(surveyed)
   rows = cells.chunks(cells_along(extent.width)).list()
   for band in 0..gains.size {
     if got_no_light(cells, band) or rows.any(row => is_blacked_out(row, band, gains)) {
@@ -175,8 +177,8 @@ fn most_lost<E: Copy>(
     if lit.size == bands.size { continue }
     shows_parchment = List.filled_by(cells_along(extent.width), i => i).any(i => {
       part = found.chunk(i, probes_per_cell_side * bands.size)
-      patch = Patch.of(points.chunk(i, probes_per_cell_side), part, glare_levels, extent, 1.0)
-      patch is some(seen) and seen.is_parchment(lit, gains)
+      patch = Patch.of(points.chunk(i, probes_per_cell_side), part, glare_levels, extent)
+      patch is some(seen) and is_parchment(seen, lit, gains)
     })
 
     for edit loss in losses { loss.rows += Int(shows_parchment and not lit.has(loss.band)) }
@@ -187,35 +189,41 @@ fn most_lost<E: Copy>(
 
 // With no light, a camera records noise about zero, so half of the levels are 0. Ink, a hole or a
 // backdrop may be black too, but not all over the page.
-fn got_no_light(cells: [Cell], band: Int) -> Bool { cells.all(cell => cell.is_partly_black(band)) }
+fn got_no_light(cells: [Cell], band: Int) -> Bool { cells.all(cell => is_partly_black(cell, band)) }
 
 // A copy that stopped partway leaves zeros right across the page. A backdrop can too, but then the
 // other bands don't show parchment there. The border that aligning leaves is usually thinner than a
 // cell.
 fn is_blacked_out(row: [Cell], band: Int, gains: [Gain]) -> Bool {
   row.all(cell => cell.black_probes[band] == probes_per_cell)
-    and row.any(cell => cell.is_parchment_where_lit(gains))
+    and row.any(cell => is_parchment_where_lit(cell, gains))
 }
 
-fn gains_for(cells: [Cell], extent: Extent) -> List<Gain> {
-  patches = cells.filter_map(cell => cell.patch)
+fn gains_for(surveyed: Survey) -> List<Gain> {
+  var patches = List<Patch>(), rings = List<F64>()
+  for cell in surveyed.cells {
+    patch = cell.patch else continue
+    patches.push(patch)
+    rings.push(cell.ring)
+  }
 
   // What glare leaves of a cell may be all ink, so the fit starts from the clearer ones, if any. If
   // the middle has none, the nearest stand in for it.
-  clearer = patches.filter(patch => not patch.is_mostly_glare)
-  guides = if clearer.is_empty() { patches[..] } else { clearer[..] }
-  nearest = guides.min_by(patch => patch.ring)?.ring else fail AllGlare {}
-  var kept = middle_patches(patches, guides, max(nearest, 0.5)), gains = List<Gain>()
+  clearer = places_where(patches, at => not patches[at].is_mostly_glare)
+  guides = if clearer.is_empty() { places_where(patches, _ => true) } else { clearer }
+  nearest = rings[guides.min_by(at => rings[at]) else fail AllGlare {}]
+  var kept = middle_patches(patches, guides, at => rings[at] <= max(nearest, 0.5))
+  var gains = List<Gain>()
 
   // The fit grows outward from the middle, and takes in only the patches that agree with it. So it
   // isn't drawn toward a backdrop, a ruler or a painted initial.
   for round in Round.all {
-    powers = powers_for(kept.size, round.degree, extent)
+    powers = powers_for(kept.size, round.degree, surveyed.extent)
     gains = List.filled_by(patches[0].levels.size, band => fit(patches, kept, band, powers))
     errors = errors_of(patches, gains)
     limit = max(round.allowed_error, 3.0 * median(kept.map(at => errors[at])))
     reach = max(nearest, round.reach)
-    kept = places_where(patches, at => patches[at].ring <= reach and errors[at] <= limit)
+    kept = places_where(patches, at => rings[at] <= reach and errors[at] <= limit)
   }
 
   gains
@@ -225,9 +233,9 @@ fn places_where(patches: [Patch], is_wanted: fn(Int) -> Bool) -> List<Int> {
   List.filled_by(patches.size, at => at).filter(is_wanted)
 }
 
-// Each round fits a surface, and then chooses the cells for the next: those within its reach whose
-// error is allowed, or is usual. It's lenient while it grows, since a surface is only a rough guide
-// beyond the cells that it was fitted to.
+// Each round fits a surface, and then chooses the patches for the next: those within its reach
+// whose error is allowed, or is at most three times the median. It's lenient while it grows, since
+// a surface is only a rough guide beyond the patches that it was fitted to.
 table Round | degree: Int | reach: F64 | allowed_error: F64 {
   level     | 0           | 0.5        | 0.2
   middle    | 2           | 0.6        | 0.2
@@ -242,41 +250,20 @@ table Round | degree: Int | reach: F64 | allowed_error: F64 {
   last      | 4           | 1.0        | 0.05
 }
 
-const max_cells_per_side = 24
-const min_cell_pixels = 16
-const probes_per_cell_side = 12
-
-// With fewer cells than this for each coefficient, a surface follows the mottling and swings
+// With fewer patches than this for each coefficient, a surface follows the mottling and swings
 // wildly.
-const cells_per_coefficient = 4
+const patches_per_coefficient = 4
 
-data Cell {
-  patch: Patch?,            // It's none if all of the pixels that were looked at are glare.
-  black_probes: List<Int>,  // For each band, how many of those pixels are 0.
+fn is_partly_black(cell: Cell, band: Int) -> Bool { 4 * cell.black_probes[band] >= probes_per_cell }
+
+fn is_parchment_where_lit(cell: Cell, gains: [Gain]) -> Bool {
+  lit = List.filled_by(gains.size, band => band).filter(band => not is_partly_black(cell, band))
+  cell.patch is some(patch) and is_parchment(patch, lit, gains)
 }
 
-// What should be a cell's bare parchment.
-data Patch {
-  ring: F64,  // How far out the cell is, from 0 in the middle of the page to 1 at an edge.
-
-  // Where it is, and its level in each band.
-  u: F64,
-  v: F64,
-  levels: List<F64>,
-
-  is_mostly_glare: Bool,
-}
-
-fn Cell.is_partly_black(self, band: Int) -> Bool { 4 * @black_probes[band] >= probes_per_cell }
-
-fn Cell.is_parchment_where_lit(self, gains: [Gain]) -> Bool {
-  lit = List.filled_by(gains.size, band => band).filter(band => not @is_partly_black(band))
-  @patch is some(patch) and patch.is_parchment(lit, gains)
-}
-
-fn Patch.is_parchment(self, lit: [Int], gains: [Gain]) -> Bool {
+fn is_parchment(patch: Patch, lit: [Int], gains: [Gain]) -> Bool {
   not lit.is_empty() and lit.all(band => {
-    (@levels[band] * gains[band].at(@u, @v) - 1.0).abs() <= Round.edges.allowed_error
+    (patch.levels[band] * gains[band].at(patch.u, patch.v) - 1.0).abs() <= Round.edges.allowed_error
   })
 }
 
@@ -294,126 +281,20 @@ simd fn errors_of(patches: [Patch], gains: [Gain]) -> List<F64> {
   errors
 }
 
-fn cells_along(length: Length) -> Int { (length / min_cell_pixels).clamp(1, max_cells_per_side) }
-
-// The columns or rows to look at in one cell, which are evenly spread.
-fn probes(cell: Int, length: Length) -> List<Size> {
-  total = cells_along(length) * probes_per_cell_side
-  List.filled_by(probes_per_cell_side, i => {
-    Size((2 * (cell * probes_per_cell_side + i) + 1) * length / (2 * total))
-  })
-}
-
-const probes_per_cell = probes_per_cell_side * probes_per_cell_side
-
-// Each core takes this many of a row's cells at a time.
-const batch_cells = 8
-
-fn survey<E: Copy>(
-  extent: Extent,
-  glare_levels: [u16],
-  levels_at: concurrent fn([Point]) -> List<u16> fails E,
-) -> List<Cell> {
-  across = cells_along(extent.width)
-  down = cells_along(extent.height)
-  places = List.filled_by(across * down, at => (at % across, at / across))
-  cores
-    .map(places.chunks(batch_cells).list(), batch => {
-      var points = List<Point>()
-      points.reserve(batch.size * probes_per_cell)
-      for (i, j) in batch {
-        columns = probes(i, extent.width)
-        for y in probes(j, extent.height) {
-          for x in columns { points.push(Point { x, y }) }
-        }
-      }
-
-      levels = levels_at(points)
-      List.filled_by(batch.size, at => {
-        (i, j) = batch[at]
-        ring = max(position(i, across).abs(), position(j, down).abs())
-        found = levels.chunk(at, levels.size / batch.size)
-        Cell {
-          patch: Patch.of(points.chunk(at, probes_per_cell), found, glare_levels, extent, ring),
-          black_probes: List.filled_by(glare_levels.size, band => {
-            count_black(found, band, glare_levels.size)
-          }),
-        }
-      })
-    })
-    .flatten()
-}
-
-fn count_black(found: [u16], band: Int, bands: Int) -> Int {
-  var count = 0
-  for at in band..found.size by bands { count += Int(found[at] == 0) }
-  count
-}
-
-// A pixel's place among its cell's, and the mean of the logarithms of its levels.
-data Probe { at: Size, brightness: F64 }
-
-// Ink darkens, so this looks at the brighter half of the pixels that aren't glare. It takes their
-// color apart from their brightness, since mottling sways the brightness far more than old ink does
-// the color.
-fn Patch.of(
-  points: [Point],
-  found: [u16],
-  glare_levels: [u16],
-  extent: Extent,
-  ring: F64,
-) -> Patch? {
-  bands = glare_levels.size
-  logs = found.map(level => logarithms[level])
-  var pixels = List.filled_by(points.size, at => Probe {
-    at,
-    brightness: math.sum(logs.chunk(at, bands)) / F64(bands),
-  })
-
-  pixels.retain(pixel => is_below(found.chunk(pixel.at, bands), glare_levels))
-  if pixels.is_empty() { return none }
-  pixels.sort_by(pixel => pixel.brightness)
-  bright = pixels[pixels.size / 2..]
-  brightness = bright[bright.size / 2].brightness
-  levels = List.filled_by(bands, band => {
-    color = median(bright.map(pixel => logs[pixel.at * bands + band] - pixel.brightness))
-
-    // At the edge of a black patch the two medians can come from different sides, and add up to far
-    // more than any pixel has.
-    var highest: u16 = 1
-    for pixel in bright { highest = max(highest, found[pixel.at * bands + band]) }
-    min((brightness + color).exp(), F64(highest))
-  })
-
-  u = median(bright.map(pixel => position(points[pixel.at].x, extent.width)))
-  v = median(bright.map(pixel => position(points[pixel.at].y, extent.height)))
-  Patch { ring, u, v, levels, is_mostly_glare: 2 * pixels.size < points.size }
-}
-
-// The logarithm of each level. Pure black has none, so it counts as 1.
-const logarithms: List<F64> = List.filled_by(65_536, level => F64(max(level, 1)).ln())
-
-fn median(take values: List<F64>) -> F64 {
-  require values.size > 0
-
-  sorted.select_nth(edit values, values.size / 2, (a, b) => a < b)
-  values[values.size / 2]
-}
-
-// The places of the patches within `reach` of the middle that are about as bright as most of the
-// guides there.
-fn middle_patches(patches: [Patch], guides: [Patch], reach: F64) -> List<Int> {
-  usual = median(guides.filter(guide => guide.ring <= reach).map(guide => math.sum(guide.levels)))
+// The places of the patches in the middle that are about as bright as most of the guides there.
+fn middle_patches(patches: [Patch], guides: [Int], is_in_middle: fn(Int) -> Bool) -> List<Int> {
+  brightness = patches.map(patch => math.sum(patch.levels))
+  guide_brightness = median(guides.filter(is_in_middle).map(at => brightness[at]))
   places_where(patches, at => {
-    patches[at].ring <= reach and (math.sum(patches[at].levels) / usual - 1.0).abs() <= 0.25
+    is_in_middle(at) and (brightness[at] / guide_brightness - 1.0).abs() <= 0.25
   })
 }
 
-// The powers of u and v to fit, up to the highest degree that there are enough cells for.
-fn powers_for(cells: Size, highest: Int, extent: Extent) -> List<(Int, Int)> {
+// The powers of u and v to fit, up to the highest degree that there are enough patches for.
+fn powers_for(patches: Size, highest: Int, extent: Extent) -> List<(Int, Int)> {
   for degree in reverse 1..=highest {
     powers = powers_up_to(degree, extent)
-    if powers.size * cells_per_coefficient <= cells { return powers }
+    if powers.size * patches_per_coefficient <= patches { return powers }
   }
 
   [(0, 0)]

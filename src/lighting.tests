@@ -1,6 +1,7 @@
 import random
 import sim
 import ./spacing
+import ./survey { plain_median }
 
 fn test_extent() -> Extent { Extent { width: 200, height: 160 } }
 
@@ -58,7 +59,7 @@ test "any page has finite gains" (width: u8, height: u8, levels: [u16; 4]) {
   extent = Extent { width: 1 + Int(width), height: 1 + Int(height) / 4 }
   margins = List.filled_by(extent.height, _ => [sim.one_of(levels), sim.one_of(levels)])
   glare_levels = [sim.one_of([u16(65_535), levels[0]]), 65_535]
-  cells = survey(
+  surveyed = Survey.of(
     extent,
     glare_levels,
     points => points.flat_map(point => List.filled_by(2, band => {
@@ -66,91 +67,20 @@ test "any page has finite gains" (width: u8, height: u8, levels: [u16; 4]) {
     })),
   )
 
-  if cells.all(cell => cell.patch is none) {
-    expect gains_for(cells, extent) fails AllGlare {}
+  if surveyed.cells.all(cell => cell.patch is none) {
+    expect gains_for(surveyed) fails AllGlare {}
     return
   }
 
-  gains = gains_for(cells, extent)
+  gains = gains_for(surveyed)
   expect gains.size == 2 and gains.all(gain => gain.at(1.0, -1.0).is_finite())
 }
 
-// The untuned survey of one cell, which looks up each level by itself and sorts for each median.
-fn plain_cell(
-  i: Int,
-  j: Int,
-  extent: Extent,
-  glare_level: u16,
-  levels_of: fn(Int, Int) -> List<u16>,
-) -> Cell {
-  var pixels = List<PlainProbe>(), black_probes = levels_of(0, 0).map(_ => 0)
-  for y in probes(j, extent.height) {
-    for x in probes(i, extent.width) {
-      levels = levels_of(x, y)
-      for band, level in levels { black_probes[band] += Int(level == 0) }
-      if levels.any(level => level >= glare_level) { continue }
-      logs = levels.map(level => F64(max(level, 1)).ln())
-      (u, v) = (position(x, extent.width), position(y, extent.height))
-      pixels.push(PlainProbe { u, v, levels, logs, brightness: math.sum(logs) / F64(logs.size) })
-    }
-  }
-
-  if pixels.is_empty() { return Cell { patch: none, black_probes } }
-  pixels.sort_by(pixel => pixel.brightness)
-  bright = pixels[pixels.size / 2..]
-  brightness = plain_median(bright.map(pixel => pixel.brightness))
-  (across, down) = (cells_along(extent.width), cells_along(extent.height))
-  patch = Patch {
-    ring: max(position(i, across).abs(), position(j, down).abs()),
-    u: plain_median(bright.map(pixel => pixel.u)),
-    v: plain_median(bright.map(pixel => pixel.v)),
-    levels: List.filled_by(bright[0].logs.size, band => {
-      color = plain_median(bright.map(pixel => pixel.logs[band] - pixel.brightness))
-      highest = bright.map(pixel => pixel.levels[band]).max() else panic("it has pixels")
-      min((brightness + color).exp(), F64(max(highest, 1)))
-    }),
-    is_mostly_glare: pixels.size < 72,
-  }
-
-  Cell { patch, black_probes }
-}
-
-data PlainProbe { u: F64, v: F64, levels: List<u16>, logs: List<F64>, brightness: F64 }
-
-fn plain_median(values: [F64]) -> F64 { values.sorted_by(value => value)[values.size / 2] }
-
-// Noise with this many different levels. With few of them, many pixels tie.
-fn noise(seed: u32, choices: Int, bands: Int, x: Int, y: Int) -> List<u16> {
-  var rng = random.new(Int(seed) + 1000 * x + y)
-  List.filled_by(bands, _ => u16(rng.below(choices)))
-}
-
-test "the survey finds exactly the plain version's cells" (seed: u32, width: u8, height: u8) {
-  extent = Extent { width: 1 + Int(width) / 4, height: 1 + Int(height) / 4 }
-  (choices, bands) = (sim.one_of([1, 3, 65_536]), sim.one_of([2, 5, 12]))
-  glare_level = u16(sim.one_of([1, 2, 60_000, 65_535]))
-  cells = survey(
-    extent,
-    List.filled(bands, glare_level),
-    points => points.flat_map(at => noise(seed, choices, bands, at.x, at.y)),
-  )
-  across = cells_along(extent.width)
-  expect cells == List.filled_by(across * cells_along(extent.height), at => {
-    plain_cell(
-      at % across,
-      at / across,
-      extent,
-      glare_level,
-      (x, y) => noise(seed, choices, bands, x, y),
-    )
-  })
-}
-
-// The untuned fit, which adds up one cell at a time.
-fn plain_fit(cells: [Patch], band: Int, powers: [(Int, Int)]) -> Gain {
+// The untuned fit, which adds up one patch at a time.
+fn plain_fit(patches: [Patch], band: Int, powers: [(Int, Int)]) -> Gain {
   var products = matrix.zeros(powers.size), sums = List.filled(powers.size, 0.0)
-  for cell in cells {
-    terms = powers.map(((i, j)) => cell.levels[band] * cell.u.powi(i) * cell.v.powi(j))
+  for patch in patches {
+    terms = powers.map(((i, j)) => patch.levels[band] * patch.u.powi(i) * patch.v.powi(j))
     matrix.add_square(edit products, terms, 1.0)
     matrix.add_scaled(edit sums, terms, 1.0)
   }
@@ -166,25 +96,30 @@ fn plain_fit(cells: [Patch], band: Int, powers: [(Int, Int)]) -> Gain {
   gain
 }
 
-fn plain_error(cell: Patch, gains: [Gain]) -> F64 {
+fn plain_error(patch: Patch, gains: [Gain]) -> F64 {
   var worst = 0.0
   for band, gain in gains {
-    worst = max(worst, (cell.levels[band] * gain.at(cell.u, cell.v) - 1.0).abs())
+    worst = max(worst, (patch.levels[band] * gain.at(patch.u, patch.v) - 1.0).abs())
   }
 
   worst
 }
 
-fn plain_gains(cells: [Patch], extent: Extent) -> List<Gain> {
-  middle = cells.filter(cell => cell.ring <= 0.5)
-  usual = plain_median(middle.map(cell => math.sum(cell.levels)))
-  var kept = middle.filter(cell => (math.sum(cell.levels) / usual - 1.0).abs() <= 0.25)
+// Each of the test's patches is at the center of its cell.
+fn ring_of(patch: Patch) -> F64 { max(patch.u.abs(), patch.v.abs()) }
+
+fn plain_gains(patches: [Patch], extent: Extent) -> List<Gain> {
+  middle = patches.filter(patch => ring_of(patch) <= 0.5)
+  usual = plain_median(middle.map(patch => math.sum(patch.levels)))
+  var kept = middle.filter(patch => (math.sum(patch.levels) / usual - 1.0).abs() <= 0.25)
   var gains = List<Gain>()
   for round in Round.all {
     powers = powers_for(kept.size, round.degree, extent)
-    gains = List.filled_by(cells[0].levels.size, band => plain_fit(kept, band, powers))
-    limit = max(round.allowed_error, 3.0 * plain_median(kept.map(cell => plain_error(cell, gains))))
-    kept = cells.filter(cell => cell.ring <= round.reach and plain_error(cell, gains) <= limit)
+    gains = List.filled_by(patches[0].levels.size, band => plain_fit(kept, band, powers))
+    limit =
+      max(round.allowed_error, 3.0 * plain_median(kept.map(patch => plain_error(patch, gains))))
+    kept =
+      patches.filter(patch => ring_of(patch) <= round.reach and plain_error(patch, gains) <= limit)
   }
 
   gains
@@ -198,11 +133,12 @@ test "the gains are exactly the plain version's" (seed: u32, narrower: u8, short
     v = position(at / cells_along(extent.width), cells_along(extent.height))
     blot = if rng.below(8) == 0 { 0.5 + rng.float() } else { 1.0 }
     levels = List.filled_by(3, band => lamp(band, u, v) * blot * (1.0 + 0.02 * rng.normal()))
-    Patch { ring: max(u.abs(), v.abs()), u, v, levels, is_mostly_glare: false }
+    Patch { u, v, levels, is_mostly_glare: false }
   })
 
-  cells = patches.map(patch => Cell { patch, black_probes: [0, 0, 0] })
-  expect gains_for(cells, extent) == plain_gains(patches, extent)
+  cells = patches.map(patch => Cell { ring: ring_of(patch), patch, black_probes: [0, 0, 0] })
+  surveyed = Survey { extent, glare_levels: [65_535, 65_535, 65_535], cells }
+  expect gains_for(surveyed) == plain_gains(patches, extent)
 }
 
 type Rows = at_the_end | together | scattered | evenly_spaced
