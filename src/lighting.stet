@@ -5,13 +5,11 @@
 // parchment.
 import math
 import random
+import ./black
 import ./matrix { Cholesky, Moments, Vectors }
 import ./page { Point }
 import ./tiff { Extent, Length }
-import ./spacing
-import ./survey {
-  Cell, Patch, Survey, cells_along, median, probes, probes_per_cell, probes_per_cell_side,
-}
+import ./survey { Patch, Survey, cells_along, median }
 
 pub const max_degree = 4
 
@@ -93,14 +91,12 @@ pub inline fn is_below(pixel: [u16], limits: [u16]) -> Bool {
   reached == 0
 }
 
-// This band is black where there should be bare parchment, so nothing can be read from it there.
-pub data Unlit { band: Int }
-
 // Every pixel that was looked at is glare.
 pub data AllGlare {}
 
-// Returns a gain for each band. The parchment has to fill most of the middle of the photographs.
-// A pixel that reaches any band's glare level is left out.
+// Returns a gain for each band, or fails with `black.Unlit` if one didn't record the parchment.
+// That has to fill most of the middle of the photographs. A pixel that reaches any band's glare
+// level is left out.
 pub fn estimate<E: Copy>(
   extent: Extent,
   glare_levels: [u16],
@@ -108,95 +104,16 @@ pub fn estimate<E: Copy>(
 ) -> List<Gain> {
   surveyed = Survey.of(extent, glare_levels, levels_at)
 
-  // Black can lower a band's usual level until its parchment passes for glare, and then no
-  // parchment would be found beside the black. So that search ignores such a band's glare level.
-  lenient = List.filled_by(glare_levels.size, band => {
-    if surveyed.cells.any(cell => is_partly_black(cell, band)) {
-      u16(65_535)
-    } else {
-      glare_levels[band]
-    }
-  })
+  // The search for black needs gains too, to know parchment by. It shares the page's, unless it
+  // needs a survey of its own.
+  if black.own_survey(surveyed, levels_at) is some(lenient) {
+    black.refuse_if_unlit(lenient, gains_for(lenient), levels_at)
+    return gains_for(surveyed)
+  }
 
-  if lenient == glare_levels { return gains_unless_black(surveyed, levels_at) }
-
-  _ = gains_unless_black(Survey.of(extent, lenient, levels_at), levels_at)
-  gains_for(surveyed)
-}
-
-fn gains_unless_black<E: Copy>(
-  surveyed: Survey,
-  levels_at: concurrent fn([Point]) -> List<u16> fails E,
-) -> List<Gain> {
-  Survey { extent, glare_levels, cells } = surveyed
   gains = gains_for(surveyed)
-  rows = cells.chunks(cells_along(extent.width)).list()
-  for band in 0..gains.size {
-    if got_no_light(cells, band) or rows.any(row => is_blacked_out(row, band, gains)) {
-      fail Unlit { band }
-    }
-  }
-
-  // Looking at every row is slow, so that waits until a sample has an eighth of the share.
-  sample = spacing.spread(0, extent.height, sampled_rows)
-  sampled = most_lost(sample, extent, glare_levels, gains, levels_at)
-  if sampled.rows * 8 * refused_part >= sample.size {
-    all_rows = List.filled_by(extent.height, y => Size(y))
-    lost = most_lost(all_rows, extent, glare_levels, gains, levels_at)
-    if lost.rows * refused_part >= extent.height { fail Unlit { band: lost.band } }
-  }
-
+  black.refuse_if_unlit(surveyed, gains, levels_at)
   gains
-}
-
-// A band is refused if it has lost one row in this many, even if they fill no row of cells.
-const refused_part = 12
-const sampled_rows = 256
-
-data Loss { band: Int, rows: Int }
-
-// The band with the most of these rows that are black right across, where others show parchment.
-fn most_lost<E: Copy>(
-  rows: [Size],
-  extent: Extent,
-  glare_levels: [u16],
-  gains: [Gain],
-  levels_at: concurrent fn([Point]) -> List<u16> fails E,
-) -> Loss {
-  columns = List.filled_by(cells_along(extent.width), i => probes(i, extent.width)).flatten()
-  bands = List.filled_by(gains.size, band => band)
-  var losses = bands.map(band => Loss { band, rows: 0 })
-
-  // One pixel of each rules out most rows.
-  glimpses = levels_at(rows.map(y => Point { x: columns[columns.size / 2], y }))
-  for at, y in rows {
-    if not glimpses.chunk(at, bands.size).has(0) { continue }
-    points = columns.map(x => Point { x, y })
-    found = levels_at(points)
-    lit = bands.filter(band => found.chunks(bands.size).any(pixel => pixel[band] > 0))
-    if lit.size == bands.size { continue }
-    shows_parchment = List.filled_by(cells_along(extent.width), i => i).any(i => {
-      part = found.chunk(i, probes_per_cell_side * bands.size)
-      patch = Patch.of(points.chunk(i, probes_per_cell_side), part, glare_levels, extent)
-      patch is some(seen) and is_parchment(seen, lit, gains)
-    })
-
-    for edit loss in losses { loss.rows += Int(shows_parchment and not lit.has(loss.band)) }
-  }
-
-  copy (losses.max_by(loss => loss.rows) else panic("a page has bands"))
-}
-
-// With no light, a camera records noise about zero, so half of the levels are 0. Ink, a hole or a
-// backdrop may be black too, but not all over the page.
-fn got_no_light(cells: [Cell], band: Int) -> Bool { cells.all(cell => is_partly_black(cell, band)) }
-
-// A copy that stopped partway leaves zeros right across the page. A backdrop can too, but then the
-// other bands don't show parchment there. The border that aligning leaves is usually thinner than a
-// cell.
-fn is_blacked_out(row: [Cell], band: Int, gains: [Gain]) -> Bool {
-  row.all(cell => cell.black_probes[band] == probes_per_cell)
-    and row.any(cell => is_parchment_where_lit(cell, gains))
 }
 
 fn gains_for(surveyed: Survey) -> List<Gain> {
@@ -236,36 +153,23 @@ fn places_where(patches: [Patch], is_wanted: fn(Int) -> Bool) -> List<Int> {
 // Each round fits a surface, and then chooses the patches for the next: those within its reach
 // whose error is allowed, or is at most three times the median. It's lenient while it grows, since
 // a surface is only a rough guide beyond the patches that it was fitted to.
-table Round | degree: Int | reach: F64 | allowed_error: F64 {
-  level     | 0           | 0.5        | 0.2
-  middle    | 2           | 0.6        | 0.2
-  inner     | 2           | 0.7        | 0.2
-  outer     | 2           | 0.8        | 0.2
-  margins   | 2           | 0.9        | 0.2
-  edges     | 2           | 1.0        | 0.2
-  corners   | 4           | 1.0        | 0.2
-  trim      | 4           | 1.0        | 0.1
-  trim_more | 4           | 1.0        | 0.05
-  settle    | 4           | 1.0        | 0.05
-  last      | 4           | 1.0        | 0.05
+pub table Round | degree: Int | reach: F64 | allowed_error: F64 {
+  level         | 0           | 0.5        | 0.2
+  middle        | 2           | 0.6        | 0.2
+  inner         | 2           | 0.7        | 0.2
+  outer         | 2           | 0.8        | 0.2
+  margins       | 2           | 0.9        | 0.2
+  edges         | 2           | 1.0        | 0.2
+  corners       | 4           | 1.0        | 0.2
+  trim          | 4           | 1.0        | 0.1
+  trim_more     | 4           | 1.0        | 0.05
+  settle        | 4           | 1.0        | 0.05
+  last          | 4           | 1.0        | 0.05
 }
 
 // With fewer patches than this for each coefficient, a surface follows the mottling and swings
 // wildly.
 const patches_per_coefficient = 4
-
-fn is_partly_black(cell: Cell, band: Int) -> Bool { 4 * cell.black_probes[band] >= probes_per_cell }
-
-fn is_parchment_where_lit(cell: Cell, gains: [Gain]) -> Bool {
-  lit = List.filled_by(gains.size, band => band).filter(band => not is_partly_black(cell, band))
-  cell.patch is some(patch) and is_parchment(patch, lit, gains)
-}
-
-fn is_parchment(patch: Patch, lit: [Int], gains: [Gain]) -> Bool {
-  not lit.is_empty() and lit.all(band => {
-    (patch.levels[band] * gains[band].at(patch.u, patch.v) - 1.0).abs() <= Round.edges.allowed_error
-  })
-}
 
 // How far each patch is from bare parchment, in its worst band.
 simd fn errors_of(patches: [Patch], gains: [Gain]) -> List<F64> {

@@ -1,8 +1,9 @@
 // Takes a page through each stage: its lighting, the weighting, and then every pixel.
 import cores
 import io
+import ./black { Unlit }
 import ./fast { RowScores, Scorer }
-import ./lighting { AllGlare, Correction, GlareRatio, Unlit }
+import ./lighting { AllGlare, Correction, GlareRatio }
 import ./marks { Marker, Marks }
 import ./matrix { Vectors }
 import ./middle
