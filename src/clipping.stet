@@ -1,6 +1,10 @@
 // Guesses where the camera clipped a photograph. Noise spreads the brightest pixels over many
 // levels, but clipping piles them up on one.
 
+// The level at which a photograph clips. It isn't a guess if it was given, or is the most that the
+// file can hold.
+pub data Clip { level: u16, is_guessed: Bool = false }
+
 // A photograph's highest level so far, and how many of its pixels have that and the one below.
 pub type Peak {
   highest: u16 = 0,

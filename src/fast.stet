@@ -54,15 +54,14 @@ pub spec fn Scorer.glare_levels(self) -> [u16] { @bands.map(band => band.glare_l
 pub fn Scorer.new(correction: Correction, weighting: Weighting) -> Scorer {
   require weighting.parchment.size == correction.gains.size
 
-  claim result.glare_levels() == correction.glare_levels()
+  claim result.glare_levels() == correction.glare.levels
 
-  glare_levels = correction.glare_levels()
   bands = List.filled_by(correction.gains.size, band => Band {
     gain: [0.0; lighting.max_degree + 1],
     parchment: F32(weighting.parchment[band]),
     old_ink_weight: F32(weighting.old_ink.weights[band]),
     new_ink_weight: F32(weighting.new_ink.weights[band]),
-    glare_level: glare_levels[band],
+    glare_level: correction.glare.levels[band],
   })
 
   width = correction.extent.width
@@ -120,7 +119,7 @@ pub simd fn Scorer.score(edit self, row: Row, left: Size, count: Size) {
   }
 
   width = @correction.extent.width
-  per_glare_ratio = F32(1.0 / @correction.glare_ratio)
+  per_glare_ratio = F32(1.0 / @correction.glare.ratio)
   for at in 0..count by block_pixels {
     invariant every x in 0..at {
       if row.reaches(@glare_levels(), left + x) { @scores.glare.get(x) == F32.infinity() }

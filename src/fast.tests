@@ -33,15 +33,14 @@ test "agrees with the plain version, at any width and number of bands" (
   var rng = random.new(seed)
   extent = Extent { width: Int(last_x) + 1, height: Int(last_y) + 1 }
   levels = List.filled_by(bands, _ => between(edit rng, 50.0, 50_000.0))
-  correction = Correction {
+  correction = lighting.correction_of(
     extent,
     gains: levels.map(level => any_gain(edit rng, level)),
     clip_levels: levels.map(level => u16((1.29 * level).to_int_clamped(0, 65_535))),
     usual_levels: levels.map(level => {
       u16((between(edit rng, 0.83, 1.0) * level).to_int_clamped(0, 65_535))
     }),
-    glare_ratio: 1.5,
-  }
+  )
 
   learned = Weighting {
     parchment: levels.map(_ => between(edit rng, 0.9, 1.1)),
@@ -97,8 +96,8 @@ fn untuned_scores(
     [c0, c1, c2, c3, c4] = gain_along_row(correction.gains[band], v)
     share = F32(level) * c4.mul_add(u, c3).mul_add(u, c2).mul_add(u, c1).mul_add(u, c0)
     centered.push(share - F32(learned.parchment[band]))
-    is_glare = level >= correction.clip_levels[band]
-      or F64(level) > correction.glare_ratio * F64(correction.usual_levels[band])
+    is_glare = level >= correction.glare.clips[band].level
+      or F64(level) > correction.glare.ratio * F64(correction.glare.usual_levels[band])
 
     brightness = if is_glare { F32.infinity() } else { share }
     if brightness > brightest { brightest = brightness }
@@ -113,7 +112,7 @@ fn untuned_scores(
     old_ink: weighted_sum(learned.old_ink.weights, centered),
     new_ink: weighted_sum(learned.new_ink.weights, centered),
     misfit: squares.sqrt(),
-    glare: brightest * F32(1.0 / correction.glare_ratio),
+    glare: brightest * F32(1.0 / correction.glare.ratio),
   }
 }
 
@@ -125,13 +124,12 @@ fn weighted_sum(weights: [F64], centered: [F32]) -> F32 {
 
 test "a misfit that's about 1 is exactly the untuned version's" (seed: u32, bands: Bands, x: u8) {
   var rng = random.new(seed)
-  correction = Correction {
-    extent: Extent { width: 256, height: 1 },
+  correction = lighting.correction_of(
+    Extent { width: 256, height: 1 },
     gains: List.filled_by(bands, _ => any_gain(edit rng, 30_000.0)),
     clip_levels: List.filled(bands, 65_535),
     usual_levels: List.filled(bands, 30_000),
-    glare_ratio: 1.5,
-  }
+  )
 
   ink = Ink { weights: any_weights(edit rng, bands), spread: 0.1 }
   var learned = Weighting {

@@ -6,6 +6,7 @@
 import math
 import random
 import ./black
+import ./glare { Glare }
 import ./matrix { Cholesky, Moments, Vectors }
 import ./page { Point }
 import ./tiff { Extent, Length }
@@ -39,57 +40,9 @@ inline fn polynomial(coefficients: [F64], x: F64) -> F64 {
   value
 }
 
-// The SIMD scores' tolerance relies on the upper limit.
-pub type GlareRatio = F64 where 1.0 < it <= 4.0, "must be above 1, and at most 4"
-
 // How to turn one page's levels into shares of its bare parchment's, and which of them are glare.
-pub data Correction {
-  extent: Extent,
-  gains: List<Gain>,
-
-  // A pixel is glare if it reaches any band's clip level, or if in any band it's more than
-  // `glare_ratio` times the usual level, or that many times as bright as the parchment where it is.
-  clip_levels: List<u16>,
-  usual_levels: List<u16>,
-  glare_ratio: GlareRatio,
-} where clip_levels.size == gains.size, usual_levels.size == gains.size
-
-pub fn Correction.glare_levels(self) -> List<u16> {
-  // A level reaches its band's glare level just if it clips, or is too far over the usual level.
-  claim result.size == @gains.size
-  claim every band, limit in result {
-    every level: u16 {
-      (level >= limit)
-        == (level >= @clip_levels[band] or F64(level) > @glare_ratio * F64(@usual_levels[band]))
-    }
-  }
-
-  glare_levels_for(@clip_levels, @usual_levels, @glare_ratio)
-}
-
-// For each band, the lowest level that's glare wherever it is on the page.
-pub fn glare_levels_for(clip_levels: [u16], usual_levels: [u16], ratio: GlareRatio) -> List<u16> {
-  require usual_levels.size == clip_levels.size
-
-  List.filled_by(
-    clip_levels.size,
-    band => glare_level(clip_levels[band], usual_levels[band], ratio),
-  )
-}
-
-fn glare_level(clip_level: u16, usual_level: u16, ratio: GlareRatio) -> u16 {
-  highest_sound = (ratio * F64(usual_level)).to_int() else panic("the ratio is at most 4")
-  u16(min(highest_sound + 1, Int(clip_level)))
-}
-
-// Whether a pixel is below the limit in every band.
-pub inline fn is_below(pixel: [u16], limits: [u16]) -> Bool {
-  require pixel.size == limits.size
-
-  var reached = 0
-  for band, level in pixel { reached += Int(level >= limits[band]) }
-  reached == 0
-}
+pub data Correction { extent: Extent, gains: List<Gain>, glare: Glare }
+  where glare.levels.size == gains.size
 
 // Every pixel that was looked at is glare.
 pub data AllGlare {}

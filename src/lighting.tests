@@ -1,6 +1,27 @@
 import random
 import sim
+import ./clipping { Clip }
+import ./glare { GlareRatio }
 import ./survey { Cell, plain_median }
+
+// A correction for other modules' tests, from each band's gain, clip level and usual level.
+pub fn correction_of(
+  extent: Extent,
+  gains: [Gain],
+  clip_levels: [u16],
+  usual_levels: [u16],
+  ratio: GlareRatio = 1.5,
+) -> Correction {
+  clips = clip_levels.map(level => Clip { level })
+  Correction { extent, gains, glare: Glare(ratio, clips, usual_levels) }
+}
+
+// A gain that's the same all over the page.
+pub fn even_gain(factor: F64) -> Gain {
+  var gain = Gain { coefficients: [[0.0; max_degree + 1]; max_degree + 1] }
+  gain.coefficients[0][0] = factor
+  gain
+}
 
 fn test_extent() -> Extent { Extent { width: 200, height: 160 } }
 

@@ -5,13 +5,14 @@ import file_trees { TreeWriter }
 import io
 import system
 import ./demo/demo
-import ./lighting { Correction, GlareRatio }
+import ./glare { GlareOptions, GlareRatio }
+import ./lighting { Correction }
 import ./page { Page }
 import ./pooling { Pooling }
 import ./reading { Reading }
 import ./results
 import ./samples
-import ./stages { Checking, Glare }
+import ./stages { Checking }
 import ./strips { Rows }
 import ./summary
 import ./tiff
@@ -103,7 +104,7 @@ fn open(folder: cli.File) -> Opened {
   Opened { folder, page: opened }
 }
 
-fn Opened.survey(self, glare: Glare) -> Correction {
+fn Opened.survey(self, glare: GlareOptions) -> Correction {
   stages.correction_for(@page, glare) catch e {
     fail match e {
       io.Error(error) => unreadable(error)
@@ -113,7 +114,12 @@ fn Opened.survey(self, glare: Glare) -> Correction {
 }
 
 // Estimates the page's lighting, and learns from its samples.
-fn Opened.learn(self, glare: Glare, pool: Radius?, checking: Checking) -> (Correction, Learned) {
+fn Opened.learn(
+  self,
+  glare: GlareOptions,
+  pool: Radius?,
+  checking: Checking,
+) -> (Correction, Learned) {
   {
     marked = samples.parse(io.read_text("{@folder.path()}/samples.txt"), @page.extent)
     @page.prepare_for(marked.sum(sample => Int(sample.height)))
@@ -157,7 +163,7 @@ fn Opened.read(
 fn learn_elsewhere(
   teacher: Opened,
   band_names: [Text],
-  glare: Glare,
+  glare: GlareOptions,
   pool: Radius?,
   checking: Checking,
 ) -> Learned {
@@ -230,7 +236,7 @@ fn enhance(folder: cli.File, options: Enhance) {
 
   refuse_if_taken(options.out, options.replace)
 
-  glare = Glare { ratio: options.glare, clip_level: options.clip }
+  glare = GlareOptions { ratio: options.glare, clip_level: options.clip }
   checking: Checking = if options.verify { :every_pixel } else { :some_pixels }
   subject = open(folder)
   (extent, band_names) = (subject.page.extent, subject.page.band_names())
@@ -248,7 +254,6 @@ fn enhance(folder: cli.File, options: Enhance) {
     if options.learn_from is some(other) { refuse_if_holding(options.out, other) }
   }
 
-  guessed = stages.guessed_clip_levels(subject.page, glare, correction)
   text = results.save(
     options.out.path(),
     extent,
@@ -256,7 +261,9 @@ fn enhance(folder: cli.File, options: Enhance) {
     strips.divide(extent, options.tile),
     rows => subject.read(correction, learned, checking, rows),
     (tiles, doubted) => {
-      summary.describe(band_names, learned.first, tiles.totals, doubted, guessed, learned.second)
+      summary.describe(
+        band_names, learned.first, tiles.totals, doubted, correction.glare.clips, learned.second,
+      )
     },
     may_replace: options.replace,
   ) catch e {

@@ -11,7 +11,7 @@ pub data Marks { points: List<Point>, kinds: List<Kind> } where kinds.size == po
 // Returns the shares of each kind's pixels, less those under glare. They're the plain version's to
 // the bit, with the bands side by side in vectors.
 pub simd fn Marks.correct(self, correction: Correction, levels: [u16]) -> List<Vectors> {
-  (bands, glare_levels) = (correction.gains.size, correction.glare_levels())
+  (bands, glare_levels) = (correction.gains.size, correction.glare.levels)
 
   // Lists of one size reuse each other's memory.
   var found = Kind.all.map(_ => Vectors(bands, @points.size.round_up(512)))
@@ -31,7 +31,7 @@ pub simd fn Marks.correct(self, correction: Correction, levels: [u16]) -> List<V
     var glaring = 0
     for i in 0..bands {
       shares[i] = F64(pixel[i]) * ((((c4[i] * u + c3[i]) * u + c2[i]) * u + c1[i]) * u + c0[i])
-      glaring += Int((pixel[i] >= glare_levels[i]) | (shares[i] > correction.glare_ratio))
+      glaring += Int((pixel[i] >= glare_levels[i]) | (shares[i] > correction.glare.ratio))
     }
 
     if glaring == 0 { found[Int(@kinds[at])].push(band => shares[band]) }

@@ -1,6 +1,6 @@
 // Finds each photograph's usual level, from the middle half of the page's width and height.
 import sorted
-import ./lighting
+import ./glare
 import ./page { Point }
 import ./tiff { Extent, Length }
 import ./spacing
@@ -24,7 +24,7 @@ pub fn usual_levels<E>(
   found = levels_at(points)
   var unclipped = clip_levels.map(_ => List<u16>()), has_sound_pixel = false
   for pixel in found.chunks(clip_levels.size) {
-    has_sound_pixel = has_sound_pixel or lighting.is_below(pixel, clip_levels)
+    has_sound_pixel = has_sound_pixel or glare.is_below(pixel, clip_levels)
     for band, level in pixel {
       if level < clip_levels[band] { unclipped[band].push(level) }
     }

@@ -5,7 +5,7 @@ import file_trees
 import io
 import system { Disk }
 import unix { Metadata }
-import ./clipping { Peak }
+import ./clipping { Clip, Peak }
 import ./tiff { Depth, Extent, Layout }
 
 // One row of pixels, as little-endian u16s. Each band's begin `pitch` bytes after the last one's.
@@ -124,11 +124,13 @@ pub fn Page.band_names(self) -> List<Text> { @bands.map(band => band.name) }
 pub fn Page.full_scales(self) -> List<u16> { @bands.map(band => band.layout.depth.full_scale) }
 
 // Reads all of each band, for the level at which it seems to clip. If none, that's its full scale.
-pub fn Page.find_clip_levels(self) -> List<u16> {
+pub fn Page.find_clip_levels(self) -> List<Clip> {
   cores.map(@bands, band => {
     var peak = Peak()
     band.read_through(bytes => peak.add(tiff.levels_of(bytes, band.layout.depth)))
-    peak.clip_level() else band.layout.depth.full_scale
+    full_scale = band.layout.depth.full_scale
+    level = peak.clip_level() else full_scale
+    Clip { level, is_guessed: level < full_scale }
   })
 }
 

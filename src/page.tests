@@ -115,7 +115,8 @@ test "finds each band's clip level from all of its pixels, and no other bytes" {
     io.save("page/{band}.tif", drafts.draft(rows, bits, order, each(1, 3, 99)).bytes())
   }
 
-  expect open("page").find_clip_levels() == [200, if bits == 8 { 255 } else { 65_535 }]
+  expect open("page").find_clip_levels()
+    == [Clip { level: 200, is_guessed: true }, Clip { level: if bits == 8 { 255 } else { 65_535 } }]
 }
 
 test "finds a blank photograph of either depth and byte order, in any strips" {

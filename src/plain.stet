@@ -23,12 +23,12 @@ pub fn RowCorrection.correct(self, levels: [u16], x: Size) -> Pixel {
   var pixel = Pixel { shares: List.filled(@gains.size, 0.0), glare: 0.0 }
   for band, gain in @gains {
     share = F64(levels[band]) * gain.at(u)
-    is_clipped = levels[band] >= @page.clip_levels[band]
-    is_unusual = F64(levels[band]) > @page.glare_ratio * F64(@page.usual_levels[band])
+    is_clipped = levels[band] >= @page.glare.clips[band].level
+    is_unusual = F64(levels[band]) > @page.glare.ratio * F64(@page.glare.usual_levels[band])
     pixel.shares[band] = share
     pixel.glare = max(
       pixel.glare,
-      if is_clipped or is_unusual { F64.infinity() } else { share / @page.glare_ratio },
+      if is_clipped or is_unusual { F64.infinity() } else { share / @page.glare.ratio },
     )
   }
 

@@ -1,21 +1,20 @@
-import ./lighting { Gain }
+import ./lighting { correction_of, even_gain }
 import ./tiff { Extent }
 import ./weighting { Ink }
 
 // The gain is 0.01 + 0.004 u + 0.002 v, which is 0.011 at the top right pixel.
 fn top_right(first: u16, second: u16) -> Pixel {
-  var gain = Gain { coefficients: [[0.0; 5]; 5] }
-  gain.coefficients[0][0] = 0.01
+  var gain = even_gain(0.01)
   gain.coefficients[1][0] = 0.004
   gain.coefficients[0][1] = 0.002
   extent = Extent { width: 2, height: 2 }
-  correction = Correction {
+  correction = correction_of(
     extent,
-    gains: [gain, gain],
+    [gain, gain],
     clip_levels: [255, 120],
     usual_levels: [100, 100],
-    glare_ratio: 2.0,
-  }
+    ratio: 2.0,
+  )
 
   RowCorrection(correction, 0).correct([first, second], 1)
 }
@@ -50,16 +49,15 @@ test is_near {
 
 // Pools every pixel of a small page, whose gain is 0.5 in both bands.
 fn pooled_page(levels: [List<u16>], is_clear: [List<Bool>]) -> List<List<List<F64>?>> {
-  var gain = Gain { coefficients: [[0.0; 5]; 5] }
-  gain.coefficients[0][0] = 0.5
+  gain = even_gain(0.5)
   extent = Extent { width: levels[0].size, height: levels.size }
-  correction = Correction {
+  correction = correction_of(
     extent,
-    gains: [gain, gain],
+    [gain, gain],
     clip_levels: [255, 255],
     usual_levels: [200, 200],
-    glare_ratio: 2.0,
-  }
+    ratio: 2.0,
+  )
 
   var rows = Window(1, extent)
   List.filled_by(extent.height, y => {

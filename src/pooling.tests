@@ -1,7 +1,7 @@
 import random { Rng }
 import sim
 import ./fast { Scorer }
-import ./lighting { Correction, Gain }
+import ./lighting { correction_of, even_gain }
 import ./plain
 import ./tiff { Extent }
 import ./weighting { Ink }
@@ -18,12 +18,11 @@ test "agrees with the plain version, whatever is clear" (
   var rng = random.new(seed)
   extent = Extent { width: sim.one_of([1, 2, 17, 65, 270]), height }
   gains = List.filled_by(3, _ => {
-    var gain = Gain { coefficients: [[0.0; 5]; 5] }
+    var gain = even_gain(3e-5)
     for (i, j) in [(1, 0), (0, 1), (2, 2)] {
       gain.coefficients[i][j] = between(edit rng, 0.0, 3e-6)
     }
 
-    gain.coefficients[0][0] = 3e-5
     gain
   })
 
@@ -31,14 +30,7 @@ test "agrees with the plain version, whatever is clear" (
   scale = sim.one_of([1.0, 30.0, 600.0])
   ink = Ink { weights: gains.map(_ => between(edit rng, -scale, scale)), spread: 0.1 }
   second = Weighting { parchment: [0.9, 1.0, 1.1], old_ink: ink, new_ink: ink, misfits: [] }
-  correction = Correction {
-    extent,
-    gains,
-    clip_levels: [65_535, 65_535, 65_535],
-    usual_levels: [50_000, 50_000, 50_000],
-    glare_ratio: 1.5,
-  }
-
+  correction = correction_of(extent, gains, clip_levels: [65_535; 3], usual_levels: [50_000; 3])
   clear_share = sim.one_of([0.5, 0.9, 1.0])
 
   var rows = Window(radius, extent), scorer = Scorer(correction, second)

@@ -3,7 +3,8 @@ import cores
 import io
 import ./black { Unlit }
 import ./fast { RowScores, Scorer }
-import ./lighting { AllGlare, Correction, GlareRatio }
+import ./glare { Glare, GlareOptions }
+import ./lighting { AllGlare, Correction }
 import ./marks { Marker, Marks }
 import ./matrix { Vectors }
 import ./middle
@@ -16,27 +17,18 @@ import ./strips { Rows }
 import ./weighting { Tally, Weighting }
 import ./window { Line, Radius, Window }
 
-// What counts as glare. With no `clip_level`, each band's is found from its own pixels.
-pub data Glare { ratio: GlareRatio, clip_level: u16? }
-
-pub fn correction_for(page: Page, glare: Glare) -> Correction {
+pub fn correction_for(page: Page, options: GlareOptions) -> Correction {
   claim if succeeds { Page.refuse_if_blank(page) returned _ }
-  claim if glare.clip_level is not none { Page.find_clip_levels never called }
+  claim if options.clip_level is not none { Page.find_clip_levels never called }
 
   // The lighting would take a blank photograph for parchment.
   page.refuse_if_blank()
 
-  // This is before the lighting too, whose scattered reads would slow a disk's reading ahead.
-  clip_levels = match glare.clip_level {
-    some(given) => page.full_scales().map(scale => min(scale, given))
-    none => page.find_clip_levels()
-  }
-
   {
-    usual_levels = middle.usual_levels(page.extent, clip_levels, points => page.levels_at(points))
-    glare_levels = lighting.glare_levels_for(clip_levels, usual_levels, glare.ratio)
-    gains = lighting.estimate(page.extent, glare_levels, points => page.levels_at(points))
-    Correction { extent: page.extent, gains, clip_levels, usual_levels, glare_ratio: glare.ratio }
+    // This is before the lighting too, whose scattered reads would slow a disk's reading ahead.
+    glare = Glare.of(page, options)
+    gains = lighting.estimate(page.extent, glare.levels, points => page.levels_at(points))
+    Correction { extent: page.extent, gains, glare }
   } catch e {
     match e {
       middle.Clipped(clipped) => fail Problem.clipped_middle(page.band_names()[clipped.band])
@@ -46,15 +38,6 @@ pub fn correction_for(page: Page, glare: Glare) -> Correction {
       io.Error(error) => fail error
     }
   }
-}
-
-// For each band, its clip level if that wasn't given, and is below the most that its file can hold.
-pub fn guessed_clip_levels(page: Page, glare: Glare, correction: Correction) -> List<u16?> {
-  full_scales = page.full_scales()
-  List.filled_by(full_scales.size, band => {
-    level = correction.clip_levels[band]
-    if glare.clip_level is none and level < full_scales[band] { level } else { none }
-  })
 }
 
 // Each core takes about this many marked pixels at a time.
@@ -223,14 +206,14 @@ fn read_row(
   edit scorer: Scorer,
   edit strip: Reading,
 ) {
-  proved require scorer.glare_levels() == correction.glare_levels()
+  proved require scorer.glare_levels() == correction.glare.levels
 
   claim if succeeds { strip.labels.size == (old strip.labels).size + width }
 
   // A pixel that reaches any band's glare level is hidden, wherever it is in the row.
   claim if succeeds {
     every x in 0..width {
-      if row.reaches(correction.glare_levels(), x) {
+      if row.reaches(correction.glare.levels, x) {
         strip.labels[(old strip.labels).size + x] == :hidden_by_glare
       }
     }
@@ -245,7 +228,7 @@ fn read_row(
   for left in 0..width by fast.part_pixels {
     invariant strip.labels.size == (old strip.labels).size + min(left, width)
     invariant every x in 0..min(left, width) {
-      if row.reaches(correction.glare_levels(), x) {
+      if row.reaches(correction.glare.levels, x) {
         strip.labels[(old strip.labels).size + x] == :hidden_by_glare
       }
     }
@@ -356,9 +339,9 @@ fn judge_row(
   checking: Checking,
   edit scorer: Scorer,
 ) -> Line {
-  proved require scorer.glare_levels() == correction.glare_levels()
+  proved require scorer.glare_levels() == correction.glare.levels
 
-  claim scorer.glare_levels() == correction.glare_levels()
+  claim scorer.glare_levels() == correction.glare.levels
   claim if succeeds { result.y == y and result.bands == correction.gains.size }
   claim if succeeds { plain.agrees never returned false }
 
@@ -366,8 +349,7 @@ fn judge_row(
   claim if succeeds {
     result.alone.labels.size == correction.extent.width and every x, label in result.alone.labels {
       if Row { bytes: old bytes, pitch: 2 * correction.extent.width }.reaches(
-        correction.glare_levels(),
-        x,
+        correction.glare.levels, x,
       ) {
         label == :hidden_by_glare
       }
@@ -382,7 +364,7 @@ fn judge_row(
   for left in 0..width by fast.part_pixels {
     invariant alone.labels.size == min(left, width) and is_clear.size == min(left, width)
     invariant every x, label in alone.labels {
-      if row.reaches(correction.glare_levels(), x) { label == :hidden_by_glare }
+      if row.reaches(correction.glare.levels, x) { label == :hidden_by_glare }
     }
 
     count = min(fast.part_pixels, width - left)

@@ -35,7 +35,7 @@ test "the labels of a made-up page match its truth" {
   set_time_limit(120s)
   demo.save("page", 230, 180)
   opened = page.open("page")
-  correction = correction_for(opened, Glare { ratio: 1.5, clip_level: none })
+  correction = correction_for(opened, GlareOptions { ratio: 1.5, clip_level: none })
   marked = samples.parse(io.read_text("page/samples.txt"), opened.extent)
   found = read_page(opened, correction, learn(opened, correction, marked), :every_pixel)
   made = Scene(opened.extent)
@@ -66,7 +66,7 @@ test "the labels of a made-up page match its truth" {
 test "a tall strip that's read in parts is the same as one that's read whole" {
   demo.save("page", 100, 100)
   opened = page.open("page")
-  correction = correction_for(opened, Glare { ratio: 1.5, clip_level: none })
+  correction = correction_for(opened, GlareOptions { ratio: 1.5, clip_level: none })
   marked = samples.parse(io.read_text("page/samples.txt"), opened.extent)
   learned = learn(opened, correction, marked)
   rows = Rows { top: 10, count: 25 }
@@ -78,7 +78,7 @@ test "scores that single precision can't hold to the tolerance are refused" {
   demo.save("page", 100, 100)
   io.copy_file("page/365nm.tif", "page/420nm.tif")
   opened = page.open("page")
-  correction = correction_for(opened, Glare { ratio: 1.5, clip_level: none })
+  correction = correction_for(opened, GlareOptions { ratio: 1.5, clip_level: none })
   marked = samples.parse(io.read_text("page/samples.txt"), opened.extent)
   var learned = learn(opened, correction, marked)
 
@@ -96,16 +96,9 @@ fn two_like_bands(level_at: fn(Int) -> u16) -> (Page, Correction) {
   io.make_folders("page")
   for name in ["a", "b"] { io.save("page/{name}.tif", file) }
 
-  var gain = lighting.Gain { coefficients: [[0.0; 5]; 5] }
-  gain.coefficients[0][0] = 1.0 / 1024.0
-  correction = Correction {
-    extent,
-    gains: [gain, gain],
-    clip_levels: [65_535, 65_535],
-    usual_levels: [1024, 1024],
-    glare_ratio: 1.5,
-  }
-
+  gains = List.filled(2, lighting.even_gain(1.0 / 1024.0))
+  correction =
+    lighting.correction_of(extent, gains, clip_levels: [65_535; 2], usual_levels: [1024; 2])
   (page.open("page"), correction)
 }
 
@@ -135,7 +128,7 @@ test "--verify finds a miss at any one pixel, and a usual run at every 1,021st" 
 fn old_ink_spread(width: demo.Side, height: demo.Side) -> F64 {
   demo.save("page", width, height)
   opened = page.open("page")
-  correction = correction_for(opened, Glare { ratio: 1.5, clip_level: none })
+  correction = correction_for(opened, GlareOptions { ratio: 1.5, clip_level: none })
   marked = samples.parse(io.read_text("page/samples.txt"), opened.extent)
   learn(opened, correction, marked).old_ink.spread
 }
@@ -152,7 +145,10 @@ test "the lighting is corrected on a page of any shape" (wider: u8, taller: u8) 
 test "learning in batches gives exactly the weighting of one pixel at a time" {
   demo.save("page", 100, 100)
   opened = page.open("page")
-  glare = each(Glare { ratio: 1.1, clip_level: none }, Glare { ratio: 4.0, clip_level: 40_000 })
+  glare = each(
+    GlareOptions { ratio: 1.1, clip_level: none },
+    GlareOptions { ratio: 4.0, clip_level: 40_000 },
+  )
   correction = correction_for(opened, glare)
   made = Scene(opened.extent)
   var marked = List<Sample>(), tally = Tally(correction.gains.size)
@@ -178,7 +174,7 @@ data Taught { page: Page, correction: Correction, marked: List<Sample>, learned:
 fn taught(width: demo.Side, height: demo.Side) -> Taught {
   demo.save("page", width, height)
   opened = page.open("page")
-  correction = correction_for(opened, Glare { ratio: 1.5, clip_level: none })
+  correction = correction_for(opened, GlareOptions { ratio: 1.5, clip_level: none })
   marked = samples.parse(io.read_text("page/samples.txt"), opened.extent)
   learned = learn(opened, correction, marked)
   Taught { page: opened, correction, marked, learned }

@@ -1,6 +1,7 @@
 // The account of a run that's printed, and saved beside its pictures.
 import printf
 import ./areas { Totals }
+import ./clipping { Clip }
 import ./labels { Label }
 import ./pooling { Pooling }
 import ./weighting { Ink, Weighting }
@@ -10,7 +11,7 @@ pub fn describe(
   learned: Weighting,
   totals: Totals,
   doubted: Int,
-  guessed_clip_levels: [u16?],
+  clips: [Clip],
   pooled: Pooling? = none,
 ) -> Text {
   weights(band_names, pooled?.weighting.old_ink else learned.old_ink, learned.new_ink)
@@ -18,7 +19,7 @@ pub fn describe(
     + "\n"
     + shares(totals)
     + "\n{doubted.with_noun("uncertain area", "uncertain areas")}\n"
-    + clipping(band_names, guessed_clip_levels)
+    + clipping(band_names, clips)
 }
 
 fn weights(band_names: [Text], old_ink: Ink, new_ink: Ink) -> Text {
@@ -56,11 +57,11 @@ fn shares(totals: Totals) -> Text {
   text
 }
 
-fn clipping(band_names: [Text], levels: [u16?]) -> Text {
+fn clipping(band_names: [Text], clips: [Clip]) -> Text {
   var text = ""
   for band, name in band_names {
-    level = levels[band] else continue
-    text.add("{printf.replace_control_chars(name)} clips at {level}\n")
+    if not clips[band].is_guessed { continue }
+    text.add("{printf.replace_control_chars(name)} clips at {clips[band].level}\n")
   }
 
   text

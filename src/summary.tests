@@ -6,7 +6,8 @@ test "lists the weights, the labels and the areas" {
     misfits: [],
   }
 
-  expect describe(["uv.tif", "red.tif"], learned, [1996, 1, 1, 1, 1], 1, [none, none]) == """
+  clips = List.filled(2, Clip { level: 65_535 })
+  expect describe(["uv.tif", "red.tif"], learned, [1996, 1, 1, 1, 1], 1, clips) == """
       old ink   new ink  weight of
        -12.50      0.25  uv.tif
          3.00     -1.50  red.tif
@@ -24,5 +25,6 @@ test "lists the weights, the labels and the areas" {
 }
 
 test "a name can't add a line about clipping" {
-  expect clipping(["uv.tif", "a\nb.tif"], [none, 4095]).lines().size == 1
+  clips = [Clip { level: 65_535 }, Clip { level: 4095, is_guessed: true }]
+  expect clipping(["uv.tif", "a\nb.tif"], clips).lines().size == 1
 }

@@ -3,7 +3,8 @@
 import cores
 import math
 import sorted
-import ./lighting { is_below, position }
+import ./glare { is_below }
+import ./lighting { position }
 import ./page { Point }
 import ./tiff { Extent, Length }
 

@@ -140,12 +140,13 @@ fn misfit_weights(leftovers: Matrix, clusters: [Cluster], optimism: F64) -> Matr
   bands = leftovers.size
   if bands <= 2 { return [] }  // Two inks can explain anything that two bands show.
   rows = List.filled_by(bands, i => leftovers.map(leftover => leftover[i]))
-  var usual = 0.0
+  var worst_variance = 0.0
   for cluster in clusters {
-    usual = max(usual, math.sum_of(rows, row => matrix.variance_along(cluster.covariance, row)))
+    worst_variance =
+      max(worst_variance, math.sum_of(rows, row => matrix.variance_along(cluster.covariance, row)))
   }
 
   // The length of k normal numbers is about sqrt(k), and exceeds that by 4 under once in a million.
-  limit = optimism * usual.sqrt() * (1.0 + 4.0 / F64(bands - 2).sqrt())
+  limit = optimism * worst_variance.sqrt() * (1.0 + 4.0 / F64(bands - 2).sqrt())
   rows.map(row => row.map(weight => weight / limit))
 }
