@@ -12,7 +12,7 @@ import ./pooling { Pooling }
 import ./reading { Reading }
 import ./results
 import ./samples
-import ./stages { Checking }
+import ./stages { Checking, Reader }
 import ./strips { Rows }
 import ./summary
 import ./tiff
@@ -39,6 +39,12 @@ data Enhance {
 }
 
 type ClipLevel = u16 where it > 0
+
+fn Enhance.glare_options(self) -> GlareOptions { GlareOptions { ratio: @glare, clip_level: @clip } }
+
+fn Enhance.checking(self) -> Checking {
+  if @verify { :every_pixel } else { :some_pixels }
+}
 
 data Demo {
   out: cli.File,            // the folder to create
@@ -87,8 +93,8 @@ fn inaccurate(folder: cli.File?, pixel: stages.Disagreement) -> Failure {
   }
 }
 
-// What a page's samples teach. The second learning is only for `--pool`.
-data Learned { first: Weighting, second: Pooling? }
+// What a page's samples teach. There's no `pooling` without `--pool`.
+data Learned { weighting: Weighting, pooling: Pooling? }
 
 // A page's photographs, and the folder to name in messages about it.
 type Opened { folder: cli.File, page: Page }
@@ -104,8 +110,8 @@ fn open(folder: cli.File) -> Opened {
   Opened { folder, page: opened }
 }
 
-fn Opened.survey(self, glare: GlareOptions) -> Correction {
-  stages.correction_for(@page, glare) catch e {
+fn Opened.correction(self, options: Enhance) -> Correction {
+  stages.correction_for(@page, options.glare_options()) catch e {
     fail match e {
       io.Error(error) => unreadable(error)
       page.Problem(problem) => bad_input(@folder, problem.message())
@@ -114,20 +120,16 @@ fn Opened.survey(self, glare: GlareOptions) -> Correction {
 }
 
 // Estimates the page's lighting, and learns from its samples.
-fn Opened.learn(
-  self,
-  glare: GlareOptions,
-  pool: Radius?,
-  checking: Checking,
-) -> (Correction, Learned) {
+fn Opened.learn(self, options: Enhance) -> (Correction, Learned) {
   {
     marked = samples.parse(io.read_text("{@folder.path()}/samples.txt"), @page.extent)
     @page.prepare_for(marked.sum(sample => Int(sample.height)))
-    correction = stages.correction_for(@page, glare)
-    first = stages.learn(@page, correction, marked)
-    radius = pool else return (correction, Learned { first, second: none })
-    second = stages.learn_pooled(@page, correction, marked, first, radius, checking)
-    (correction, Learned { first, second })
+    correction = stages.correction_for(@page, options.glare_options())
+    weighting = stages.learn(@page, correction, marked)
+    radius = options.pool else return (correction, Learned { weighting, pooling: none })
+    reader = Reader { page: @page, correction, weighting, checking: options.checking() }
+    pooling = reader.learn_pooled(marked, radius)
+    (correction, Learned { weighting, pooling })
   } catch e {
     fail match e {
       io.Error(error) => unreadable(error)
@@ -140,38 +142,26 @@ fn Opened.learn(
   }
 }
 
-fn Opened.read(
-  self,
-  correction: Correction,
-  learned: Learned,
-  checking: Checking,
-  rows: Rows,
-) -> Reading {
-  claim if succeeds { result.labels.size == rows.count * @page.extent.width }
-  claim if succeeds { stages.read_rows never failed }
+fn read_strip(folder: cli.File, reader: Reader, rows: Rows, pooling: Pooling?) -> Reading {
+  claim if succeeds { result.labels.size == rows.count * reader.page.extent.width }
+  claim if succeeds { Reader.read_rows never failed }
 
-  stages.read_rows(@page, correction, learned.first, checking, rows, learned.second) catch e {
+  reader.read_rows(rows, pooling) catch e {
     fail match e {
       io.Error(error) => unreadable(error)
-      page.Problem(problem) => bad_input(@folder, problem.message())
+      page.Problem(problem) => bad_input(folder, problem.message())
       stages.Disagreement(pixel) => inaccurate(none, pixel)
     }
   }
 }
 
 // Weights belong to colors of light, and only the photographs' names say which those are.
-fn learn_elsewhere(
-  teacher: Opened,
-  band_names: [Text],
-  glare: GlareOptions,
-  pool: Radius?,
-  checking: Checking,
-) -> Learned {
+fn learn_elsewhere(teacher: Opened, band_names: [Text], options: Enhance) -> Learned {
   if teacher.page.band_names() != band_names {
     fail bad_input(teacher.folder, "its photographs don't have the same names as the page's")
   }
 
-  (_, learned) = teacher.learn(glare, pool, checking)
+  (_, learned) = teacher.learn(options)
   learned
 }
 
@@ -208,16 +198,16 @@ fn refuse_if_holding(out: cli.File, folder: cli.File) {
 
 fn enhance(folder: cli.File, options: Enhance) {
   // No test would notice if --verify were ignored, since the results are the same.
-  claim before stages.read_rows(_, _, _, used, _, _, _) { (used == :every_pixel) == options.verify }
+  claim before Reader.read_rows(self: used) { (used.checking == :every_pixel) == options.verify }
 
   // Without --pool, nothing is pooled.
-  claim if options.pool is none { stages.learn_pooled never called }
-  claim before stages.read_rows(_, _, _, _, _, pooled, _) { pooled?.radius == options.pool }
+  claim if options.pool is none { Reader.learn_pooled never called }
+  claim before Reader.read_rows(pooling: used) { used?.radius == options.pool }
 
   // No page is learned from or labeled until it's been found to have no blank photograph.
   claim before stages.learn(used, _, _) { Page.refuse_if_blank(used) returned _ }
-  claim before stages.learn_pooled(used, _, _, _, _, _) { Page.refuse_if_blank(used) returned _ }
-  claim before stages.read_rows(used, _, _, _, _, _, _) { Page.refuse_if_blank(used) returned _ }
+  claim before Reader.learn_pooled(self: used) { Page.refuse_if_blank(used.page) returned _ }
+  claim before Reader.read_rows(self: used) { Page.refuse_if_blank(used.page) returned _ }
 
   // Only --out is ever replaced, and only with --replace.
   claim before results.save_folder(saved, _, may_replace) {
@@ -236,17 +226,15 @@ fn enhance(folder: cli.File, options: Enhance) {
 
   refuse_if_taken(options.out, options.replace)
 
-  glare = GlareOptions { ratio: options.glare, clip_level: options.clip }
-  checking: Checking = if options.verify { :every_pixel } else { :some_pixels }
   subject = open(folder)
   (extent, band_names) = (subject.page.extent, subject.page.band_names())
   (correction, learned) = match options.learn_from {
     some(other) => {
-      taught = learn_elsewhere(open(other), band_names, glare, options.pool, checking)
+      taught = learn_elsewhere(open(other), band_names, options)
       subject.page.preload()
-      (subject.survey(glare), taught)
+      (subject.correction(options), taught)
     }
-    none => subject.learn(glare, options.pool, checking)
+    none => subject.learn(options)
   }
 
   if options.replace {
@@ -254,15 +242,23 @@ fn enhance(folder: cli.File, options: Enhance) {
     if options.learn_from is some(other) { refuse_if_holding(options.out, other) }
   }
 
+  reader = Reader {
+    page: subject.page,
+    correction,
+    weighting: learned.weighting,
+    checking: options.checking(),
+  }
+
   text = results.save(
     options.out.path(),
     extent,
     options.tile,
     strips.divide(extent, options.tile),
-    rows => subject.read(correction, learned, checking, rows),
+    rows => read_strip(folder, reader, rows, learned.pooling),
     (tiles, doubted) => {
       summary.describe(
-        band_names, learned.first, tiles.totals, doubted, correction.glare.clips, learned.second,
+        band_names, learned.weighting, tiles.totals, doubted, correction.glare.clips,
+        learned.pooling,
       )
     },
     may_replace: options.replace,

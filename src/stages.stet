@@ -10,7 +10,7 @@ import ./matrix { Vectors }
 import ./middle
 import ./page { Page, Point, Problem, Row }
 import ./plain { RowCorrection }
-import ./pooling { Pooling }
+import ./pooling { Pooling, Refused, pool }
 import ./reading { Reading }
 import ./samples { Kind, Sample }
 import ./strips { Rows }
@@ -63,62 +63,6 @@ fn tally_alone(page: Page, correction: Correction, marked: [Sample]) -> Tally {
   total
 }
 
-// The rows around a batch have to be judged too, so these batches are larger.
-const pooled_batch_pixels = 128 * 1024
-const pooled_batch_rows = 64
-
-// Learns a second time, from pooled levels. `first` says which pixels are clear.
-pub fn learn_pooled(
-  page: Page,
-  correction: Correction,
-  marked: [Sample],
-  first: Weighting,
-  radius: Radius,
-  checking: Checking,
-) -> Pooling {
-  claim if succeeds { result.radius == radius }
-
-  (total, _) = cores.fold_stream(
-    Marker(marked.filter(sample => sample.kind != :new_ink), page.extent),
-    (edit marker) => marker.next(pooled_batch_pixels, pooled_batch_rows),
-    :in_order,
-    tally_alone(page, correction, marked.filter(sample => sample.kind == :new_ink)),
-    batch => tally_pooled(page, correction, batch, first, radius, checking),
-    (edit tally, take part) => tally.merge(part),
-  )
-
-  second = total.learn() catch problem { fail pooling.Refused { radius, problem } }
-
-  // Its misfits aren't used, and would only slow the scoring.
-  Pooling { radius, weighting: Weighting { ..second, misfits: [] } }
-}
-
-fn tally_pooled(
-  page: Page,
-  correction: Correction,
-  batch: Marks,
-  first: Weighting,
-  radius: Radius,
-  checking: Checking,
-) -> Tally {
-  bands = correction.gains.size
-  var tally = Tally(bands), rows = Window(radius, page.extent), scorer = Scorer(correction, first)
-  batch.each_row((y, kind, columns) => {
-    rows.move_to(y, next => {
-      judge_row(page.read_row(next), next, correction, first, checking, edit scorer)
-    })
-
-    var pixels = Vectors(bands, columns.size)
-    for pooled in plain.pool(rows, correction, columns) {
-      if pooled is some(shares) { pixels.push(band => shares[band]) }
-    }
-
-    tally.add(kind, pixels)
-  })
-
-  tally
-}
-
 // How many of the SIMD scores to compare with the plain version's. A prime stride tries every lane.
 pub table Checking | stride: Int {
   every_pixel      | 1
@@ -130,90 +74,121 @@ fn Checking.skipped(self, place: Int) -> Int { (-place).floor_mod(@stride) }
 
 pub data Disagreement { x: Int, y: Int }
 
+// All that it takes to judge a page's pixels, each one alone.
+pub data Reader {
+  page: read Page,
+  correction: read Correction,
+  weighting: read Weighting,
+  checking: Checking,
+}
+
+fn Reader.scorer(self) -> Scorer { Scorer(@correction, @weighting) }
+
+// The rows around a batch have to be judged too, so these batches are larger.
+const pooled_batch_pixels = 128 * 1024
+const pooled_batch_rows = 64
+
+// Learns a second time, from pooled levels. The reader's weighting says which pixels are clear.
+pub fn Reader.learn_pooled(self, marked: [Sample], radius: Radius) -> Pooling {
+  claim if succeeds { result.radius == radius }
+
+  (total, _) = cores.fold_stream(
+    Marker(marked.filter(sample => sample.kind != :new_ink), @page.extent),
+    (edit marker) => marker.next(pooled_batch_pixels, pooled_batch_rows),
+    :in_order,
+    tally_alone(@page, @correction, marked.filter(sample => sample.kind == :new_ink)),
+    batch => @tally_pooled(batch, radius),
+    (edit tally, take part) => tally.merge(part),
+  )
+
+  pooled_weighting = total.learn() catch problem { fail Refused { radius, problem } }
+
+  // Its misfits aren't used, and would only slow the scoring.
+  Pooling { radius, weighting: Weighting { ..pooled_weighting, misfits: [] } }
+}
+
+fn Reader.tally_pooled(self, batch: Marks, radius: Radius) -> Tally {
+  bands = @correction.gains.size
+  var tally = Tally(bands), around = Window(radius, @page.extent), scorer = @scorer()
+  batch.each_row((y, kind, columns) => {
+    around.move_to(y, next => @judge_row(@page.read_row(next), next, edit scorer))
+    var pixels = Vectors(bands, columns.size)
+    for pixel in plain.pool(around, @correction, columns) {
+      if pixel is some(shares) { pixels.push(band => shares[band]) }
+    }
+
+    tally.add(kind, pixels)
+  })
+
+  tally
+}
+
 // A strip of more pixels than this, as very large tiles make, is read in parts. Those are shared
 // among the cores, unless the cores already have a strip each.
 const max_part_pixels = 512 * 1024
 
-pub fn read_rows(
-  page: Page,
-  correction: Correction,
-  learned: Weighting,
-  checking: Checking,
+pub fn Reader.read_rows(
+  self,
   rows: Rows,
-  pooled: Pooling? = none,
+  pooling: Pooling? = none,
   max_pixels: Size = max_part_pixels,
 ) -> Reading {
   // There's one label for each pixel of the rows that were asked for.
-  claim if succeeds { result.labels.size == rows.count * page.extent.width }
+  claim if succeeds { result.labels.size == rows.count * @page.extent.width }
 
   // Each part is checked as was asked, and one that misses the tolerance fails the whole strip.
-  claim before read_part(_, _, _, used, _, _) { used == checking }
-  claim if succeeds { read_part never failed }
+  claim before Reader.read_part(self: used) { used.checking == @checking }
+  claim if succeeds { Reader.read_part never failed }
 
-  parts = rows.divide(max(max_pixels / page.extent.width, 1))
-  if parts.size == 1 {
-    return read_part(page, correction, learned, checking, rows, pooled)
-  }
+  parts = rows.divide(max(max_pixels / @page.extent.width, 1))
+  if parts.size == 1 { return @read_part(rows, pooling) }
 
   proof strips.counts_add_up(rows, parts)
   joined = cores.fold(
     parts,
     :in_order,
-    Reading(rows.count * page.extent.width),
-    part => read_part(page, correction, learned, checking, part, pooled),
+    Reading(rows.count * @page.extent.width),
+    part => @read_part(part, pooling),
     (edit whole, take part) => whole.append(part),
   )
 
-  prove joined.labels.size == parts.sum(part => part.count) * page.extent.width
+  prove joined.labels.size == parts.sum(part => part.count) * @page.extent.width
   joined
 }
 
-fn read_part(
-  page: Page,
-  correction: Correction,
-  learned: Weighting,
-  checking: Checking,
-  rows: Rows,
-  pooled: Pooling?,
-) -> Reading {
-  claim if succeeds { result.labels.size == rows.count * page.extent.width }
-  claim if succeeds { read_row never failed and read_pooled_part never failed }
-  claim before read_pooled_part(_, _, _, used, _, _) { used == checking }
-  claim if pooled is none { read_pooled_part never called }
-
-  if pooled is some(second) {
-    return read_pooled_part(page, correction, learned, checking, rows, second)
+fn Reader.read_part(self, rows: Rows, pooling: Pooling?) -> Reading {
+  claim if succeeds { result.labels.size == rows.count * @page.extent.width }
+  claim if succeeds {
+    Reader.read_row never failed and Reader.read_pooled_part never failed
   }
 
-  width = page.extent.width
-  var scorer = Scorer(correction, learned), strip = Reading(rows.count * width)
-  page.each_row(rows.top, rows.top + rows.count, (y, row) => {
+  claim before Reader.read_pooled_part(self: used) { used.checking == @checking }
+  claim if pooling is none { Reader.read_pooled_part never called }
+
+  if pooling is some(given) { return @read_pooled_part(rows, given) }
+
+  width = @page.extent.width
+  var scorer = @scorer(), strip = Reading(rows.count * width)
+  @page.each_row(rows.top, rows.top + rows.count, (y, row) => {
     invariant strip.labels.size == (y - rows.top) * width
 
-    read_row(row, y, width, correction, learned, checking, edit scorer, edit strip)
+    @read_row(row, y, edit scorer, edit strip)
   })
 
   strip
 }
 
-fn read_row(
-  row: Row,
-  y: Size,
-  width: Size,
-  correction: Correction,
-  learned: Weighting,
-  checking: Checking,
-  edit scorer: Scorer,
-  edit strip: Reading,
-) {
-  proved require scorer.glare_levels() == correction.glare.levels
+fn Reader.read_row(self, row: Row, y: Size, edit scorer: Scorer, edit strip: Reading) {
+  proved require scorer.glare_levels() == @correction.glare.levels
 
-  claim if succeeds { strip.labels.size == (old strip.labels).size + width }
+  claim if succeeds {
+    strip.labels.size == (old strip.labels).size + @page.extent.width
+  }
 
   // A pixel that reaches any band's glare level is hidden, wherever it is in the row.
   claim if succeeds {
-    every x in 0..width {
-      if row.reaches(correction.glare.levels, x) {
+    every x in 0..@page.extent.width {
+      if row.reaches(@correction.glare.levels, x) {
         strip.labels[(old strip.labels).size + x] == :hidden_by_glare
       }
     }
@@ -222,83 +197,72 @@ fn read_row(
   // No labels come from scores that were found to miss the tolerance.
   claim if succeeds { plain.agrees never returned false }
 
-  margins = learned.margins()
+  (width, margins) = (@page.extent.width, @weighting.margins())
   scorer.move_to_row(y)
-  plain_row = RowCorrection(correction, y)
+  plain_row = RowCorrection(@correction, y)
   for left in 0..width by fast.part_pixels {
     invariant strip.labels.size == (old strip.labels).size + min(left, width)
     invariant every x in 0..min(left, width) {
-      if row.reaches(correction.glare.levels, x) {
+      if row.reaches(@correction.glare.levels, x) {
         strip.labels[(old strip.labels).size + x] == :hidden_by_glare
       }
     }
 
     count = min(fast.part_pixels, width - left)
     scorer.score(row, left, count)
-    check_scores(scorer.scores, row, Point { x: left, y }, count, plain_row, learned, checking)
+    @check_scores(scorer.scores, row, Point { x: left, y }, count, plain_row)
     strip.add_row(scorer.scores, count, margins)
   }
 }
 
 // The scores are those of `count` pixels of the row, from `start` on.
-fn check_scores(
+fn Reader.check_scores(
+  self,
   scores: RowScores,
   row: Row,
   start: Point,
   count: Size,
   plain_row: RowCorrection,
-  learned: Weighting,
-  checking: Checking,
 ) {
   claim if succeeds { plain.agrees never returned false }
 
-  correction = plain_row.page
-  first = checking.skipped(start.y * correction.extent.width + start.x)
-  for at in first..count by checking.stride {
+  first = @checking.skipped(start.y * @correction.extent.width + start.x)
+  for at in first..count by @checking.stride {
     x = start.x + at
-    levels = List.filled_by(correction.gains.size, band => row.level(band, x))
-    wanted = plain.score(learned, plain_row.correct(levels, x))
+    levels = List.filled_by(@correction.gains.size, band => row.level(band, x))
+    wanted = plain.score(@weighting, plain_row.correct(levels, x))
     if not plain.agrees(scores.at(at), wanted) { fail Disagreement { x, y: start.y } }
   }
 }
 
 // The rows just above and below are judged too, so it doesn't matter where a part begins.
-fn read_pooled_part(
-  page: Page,
-  correction: Correction,
-  learned: Weighting,
-  checking: Checking,
-  rows: Rows,
-  second: Pooling,
-) -> Reading {
-  claim if succeeds { result.labels.size == rows.count * page.extent.width }
-  claim if succeeds { judge_row never failed and read_pooled_row never failed }
-  claim before judge_row(_, _, _, _, used, _) { used == checking }
-  claim before read_pooled_row(_, _, _, used, _) { used == checking }
+fn Reader.read_pooled_part(self, rows: Rows, pooling: Pooling) -> Reading {
+  claim if succeeds { result.labels.size == rows.count * @page.extent.width }
+  claim if succeeds {
+    Reader.judge_row never failed and Reader.read_pooled_row never failed
+  }
 
-  var scorer = Scorer(correction, learned), rescorer = Scorer(correction, second.weighting)
-  var around = Window(second.radius, page.extent), strip = Reading(rows.count * page.extent.width)
+  claim before Reader.judge_row(self: used) { used.checking == @checking }
+  claim before Reader.read_pooled_row(self: used) { used.checking == @checking }
+
+  var scorer = @scorer(), rescorer = Scorer(@correction, pooling.weighting)
+  var around = Window(pooling.radius, @page.extent)
+  var strip = Reading(rows.count * @page.extent.width)
   for y in rows.top..rows.top + rows.count {
     around.move_to(y, next => {
-      var line = judge_row(page.read_row(next), next, correction, learned, checking, edit scorer)
+      var line = @judge_row(@page.read_row(next), next, edit scorer)
       line.rescore(edit rescorer)
       line
     })
 
-    read_pooled_row(around, correction, second.weighting, checking, edit strip)
+    @read_pooled_row(around, pooling, edit strip)
   }
 
   strip
 }
 
 // Adds the window's middle row.
-fn read_pooled_row(
-  around: Window,
-  correction: Correction,
-  second: Weighting,
-  checking: Checking,
-  edit strip: Reading,
-) {
+fn Reader.read_pooled_row(self, around: Window, pooling: Pooling, edit strip: Reading) {
   spec start = (old strip.labels).size
   claim if succeeds { strip.labels.size == start + around.extent.width }
 
@@ -316,63 +280,61 @@ fn read_pooled_row(
   claim if succeeds { plain.agrees_pooled never returned false }
 
   (width, y) = (around.extent.width, around.y)
-  found = pooling.pool(around)
+  found = pool(around)
   var checked = List<Size>()
-  for x in checking.skipped(y * width)..width by checking.stride { checked.push(x) }
-  for at, pooled in plain.pool(around, correction, checked) {
-    wanted = pooled.map(shares => plain.pooled_score(second, shares))
+  for x in @checking.skipped(y * width)..width by @checking.stride { checked.push(x) }
+  for at, pixel in plain.pool(around, @correction, checked) {
+    wanted = pixel.map(shares => plain.pooled_score(pooling.weighting, shares))
     if not plain.agrees_pooled(found.at(checked[at]), wanted) {
       fail Disagreement { x: checked[at], y }
     }
   }
 
   line = around.middle()
-  strip.add_pooled_row(line.alone, found.is_pooled, found.old_ink, second.margins().old_ink)
+  strip.add_pooled_row(
+    line.alone,
+    found.is_pooled,
+    found.old_ink,
+    pooling.weighting.margins().old_ink,
+  )
 }
 
 // Reads a row as `read_row` does, and keeps what pooling needs of it.
-fn judge_row(
-  take bytes: List<u8>,
-  y: Size,
-  correction: Correction,
-  learned: Weighting,
-  checking: Checking,
-  edit scorer: Scorer,
-) -> Line {
-  proved require scorer.glare_levels() == correction.glare.levels
+fn Reader.judge_row(self, take bytes: List<u8>, y: Size, edit scorer: Scorer) -> Line {
+  proved require scorer.glare_levels() == @correction.glare.levels
 
-  claim scorer.glare_levels() == correction.glare.levels
-  claim if succeeds { result.y == y and result.bands == correction.gains.size }
+  claim scorer.glare_levels() == @correction.glare.levels
+  claim if succeeds { result.y == y and result.bands == @correction.gains.size }
   claim if succeeds { plain.agrees never returned false }
 
   // A pixel that reaches any band's glare level is hidden, wherever it is in the row.
   claim if succeeds {
-    result.alone.labels.size == correction.extent.width and every x, label in result.alone.labels {
-      if Row { bytes: old bytes, pitch: 2 * correction.extent.width }.reaches(
-        correction.glare.levels, x,
+    result.alone.labels.size == @correction.extent.width and every x, label in result.alone.labels {
+      if Row { bytes: old bytes, pitch: 2 * @correction.extent.width }.reaches(
+        @correction.glare.levels, x,
       ) {
         label == :hidden_by_glare
       }
     }
   }
 
-  (width, margins) = (correction.extent.width, learned.margins())
+  (width, margins) = (@correction.extent.width, @weighting.margins())
   row = Row { bytes, pitch: 2 * width }
   scorer.move_to_row(y)
-  plain_row = RowCorrection(correction, y)
+  plain_row = RowCorrection(@correction, y)
   var alone = Reading(width), is_clear = List<Bool>()
   for left in 0..width by fast.part_pixels {
     invariant alone.labels.size == min(left, width) and is_clear.size == min(left, width)
     invariant every x, label in alone.labels {
-      if row.reaches(correction.glare.levels, x) { label == :hidden_by_glare }
+      if row.reaches(@correction.glare.levels, x) { label == :hidden_by_glare }
     }
 
     count = min(fast.part_pixels, width - left)
     scorer.score(row, left, count)
-    check_scores(scorer.scores, row, Point { x: left, y }, count, plain_row, learned, checking)
+    @check_scores(scorer.scores, row, Point { x: left, y }, count, plain_row)
     alone.add_row(scorer.scores, count, margins)
     window.add_clear(edit is_clear, scorer.scores, count, margins)
   }
 
-  Line(y, alone, is_clear, correction.gains.size, bytes)
+  Line(y, alone, is_clear, @correction.gains.size, bytes)
 }

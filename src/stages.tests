@@ -6,17 +6,32 @@ import ./demo/scene { Scene, Truth }
 import ./labels { Label }
 import ./matrix { Vectors }
 import ./tiff
+import ./weighting { Ink }
 
 with Fs, Disk, FileInfo, FileControl = FakeDisk.new(), Process = unix.FakeProcess.new()
 
-fn read_page(
-  whole: Page,
-  correction: Correction,
-  learned: Weighting,
-  checking: Checking,
-) -> Reading {
-  read_rows(whole, correction, learned, checking, Rows { top: 0, count: whole.extent.height })
+// A page, and what's learned from it without pooling.
+data Taught { page: Page, correction: Correction, marked: List<Sample>, weighting: Weighting }
+
+fn taught_from(folder: Path) -> Taught {
+  opened = page.open(folder)
+  correction = correction_for(opened, GlareOptions { ratio: 1.5, clip_level: none })
+  marked = samples.parse(io.read_text("{folder}/samples.txt"), opened.extent)
+  weighting = learn(opened, correction, marked)
+  Taught { page: opened, correction, marked, weighting }
 }
+
+// Saves a demo of this size as `page`, and learns from it.
+fn taught(width: demo.Side, height: demo.Side) -> Taught {
+  demo.save("page", width, height)
+  taught_from("page")
+}
+
+fn Taught.reader(self, checking: Checking = :some_pixels) -> Reader {
+  Reader { page: @page, correction: @correction, weighting: @weighting, checking }
+}
+
+fn Reader.read_page(self) -> Reading { @read_rows(Rows { top: 0, count: @page.extent.height }) }
 
 // The share of the pixels of some sort that got a label. The made-up page's truth says which.
 fn share(scene: Scene, found: Reading, label: Label, is_of_sort: fn(Truth) -> Bool) -> F64 {
@@ -33,12 +48,9 @@ fn share(scene: Scene, found: Reading, label: Label, is_of_sort: fn(Truth) -> Bo
 
 test "the labels of a made-up page match its truth" {
   set_time_limit(120s)
-  demo.save("page", 230, 180)
-  opened = page.open("page")
-  correction = correction_for(opened, GlareOptions { ratio: 1.5, clip_level: none })
-  marked = samples.parse(io.read_text("page/samples.txt"), opened.extent)
-  found = read_page(opened, correction, learn(opened, correction, marked), :every_pixel)
-  made = Scene(opened.extent)
+  lesson = taught(230, 180)
+  found = lesson.reader(:every_pixel).read_page()
+  made = Scene(lesson.page.extent)
   expect found.labels.size == 230 * 180
 
   expect share(made, found, :parchment, truth => truth == scene.pure(:parchment)) > 0.99
@@ -64,28 +76,20 @@ test "the labels of a made-up page match its truth" {
 }
 
 test "a tall strip that's read in parts is the same as one that's read whole" {
-  demo.save("page", 100, 100)
-  opened = page.open("page")
-  correction = correction_for(opened, GlareOptions { ratio: 1.5, clip_level: none })
-  marked = samples.parse(io.read_text("page/samples.txt"), opened.extent)
-  learned = learn(opened, correction, marked)
+  lesson = taught(100, 100)
   rows = Rows { top: 10, count: 25 }
-  expect read_rows(opened, correction, learned, :some_pixels, rows, max_pixels: 700)
-    == read_rows(opened, correction, learned, :some_pixels, rows)
+  expect lesson.reader().read_rows(rows, max_pixels: 700) == lesson.reader().read_rows(rows)
 }
 
 test "scores that single precision can't hold to the tolerance are refused" {
   demo.save("page", 100, 100)
   io.copy_file("page/365nm.tif", "page/420nm.tif")
-  opened = page.open("page")
-  correction = correction_for(opened, GlareOptions { ratio: 1.5, clip_level: none })
-  marked = samples.parse(io.read_text("page/samples.txt"), opened.extent)
-  var learned = learn(opened, correction, marked)
+  var lesson = taught_from("page")
 
   // These cancel, since the two bands are the same, but they magnify each rounding.
-  learned.old_ink.weights[0] += 1e9
-  learned.old_ink.weights[1] -= 1e9
-  expect read_page(opened, correction, learned, each(Checking.all)) fails Disagreement { .. }
+  lesson.weighting.old_ink.weights[0] += 1e9
+  lesson.weighting.old_ink.weights[1] -= 1e9
+  expect lesson.reader(each(Checking.all)).read_page() fails Disagreement { .. }
 }
 
 // A page of three rows, on which parchment's level is 1,024.
@@ -103,14 +107,14 @@ fn two_like_bands(level_at: fn(Int) -> u16) -> (Page, Correction) {
 }
 
 // Single precision loses the 1, which matters only where the level isn't the parchment's.
-fn lossy_ink() -> weighting.Ink { weighting.Ink { weights: [1e9 + 1.0, -1e9], spread: 0.1 } }
+fn lossy_ink() -> Ink { Ink { weights: [1e9 + 1.0, -1e9], spread: 0.1 } }
 
 // Reads a blank page, on which only the pixel at this place misses the tolerance.
 fn read_with_one_miss(at: Int, checking: Checking) -> Reading {
   (opened, correction) = two_like_bands(i => if i == at { 512 } else { 1024 })
   ink = lossy_ink()
-  learned = Weighting { parchment: [1.0, 1.0], old_ink: ink, new_ink: ink, misfits: [] }
-  read_page(opened, correction, learned, checking)
+  weighting = Weighting { parchment: [1.0, 1.0], old_ink: ink, new_ink: ink, misfits: [] }
+  Reader { page: opened, correction, weighting, checking }.read_page()
 }
 
 test "--verify finds a miss at any one pixel, and a usual run at every 1,021st" {
@@ -126,11 +130,7 @@ test "--verify finds a miss at any one pixel, and a usual run at every 1,021st" 
 
 // The camera's noise allows a spread of about 0.13, and badly estimated lighting adds to it.
 fn old_ink_spread(width: demo.Side, height: demo.Side) -> F64 {
-  demo.save("page", width, height)
-  opened = page.open("page")
-  correction = correction_for(opened, GlareOptions { ratio: 1.5, clip_level: none })
-  marked = samples.parse(io.read_text("page/samples.txt"), opened.extent)
-  learn(opened, correction, marked).old_ink.spread
+  taught(width, height).weighting.old_ink.spread
 }
 
 test "the lighting's fit doesn't run wild on a page with few cells" {
@@ -168,25 +168,12 @@ test "learning in batches gives exactly the weighting of one pixel at a time" {
   expect learn(opened, correction, marked) == tally.learn()
 }
 
-// A made-up page, and what's learned from it without pooling.
-data Taught { page: Page, correction: Correction, marked: List<Sample>, learned: Weighting }
-
-fn taught(width: demo.Side, height: demo.Side) -> Taught {
-  demo.save("page", width, height)
-  opened = page.open("page")
-  correction = correction_for(opened, GlareOptions { ratio: 1.5, clip_level: none })
-  marked = samples.parse(io.read_text("page/samples.txt"), opened.extent)
-  learned = learn(opened, correction, marked)
-  Taught { page: opened, correction, marked, learned }
-}
-
 test "a row is judged for pooling just as it's read without" {
-  Taught { page: opened, correction, learned, .. } = taught(100, 100)
-  var scorer = Scorer(correction, learned), uncertain = Set<Bool>()
+  lesson = taught(100, 100)
+  var scorer = lesson.reader().scorer(), uncertain = Set<Bool>()
   for y in 0..100 {
-    line = judge_row(opened.read_row(y), y, correction, learned, :every_pixel, edit scorer)
-    expect line.alone
-      == read_rows(opened, correction, learned, :some_pixels, Rows { top: y, count: 1 })
+    line = lesson.reader(:every_pixel).judge_row(lesson.page.read_row(y), y, edit scorer)
+    expect line.alone == lesson.reader().read_rows(Rows { top: y, count: 1 })
     for x, label in line.alone.labels {
       if label == :uncertain {
         uncertain.add(line.is_clear[x])
@@ -215,9 +202,9 @@ fn Taught.model(self) -> Model {
     }
   })
 
-  margin = @learned.margins().new_ink
+  margin = @weighting.margins().new_ink
   is_clear = pixels.map(pixel => {
-    scores = plain.score(@learned, pixel)
+    scores = plain.score(@weighting, pixel)
     is_hidden = scores.glare > 1.0 or scores.new_ink >= 0.5 + margin
     not (is_hidden or (scores.new_ink - 0.5).abs() < margin or scores.misfit > 1.0)
   })
@@ -265,10 +252,10 @@ fn Model.learn(self, marked: [Sample], radius: Int) -> Weighting {
 }
 
 test "the second learning is the model's" {
-  made = taught(300, 100)
+  lesson = taught(300, 100)
   radius = Radius(each(1, 2))
-  found = learn_pooled(made.page, made.correction, made.marked, made.learned, radius, :some_pixels)
-  wanted = made.model().learn(made.marked, radius)
+  found = lesson.reader().learn_pooled(lesson.marked, radius)
+  wanted = lesson.model().learn(lesson.marked, radius)
   expect found.weighting.old_ink.spread.is_near(wanted.old_ink.spread, 1e-6)
   for band, weight in wanted.old_ink.weights {
     expect found.weighting.old_ink.weights[band].is_near(weight, 1e-6)
@@ -292,25 +279,25 @@ fn model_label(alone: Label, score: F32, margin: F32) -> Label? {
 // The page is wider than a part of a row, so that neighborhoods reach across the join.
 test "pooled labels and shades are the model's, however the page is divided" {
   set_time_limit(120s)
-  made = taught(1060, 100)
-  Taught { page: opened, correction, learned, .. } = made
-  second = learn_pooled(opened, correction, made.marked, learned, 1, :some_pixels).weighting
-  model = made.model()
+  lesson = taught(1060, 100)
+  pooled_weighting = lesson.reader().learn_pooled(lesson.marked, 1).weighting
+  model = lesson.model()
   for (radius, top) in [(1, 0), (2, 20), (3, 72), (8, 96)] {
-    (rows, pooled) = (Rows { top, count: 4 }, Pooling { radius, weighting: second })
-    alone = read_rows(opened, correction, learned, :some_pixels, rows)
-    found = read_rows(opened, correction, learned, :every_pixel, rows, pooled)
+    (rows, pooling) = (Rows { top, count: 4 }, Pooling { radius, weighting: pooled_weighting })
+    alone = lesson.reader().read_rows(rows)
+    found = lesson.reader(:every_pixel).read_rows(rows, pooling)
     expect found != alone
-    expect found == read_rows(opened, correction, learned, :some_pixels, rows, pooled, 1060)
+    expect found == lesson.reader().read_rows(rows, pooling, 1060)
     for at, label in found.labels {
       pixel = model.pooled(at % 1060, top + at / 1060, radius) else {
         expect label == alone.labels[at] and found.shades[at] == alone.shades[at]
         continue
       }
 
-      score = plain.score(second, pixel).old_ink
+      score = plain.score(pooled_weighting, pixel).old_ink
       expect (F32(found.shades[at]) - ((score + 0.25) / 1.5).clamp(0.0, 1.0) * 253.0).abs() < 0.7
-      wanted = model_label(alone.labels[at], score, second.margins().old_ink) else continue
+      wanted =
+        model_label(alone.labels[at], score, pooled_weighting.margins().old_ink) else continue
       expect label == wanted
     }
   }
@@ -326,40 +313,36 @@ test "--verify finds a pooled miss at any one pixel, and a usual run at every 1,
     else => 1024
   })
 
-  exact = weighting.Ink { weights: [0.0, 0.0], spread: 0.1 }
-  first = Weighting { parchment: [1.0, 1.0], old_ink: exact, new_ink: exact, misfits: [] }
-  second = Pooling { radius: 1, weighting: Weighting { ..first, old_ink: lossy_ink() } }
+  exact = Ink { weights: [0.0, 0.0], spread: 0.1 }
+  weighting = Weighting { parchment: [1.0, 1.0], old_ink: exact, new_ink: exact, misfits: [] }
+  pooling = Pooling { radius: 1, weighting: Weighting { ..weighting, old_ink: lossy_ink() } }
+  reader = Reader { page: opened, correction, weighting, checking: :some_pixels }
+  verifier = Reader { ..reader, checking: :every_pixel }
   rows = Rows { top: 1, count: 1 }
   (x, y) = (at % 1100, at / 1100)
-  expect read_rows(opened, correction, first, :every_pixel, rows, second) fails Disagreement {
-    x,
-    y,
-  }
-
+  expect verifier.read_rows(rows, pooling) fails Disagreement { x, y }
   if at % 1021 == 0 {
-    expect read_rows(opened, correction, first, :some_pixels, rows, second) fails Disagreement {
-      ..,
-    }
+    expect reader.read_rows(rows, pooling) fails Disagreement { .. }
   } else {
-    expect read_rows(opened, correction, first, :some_pixels, rows, second) succeeds
+    expect reader.read_rows(rows, pooling) succeeds
   }
 }
 
 test "what was measured at hidden pixels changes nothing that's pooled or learned" {
-  Taught { page: opened, correction, marked, learned } = taught(100, 100)
+  lesson = taught(100, 100)
   (rows, radius) = (Rows { top: 0, count: 100 }, Radius(each(1, 3)))
-  second = learn_pooled(opened, correction, marked, learned, radius, :some_pixels)
-  found = read_rows(opened, correction, learned, :some_pixels, rows, second)
+  pooling = lesson.reader().learn_pooled(lesson.marked, radius)
+  found = lesson.reader().read_rows(rows, pooling)
 
   // Each hidden pixel becomes clipped, apart from the samples of later ink.
   is_changed = List.filled_by(100 * 100, at => {
-    found.labels[at].is_hidden and not marked.any(sample => {
+    found.labels[at].is_hidden and not lesson.marked.any(sample => {
       0 <= at % 100 - sample.x < sample.width and 0 <= at / 100 - sample.y < sample.height
     })
   })
 
   io.make_folders("changed")
-  for name in opened.band_names() {
+  for name in lesson.page.band_names() {
     var file = io.read("page/{name}")
     for at in 0..100 * 100 {
       if is_changed[at] { file.store_le16(256 + 2 * at, 65_535) }
@@ -369,8 +352,9 @@ test "what was measured at hidden pixels changes nothing that's pooled or learne
   }
 
   changed = page.open("changed")
-  expect learn_pooled(changed, correction, marked, learned, radius, :some_pixels) == second
-  again = read_rows(changed, correction, learned, :some_pixels, rows, second)
+  reader = Reader { ..lesson.reader(), page: changed }
+  expect reader.learn_pooled(lesson.marked, radius) == pooling
+  again = reader.read_rows(rows, pooling)
   expect again != found
   for at, label in again.labels {
     expect is_changed[at] or (label == found.labels[at] and again.shades[at] == found.shades[at])

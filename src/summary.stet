@@ -8,14 +8,14 @@ import ./weighting { Ink, Weighting }
 
 pub fn describe(
   band_names: [Text],
-  learned: Weighting,
+  weighting: Weighting,
   totals: Totals,
   doubted: Int,
   clips: [Clip],
-  pooled: Pooling? = none,
+  pooling: Pooling? = none,
 ) -> Text {
-  weights(band_names, pooled?.weighting.old_ink else learned.old_ink, learned.new_ink)
-    + (pooled.map(second => neighborhood(second, learned.old_ink)) else "")
+  weights(band_names, pooling?.weighting.old_ink else weighting.old_ink, weighting.new_ink)
+    + (pooling.map(given => neighborhood(given, weighting.old_ink)) else "")
     + "\n"
     + shares(totals)
     + "\n{doubted.with_noun("uncertain area", "uncertain areas")}\n"
@@ -33,8 +33,8 @@ fn weights(band_names: [Text], old_ink: Ink, new_ink: Ink) -> Text {
   text + "{both}  separation from parchment, in standard deviations\n"
 }
 
-fn neighborhood(pooled: Pooling, unpooled: Ink) -> Text {
-  (side, before) = (2 * pooled.radius + 1, separation(unpooled).to_fixed(2))
+fn neighborhood(pooling: Pooling, unpooled: Ink) -> Text {
+  (side, before) = (2 * pooling.radius + 1, separation(unpooled).to_fixed(2))
   "pooled over {side} x {side} pixels; without that, old ink's separation is {before}\n"
 }
 
