@@ -4,6 +4,7 @@ import io
 import ./black { Unlit }
 import ./fast { RowScores, Scorer }
 import ./glare { Glare, GlareOptions }
+import ./labels { Label }
 import ./lighting { AllGlare, Correction }
 import ./marks { Marker, Marks }
 import ./matrix { Vectors }
@@ -172,27 +173,34 @@ fn Reader.read_part(self, rows: Rows, pooling: Pooling?) -> Reading {
   @page.each_row(rows.top, rows.top + rows.count, (y, row) => {
     invariant strip.labels.size == (y - rows.top) * width
 
-    @read_row(row, y, edit scorer, edit strip)
+    @read_row(row, y, edit scorer, edit strip, (_, _) => {})
   })
 
   strip
 }
 
-fn Reader.read_row(self, row: Row, y: Size, edit scorer: Scorer, edit strip: Reading) {
+// The labels are those of the row's first pixels. Each that reaches any band's glare level is
+// hidden.
+spec fn Reader.hides_glare(self, row: Row, labels: [Label]) -> Bool {
+  every x, label in labels {
+    if row.reaches(@correction.glare.levels, x) { label == :hidden_by_glare }
+  }
+}
+
+// Adds a row to the strip, a part at a time. `visit` gets each part's scores and number of pixels.
+fn Reader.read_row(
+  self,
+  row: Row,
+  y: Size,
+  edit scorer: Scorer,
+  edit strip: Reading,
+  visit: fn(RowScores, Size),
+) {
   proved require scorer.glare_levels() == @correction.glare.levels
 
-  claim if succeeds {
-    strip.labels.size == (old strip.labels).size + @page.extent.width
-  }
-
-  // A pixel that reaches any band's glare level is hidden, wherever it is in the row.
-  claim if succeeds {
-    every x in 0..@page.extent.width {
-      if row.reaches(@correction.glare.levels, x) {
-        strip.labels[(old strip.labels).size + x] == :hidden_by_glare
-      }
-    }
-  }
+  spec start = (old strip.labels).size
+  claim if succeeds { strip.labels.size == start + @page.extent.width }
+  claim if succeeds { @hides_glare(row, strip.labels[start..]) }
 
   // No labels come from scores that were found to miss the tolerance.
   claim if succeeds { plain.agrees never returned false }
@@ -201,17 +209,14 @@ fn Reader.read_row(self, row: Row, y: Size, edit scorer: Scorer, edit strip: Rea
   scorer.move_to_row(y)
   plain_row = RowCorrection(@correction, y)
   for left in 0..width by fast.part_pixels {
-    invariant strip.labels.size == (old strip.labels).size + min(left, width)
-    invariant every x in 0..min(left, width) {
-      if row.reaches(@correction.glare.levels, x) {
-        strip.labels[(old strip.labels).size + x] == :hidden_by_glare
-      }
-    }
+    invariant strip.labels.size == start + min(left, width)
+    invariant @hides_glare(row, strip.labels[start..])
 
     count = min(fast.part_pixels, width - left)
     scorer.score(row, left, count)
     @check_scores(scorer.scores, row, Point { x: left, y }, count, plain_row)
     strip.add_row(scorer.scores, count, margins)
+    visit(scorer.scores, count)
   }
 }
 
@@ -299,42 +304,23 @@ fn Reader.read_pooled_row(self, around: Window, pooling: Pooling, edit strip: Re
   )
 }
 
-// Reads a row as `read_row` does, and keeps what pooling needs of it.
+// Reads a row, and keeps what pooling needs of it.
 fn Reader.judge_row(self, take bytes: List<u8>, y: Size, edit scorer: Scorer) -> Line {
   proved require scorer.glare_levels() == @correction.glare.levels
 
   claim scorer.glare_levels() == @correction.glare.levels
   claim if succeeds { result.y == y and result.bands == @correction.gains.size }
   claim if succeeds { plain.agrees never returned false }
-
-  // A pixel that reaches any band's glare level is hidden, wherever it is in the row.
   claim if succeeds {
-    result.alone.labels.size == @correction.extent.width and every x, label in result.alone.labels {
-      if Row { bytes: old bytes, pitch: 2 * @correction.extent.width }.reaches(
-        @correction.glare.levels, x,
-      ) {
-        label == :hidden_by_glare
-      }
-    }
+    result.alone.labels.size == @page.extent.width
+      and @hides_glare(Row { bytes: old bytes, pitch: 2 * @page.extent.width }, result.alone.labels)
   }
 
-  (width, margins) = (@correction.extent.width, @weighting.margins())
-  row = Row { bytes, pitch: 2 * width }
-  scorer.move_to_row(y)
-  plain_row = RowCorrection(@correction, y)
+  (width, margins) = (@page.extent.width, @weighting.margins())
   var alone = Reading(width), is_clear = List<Bool>()
-  for left in 0..width by fast.part_pixels {
-    invariant alone.labels.size == min(left, width) and is_clear.size == min(left, width)
-    invariant every x, label in alone.labels {
-      if row.reaches(@correction.glare.levels, x) { label == :hidden_by_glare }
-    }
-
-    count = min(fast.part_pixels, width - left)
-    scorer.score(row, left, count)
-    @check_scores(scorer.scores, row, Point { x: left, y }, count, plain_row)
-    alone.add_row(scorer.scores, count, margins)
-    window.add_clear(edit is_clear, scorer.scores, count, margins)
-  }
+  @read_row(Row { bytes, pitch: 2 * width }, y, edit scorer, edit alone, (scores, count) => {
+    window.add_clear(edit is_clear, scores, count, margins)
+  })
 
   Line(y, alone, is_clear, @correction.gains.size, bytes)
 }

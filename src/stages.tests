@@ -3,7 +3,6 @@ import system { FakeDisk }
 import unix
 import ./demo/demo
 import ./demo/scene { Scene, Truth }
-import ./labels { Label }
 import ./matrix { Vectors }
 import ./tiff
 import ./weighting { Ink }
