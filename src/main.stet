@@ -5,6 +5,7 @@ import file_trees { TreeWriter }
 import io
 import system
 import ./demo/demo
+import ./failures { Failure, bad_input, blaming_page, inaccurate, not_written }
 import ./glare { GlareOptions, GlareRatio }
 import ./lighting { Correction }
 import ./page { Page }
@@ -65,34 +66,6 @@ Enhance is cli.Cli {
 
 Demo is cli.Cli { out as "--out FOLDER" }
 
-table Exit    | code: u8 {
-  inaccurate  | 1
-  bad_input   | 2
-  not_written | 3
-}
-
-data Failure { exit: Exit, message: Text }
-
-fn bad_input(folder: cli.File, reason: Str) -> Failure {
-  Failure { exit: :bad_input, message: "{folder.text()}: {reason}" }
-}
-
-fn unreadable(error: io.Error) -> Failure {
-  Failure { exit: :bad_input, message: error.unquoted() }
-}
-
-fn not_written(out: cli.File, reason: Str) -> Failure {
-  Failure { exit: :not_written, message: "{out.text()}: {reason}" }
-}
-
-fn inaccurate(folder: cli.File?, pixel: stages.Disagreement) -> Failure {
-  reason = "the SIMD scores at {pixel.x} {pixel.y} are too far from the plain version's"
-  Failure {
-    exit: :inaccurate,
-    message: folder.map(named => "{named.text()}: {reason}") else reason,
-  }
-}
-
 // What a page's samples teach. There's no `pooling` without `--pool`.
 data Learned { weighting: Weighting, pooling: Pooling? }
 
@@ -100,40 +73,27 @@ data Learned { weighting: Weighting, pooling: Pooling? }
 type Opened { folder: cli.File, page: Page }
 
 fn open(folder: cli.File) -> Opened {
-  opened = page.open(folder.path()) catch e {
-    fail match e {
-      io.Error(error) => unreadable(error)
-      page.Problem(problem) => bad_input(folder, problem.message())
-    }
-  }
-
-  Opened { folder, page: opened }
+  Opened { folder, page: blaming_page(folder, () => page.open(folder.path())) }
 }
 
 fn Opened.correction(self, options: Enhance) -> Correction {
-  stages.correction_for(@page, options.glare_options()) catch e {
-    fail match e {
-      io.Error(error) => unreadable(error)
-      page.Problem(problem) => bad_input(@folder, problem.message())
-    }
-  }
+  blaming_page(@folder, () => stages.correction_for(@page, options.glare_options()))
 }
 
 // Estimates the page's lighting, and learns from its samples.
 fn Opened.learn(self, options: Enhance) -> (Correction, Learned) {
-  {
+  blaming_page(@folder, () => {
     marked = samples.parse(io.read_text("{@folder.path()}/samples.txt"), @page.extent)
     @page.prepare_for(marked.sum(sample => Int(sample.height)))
-    correction = stages.correction_for(@page, options.glare_options())
+    correction = @correction(options)
     weighting = stages.learn(@page, correction, marked)
     radius = options.pool else return (correction, Learned { weighting, pooling: none })
     reader = Reader { page: @page, correction, weighting, checking: options.checking() }
     pooling = reader.learn_pooled(marked, radius)
     (correction, Learned { weighting, pooling })
-  } catch e {
+  }) catch e {
     fail match e {
-      io.Error(error) => unreadable(error)
-      page.Problem(problem) => bad_input(@folder, problem.message())
+      Failure(failure) => failure
       samples.Problem(problem) => bad_input(@folder, "samples.txt: {problem.message()}")
       weighting.Problem(problem) => bad_input(@folder, "samples.txt: {problem.message()}")
       pooling.Refused(refused) => bad_input(@folder, "samples.txt: {refused.message()}")
@@ -146,12 +106,8 @@ fn read_strip(folder: cli.File, reader: Reader, rows: Rows, pooling: Pooling?) -
   claim if succeeds { result.labels.size == rows.count * reader.page.extent.width }
   claim if succeeds { Reader.read_rows never failed }
 
-  reader.read_rows(rows, pooling) catch e {
-    fail match e {
-      io.Error(error) => unreadable(error)
-      page.Problem(problem) => bad_input(folder, problem.message())
-      stages.Disagreement(pixel) => inaccurate(none, pixel)
-    }
+  blaming_page(folder, () => reader.read_rows(rows, pooling)) catch stages.Disagreement(pixel) {
+    fail inaccurate(none, pixel)
   }
 }
 
