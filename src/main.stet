@@ -1,6 +1,5 @@
 import cli
 import error
-import file_details
 import file_trees { TreeWriter }
 import io
 import system
@@ -11,6 +10,7 @@ import ./lighting { Correction }
 import ./page { Page }
 import ./pooling { Pooling }
 import ./reading { Reading }
+import ./replacing { refuse_if_holds_input, refuse_if_name_taken }
 import ./results
 import ./samples
 import ./stages { Checking, Reader }
@@ -121,37 +121,6 @@ fn learn_elsewhere(teacher: Opened, band_names: [Text], options: Enhance) -> Lea
   learned
 }
 
-// Saving checks this too, but only after the learning.
-fn refuse_if_taken(out: cli.File, may_replace: Bool) {
-  existing = file_details.metadata(out.path(), follow: false) catch e {
-    fail Failure { exit: :not_written, message: e.unquoted() }
-  }
-
-  match existing?.kind {
-    none => {}
-    some(_) if not may_replace => fail not_written(out, "it already exists")
-    some(:folder) => {}
-    some(:link) => fail not_written(out, "it's a link, and only a folder can be replaced")
-    some(_) => fail not_written(out, "it's a file, and only a folder can be replaced")
-  }
-}
-
-// Replacing `out` removes all that's in it, and the lab's files are never changed.
-fn refuse_if_holding(out: cli.File, folder: cli.File) {
-  claim if succeeds {
-    io.exists(out.path()) returned false
-      or page.has_files_in(folder.path(), out.path()) returned false
-  }
-
-  is_holding = (io.exists(out.path()) and page.has_files_in(folder.path(), out.path())) catch e {
-    fail not_written(out, "it can't be checked for the files of {folder.text()}: {e.unquoted()}")
-  }
-
-  if is_holding {
-    fail not_written(out, "replacing it would remove the lab's files for the page {folder.text()}")
-  }
-}
-
 fn enhance(folder: cli.File, options: Enhance) {
   // No test would notice if --verify were ignored, since the results are the same.
   claim before Reader.read_rows(self: used) { (used.checking == :every_pixel) == options.verify }
@@ -173,14 +142,14 @@ fn enhance(folder: cli.File, options: Enhance) {
   // It isn't replaced until it's been found to hold neither page's files.
   claim before results.save_folder(_, _, may_replace) {
     if may_replace {
-      refuse_if_holding(options.out, folder) returned _
+      refuse_if_holds_input(options.out, folder) returned _
         and if options.learn_from is some(other) {
-          refuse_if_holding(options.out, other) returned _
+          refuse_if_holds_input(options.out, other) returned _
         }
     }
   }
 
-  refuse_if_taken(options.out, options.replace)
+  refuse_if_name_taken(options.out, options.replace)
 
   subject = open(folder)
   (extent, band_names) = (subject.page.extent, subject.page.band_names())
@@ -194,8 +163,8 @@ fn enhance(folder: cli.File, options: Enhance) {
   }
 
   if options.replace {
-    refuse_if_holding(options.out, folder)
-    if options.learn_from is some(other) { refuse_if_holding(options.out, other) }
+    refuse_if_holds_input(options.out, folder)
+    if options.learn_from is some(other) { refuse_if_holds_input(options.out, other) }
   }
 
   reader = Reader {

@@ -1,10 +1,7 @@
 // A page is a folder of aligned photographs, one for each color of light. Each is called a band.
 import cores
-import file_details
-import file_trees
 import io
 import system { Disk }
-import unix { Metadata }
 import ./clipping { Clip, Peak }
 import ./tiff { Depth, Extent, Layout }
 
@@ -75,36 +72,6 @@ fn is_photograph(name: Text) -> Bool {
 
 // Whether a file of this name would be part of a page.
 pub fn is_page_file(name: Text) -> Bool { is_photograph(name) or name == "samples.txt" }
-
-// Whether removing the folder `outer` would remove the page in `folder`, or any of its files. It
-// goes by identity and not by name, since a folder has many names, and a disk may be mounted twice.
-pub fn has_files_in(folder: Path, outer: Path) -> Bool {
-  wanted = places_of(folder)
-  var is_found = false
-  file_trees.walk(outer, entry => {
-    if entry.event is :failed(reason) { fail file_trees.error_at(entry, reason) }
-    if file_trees.metadata_of(entry) is some(met) and wanted.any(place => place.is_same_file(met)) {
-      is_found = true
-    }
-
-    if is_found { :stop } else { :enter }
-  })
-
-  is_found
-}
-
-// The page's folder, and each file of the page that's kept in a subfolder, behind a link.
-fn places_of(folder: Path) -> List<Metadata> {
-  var places: List<Metadata?> = [file_details.metadata(folder, follow: true)]
-  for name in io.list_names(folder).filter(is_page_file) {
-    file: Path = "{folder}/{name}"
-    if file_details.metadata(file, follow: false)?.kind is some(:link) {
-      places.push(file_details.metadata(file, follow: true))
-    }
-  }
-
-  places.filter_map(place => place)
-}
 
 fn open_band(folder: Path, name: Str) -> Band {
   file = io.open("{folder}/{name}")

@@ -8,9 +8,9 @@ import system
 import tasks
 import unix { FileInfo }
 import ./areas { Tiles }
-import ./page
 import ./pictures { Picture }
 import ./reading { Reading }
+import ./replacing { refuse_if_holds_lab_names }
 import ./strips { Rows, Strip }
 import ./tiff { Extent, Length }
 
@@ -30,10 +30,10 @@ pub fn save_folder<E>(
 
   // Nothing is replaced until it's been searched for the files of any page.
   claim before file_trees.save_tree_with(_, used, _) {
-    if used.replace_target { refuse_if_labs(folder) returned _ }
+    if used.replace_target { refuse_if_holds_lab_names(folder) returned _ }
   }
 
-  if may_replace { refuse_if_labs(folder) }
+  if may_replace { refuse_if_holds_lab_names(folder) }
   options = system.TreeOptions {
     max_total_bytes: Size.largest(),
     mode: 0o666,
@@ -42,23 +42,9 @@ pub fn save_folder<E>(
 
   file_trees.save_tree_with(folder, options, (edit writer) => {
     fill(edit writer)
-    if may_replace { refuse_if_labs(folder) }  // A page may have been put there meanwhile.
-  })
-}
 
-// Only its name says that a file is the lab's, since it may be of a page that this run never reads.
-fn refuse_if_labs(folder: Path) {
-  if not io.exists(folder) { return }
-  file_trees.walk(folder, entry => {
-    if entry.event is :failed(reason) { fail file_trees.error_at(entry, reason) }
-    name = system.decode_file_name(entry.name)
-    is_labs = page.is_page_file(name) and not Picture.all.any(picture => picture.file_name == name)
-    if is_labs and entry.event is :found(kind) and kind != :folder {
-      file = system.unquoted_line(system.decode_file_name(entry.relative_path))
-      fail error.other("replacing it would remove {file}, which may be one of the lab's files")
-    }
-
-    :enter
+    // A page may have been put there meanwhile.
+    if may_replace { refuse_if_holds_lab_names(folder) }
   })
 }
 
