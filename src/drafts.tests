@@ -1,5 +1,13 @@
 // Makes TIFFs for other modules' tests.
 import cursor { ByteOrder }
+import ./tiff { Extent }
+
+// A 16-bit photograph as the demo writes one. Its levels are given row by row.
+pub fn photograph(width: tiff.Length, levels: [u16]) -> List<u8> {
+  var file = tiff.gray_header(Extent { width, height: levels.size / width })
+  file.put_le16s(levels, level => level)
+  file
+}
 
 // A TIFF built by hand, with its directory after the pixels, as most programs write it.
 pub data Draft { order: ByteOrder, body: List<u8>, tags: Map<u16, List<u32>> }

@@ -1,8 +1,7 @@
 import random { Rng }
+import ./draws { between }
 import ./tiff { Extent }
 import ./weighting { Ink }
-
-fn between(edit rng: Rng, low: F64, high: F64) -> F64 { low + (high - low) * rng.float() }
 
 fn any_gain(edit rng: Rng, parchment_level: F64) -> Gain {
   var gain = Gain { coefficients: [[0.0; 5]; 5] }

@@ -7,6 +7,7 @@ import server/scenarios {
 }
 import sim
 import ./demo/scene as demo_scene
+import ./drafts { photograph }
 
 fn with_tool(scene: fn()) { scenarios.run(main, autostart: false, scene) }
 
@@ -132,17 +133,15 @@ test "one page's samples serve for another under the same lights" with scenarios
 // A page of two photographs and one row, so that it's quick to run many times.
 fn with_tiny_page(scene: fn()) {
   with_tool(() => {
-    write_file("page/uv.tif", photograph([900, 900, 900, 900, 900, 700, 700, 700, 100, 100, 100]))
-    write_file("page/red.tif", photograph([900, 900, 900, 900, 900, 900, 900, 900, 100, 100, 100]))
+    write_file("page/uv.tif", photograph(11, [
+      900, 900, 900, 900, 900, 700, 700, 700, 100, 100, 100,
+    ]))
+    write_file("page/red.tif", photograph(11, [
+      900, 900, 900, 900, 900, 900, 900, 900, 100, 100, 100,
+    ]))
     write_file("page/samples.txt", "parchment 0 0 4 1\nold_ink 5 0 3 1\nnew_ink 8 0 3 1\n")
     scene()
   })
-}
-
-fn photograph(levels: [u16]) -> List<u8> {
-  var file = tiff.gray_header(tiff.Extent { width: levels.size, height: 1 })
-  file.put_le16s(levels, level => level)
-  file
 }
 
 test "two photographs of one row are enough" with scenarios {
@@ -197,12 +196,8 @@ fn Ruled.level(self, band: Int, x: Int, y: Int) -> Int {
 fn Ruled.save(self, folder: Str, level: fn(Int, Int, Int) -> Int) {
   write_file("{folder}/samples.txt", "new_ink 24 20 1 8\nold_ink 25 20 1 8\nparchment 26 20 1 8\n")
   for band in 0..@bands {
-    var file = tiff.gray_header(tiff.Extent { width: @width, height: @height })
-    for y in 0..@height {
-      for x in 0..@width { file.put_le16(u16(level(band, x, y))) }
-    }
-
-    write_file("{folder}/{band}.tif", file)
+    levels = List.filled_by(@width * @height, at => u16(level(band, at % @width, at / @width)))
+    write_file("{folder}/{band}.tif", photograph(@width, levels))
   }
 }
 
@@ -716,7 +711,7 @@ test "a page of one row has no pixel to pool" with scenarios {
 test "a page that's narrower than a neighborhood is read as it is without --pool" with scenarios {
   with_small_pages(() => {
     for name in ["blue", "green", "red"] {
-      write_file("thin/{name}.tif", photograph([900, 910, 900, 700, 100, 890, 900]))
+      write_file("thin/{name}.tif", photograph(7, [900, 910, 900, 700, 100, 890, 900]))
     }
 
     expect run_command("enhance thin --out alone --learn-from faint").exit_code == 0
@@ -928,8 +923,8 @@ test "whatever fails, the old results stay or the new ones take their place whol
 
 test "two runs that replace the same folder don't mix their results" with scenarios {
   with_old_results(() => {
-    write_file("other/uv.tif", photograph([900, 700, 900, 100, 900]))
-    write_file("other/red.tif", photograph([900, 900, 900, 100, 900]))
+    write_file("other/uv.tif", photograph(5, [900, 700, 900, 100, 900]))
+    write_file("other/red.tif", photograph(5, [900, 900, 900, 100, 900]))
     check_concurrent(
       "enhance page --out found --replace",
       "enhance other --out found --replace --learn-from page",

@@ -2,15 +2,9 @@ import cursor { ByteOrder }
 import random
 import sim
 import system { FakeDisk }
-import ./drafts
+import ./drafts { photograph }
 
 with Fs, Disk, FileInfo, FileControl = FakeDisk.new()
-
-fn photograph(width: tiff.Length, levels: [u16]) -> List<u8> {
-  var file = tiff.gray_header(Extent { width, height: levels.size / width })
-  file.put_le16s(levels, level => level)
-  file
-}
 
 fn Page.rows(self, top: Size, bottom: Size) -> List<List<List<u16>>> {
   var found = List<List<List<u16>>>()

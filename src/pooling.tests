@@ -1,12 +1,11 @@
-import random { Rng }
+import random
 import sim
+import ./draws { between }
 import ./fast { Scorer }
 import ./lighting { correction_of, even_gain }
 import ./plain
 import ./tiff { Extent }
 import ./weighting { Ink }
-
-fn between(edit rng: Rng, low: F64, high: F64) -> F64 { low + (high - low) * rng.float() }
 
 type Height = Int where 1 <= it <= 20
 

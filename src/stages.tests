@@ -3,6 +3,7 @@ import system { FakeDisk }
 import unix
 import ./demo/demo
 import ./demo/scene { Scene, Truth }
+import ./drafts
 import ./matrix { Vectors }
 import ./tiff
 import ./weighting { Ink }
@@ -93,16 +94,15 @@ test "scores that single precision can't hold to the tolerance are refused" {
 
 // A page of three rows, on which parchment's level is 1,024.
 fn two_like_bands(level_at: fn(Int) -> u16) -> (Page, Correction) {
-  extent = tiff.Extent { width: 1100, height: 3 }
-  var file = tiff.gray_header(extent)
-  file.put_le16s(List.filled_by(1100 * 3, level_at), n => n)
+  file = drafts.photograph(1100, List.filled_by(1100 * 3, level_at))
   io.make_folders("page")
   for name in ["a", "b"] { io.save("page/{name}.tif", file) }
+  opened = page.open("page")
 
   gains = List.filled(2, lighting.even_gain(1.0 / 1024.0))
   correction =
-    lighting.correction_of(extent, gains, clip_levels: [65_535; 2], usual_levels: [1024; 2])
-  (page.open("page"), correction)
+    lighting.correction_of(opened.extent, gains, clip_levels: [65_535; 2], usual_levels: [1024; 2])
+  (opened, correction)
 }
 
 // Single precision loses the 1, which matters only where the level isn't the parchment's.

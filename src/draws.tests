@@ -1,0 +1,4 @@
+// Draws random numbers for other modules' tests.
+import random { Rng }
+
+pub fn between(edit rng: Rng, low: F64, high: F64) -> F64 { low + (high - low) * rng.float() }
