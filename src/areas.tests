@@ -92,7 +92,7 @@ test "strips add up to the page's tiles and totals, however tall" (side_hint: u1
 }
 
 // Numbers each tile by the first one that it's joined to, by spreading the lowest number.
-fn plain_groups(is_doubtful: [Bool], across: Int) -> List<Int> {
+fn model_groups(is_doubtful: [Bool], across: Int) -> List<Int> {
   var groups = List.filled_by(is_doubtful.size, at => at)
   loop {
     var next = copy groups
@@ -117,7 +117,7 @@ test "an area is the least rectangle around tiles that are joined by their sides
     (x, y, y / side * across + x / side)
   })
 
-  groups = plain_groups(is_doubtful, across)
+  groups = model_groups(is_doubtful, across)
   var wanted = List<Text>()
   for first, group in groups {
     if group != first or not is_doubtful[first] { continue }

@@ -57,7 +57,7 @@ test "agrees with the plain version, at any width and number of bands" (
     for x, found in score_row(edit scorer, row, y, u8.wrap(seed)) {
       pixel = plain.RowCorrection(correction, y).correct(row.map(band => band[x]), x)
       expect plain.agrees(found, plain.score(learned, pixel))
-      wanted = untuned_scores(correction, learned, row.map(band => band[x]), x, y)
+      wanted = model_scores(correction, learned, row.map(band => band[x]), x, y)
       expect Scores { ..found, misfit: wanted.misfit } == wanted
     }
   }
@@ -79,8 +79,9 @@ fn score_row(edit scorer: Scorer, row: [List<u16>], y: Size, junk: u8) -> List<S
   found
 }
 
-// One lane of the untuned SIMD version, whose roundings decide the labels and the shades.
-fn untuned_scores(
+// A slow model of one SIMD lane. Unlike plain.stet, it rounds as the lane does, and those roundings
+// decide the labels and the shades.
+fn model_scores(
   correction: Correction,
   learned: Weighting,
   levels: [u16],
@@ -121,7 +122,7 @@ fn weighted_sum(weights: [F64], centered: [F32]) -> F32 {
   sum
 }
 
-test "a misfit that's about 1 is exactly the untuned version's" (seed: u32, bands: Bands, x: u8) {
+test "a misfit that's about 1 is exactly the model's" (seed: u32, bands: Bands, x: u8) {
   var rng = random.new(seed)
   correction = lighting.correction_of(
     Extent { width: 256, height: 1 },
@@ -140,8 +141,8 @@ test "a misfit that's about 1 is exactly the untuned version's" (seed: u32, band
 
   row = List.filled_by(bands, _ => List.filled_by(256, _ => u16(rng.below(40_000))))
   levels = row.map(band => band[x])
-  scale = F64(untuned_scores(correction, learned, levels, x, 0).misfit)
+  scale = F64(model_scores(correction, learned, levels, x, 0).misfit)
   learned.misfits = learned.misfits.map(weights => weights.map(weight => weight / scale))
   var scorer = Scorer(correction, learned)
-  expect score_row(edit scorer, row, 0, 0)[x] == untuned_scores(correction, learned, levels, x, 0)
+  expect score_row(edit scorer, row, 0, 0)[x] == model_scores(correction, learned, levels, x, 0)
 }

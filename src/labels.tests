@@ -36,8 +36,8 @@ test "noisy samples widen the margin, and clean ones don't close it" {
   expect margin_for(0.0001, 19.0) == 0.125
 }
 
-// The untuned version, which chooses among the labels themselves.
-fn plain_label(scores: Scores, margins: Margins) -> Label {
+// A slow model, which chooses among the labels themselves.
+fn model_label(scores: Scores, margins: Margins) -> Label {
   is_clear = scores.new_ink <= 0.5 - margins.new_ink and scores.misfit <= 1.0
   is_possible = scores.old_ink >= -0.5 - margins.old_ink
   if scores.glare > 1.0 {
@@ -53,7 +53,7 @@ fn plain_label(scores: Scores, margins: Margins) -> Label {
   }
 }
 
-test "gives the plain version's label on each side of every threshold" {
+test "gives the model's label on each side of every threshold" {
   edges: List<F32> = [-0.8, -0.75, 0.25, 0.5, 0.75, 1.0, 1.1, F32.infinity(), F32.nan()]
   margins = Margins { old_ink: 0.25, new_ink: 0.25 }
   for at in 0..9 * 9 * 9 * 9 {
@@ -64,7 +64,7 @@ test "gives the plain version's label on each side of every threshold" {
       glare: edges[at / 729],
     }
 
-    expect label_of(scores, margins) == plain_label(scores, margins)
+    expect label_of(scores, margins) == model_label(scores, margins)
   }
 }
 

@@ -2,7 +2,7 @@ import random
 import sim
 import ./clipping { Clip }
 import ./glare { GlareRatio }
-import ./survey { Cell, plain_median }
+import ./survey { Cell, model_median }
 
 // A correction for other modules' tests, from each band's gain, clip level and usual level.
 pub fn correction_of(
@@ -96,8 +96,8 @@ test "any page has finite gains" (width: u8, height: u8, levels: [u16; 4]) {
   expect gains.size == 2 and gains.all(gain => gain.at(1.0, -1.0).is_finite())
 }
 
-// The untuned fit, which adds up one patch at a time.
-fn plain_fit(patches: [Patch], band: Int, powers: [(Int, Int)]) -> Gain {
+// A slow model of the fit, which adds up one patch at a time.
+fn model_fit(patches: [Patch], band: Int, powers: [(Int, Int)]) -> Gain {
   var products = matrix.zeros(powers.size), sums = List.filled(powers.size, 0.0)
   for patch in patches {
     terms = powers.map(((i, j)) => patch.levels[band] * patch.u.powi(i) * patch.v.powi(j))
@@ -116,7 +116,7 @@ fn plain_fit(patches: [Patch], band: Int, powers: [(Int, Int)]) -> Gain {
   gain
 }
 
-fn plain_error(patch: Patch, gains: [Gain]) -> F64 {
+fn model_error(patch: Patch, gains: [Gain]) -> F64 {
   var worst = 0.0
   for band, gain in gains {
     worst = max(worst, (patch.levels[band] * gain.at(patch.u, patch.v) - 1.0).abs())
@@ -128,24 +128,24 @@ fn plain_error(patch: Patch, gains: [Gain]) -> F64 {
 // Each of the test's patches is at the center of its cell.
 fn ring_of(patch: Patch) -> F64 { max(patch.u.abs(), patch.v.abs()) }
 
-fn plain_gains(patches: [Patch], extent: Extent) -> List<Gain> {
+fn model_gains(patches: [Patch], extent: Extent) -> List<Gain> {
   middle = patches.filter(patch => ring_of(patch) <= 0.5)
-  usual = plain_median(middle.map(patch => math.sum(patch.levels)))
+  usual = model_median(middle.map(patch => math.sum(patch.levels)))
   var kept = middle.filter(patch => (math.sum(patch.levels) / usual - 1.0).abs() <= 0.25)
   var gains = List<Gain>()
   for round in Round.all {
     powers = powers_for(kept.size, round.degree, extent)
-    gains = List.filled_by(patches[0].levels.size, band => plain_fit(kept, band, powers))
+    gains = List.filled_by(patches[0].levels.size, band => model_fit(kept, band, powers))
     limit =
-      max(round.allowed_error, 3.0 * plain_median(kept.map(patch => plain_error(patch, gains))))
+      max(round.allowed_error, 3.0 * model_median(kept.map(patch => model_error(patch, gains))))
     kept =
-      patches.filter(patch => ring_of(patch) <= round.reach and plain_error(patch, gains) <= limit)
+      patches.filter(patch => ring_of(patch) <= round.reach and model_error(patch, gains) <= limit)
   }
 
   gains
 }
 
-test "the gains are exactly the plain version's" (seed: u32, narrower: u8, shorter: u8) {
+test "the gains are exactly the model's" (seed: u32, narrower: u8, shorter: u8) {
   extent = Extent { width: 200 - Int(narrower) % 200, height: 160 - Int(shorter) % 160 }
   var rng = random.new(seed)
   patches = List.filled_by(cells_along(extent.width) * cells_along(extent.height), at => {
@@ -158,7 +158,7 @@ test "the gains are exactly the plain version's" (seed: u32, narrower: u8, short
 
   cells = patches.map(patch => Cell { ring: ring_of(patch), patch, black_probes: [0, 0, 0] })
   surveyed = Survey { extent, glare_levels: [65_535, 65_535, 65_535], cells }
-  expect gains_for(surveyed) == plain_gains(patches, extent)
+  expect gains_for(surveyed) == model_gains(patches, extent)
 }
 
 // The glare covers the middle cells exactly, and only the ink under it doesn't clip.

@@ -476,7 +476,7 @@ test "the other page's clipped pixels are left out of its samples, and it gets n
 }
 
 // The rule for a photograph's clip level, in the owner's words.
-fn plain_clip_level(levels: [Int]) -> Int {
+fn model_clip_level(levels: [Int]) -> Int {
   highest = levels.max() else panic("it has pixels")
   at_highest = levels.count(level => level == highest)
   one_below = levels.count(level => level == highest - 1)
@@ -513,7 +513,7 @@ test "just the pixels at a clip level, given or found, are hidden on every pictu
 ) with scenarios {
   (bands, others) = (made.with_glints(seed), made.with_glints(seed +% 1))
   given = sim.one_of([40_000, 40_960, 65_535])
-  clip_levels = bands.map(levels => if is_given { given } else { plain_clip_level(levels) })
+  clip_levels = bands.map(levels => if is_given { given } else { model_clip_level(levels) })
   var options = " --glare 4", lines = ""  // No pixel is four times as bright as the parchment.
   if is_given { options.add(" --clip {given}") }
   if learns_elsewhere { options.add(" --learn-from other") }
@@ -1231,7 +1231,7 @@ test "a broad, soft patch of glare is hidden where it's over the usual level" wi
         levels = demo_levels(file)
 
         // The median of a sample may be a little off.
-        limit = 1.005 * 1.5 * F64(usual_level(levels, demo_extent(), 65_535))
+        limit = 1.005 * 1.5 * F64(model_usual_level(levels, demo_extent(), 65_535))
         for at, level in levels {
           if F64(level) > limit { over.add(at) }
         }
@@ -1243,7 +1243,7 @@ test "a broad, soft patch of glare is hidden where it's over the usual level" wi
 }
 
 // A photograph's usual level, in the owner's words.
-fn usual_level(levels: [Int], extent: tiff.Extent, clip_level: Int) -> Int {
+fn model_usual_level(levels: [Int], extent: tiff.Extent, clip_level: Int) -> Int {
   var middle = List<Int>()
   for at, level in levels {
     (x, y) = (F64(at % extent.width) + 0.5, F64(at / extent.width) + 0.5)
@@ -1275,7 +1275,7 @@ test "a pixel over --glare times its photograph's usual level is hidden on every
   })
 
   extent = tiff.Extent { width: made.width, height: made.height }
-  usual = bands.map(levels => usual_level(levels, extent, clip_level))
+  usual = bands.map(levels => model_usual_level(levels, extent, clip_level))
   with_tool(() => {
     made.save("sound", (band, x, y) => made.level(band, x, y))
     made.save("page", (band, x, y) => bands[band][y * made.width + x])

@@ -19,8 +19,8 @@ test "a pixel counts once, and can't be of two kinds" {
   expect all_marks(marked, 99) fails Problem.two_kinds(2, 2)
 }
 
-// The untuned version, which has a Map for each row.
-fn plain_marks(marked: [Sample]) -> List<(Int, Int, Kind)> {
+// A slow model, which has a Map for each row.
+fn model_marks(marked: [Sample]) -> List<(Int, Int, Kind)> {
   var found = List<(Int, Int, Kind)>()
   for y in 0..test_page().height {
     var marks = Map<Int, Kind>()
@@ -37,14 +37,14 @@ fn plain_marks(marked: [Sample]) -> List<(Int, Int, Kind)> {
   found
 }
 
-test "finds the plain version's pixels in its order, or its clash" (kinds: [Kind; 4]) {
+test "finds the model's pixels in its order, or its clash" (kinds: [Kind; 4]) {
   marked = kinds.map(kind => {
     (x, y) = (Sim.below(10), Sim.below(8))
     Sample { kind, x, y, width: 1 + Sim.below(10 - x), height: 1 + Sim.below(8 - y) }
   })
 
   enough = sim.one_of([1, 7, 99])
-  wanted = plain_marks(marked) catch clash {
+  wanted = model_marks(marked) catch clash {
     _ = all_marks(marked, enough) catch found {
       expect found == clash
       return

@@ -47,8 +47,8 @@ fn save_page(folder: Path, may_replace: Bool = false) -> Text {
   )
 }
 
-// The untuned way, which draws each picture from the whole page's labels.
-fn plain_files() -> List<(Text, List<u8>)> {
+// A slow model, which draws each picture from the whole page's labels.
+fn model_files() -> List<(Text, List<u8>)> {
   found = reading_of(Rows { top: 0, count: height })
   tiles = Tiles.of(found.labels, test_extent(), side)
   doubts = List.filled_by(height, y => tiles.doubts_along(y)).flatten()
@@ -81,21 +81,21 @@ test "strips that are saved by several cores at once make up the whole page" {
   summary = simulate(() => some(save_page("found")) catch _ { none })
   Disk.restart(Sim.below(9))  // The power fails, and what wasn't synced may be lost.
   expect summary is not none or Sim.has_faults()
-  if io.exists("found") { expect files_in("found") == plain_files() }
+  if io.exists("found") { expect files_in("found") == model_files() }
   if summary is some(text) { expect io.read_text("found/summary.txt") == text }
 }
 
 test "the results are the same if the folder's name is too long to be found" {
   folder: Path = "./{"n".repeat(250)}"
   _ = save_page(folder)
-  expect files_in(folder) == plain_files()
+  expect files_in(folder) == model_files()
 }
 
 test "a folder that was left where the unfinished one goes is never mistaken for it" {
   io.make_folders(".partial-tree-of-found/left")
   if each(false, true) { io.save(".partial-tree-of-found/left/labels.tif", "old") }
   _ = save_page("found")
-  expect files_in("found") == plain_files()
+  expect files_in("found") == model_files()
 }
 
 data Unreadable {}
@@ -148,7 +148,7 @@ test "a folder is replaced only if that's asked for, and leaves nothing behind" 
   expect files_in(folder) == before
 
   _ = save_page(folder, may_replace: true)
-  expect files_in(folder) == plain_files() and io.list_names("day") == [name]
+  expect files_in(folder) == model_files() and io.list_names("day") == [name]
 }
 
 test "the unfinished folder is found beside the one that it will replace, which is still whole" {
@@ -165,7 +165,7 @@ test "whatever fails, a folder that's being replaced holds all the old files or 
   summary = simulate(() => some(save_page("found", may_replace: true)) catch _ { none })
   Disk.restart(Sim.below(9))  // The power fails, and what wasn't synced may be lost.
   expect summary is not none or Sim.has_faults()
-  expect files_in("found") == plain_files() or (summary is none and files_in("found") == before)
+  expect files_in("found") == model_files() or (summary is none and files_in("found") == before)
 }
 
 test "a strip that can't be read leaves the old folder as it was" {
@@ -246,5 +246,5 @@ test "a sync that fails after a picture's last write isn't overlooked" {
   if passing == changes { expect Fs.changes_tried <= changes }
   Fs.failing_changes = []
   Disk.drop_cache()
-  if io.exists("found") { expect files_in("found") == plain_files() }
+  if io.exists("found") { expect files_in("found") == model_files() }
 }

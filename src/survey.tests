@@ -1,15 +1,15 @@
 import random
 import sim
 
-// The untuned survey of one cell, which looks up each level by itself and sorts for each median.
-fn plain_cell(
+// A slow model of one cell's survey, which looks up each level by itself and sorts for each median.
+fn model_cell(
   i: Int,
   j: Int,
   extent: Extent,
   glare_level: u16,
   levels_of: fn(Int, Int) -> List<u16>,
 ) -> Cell {
-  var pixels = List<PlainProbe>(), black_probes = levels_of(0, 0).map(_ => 0)
+  var pixels = List<ModelProbe>(), black_probes = levels_of(0, 0).map(_ => 0)
   for y in probes(j, extent.height) {
     for x in probes(i, extent.width) {
       levels = levels_of(x, y)
@@ -17,7 +17,7 @@ fn plain_cell(
       if levels.any(level => level >= glare_level) { continue }
       logs = levels.map(level => F64(max(level, 1)).ln())
       (u, v) = (position(x, extent.width), position(y, extent.height))
-      pixels.push(PlainProbe { u, v, levels, logs, brightness: math.sum(logs) / F64(logs.size) })
+      pixels.push(ModelProbe { u, v, levels, logs, brightness: math.sum(logs) / F64(logs.size) })
     }
   }
 
@@ -26,12 +26,12 @@ fn plain_cell(
   if pixels.is_empty() { return Cell { ring, patch: none, black_probes } }
   pixels.sort_by(pixel => pixel.brightness)
   bright = pixels[pixels.size / 2..]
-  brightness = plain_median(bright.map(pixel => pixel.brightness))
+  brightness = model_median(bright.map(pixel => pixel.brightness))
   patch = Patch {
-    u: plain_median(bright.map(pixel => pixel.u)),
-    v: plain_median(bright.map(pixel => pixel.v)),
+    u: model_median(bright.map(pixel => pixel.u)),
+    v: model_median(bright.map(pixel => pixel.v)),
     levels: List.filled_by(bright[0].logs.size, band => {
-      color = plain_median(bright.map(pixel => pixel.logs[band] - pixel.brightness))
+      color = model_median(bright.map(pixel => pixel.logs[band] - pixel.brightness))
       highest = bright.map(pixel => pixel.levels[band]).max() else panic("it has pixels")
       min((brightness + color).exp(), F64(max(highest, 1)))
     }),
@@ -41,9 +41,9 @@ fn plain_cell(
   Cell { ring, patch, black_probes }
 }
 
-data PlainProbe { u: F64, v: F64, levels: List<u16>, logs: List<F64>, brightness: F64 }
+data ModelProbe { u: F64, v: F64, levels: List<u16>, logs: List<F64>, brightness: F64 }
 
-pub fn plain_median(values: [F64]) -> F64 { values.sorted_by(value => value)[values.size / 2] }
+pub fn model_median(values: [F64]) -> F64 { values.sorted_by(value => value)[values.size / 2] }
 
 // Noise with this many different levels. With few of them, many pixels tie.
 fn noise(seed: u32, choices: Int, bands: Int, x: Int, y: Int) -> List<u16> {
@@ -51,7 +51,7 @@ fn noise(seed: u32, choices: Int, bands: Int, x: Int, y: Int) -> List<u16> {
   List.filled_by(bands, _ => u16(rng.below(choices)))
 }
 
-test "the survey finds exactly the plain version's cells" (seed: u32, width: u8, height: u8) {
+test "the survey finds exactly the model's cells" (seed: u32, width: u8, height: u8) {
   extent = Extent { width: 1 + Int(width) / 4, height: 1 + Int(height) / 4 }
   (choices, bands) = (sim.one_of([1, 3, 65_536]), sim.one_of([2, 5, 12]))
   glare_level = u16(sim.one_of([1, 2, 60_000, 65_535]))
@@ -62,7 +62,7 @@ test "the survey finds exactly the plain version's cells" (seed: u32, width: u8,
   )
   across = cells_along(extent.width)
   expect surveyed.cells == List.filled_by(across * cells_along(extent.height), at => {
-    plain_cell(
+    model_cell(
       at % across,
       at / across,
       extent,
