@@ -28,11 +28,18 @@ fn with_page(scene: fn()) {
   })
 }
 
-// The pixels of a picture of that page.
-fn pixels(path: Str) -> List<u8> {
+// The pixels of a saved picture, which has to have `count` of them. The default suits `with_page`.
+fn pixels(path: Str, count: Size = 100 * 100) -> List<u8> {
   file = read_file_bytes(path) else panic("{path} is missing")
-  expect file.size == 256 + 1536 + 100 * 100
-  copy file.last_items(100 * 100)
+  expect file.size == 256 + 1536 + count
+  copy file.last_items(count)
+}
+
+// For each of the three pictures in `found`, whether each pixel is marked as hidden by glare.
+fn glare_marks(count: Size) -> List<List<Bool>> {
+  [("labels", u8(4)), ("enhanced", u8(255)), ("review", u8(255))].map(((name, marker)) => {
+    pixels("found/{name}.tif", count).map(pixel => pixel == marker)
+  })
 }
 
 test "each pixel has one label, and the hidden ones are never painted in" with scenarios {
@@ -147,8 +154,7 @@ fn with_tiny_page(scene: fn()) {
 test "two photographs of one row are enough" with scenarios {
   with_tiny_page(() => {
     expect run_command("enhance page --out found --verify").exit_code == 0
-    saved = read_file_bytes("found/labels.tif") else panic("there are no labels")
-    expect saved.last_items(11) == [0, 0, 0, 0, 0, 1, 1, 1, 3, 3, 3]
+    expect pixels("found/labels.tif", 11) == [0, 0, 0, 0, 0, 1, 1, 1, 3, 3, 3]
   })
 }
 
@@ -201,6 +207,9 @@ fn Ruled.save(self, folder: Str, level: fn(Int, Int, Int) -> Int) {
   }
 }
 
+// Saves the page unchanged, as `sound`.
+fn Ruled.save_sound(self) { @save("sound", (band, x, y) => @level(band, x, y)) }
+
 // A camera that gets no light records noise about zero, and can't record the half that's below.
 type Damage = unlit(noise: u8) | all_unlit(noise: u8) | zeros_to_end(u8) | zeros_between(u8, u8)
 
@@ -220,7 +229,7 @@ fn expect_refused_for(made: Ruled, damage: Damage, seed: u32) {
   }
 
   with_tool(() => {
-    made.save("sound", (band, x, y) => made.level(band, x, y))
+    made.save_sound()
     made.save("page", (band, x, y) => match damage {
       :unlit(noise) if band == damaged => max(rng.below(2 * Int(noise) + 1) - noise, 0)
       :all_unlit(noise) => max(rng.below(2 * Int(noise) + 1) - noise, 0)
@@ -267,8 +276,8 @@ fn expect_read_despite(made: Ruled, black: Black) {
   with_tool(() => {
     made.save("page", (band, x, y) => made.level_with(black, band, x, y))
     expect run_command("enhance page --out found").exit_code == 0
-    given = read_file_bytes("found/labels.tif") else panic("there are no labels")
-    expect given.last_items(made.width * made.height)[24 * made.width + 24..][..4] == [3, 1, 0, 0]
+    expect pixels("found/labels.tif", made.width * made.height)[24 * made.width + 24..][..4]
+      == [3, 1, 0, 0]
   })
 }
 
@@ -324,7 +333,7 @@ test "a blank photograph never gives a result, on either page and with any optio
   blank = Int(which) % made.bands
   options = sim.one_of(["", " --clip 40000", " --clip 65535", " --glare 4 --tile 7 --verify"])
   with_tool(() => {
-    made.save("sound", (band, x, y) => made.level(band, x, y))
+    made.save_sound()
     made.save("page", (band, x, y) => {
       if band == blank { gray } else { made.level_with(black, band, x, y) }
     })
@@ -343,7 +352,7 @@ test "a photograph isn't blank if any one pixel differs" (made: Ruled, gray: Gra
   odd_y = sim.one_of([0, made.height - 1, Sim.below(made.height)])
   odd = gray ^ (u16(1) << (bit % 16))
   with_tool(() => {
-    made.save("sound", (band, x, y) => made.level(band, x, y))
+    made.save_sound()
     made.save("page", (band, x, y) => {
       if band != 1 { return made.level(band, x, y) }
       if x == odd_x and y == odd_y { odd } else { gray }
@@ -531,33 +540,32 @@ test "just the pixels at a clip level, given or found, are hidden on every pictu
       List.filled_by(bands.size, band => bands[band][at] >= clip_levels[band]).has(true)
     })
 
-    for (name, marker) in [("labels", u8(4)), ("enhanced", u8(255)), ("review", u8(255))] {
-      file = read_file_bytes("found/{name}.tif") else panic("{name} is missing")
-      expect file.last_items(is_clipped.size).map(pixel => pixel == marker) == is_clipped
-    }
-
+    for is_marked in glare_marks(is_clipped.size) { expect is_marked == is_clipped }
     expect ran.stdout.ends_with(" area\n{lines}") or ran.stdout.ends_with(" areas\n{lines}")
   })
 }
 
+// What `faint --pool 1` prints.
+const pooled_faint_summary = """
+    old ink   new ink  weight of
+     -16.79      0.61  blue.tif
+       6.15     -0.90  green.tif
+      14.09     -1.54  red.tif
+       3.62     15.76  separation from parchment, in standard deviations
+  pooled over 3 x 3 pixels; without that, old ink's separation is 1.16
+
+          637   62.2%  bare parchment
+          151   14.7%  old ink
+          140   13.7%  uncertain
+           96    9.4%  hidden by later ink
+            0    0.0%  hidden by glare
+
+  0 uncertain areas
+
+  """
+
 test "pooling reads a faint page" with scenarios {
-  expect summary_of("faint --pool 1") == """
-      old ink   new ink  weight of
-       -16.79      0.61  blue.tif
-         6.15     -0.90  green.tif
-        14.09     -1.54  red.tif
-         3.62     15.76  separation from parchment, in standard deviations
-    pooled over 3 x 3 pixels; without that, old ink's separation is 1.16
-
-            637   62.2%  bare parchment
-            151   14.7%  old ink
-            140   13.7%  uncertain
-             96    9.4%  hidden by later ink
-              0    0.0%  hidden by glare
-
-    0 uncertain areas
-
-    """
+  expect summary_of("faint --pool 1") == pooled_faint_summary
 }
 
 test "so does a wider neighborhood, with every score verified" with scenarios {
@@ -623,24 +631,27 @@ test "pooling doesn't wipe out a hairline" with scenarios {
     """
 }
 
+// What `faint_unmarked --pool 1 --learn-from faint_marked` prints.
+const pooled_unmarked_summary = """
+    old ink   new ink  weight of
+     -11.54      0.32  blue.tif
+       1.00     -0.64  green.tif
+      13.83     -1.51  red.tif
+       4.39     18.60  separation from parchment, in standard deviations
+  pooled over 3 x 3 pixels; without that, old ink's separation is 1.64
+
+          690   67.4%  bare parchment
+          151   14.7%  old ink
+           87    8.5%  uncertain
+           96    9.4%  hidden by later ink
+            0    0.0%  hidden by glare
+
+  0 uncertain areas
+
+  """
+
 test "both learnings use the other page alone" with scenarios {
-  expect summary_of("faint_unmarked --pool 1 --learn-from faint_marked") == """
-      old ink   new ink  weight of
-       -11.54      0.32  blue.tif
-         1.00     -0.64  green.tif
-        13.83     -1.51  red.tif
-         4.39     18.60  separation from parchment, in standard deviations
-    pooled over 3 x 3 pixels; without that, old ink's separation is 1.64
-
-            690   67.4%  bare parchment
-            151   14.7%  old ink
-             87    8.5%  uncertain
-             96    9.4%  hidden by later ink
-              0    0.0%  hidden by glare
-
-    0 uncertain areas
-
-    """
+  expect summary_of("faint_unmarked --pool 1 --learn-from faint_marked") == pooled_unmarked_summary
 }
 
 test "a second learning that's refused mentions --pool, and names the page that was marked"
@@ -764,23 +775,7 @@ test "a page is run again into the same folder, which outlasts the runs that are
 
       """
 
-    expect summary_in_found("faint --out found --pool 1 --replace") == """
-        old ink   new ink  weight of
-         -16.79      0.61  blue.tif
-           6.15     -0.90  green.tif
-          14.09     -1.54  red.tif
-           3.62     15.76  separation from parchment, in standard deviations
-      pooled over 3 x 3 pixels; without that, old ink's separation is 1.16
-
-              637   62.2%  bare parchment
-              151   14.7%  old ink
-              140   13.7%  uncertain
-               96    9.4%  hidden by later ink
-                0    0.0%  hidden by glare
-
-      0 uncertain areas
-
-      """
+    expect summary_in_found("faint --out found --pool 1 --replace") == pooled_faint_summary
 
     expect_no_change(
       "faint --out found --replace --learn-from nowhere",
@@ -819,23 +814,7 @@ test "so is one that learns from another page" with scenarios {
 
       """
 
-    expect summary_in_found("{arguments} --pool 1 --replace") == """
-        old ink   new ink  weight of
-         -11.54      0.32  blue.tif
-           1.00     -0.64  green.tif
-          13.83     -1.51  red.tif
-           4.39     18.60  separation from parchment, in standard deviations
-      pooled over 3 x 3 pixels; without that, old ink's separation is 1.64
-
-              690   67.4%  bare parchment
-              151   14.7%  old ink
-               87    8.5%  uncertain
-               96    9.4%  hidden by later ink
-                0    0.0%  hidden by glare
-
-      0 uncertain areas
-
-      """
+    expect summary_in_found("{arguments} --pool 1 --replace") == pooled_unmarked_summary
   })
 }
 
@@ -1174,9 +1153,7 @@ fn with_changed_demo(change: fn(Int, Int, Int, F64) -> F64, scene: fn([u8])) {
 
 fn demo_labels(arguments: Str) -> List<u8> {
   expect run_command("enhance {arguments} --out found --replace").exit_code == 0
-  copy (read_file_bytes("found/labels.tif") else panic("there are no labels")).last_items(
-    demo_pixels
-  )
+  pixels("found/labels.tif", demo_pixels)
 }
 
 fn is_streaked(x: Int, y: Int) -> Bool { 280 <= x < 680 and 190 <= y < 470 and (x + y) % 20 < 6 }
@@ -1277,17 +1254,16 @@ test "a pixel over --glare times its photograph's usual level is hidden on every
   extent = tiff.Extent { width: made.width, height: made.height }
   usual = bands.map(levels => model_usual_level(levels, extent, clip_level))
   with_tool(() => {
-    made.save("sound", (band, x, y) => made.level(band, x, y))
+    made.save_sound()
     made.save("page", (band, x, y) => bands[band][y * made.width + x])
     _ = summary_in_found(
       "page --out found --learn-from sound --verify --glare {ratio} --clip {clip_level}{options}"
     )
 
-    for (name, marker) in [("labels", u8(4)), ("enhanced", u8(255)), ("review", u8(255))] {
-      file = read_file_bytes("found/{name}.tif") else panic("{name} is missing")
+    for is_marked in glare_marks(made.width * made.height) {
       for band, levels in bands {
-        for at, shown in file.last_items(levels.size) {
-          if F64(levels[at]) > ratio * F64(usual[band]) { expect shown == marker }
+        for at, level in levels {
+          if F64(level) > ratio * F64(usual[band]) { expect is_marked[at] }
         }
       }
     }
@@ -1319,7 +1295,7 @@ fn expect_no_harm_from(made: Ruled, shape: Shape, seed: u32) {
   pages = sim.one_of(["page", "page --learn-from sound", "sound --learn-from page"])
   var results = List<List<(Text, List<u8>)>>()
   with_tool(() => {
-    made.save("sound", (band, x, y) => made.level(band, x, y))
+    made.save_sound()
     for lowest in [58_000, 62_000, 65_535] {
       made.save("page", (band, x, y) => {
         is_glare = is_covered[y * made.width + x] and not is_sampled(x, y)
@@ -1335,8 +1311,7 @@ fn expect_no_harm_from(made: Ruled, shape: Shape, seed: u32) {
     }
 
     expect results[1] == results[0] and results[2] == results[0]
-    given = read_file_bytes("found/labels.tif") else panic("there are no labels")
-    for at, label in given.last_items(is_covered.size) {
+    for at, label in pixels("found/labels.tif", is_covered.size) {
       (x, y) = (at % made.width, at / made.width)
       is_glare = pages.starts_with("page") and is_covered[at] and not is_sampled(x, y)
       expect label == if is_glare { 4 } else if x % 8 == 0 { 3 } else { u8(Int(x % 8 == 1)) }
@@ -1361,7 +1336,7 @@ test "a page whose whole middle clips is refused, in one photograph or between t
   made = Ruled { width: 48, height: 48, bands: 3 }
   (cut, clip_level) = (each(0, 20), each(65_535, 40_000))
   with_tool(() => {
-    made.save("sound", (band, x, y) => made.level(band, x, y))
+    made.save_sound()
     made.save("page", (band, x, y) => {
       is_middle = 12 <= x < 36 and 12 <= y < 36
       if is_middle and band == (if x < cut { 0 } else { 1 }) {
@@ -1398,7 +1373,7 @@ test "a stopped copy is refused as black, whatever its zeros do to the usual lev
   made = Ruled { width: 64, height: 96, bands: 3 }
   top = 4 * each(10..20)
   with_tool(() => {
-    made.save("sound", (band, x, y) => made.level(band, x, y))
+    made.save_sound()
     made.save("page", (band, x, y) => {
       if band == 1 and y >= top { return 0 }
       made.level(band, x, y) / if x % 8 is 3 | 5 { 5 } else { 1 }
