@@ -217,15 +217,13 @@ fn expect_refused_for(made: Ruled, damage: Damage, seed: u32) {
   var rng = random.new(seed)
   damaged = if damage is :all_unlit(_) { 0 } else { rng.below(made.bands) }
 
-  // Zeros are looked for in whole rows of the survey's cells, which are at most this tall.
-  cell = made.height.ceil_div(made.height / 16)
+  // Zeros are sure to be found once they cover a twelfth of the rows.
+  least = made.height.ceil_div(12)
+  tops = made.height - least + 1
   (top, bottom) = match damage {
     :unlit(_) | :all_unlit(_) => (0, made.height)
-    :zeros_to_end(at) => (Int(at) % (made.height - cell), made.height)
-    :zeros_between(at, more) => {
-      first = Int(at) % (made.height - 2 * cell)
-      (first, first + 2 * cell + more)
-    }
+    :zeros_to_end(at) => (Int(at) % tops, made.height)
+    :zeros_between(at, more) => (Int(at) % tops, Int(at) % tops + least + more)
   }
 
   with_tool(() => {
