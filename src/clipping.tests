@@ -5,7 +5,7 @@ fn clip_level_of(runs: [(Int, Int)]) -> u16? {
   peak.clip_level()
 }
 
-test "it takes 16 pixels at the highest level, and twice as many as one below" {
+test "a clip level takes 16 pixels at the highest level, and twice as many as one below" {
   expect clip_level_of([(99, 118), (8, 119), (16, 120)]) == 120
   expect clip_level_of([(9, 119), (16, 120)]) is none
   expect clip_level_of([(15, 120)]) is none

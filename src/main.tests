@@ -249,7 +249,7 @@ test "a page that lacks a photograph's view of its parchment is never read" (
   expect_refused_for(made, damage, seed)
 }
 
-test "nor is one whose zeros begin anywhere in a cell" with scenarios {
+test "a stopped copy is refused wherever in a cell its zeros begin" with scenarios {
   expect_refused_for(Ruled { width: 48, height: 78, bands: 2 }, :zeros_to_end(u8(each(19..39))), 0)
 }
 
@@ -286,7 +286,7 @@ test "a page is read though its photographs have black that belongs there" (
   expect_read_despite(made, black)
 }
 
-test "a page is read though that black reaches its only middle cell" with scenarios {
+test "a page is read though black that belongs there reaches its only middle cell" with scenarios {
   expect_read_despite(Ruled { width: 48, height: 48, bands: 2 }, each(Black.all))
 }
 
@@ -308,7 +308,8 @@ test "a flat gray photograph is refused" with scenarios {
   })
 }
 
-test "it's the one that's named, though the others show a black backdrop" with scenarios {
+test "a blank photograph is the one that's named, though the others show a black backdrop"
+    with scenarios {
   made = Ruled { width: 48, height: 96, bands: 2 }
   with_tool(() => {
     made.save("page", (band, x, y) => {
@@ -399,7 +400,7 @@ test "glare that clips below the most that a file can hold is hidden without --c
     """
 }
 
-test "so is that of a 12-bit camera" with scenarios {
+test "a 12-bit camera's clipped glare is hidden without --clip" with scenarios {
   expect summary_of("twelve_bit") == """
       old ink   new ink  weight of
         -4.49      0.64  blue.tif
@@ -421,7 +422,7 @@ test "so is that of a 12-bit camera" with scenarios {
     """
 }
 
-test "nothing is guessed with --clip" with scenarios {
+test "no clip level is guessed with --clip" with scenarios {
   expect summary_of("clipped --clip 255") == """
       old ink   new ink  weight of
         -4.90      0.55  blue.tif
@@ -442,7 +443,7 @@ test "nothing is guessed with --clip" with scenarios {
 
 // At their highest level and the one below, blue has 16 and 8 pixels, green 16 and 9, and red 15
 // and 0.
-test "each photograph is judged for itself" with scenarios {
+test "each photograph's clip level is guessed from its own pixels" with scenarios {
   expect summary_of("borderline") == """
       old ink   new ink  weight of
         -5.16      0.70  blue.tif
@@ -462,7 +463,7 @@ test "each photograph is judged for itself" with scenarios {
     """
 }
 
-test "the other page's clipped pixels are left out of its samples, and it gets no line"
+test "the --learn-from page's clipped pixels are left out of its samples, and aren't reported"
     with scenarios {
   expect summary_of("unmarked --learn-from glare_marked") == """
       old ink   new ink  weight of
@@ -566,7 +567,7 @@ test "pooling reads a faint page" with scenarios {
   expect summary_of("faint --pool 1") == pooled_faint_summary
 }
 
-test "so does a wider neighborhood, with every score verified" with scenarios {
+test "a wider neighborhood reads a faint page, with every score verified" with scenarios {
   expect summary_of("faint_too --pool 2 --tile 4 --verify") == """
       old ink   new ink  weight of
        -14.10      0.39  blue.tif
@@ -648,7 +649,7 @@ const pooled_unmarked_summary = """
 
   """
 
-test "both learnings use the other page alone" with scenarios {
+test "with --pool and --learn-from, both learnings use the other page alone" with scenarios {
   expect summary_of("faint_unmarked --pool 1 --learn-from faint_marked") == pooled_unmarked_summary
 }
 
@@ -792,7 +793,7 @@ test "a page is run again into the same folder, which outlasts the runs that are
   })
 }
 
-test "so is one that learns from another page" with scenarios {
+test "a page that learns from another is run again into the same folder" with scenarios {
   arguments = "faint_unmarked --out found --learn-from faint_marked"
   with_small_pages(() => {
     expect summary_in_found(arguments) == """
@@ -842,7 +843,7 @@ test "a plain file isn't replaced" with scenarios {
   })
 }
 
-test "nor is a link, or what it leads to" with scenarios {
+test "a link isn't replaced, and nor is what it leads to" with scenarios {
   target: Path = each("faint", "sound", "sound/red.tif", "nowhere")
   out = each("found", "found/")
   with_small_pages(() => {
@@ -857,7 +858,7 @@ test "nor is a link, or what it leads to" with scenarios {
   })
 }
 
-test "nor is a folder that holds a page that the run reads" with scenarios {
+test "a folder that holds a page that the run reads isn't replaced" with scenarios {
   out = each("day/page", "day/page/", "./day/../day/page", "day", "/here/day")
   pages = each("day/page", "day/page --learn-from sound", "sound --learn-from day/page")
   with_small_pages(() => {
@@ -975,7 +976,7 @@ test "a page that the run doesn't read isn't replaced, though stale results are"
   })
 }
 
-test "nor is a folder that has a photograph deep inside" with scenarios {
+test "a folder that has a photograph deep inside isn't replaced" with scenarios {
   with_small_pages(() => {
     write_file("shelf/labels.tif", "stale\n")
     write_file(
@@ -1325,7 +1326,8 @@ test "glare of any shape changes no other label, and how bright it is changes no
   expect_no_harm_from(made, shape, seed)
 }
 
-test "nor does glare that leaves only ink in the page's one middle cell" with scenarios {
+test "glare that leaves only ink in the page's one middle cell changes no other label"
+    with scenarios {
   expect_no_harm_from(Ruled { width: 50, height: 48, bands: 2 }, :square, 0)
 }
 
@@ -1354,7 +1356,7 @@ test "a page whose whole middle clips is refused, in one photograph or between t
   })
 }
 
-test "so is one that's all glare" with scenarios {
+test "a page that's all glare is refused" with scenarios {
   made = Ruled { width: 48, height: 48, bands: 3 }
   with_tool(() => {
     made.save("page", (band, x, y) => if (x + y) % 3 == band { 50_000 } else { 20_000 })
