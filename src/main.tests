@@ -1,15 +1,22 @@
-// These tests run the real main on a simulated machine.
+// These tests run the real main on a simulated machine. end_to_end/ has their helpers, and a file
+// of such tests for each larger subject.
 import file_details
 import random
+import sim
 import server/scenarios {
   CommandResult, check_all_or_nothing, check_concurrent, main_host, read_file, read_file_bytes,
   run_command, write_file,
 }
-import sim
 import ./demo/scene as demo_scene
 import ./drafts { photograph }
+import ./end_to_end/ruled { Black, Ruled }
+import ./end_to_end/runs {
+  expect_no_change, files_below, glare_marks, pixels, pooled_faint_summary, pooled_unmarked_summary,
+  refusal, second_leaf_weights, summary_in_found, summary_of, with_page, with_small_pages,
+  with_tiny_page,
+}
 
-fn with_tool(scene: fn()) { scenarios.run(main, autostart: false, scene) }
+pub fn with_tool(scene: fn()) { scenarios.run(main, autostart: false, scene) }
 
 test "demo makes a page once, and never replaces it" with scenarios {
   with_tool(() => {
@@ -18,27 +25,6 @@ test "demo makes a page once, and never replaces it" with scenarios {
     expect read_file("page/samples.txt")?.lines().size == 1 + 3 * 60
     expect run_command("demo --out page")
       == CommandResult { exit_code: 3, stderr: "undertext: page: it already exists\n" }
-  })
-}
-
-fn with_page(scene: fn()) {
-  with_tool(() => {
-    expect run_command("demo --out page --width 100 --height 100") == CommandResult {}
-    scene()
-  })
-}
-
-// The pixels of a saved picture, which has to have `count` of them. The default suits `with_page`.
-fn pixels(path: Str, count: Size = 100 * 100) -> List<u8> {
-  file = read_file_bytes(path) else panic("{path} is missing")
-  expect file.size == 256 + 1536 + count
-  copy file.last_items(count)
-}
-
-// For each of the three pictures in `found`, whether each pixel is marked as hidden by glare.
-fn glare_marks(count: Size) -> List<List<Bool>> {
-  [("labels", u8(4)), ("enhanced", u8(255)), ("review", u8(255))].map(((name, marker)) => {
-    pixels("found/{name}.tif", count).map(pixel => pixel == marker)
   })
 }
 
@@ -91,10 +77,6 @@ test "a lower clip level or glare ratio hides more" with scenarios {
   })
 }
 
-fn refusal(exit_code: u8, message: Str) -> CommandResult {
-  CommandResult { exit_code, stderr: "undertext: {message}\n" }
-}
-
 test "says what's wrong with its input, and writes nothing" with scenarios {
   with_page(() => {
     expect run_command("enhance page --out page") == refusal(3, "page: it already exists")
@@ -137,20 +119,6 @@ test "one page's samples serve for another under the same lights" with scenarios
   })
 }
 
-// A page of two photographs and one row, so that it's quick to run many times.
-fn with_tiny_page(scene: fn()) {
-  with_tool(() => {
-    write_file("page/uv.tif", photograph(11, [
-      900, 900, 900, 900, 900, 700, 700, 700, 100, 100, 100,
-    ]))
-    write_file("page/red.tif", photograph(11, [
-      900, 900, 900, 900, 900, 900, 900, 900, 100, 100, 100,
-    ]))
-    write_file("page/samples.txt", "parchment 0 0 4 1\nold_ink 5 0 3 1\nnew_ink 8 0 3 1\n")
-    scene()
-  })
-}
-
 test "two photographs of one row are enough" with scenarios {
   with_tiny_page(() => {
     expect run_command("enhance page --out found --verify").exit_code == 0
@@ -183,32 +151,6 @@ test "a photograph whose lamp failed, or whose copy stopped partway, is refused"
       == refusal(2, "page: 530nm.tif: it's black where there should be bare parchment")
   })
 }
-
-// Pages of a few photographs, with upright strokes of each ink, that are quick to make.
-type Side = Int where 48 <= it <= 130
-type BandCount = Int where 2 <= it <= 5
-
-data Ruled { width: Side, height: Side, bands: BandCount }
-
-fn Ruled.level(self, band: Int, x: Int, y: Int) -> Int {
-  lamp = 30_000 + 2000 * band - 30 * x - 20 * y
-  match x % 8 {
-    0 => lamp / 5
-    1 => if band == 0 { lamp * 4 / 5 } else { lamp }
-    else => lamp
-  }
-}
-
-fn Ruled.save(self, folder: Str, level: fn(Int, Int, Int) -> Int) {
-  write_file("{folder}/samples.txt", "new_ink 24 20 1 8\nold_ink 25 20 1 8\nparchment 26 20 1 8\n")
-  for band in 0..@bands {
-    levels = List.filled_by(@width * @height, at => u16(level(band, at % @width, at / @width)))
-    write_file("{folder}/{band}.tif", photograph(@width, levels))
-  }
-}
-
-// Saves the page unchanged, as `sound`.
-fn Ruled.save_sound(self) { @save("sound", (band, x, y) => @level(band, x, y)) }
 
 // A camera that gets no light records noise about zero, and can't record the half that's below.
 type Damage = unlit(noise: u8) | all_unlit(noise: u8) | zeros_to_end(u8) | zeros_between(u8, u8)
@@ -253,23 +195,6 @@ test "a stopped copy is refused wherever in a cell its zeros begin" with scenari
   expect_refused_for(Ruled { width: 48, height: 78, bands: 2 }, :zeros_to_end(u8(each(19..39))), 0)
 }
 
-// Aligning the photographs leaves a border in some, and black cloth is often bright in infrared.
-type Black = border | backdrop | bright_backdrop | gap_between_leaves | blot | later_ink
-
-fn Ruled.level_with(self, black: Black?, band: Int, x: Int, y: Int) -> Int {
-  level = @level(band, x, y)
-  kind = black else return level
-  match kind {
-    :border if band == 0 and (x < 6 or y < min(6, (@height - 1) / 12)) => 0
-    :backdrop if y < 16 => 0
-    :bright_backdrop if y < 16 => if band == 0 { 0 } else { level / 2 }
-    :gap_between_leaves if 32 <= y < 48 and @height >= 96 => 0
-    :blot if band == 0 and x < 22 => 0
-    :later_ink if x % 8 == 0 => 0
-    else => level
-  }
-}
-
 fn expect_read_despite(made: Ruled, black: Black) {
   with_tool(() => {
     made.save("page", (band, x, y) => made.level_with(black, band, x, y))
@@ -288,16 +213,6 @@ test "a page is read though its photographs have black that belongs there" (
 
 test "a page is read though black that belongs there reaches its only middle cell" with scenarios {
   expect_read_despite(Ruled { width: 48, height: 48, bands: 2 }, each(Black.all))
-}
-
-// Small pages of three photographs, each in a folder of its own.
-const small_pages = embed "../test/pages/"
-
-fn with_small_pages(scene: fn()) {
-  with_tool(() => {
-    for (name, bytes) in small_pages { write_file(name, bytes) }
-    scene()
-  })
 }
 
 test "a flat gray photograph is refused" with scenarios {
@@ -364,17 +279,6 @@ test "a photograph isn't blank if any one pixel differs" (made: Ruled, gray: Gra
       expect run_command("enhance page --out given --learn-from sound --clip 65535").exit_code == 0
     }
   })
-}
-
-fn summary_of(arguments: Str) -> Text {
-  var printed = ""
-  with_small_pages(() => {
-    ran = run_command("enhance {arguments} --out found")
-    expect ran.exit_code == 0 and read_file("found/summary.txt") == ran.stdout
-    printed = ran.stdout
-  })
-
-  printed
 }
 
 test "glare that clips below the most that a file can hold is hidden without --clip"
@@ -544,25 +448,6 @@ test "just the pixels at a clip level, given or found, are hidden on every pictu
   })
 }
 
-// What `faint --pool 1` prints.
-const pooled_faint_summary = """
-    old ink   new ink  weight of
-     -16.79      0.61  blue.tif
-       6.15     -0.90  green.tif
-      14.09     -1.54  red.tif
-       3.62     15.76  separation from parchment, in standard deviations
-  pooled over 3 x 3 pixels; without that, old ink's separation is 1.16
-
-          637   62.2%  bare parchment
-          151   14.7%  old ink
-          140   13.7%  uncertain
-           96    9.4%  hidden by later ink
-            0    0.0%  hidden by glare
-
-  0 uncertain areas
-
-  """
-
 test "pooling reads a faint page" with scenarios {
   expect summary_of("faint --pool 1") == pooled_faint_summary
 }
@@ -629,25 +514,6 @@ test "pooling doesn't wipe out a hairline" with scenarios {
 
     """
 }
-
-// What `faint_unmarked --pool 1 --learn-from faint_marked` prints.
-const pooled_unmarked_summary = """
-    old ink   new ink  weight of
-     -11.54      0.32  blue.tif
-       1.00     -0.64  green.tif
-      13.83     -1.51  red.tif
-       4.39     18.60  separation from parchment, in standard deviations
-  pooled over 3 x 3 pixels; without that, old ink's separation is 1.64
-
-          690   67.4%  bare parchment
-          151   14.7%  old ink
-           87    8.5%  uncertain
-           96    9.4%  hidden by later ink
-            0    0.0%  hidden by glare
-
-  0 uncertain areas
-
-  """
 
 test "with --pool and --learn-from, both learnings use the other page alone" with scenarios {
   expect summary_of("faint_unmarked --pool 1 --learn-from faint_marked") == pooled_unmarked_summary
@@ -730,28 +596,6 @@ test "a page that's narrower than a neighborhood is read as it is without --pool
       expect read_file_bytes("found/{name}.tif") == read_file_bytes("alone/{name}.tif")
     }
   })
-}
-
-// The path and contents of each file that's in `folder`, however deep.
-fn files_below(folder: Str) -> List<(Text, List<u8>)> {
-  files = main_host().edit_disk(disk => copy disk.files)
-  files.filter_map((path, bytes) => (Text(try path.strip_prefix("{folder}/")), bytes)).sorted()
-}
-
-// Returns what the run printed, once it's found to have left its five files alone in `found`.
-fn summary_in_found(arguments: Str) -> Text {
-  ran = run_command("enhance {arguments}")
-  expect ran.exit_code == 0 and ran.stderr == "" and read_file("found/summary.txt") == ran.stdout
-  expect files_below("found").map(((name, _)) => name)
-    == ["enhanced.tif", "labels.tif", "review.tif", "summary.txt", "uncertain.csv"]
-
-  ran.stdout
-}
-
-fn expect_no_change(arguments: Str, exit_code: u8, message: Str) {
-  before = main_host().edit_disk(disk => copy disk.files)
-  expect run_command("enhance {arguments}") == refusal(exit_code, message)
-  expect main_host().edit_disk(disk => copy disk.files) == before
 }
 
 test "a page is run again into the same folder, which outlasts the runs that are refused"
@@ -940,16 +784,6 @@ fn would_remove(out: Str, file: Str) -> Text {
   "{out}: replacing it would remove {file}, which may be one of the lab's files"
 }
 
-// What the samples of second_leaf teach.
-const second_leaf_weights = """
-    old ink   new ink  weight of
-      -3.70      0.25  blue.tif
-      -0.01     -0.57  green.tif
-       3.66     -1.11  red.tif
-      13.43     39.82  separation from parchment, in standard deviations
-
-  """
-
 test "a page that the run doesn't read isn't replaced, though stale results are" with scenarios {
   with_small_pages(() => {
     expect_no_change(
@@ -1011,6 +845,7 @@ table Name      | word: Str          | is_labs: Bool {
 }
 
 type Thing = file | folder | link_to_file | link_to_page | broken_link
+
 type Shelf = top | below | deep | hidden | named_as_photograph
 
 // Puts a thing in `found`, and returns its path from there.
