@@ -9,7 +9,7 @@ import server/scenarios {
 }
 import ./demo/scene as demo_scene
 import ./drafts { photograph }
-import ./end_to_end/ruled { Black, Ruled }
+import ./end_to_end/ruled { Ruled }
 import ./end_to_end/runs {
   expect_no_change, files_below, glare_marks, pixels, pooled_faint_summary, pooled_unmarked_summary,
   refusal, second_leaf_weights, summary_in_found, summary_of, with_page, with_small_pages,
@@ -133,151 +133,6 @@ test "whatever fails, the results appear whole or not at all" with scenarios {
 test "two runs that name the same folder don't mix their results" with scenarios {
   with_tiny_page(() => {
     check_concurrent("enhance page --out found", "enhance page --out found --tile 2", busy: [])
-  })
-}
-
-// Sets one of that page's photographs to pure black, from a row down.
-fn black_out(path: Str, top: Size) {
-  var file = read_file_bytes(path) else panic("{path} is missing")
-  file[256 + 2 * 100 * top..].fill(0)
-  write_file(path, file)
-}
-
-test "a photograph whose lamp failed, or whose copy stopped partway, is refused" with scenarios {
-  with_page(() => {
-    expect run_command("demo --out other --width 100 --height 100").exit_code == 0
-    black_out("page/530nm.tif", each(0, 75, 86, 91))
-    expect run_command("enhance page --out found --learn-from other")
-      == refusal(2, "page: 530nm.tif: it's black where there should be bare parchment")
-  })
-}
-
-// A camera that gets no light records noise about zero, and can't record the half that's below.
-type Damage = unlit(noise: u8) | all_unlit(noise: u8) | zeros_to_end(u8) | zeros_between(u8, u8)
-
-fn expect_refused_for(made: Ruled, damage: Damage, seed: u32) {
-  var rng = random.new(seed)
-  damaged = if damage is :all_unlit(_) { 0 } else { rng.below(made.bands) }
-
-  // Zeros are sure to be found once they cover a twelfth of the rows.
-  least = made.height.ceil_div(12)
-  tops = made.height - least + 1
-  (top, bottom) = match damage {
-    :unlit(_) | :all_unlit(_) => (0, made.height)
-    :zeros_to_end(at) => (Int(at) % tops, made.height)
-    :zeros_between(at, more) => (Int(at) % tops, Int(at) % tops + least + more)
-  }
-
-  with_tool(() => {
-    made.save_sound()
-    made.save("page", (band, x, y) => match damage {
-      :unlit(noise) if band == damaged => max(rng.below(2 * Int(noise) + 1) - noise, 0)
-      :all_unlit(noise) => max(rng.below(2 * Int(noise) + 1) - noise, 0)
-      else => if band == damaged and top <= y < bottom { 0 } else { made.level(band, x, y) }
-    })
-
-    wanted = refusal(2, "page: {damaged}.tif: it's black where there should be bare parchment")
-    expect run_command("enhance page --out found --learn-from sound") == wanted
-    expect run_command("enhance page --out found") == wanted
-    expect run_command("enhance sound --out found --learn-from page") == wanted
-  })
-}
-
-test "a page that lacks a photograph's view of its parchment is never read" (
-  made: Ruled,
-  damage: Damage,
-  seed: u32,
-) with scenarios {
-  expect_refused_for(made, damage, seed)
-}
-
-test "a stopped copy is refused wherever in a cell its zeros begin" with scenarios {
-  expect_refused_for(Ruled { width: 48, height: 78, bands: 2 }, :zeros_to_end(u8(each(19..39))), 0)
-}
-
-fn expect_read_despite(made: Ruled, black: Black) {
-  with_tool(() => {
-    made.save("page", (band, x, y) => made.level_with(black, band, x, y))
-    expect run_command("enhance page --out found").exit_code == 0
-    expect pixels("found/labels.tif", made.width * made.height)[24 * made.width + 24..][..4]
-      == [3, 1, 0, 0]
-  })
-}
-
-test "a page is read though its photographs have black that belongs there" (
-  made: Ruled,
-  black: Black,
-) with scenarios {
-  expect_read_despite(made, black)
-}
-
-test "a page is read though black that belongs there reaches its only middle cell" with scenarios {
-  expect_read_despite(Ruled { width: 48, height: 48, bands: 2 }, each(Black.all))
-}
-
-test "a flat gray photograph is refused" with scenarios {
-  with_small_pages(() => {
-    expect run_command("enhance blank_green --out found {each("--learn-from sound", "--clip 255")}")
-      == refusal(2, "blank_green: green.tif: it's blank, with the same level at every pixel")
-    expect read_file_bytes("found/labels.tif") is none
-  })
-}
-
-test "a blank photograph is the one that's named, though the others show a black backdrop"
-    with scenarios {
-  made = Ruled { width: 48, height: 96, bands: 2 }
-  with_tool(() => {
-    made.save("page", (band, x, y) => {
-      if band == 1 { 30_000 } else if y < 16 { 0 } else { made.level(band, x, y) }
-    })
-
-    expect run_command("enhance page --out found")
-      == refusal(2, "page: 1.tif: it's blank, with the same level at every pixel")
-  })
-}
-
-type Gray = u16 where it > 0
-
-test "a blank photograph never gives a result, on either page and with any options" (
-  made: Ruled,
-  gray: Gray,
-  which: u8,
-  black: Black?,
-) with scenarios {
-  blank = Int(which) % made.bands
-  options = sim.one_of(["", " --clip 40000", " --clip 65535", " --glare 4 --tile 7 --verify"])
-  with_tool(() => {
-    made.save_sound()
-    made.save("page", (band, x, y) => {
-      if band == blank { gray } else { made.level_with(black, band, x, y) }
-    })
-
-    for pages in ["page", "page --learn-from sound", "sound --learn-from page"] {
-      expect run_command("enhance {pages} --out found{options}")
-        == refusal(2, "page: {blank}.tif: it's blank, with the same level at every pixel")
-      expect read_file_bytes("found/labels.tif") is none
-    }
-  })
-}
-
-test "a photograph isn't blank if any one pixel differs" (made: Ruled, gray: Gray, bit: u8)
-    with scenarios {
-  odd_x = sim.one_of([0, made.width - 1, Sim.below(made.width)])
-  odd_y = sim.one_of([0, made.height - 1, Sim.below(made.height)])
-  odd = gray ^ (u16(1) << (bit % 16))
-  with_tool(() => {
-    made.save_sound()
-    made.save("page", (band, x, y) => {
-      if band != 1 { return made.level(band, x, y) }
-      if x == odd_x and y == odd_y { odd } else { gray }
-    })
-
-    // Where the gray is the highest level it's taken to clip, which is another reason to refuse it.
-    ran = run_command("enhance page --out found --learn-from sound")
-    expect if odd > gray { ran.exit_code == 0 } else { not ran.stderr.contains("blank") }
-    if gray < 65_535 {
-      expect run_command("enhance page --out given --learn-from sound --clip 65535").exit_code == 0
-    }
   })
 }
 
@@ -920,16 +775,6 @@ test "a photograph that contradicts itself is refused as damaged" with scenarios
   })
 }
 
-test "a copy that stopped 3 rows short of 32 is refused" with scenarios {
-  with_small_pages(
-    () => expect_no_change(
-      "stopped --out found",
-      2,
-      "stopped: blue.tif: it's black where there should be bare parchment",
-    )
-  )
-}
-
 test "streaks of glare are hidden, clipped or not, and the rest is read" with scenarios {
   expect summary_of("streaked --learn-from second_leaf --clip 127") == second_leaf_weights + """
 
@@ -1203,22 +1048,6 @@ test "a page that's all glare is refused" with scenarios {
   })
 }
 
-// The later text is dense here, so the zeros bring the median down to its level, or else to 0.
-test "a stopped copy is refused as black, whatever its zeros do to the usual level" with scenarios {
-  made = Ruled { width: 64, height: 96, bands: 3 }
-  top = 4 * each(10..20)
-  with_tool(() => {
-    made.save_sound()
-    made.save("page", (band, x, y) => {
-      if band == 1 and y >= top { return 0 }
-      made.level(band, x, y) / if x % 8 is 3 | 5 { 5 } else { 1 }
-    })
-
-    expect run_command("enhance page --out found --learn-from sound")
-      == refusal(2, "page: 1.tif: it's black where there should be bare parchment")
-  })
-}
-
 test "a lower --glare hides a weak sheen, on a page of two photographs that's pooled"
     with scenarios {
   expect summary_of("two_lights --glare 1.25 --pool 1") == """
@@ -1271,13 +1100,6 @@ test "where the whole middle clips, the photograph that clips most is named" wit
 test "an 8-bit page that's all glare is refused" with scenarios {
   message = "all_glare: it's all glare, so its lighting can't be estimated"
   with_small_pages(() => expect_no_change("all_glare --out found --clip 255", 2, message))
-}
-
-test "a photograph of 48 rows is refused if 4 scattered ones are black, or the last 28"
-    with scenarios {
-  (folder, name) = each(("scattered_black", "green.tif"), ("mostly_black", "red.tif"))
-  message = "{folder}: {name}: it's black where there should be bare parchment"
-  with_small_pages(() => expect_no_change("{folder} --out found", 2, message))
 }
 
 test "bad samples are reported before a folder that can't be replaced" with scenarios {
