@@ -4,13 +4,12 @@
 // in each. A surface can't follow a blot or a stain, so correcting by it never turns one into
 // parchment.
 import math
-import random
 import ./black
 import ./glare { Glare }
 import ./matrix { Cholesky, Moments, Vectors }
 import ./page { Point }
-import ./tiff { Extent, Length }
 import ./survey { Patch, Survey, cells_along, median }
+import ./tiff { Extent, Length }
 
 pub const max_degree = 4
 

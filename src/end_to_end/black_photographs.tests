@@ -5,7 +5,7 @@ import ../main { with_tool }
 import ./ruled { Black, Ruled }
 import ./runs { expect_no_change, pixels, refusal, with_page, with_small_pages }
 
-// Sets one of that page's photographs to pure black, from a row down.
+// Sets one of `with_page`'s photographs to pure black, from a row down.
 fn black_out(path: Str, top: Size) {
   var file = read_file_bytes(path) else panic("{path} is missing")
   file[256 + 2 * 100 * top..].fill(0)
