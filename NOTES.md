@@ -40,9 +40,9 @@ on rule 6 is that `--replace` goes by names alone for a page that the run doesn'
 - The whole middle clips if each pixel of that sample does, in one photograph or another. The
   message names the one that clips most.
 - A page is also refused with 2 if glare leaves no pixel to estimate its lighting from.
-- Marked pixels under glare are left out. A pixel that's marked twice counts once, and one that's
-  marked as two kinds is an error.
-- Samples are refused if old ink's separation is under 0.5 standard deviations, or new ink's under 2.5.
+- A pixel that's marked twice counts once, and one that's marked as two kinds is an error.
+- Samples are refused if old ink's separation is under 0.5 standard deviations, or later ink's is
+  under 2.5.
 - With `--pool`, the second learning has the same refusals, and its message mentions `--pool`. For
   later ink it uses the first learning's samples, unpooled.
 - The second learning judges the rows around the samples, and holds their scores to the tolerance,
@@ -50,10 +50,9 @@ on rule 6 is that `--replace` goes by names alone for a page that the run doesn'
 - A pixel whose score for old ink is far below 0 is still clear, so it can be pooled. A pooled score
   that's far below 0 is uncertain.
 - A photograph is refused if a quarter of every part of it is pure black, as when its lamp failed.
-  So is one that's pure black right across the page where the others show parchment, as when its
-  copy stopped partway. That may be missed in less than a twelfth of the page's height. The rows
-  needn't be together, and a border that aligning left counts too.
-- An all-black photograph is refused as black, and not as blank.
+  An all-black one is refused as black, and not as blank.
+- The black rows that make up a twelfth of a photograph needn't be together, and a border that
+  aligning left counts too.
 - A TIFF is damaged if a strip's pixels overlap another's, the header or any of the first image's
   tags, or if its stated size isn't what its rows need. An odd size may be rounded up by one byte,
   and a last strip may be sized as a full one. A file that's also too short is still called damaged.
