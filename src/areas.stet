@@ -362,6 +362,8 @@ fn Tiles.gather(self, first_at: Int, first_j: Int, edit is_waiting: [List<Bool>]
       (from_i, from_j + 1),
     ] {
       invariant @has_gathered(area, at_first, is_waiting) and not is_waiting[first_j][first_at]
+
+      // The area has counted just the pixels that are no longer waiting.
       invariant area.counts.uncertain
         == waiting_pixels(@rows, at_first) - waiting_pixels(@rows, is_waiting)
 

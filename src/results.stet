@@ -193,6 +193,7 @@ fn write_strip(strip: Strip, sheets: [Sheet]) -> Tiles {
   for rows in strip.pieces() {
     var pixels = List<u8>.filled(rows.count * strip.width, 0)
     for n, sheet in sheets {
+      // The earlier sheets already have these rows.
       invariant every picture in Picture.all[..n] { is_written(picture, rows) }
 
       strip.draw(sheet.picture, rows, edit pixels)
